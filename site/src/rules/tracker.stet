@@ -11,6 +11,10 @@ pub type Tap =
   | back          // Resumes whatever was last put on hold.
   | finish        // Stops, and forgets what was on hold.
 
+// Why a correction wasn't made. `entry_changed` means that it was for an entry that's no longer
+// there, as when another tab has changed it.
+pub type Refusal = in_the_future | clock_is_behind | entry_changed
+
 // The last item of `on_hold` is the top of the pile.
 pub type Tracker {
   pub readonly timeline: Timeline,
@@ -90,6 +94,96 @@ pub fn Tracker.name(edit self, interruption: Int, job: JobId) {
   @timeline.reassign(from, to)
   @on_hold = @on_hold.map(work => if work == from { to } else { work })
   if edit @running is some(running) and running.work == from { running.work = to }
+}
+
+// Makes a tap that should have been made at an earlier time. Whatever has been counted since then
+// is trimmed away.
+pub fn Tracker.tap_late(edit self, tap: Tap, at: Second, now: Second) {
+  claim succeeds == (at <= now and old @latest() <= now)
+  claim if fails { identical(self, old self) }
+  claim every second in 0..at {
+    every work: Work {
+      @counts(second, work, now) == (old self).counts(second, work, now)
+    }
+  }
+
+  claim if succeeds {
+    every second in at..now {
+      every work: Work { @counts(second, work, now) == (@running?.work == work) }
+    }
+  }
+
+  if at > now { fail Refusal.in_the_future }
+  if @latest() > now { fail Refusal.clock_is_behind }
+  if Span.between(at, now) is some(missed) { @timeline.erase(missed) }
+  if edit @running is some(running) { running.since = min(running.since, at) }
+  @tap(tap, at)
+}
+
+// The same for something that has both begun and ended unrecorded, such as a power cut that's over.
+// The clock then carries on with what it was doing.
+pub fn Tracker.tap_late_and_return(edit self, tap: Tap, at: Second, now: Second) {
+  claim @running?.work == old @running?.work and @on_hold == old @on_hold
+
+  (work, on_hold) = (@running?.work, copy @on_hold)
+  @tap_late(tap, at, now)
+  @stop(now)
+  @on_hold = on_hold
+  since = max(now, @latest())
+  if work is some(resumed) { @running = Running { work: resumed, since } }
+}
+
+// Gives the entry its span, which is trimmed from its neighbors and from the running work.
+pub fn Tracker.add_entry(edit self, entry: Entry, now: Second) {
+  claim succeeds == (entry.span.end <= now)
+  claim if fails { identical(self, old self) }
+  claim if succeeds {
+    every second: Int {
+      every work: Work {
+        @counts(second, work, now)
+          == if entry.span.has(second) {
+            work == entry.work
+          } else {
+            (old self).counts(second, work, now)
+          }
+      }
+    }
+  }
+
+  if entry.span.end > now { fail Refusal.in_the_future }
+
+  // The running work is recorded as far as the entry reaches, and can then be trimmed like the
+  // rest.
+  if @open_entry(entry.span.end) is some(so_far) {
+    @running = Running { work: so_far.work, since: so_far.span.end }
+    @timeline.append(so_far)
+  }
+
+  @timeline.put(entry)
+}
+
+pub fn Tracker.remove_entry(edit self, entry: Entry) {
+  if not @timeline.entries.has(entry) { fail Refusal.entry_changed }
+  @timeline.erase(entry.span)
+}
+
+pub fn Tracker.replace_entry(edit self, entry: Entry, corrected: Entry, now: Second) {
+  claim if fails { identical(self, old self) }
+
+  if corrected.span.end > now { fail Refusal.in_the_future }
+  @remove_entry(entry)
+  @add_entry(corrected, now)
+}
+
+// Corrects what's running, or when it began. An earlier start trims the entries before it.
+pub fn Tracker.replace_running(edit self, was: Running, corrected: Running, now: Second) {
+  claim if fails { identical(self, old self) } else { @running == corrected }
+
+  if @running != was { fail Refusal.entry_changed }
+  if corrected.since > now { fail Refusal.in_the_future }
+  if @timeline.end() > now { fail Refusal.clock_is_behind }
+  if Span.between(corrected.since, now) is some(span) { @timeline.erase(span) }
+  @running = corrected
 }
 
 // Whether, as of now, the second counts toward the work.

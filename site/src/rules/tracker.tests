@@ -44,3 +44,43 @@ test "a clock that's set back can't make entries overlap" {
   tracker = tapped([(100, :start(1)), (200, :start(2)), (150, :start(3)), (260, :finish)])
   expect log(tracker) == [(:job(1), 100, 200), (:job(3), 200, 260)]
 }
+
+test "a power cut that began before the last switch trims both jobs" {
+  var tracker = tapped([(0, :start(1)), (50, :start(2))])
+  tracker.tap_late(:pause, 40, 60)
+  expect log(tracker) == [(:job(1), 0, 40)]
+  expect tracker.running is none and tracker.on_hold == [:job(2)]
+}
+
+test "after an interruption that's already over, the same job is running" {
+  var tracker = tapped([(0, :start(1))])
+  tracker.tap_late_and_return(:interrupt, 40, 60)
+  expect log(tracker) == [(:job(1), 0, 40), (:unnamed(1), 40, 60)]
+  expect tracker.running == Running { work: :job(1), since: 60 } and tracker.on_hold.is_empty()
+}
+
+test "an entry inside the running work leaves that on both sides" {
+  var tracker = tapped([(0, :start(1))])
+  tracker.add_entry(Entry { work: :job(2), span: Span { start: 20, end: 30 } }, 60)
+  expect log(tracker) == [(:job(1), 0, 20), (:job(2), 20, 30)]
+  expect tracker.running == Running { work: :job(1), since: 30 }
+}
+
+test "an earlier start for the running work trims what came before" {
+  var tracker = tapped([(0, :start(1)), (50, :start(2))])
+  tracker.replace_running(
+    Running { work: :job(2), since: 50 },
+    Running { work: :job(3), since: 45 },
+    60,
+  )
+  expect log(tracker) == [(:job(1), 0, 45)]
+}
+
+test "a correction is refused if it reaches into the future, or its entry has gone" {
+  var tracker = tapped([(0, :start(1)), (50, :finish)])
+  entry = tracker.timeline.entries[0]
+  longer = Entry { ..entry, span: Span { start: 0, end: 61 } }
+  expect tracker.replace_entry(entry, longer, 60) fails Refusal.in_the_future
+  tracker.remove_entry(entry)
+  expect tracker.replace_entry(entry, longer, 70) fails Refusal.entry_changed
+}
