@@ -1,0 +1,93 @@
+// Gathers one client's entries into that client's days, and rounds each day once.
+import ./rounding { Rounding }
+import ./span { Second }
+import ./timeline { Entry }
+
+// `parts` are the entries, cut at the day's two midnights. The totals are in seconds.
+pub data BilledDay { parts: List<Entry>, worked: Int, billed: Int }
+
+pub fn total(entries: [Entry]) -> Int {
+  claim result == length_of(entries)
+
+  entries.sum(entry => entry.span.length())
+}
+
+spec fn length_of(entries: [Entry]) -> Int {
+  entries.sum(entry => entry.span.end - entry.span.start)
+}
+
+// How many of the entry's seconds lie between two times.
+spec fn overlap(entry: Entry, start: Int, end: Int) -> Int {
+  max(0, min(entry.span.end, end) - max(entry.span.start, start))
+}
+
+spec fn worked_between(entries: [Entry], start: Int, end: Int) -> Int {
+  entries.sum(entry => overlap(entry, start, end))
+}
+
+spec fn is_ascending(times: [Second]) -> Bool {
+  every later in 0..times.size {
+    every earlier in 0..later { times[earlier] <= times[later] }
+  }
+}
+
+// The parts of the entries that lie between two times.
+pub fn parts_between(entries: [Entry], start: Second, end: Second) -> List<Entry> {
+  claim length_of(result) == worked_between(entries, start, end)
+
+  var parts = List<Entry>()
+  for at, entry in entries {
+    invariant length_of(parts) == worked_between(entries[..at], start, end)
+
+    if entry.part(start, end) is some(part) { parts.push(part) }
+  }
+
+  parts
+}
+
+// Bills the day between each midnight and the next. Days may be of any length.
+pub fn bill_days(entries: [Entry], midnights: [Second], rounding: Rounding) -> List<BilledDay> {
+  require midnights.size >= 1
+  claim result.size == midnights.size - 1
+  claim every i, day in result {
+    day.worked == worked_between(entries, midnights[i], midnights[i + 1])
+      and day.worked == length_of(day.parts)
+      and day.billed == rounding.apply(day.worked)
+  }
+
+  // However many fragments a day has, its bill is less than one increment from its work.
+  claim every day in result { (day.billed - day.worked).abs() < rounding.minutes * 60 }
+
+  // No second is lost at a midnight, or counted on both sides of one.
+  claim if is_ascending(midnights) {
+    result.sum(day => day.worked) == worked_between(entries, midnights[0], midnights[result.size])
+  }
+
+  var days = List<BilledDay>()
+  for i in 0..midnights.size - 1 {
+    parts = parts_between(entries, midnights[i], midnights[i + 1])
+    worked = total(parts)
+    days.push(BilledDay { parts, worked, billed: rounding.apply(worked) })
+  }
+
+  days
+}
+
+pub proof fn the_parts_of_an_entry_add_up(entry: Entry, midnights: [Second], rounding: Rounding) {
+  require midnights.size >= 1 and is_ascending(midnights)
+  require midnights[0] <= entry.span.start and entry.span.end <= midnights[midnights.size - 1]
+  claim bill_days([entry], midnights, rounding).sum(day => day.worked) == entry.span.length()
+}
+
+// A day of many fragments is billed the same as any other with as much work, such as one sitting.
+pub proof fn switching_never_changes_a_bill(
+  fragments: [Entry],
+  sitting: [Entry],
+  start: Second,
+  end: Second,
+  rounding: Rounding,
+) {
+  require worked_between(fragments, start, end) == worked_between(sitting, start, end)
+  claim bill_days(fragments, [start, end], rounding)[0].billed
+    == bill_days(sitting, [start, end], rounding)[0].billed
+}
