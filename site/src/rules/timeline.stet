@@ -1,11 +1,13 @@
 // The record of what was worked on and when. Its type keeps the first rule: no second belongs to
 // two jobs.
+import json { Json }
 import ./span { Second, Span }
 
 pub type JobId = Size
 
 // An interruption is timed before anyone knows who it's for, so at first it only has a number.
 pub type Work = job(JobId) | unnamed(Int)
+pub Work is Json
 
 // `depth` is how many things were on hold underneath this work.
 pub data Entry { work: Work, span: Span, depth: Size = 0 }

@@ -1,8 +1,10 @@
 // The clock: what's running, what's on hold underneath it, and what each tap does.
+import json { Json }
 import ./span { Second, Span }
 import ./timeline { Entry, JobId, Timeline, Work }
 
 pub data Running { work: Work, since: Second }
+pub Running is Json
 
 pub type Tap =
   | start(JobId)  // Switches to a job, and leaves the rest of what's on hold there.
@@ -15,18 +17,30 @@ pub type Tap =
 // there, as when another tab has changed it.
 pub type Refusal = in_the_future | clock_is_behind | entry_changed
 
-// The last item of `on_hold` is the top of the pile.
+// The last item of `on_hold` is the top of the pile. `interruptions` is how many have been
+// numbered.
 pub type Tracker {
   pub readonly timeline: Timeline,
   pub readonly running: Running?,
   pub readonly on_hold: List<Work>,
-  interruptions: Int,
+  pub readonly interruptions: Int,
 }
   // The running work shares no second with the recorded work.
   claim if @running is some(running) { @timeline.end() <= running.since }
 
 pub fn Tracker.new() -> Tracker {
   Tracker { timeline: Timeline(), running: none, on_hold: [], interruptions: 0 }
+}
+
+// Puts a saved tracker together again, unless its running work overlaps its timeline.
+pub fn Tracker.resume(
+  take timeline: Timeline,
+  running: Running?,
+  on_hold: [Work],
+  interruptions: Int,
+) -> Tracker? {
+  if running is some(open) and open.since < timeline.end() { return none }
+  Tracker { timeline, running, on_hold, interruptions }
 }
 
 // The latest time that's on record.

@@ -1,0 +1,59 @@
+// Everything that the page keeps: the clients, their jobs and the clock.
+import json { Json }
+import ./rounding { Rounding }
+import ./timeline { JobId, Work }
+import ./tracker { Tracker }
+
+// An id is a position in the book's list. Clients and jobs are archived and never removed, so an id
+// lasts, and recorded time always has someone to bill.
+pub type ClientId = Size
+
+pub type Color = teal | violet | rose | blue | green | brown
+pub Color is Json
+
+// `zone` is an IANA name, such as "America/New_York".
+pub data Client {
+  name: Text,
+  zone: Text,
+  rounding: Rounding,
+  color: Color,
+  is_archived: Bool = false,
+}
+
+pub Client is Json
+
+pub data Job { name: Text, client: ClientId, is_archived: Bool = false }
+pub Job is Json
+
+pub data Book {
+  clients: List<Client> = [],
+  jobs: List<Job> = [],
+  tracker: Tracker = Tracker(),
+  is_sample: Bool = false,
+}
+
+pub fn Book.add_client(edit self, client: Client) -> ClientId {
+  @clients.push(client)
+  @clients.size - 1
+}
+
+pub fn Book.add_job(edit self, client: ClientId, name: Str) -> ignorable JobId {
+  @jobs.push(Job { name, client })
+  @jobs.size - 1
+}
+
+// Who is billed for the work. Nobody is for an interruption, until it has been named.
+pub fn Book.client_of(self, work: Work) -> ClientId? {
+  :job(id) = work else return none
+  @jobs[id].client
+}
+
+// The jobs that can be started, client by client.
+pub fn Book.active_jobs(self) -> List<JobId> {
+  var ids = List<JobId>()
+  for id, job in @jobs {
+    if not job.is_archived and not @clients[job.client].is_archived { ids.push(id) }
+  }
+
+  ids.sorted_by(id => @jobs[id].client)
+}

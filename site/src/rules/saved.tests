@@ -1,0 +1,31 @@
+import ./rounding { Rounding }
+
+fn small_book() -> Book {
+  var book = Book {}
+  rounding = Rounding { direction: :up, minutes: 15 }
+  client = book.add_client(Client { name: "Acme", zone: "UTC", rounding, color: :teal })
+  job = book.add_job(client, "API")
+  book.tracker.tap(:start(job), 100)
+  book.tracker.tap(:interrupt, 200)
+  book.tracker.tap(:interrupt, 300)
+  book
+}
+
+test "a book reads back as it was saved" {
+  expect parse(json.encode(Saved.of(small_book())))?.book() == small_book()
+}
+
+test "text that breaks a rule isn't accepted" {
+  text = json.encode(Saved.of(small_book()))
+  (good, bad) = each(
+    ("200,300", "199,300"),
+    ("100,200", "200,100"),
+    (`"since":300`, `"since":299`),
+    (`"client":0`, `"client":1`),
+    (`{"job":0},100`, `{"job":1},100`),
+    (`"on_hold":[{"job":0}`, `"on_hold":[{"job":1}`),
+    (`"interruptions":2`, `"interruptions":1`),
+    (`"minutes":15`, `"minutes":0`),
+  )
+  expect text.contains(good) and parse(text.replace(good, bad)) is none
+}
