@@ -1,0 +1,33 @@
+// Days and midnights in a time zone. The zones are the browser's, which stay up to date when a
+// country changes its clocks. One that the browser doesn't know is taken as UTC.
+import locale
+import time { Date, TimeOfDay }
+import ./rules/span { Second }
+
+// The name that stands for the device's own zone.
+pub const here: Str = ""
+
+const start_of_day = TimeOfDay { hour: 0, minute: 0, second: 0, ms: 0 }
+
+// Nothing can be recorded before 1970, so any earlier moment counts as its first second.
+pub fn second_of(moment: Moment) -> Second { (moment.ms() / 1000).clamp(0, time.max_millis / 1000) }
+
+pub fn moment_of(second: Second) -> Moment {
+  Moment.checked_from_ms(second * 1000) else panic("every Second is a Moment")
+}
+
+pub fn date_at(second: Second, zone: Str) -> Date {
+  locale.local_date(moment_of(second), zone: zone) else time.date(moment_of(second))
+}
+
+// The first second of the date. Where the clocks skip midnight, that's when they land.
+pub fn midnight(date: Date, zone: Str) -> Second {
+  second_of(locale.moment_at(date, start_of_day, zone: zone) else date.start_of_day())
+}
+
+// The midnight that begins each of some days in a row, and then the one that ends the last.
+pub fn midnights(first: Date, days: Size, zone: Str) -> List<Second> {
+  List.filled_by(days + 1, i => midnight(days_after(first, i), zone))
+}
+
+pub fn days_after(date: Date, days: Int) -> Date { Date.from_day_number(date.day_number() + days) }

@@ -1,0 +1,49 @@
+// What the page tests share. Their clock starts on Monday, March 1, 2027, at 11:00 in Lviv. That's
+// 04:00 in New York, and 22:00 in Auckland, whose midnight comes two hours later.
+import json
+import test_tabs { BrowserTab, css, open_blank_tab }
+import ./rules/book { Book, Client }
+import ./rules/rounding { Rounding }
+import ./rules/saved { Saved }
+
+// Hudson has the jobs Portal and Support, and Kiwi has Shop.
+pub fn two_clients() -> Book {
+  var book = Book {}
+  hudson = book.add_client(Client {
+    name: "Hudson",
+    zone: "America/New_York",
+    rounding: Rounding { direction: :up, minutes: 15 },
+    color: :teal,
+  })
+
+  kiwi = book.add_client(Client {
+    name: "Kiwi",
+    zone: "Pacific/Auckland",
+    rounding: Rounding { direction: :nearest, minutes: 6 },
+    color: :violet,
+  })
+
+  book.add_job(hudson, "Portal")
+  book.add_job(kiwi, "Shop")
+  book.add_job(hudson, "Support")
+  book
+}
+
+// Opens the page in Lviv, with this text saved.
+pub fn open_saved(text: Str?) -> BrowserTab {
+  tab = open_blank_tab()
+  tab.set_time_zone("Europe/Kyiv")
+  tab.visit("/")
+  tab.store(:unsent, "workday", text)
+  tab
+}
+
+pub fn open_with(book: Book) -> BrowserTab { open_saved(json.encode(Saved.of(book))) }
+
+// Browsers differ in which space they put before AM and PM.
+pub fn texts(tab: BrowserTab, selector: Str) -> List<Text> {
+  tab.texts(css(selector)).map(text => text.replace("\u{202f}", " "))
+}
+
+// What's running and for how long, and then what's on hold, from the top down.
+pub fn clock_of(tab: BrowserTab) -> List<Text> { texts(tab, ".face h2, .elapsed, .pile strong") }

@@ -1,0 +1,43 @@
+// How the page writes lengths of time, times of day and the names of things.
+import locale
+import time { Date }
+import ./calendar
+import ./rules/book { Book }
+import ./rules/span { Second }
+import ./rules/timeline { Work }
+
+// Seconds are shown whenever there are any, since a single one can tip a day's rounding.
+pub fn length(seconds: Int) -> Text {
+  (hours, minutes, rest) = (seconds / 3600, seconds / 60 % 60, seconds % 60)
+  if 0 < seconds < 60 { return "{rest}s" }
+  whole = if hours > 0 { "{hours}h {minutes.zero_pad(2)}m" } else { "{minutes}m" }
+  if rest == 0 { whole } else { "{whole} {rest.zero_pad(2)}s" }
+}
+
+expect [0, 59, 60, 3600, 93_605].map(length) == ["0m", "59s", "1m", "1h 00m", "26h 00m 05s"]
+
+pub fn stopwatch(seconds: Int) -> Text {
+  "{seconds / 3600}:{(seconds / 60 % 60).zero_pad(2)}:{(seconds % 60).zero_pad(2)}"
+}
+
+expect stopwatch(3725) == "1:02:05"
+
+pub fn time_at(second: Second, zone: Str = calendar.here) -> Text {
+  locale.moment_time(calendar.moment_of(second), zone: zone)
+}
+
+pub fn weekday(date: Date) -> Text { locale.date(date, style: :short_weekday) }
+
+pub fn city(zone: Str) -> Text { (zone.cut_last('/').1 else zone).replace("_", " ") }
+
+expect city("America/Argentina/Buenos_Aires") == "Buenos Aires" and city("UTC") == "UTC"
+
+// What the page shows for a piece of work. `tone` is the class that colors it.
+pub data Label { title: Text, client: Text, tone: HtmlName }
+
+pub fn label(book: Book, work: Work) -> Label {
+  :job(id) = work
+    else return Label { title: "Interruption", client: "No client yet", tone: "tone-unnamed" }
+  client = book.clients[book.jobs[id].client]
+  Label { title: book.jobs[id].name, client: client.name, tone: "tone-{client.color.name}" }
+}

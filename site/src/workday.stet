@@ -1,0 +1,50 @@
+// The page's state: the saved book and the time. Every change to the book goes through `change`.
+import storage
+import ./calendar
+import ./rules/book { Book }
+import ./rules/saved { Saved }
+import ./rules/span { Second }
+import ./rules/timeline { JobId }
+import ./rules/tracker { Tap }
+import ./sample
+
+pub var now = calendar.second_of(Clock.now())
+
+var first_visit = Saved.of(sample.book_at(calendar.second_of(Clock.now())))
+
+// This area is the one that keeps the latest save when the power goes.
+live slot = storage.slot("workday", @first_visit, from_text: saved.parse, area: :unsent)
+
+pub live book = @slot.value.book() else panic("the slot only holds books that keep the rules")
+pub live today = calendar.date_at(@now, calendar.here)
+
+task keep_time {
+  loop {
+    await sleep(Duration.from_ms(1000 - Clock.now().ms().floor_mod(1000)))
+    @now = calendar.second_of(Clock.now())
+  }
+}
+
+// Changes the newest saved book, as of this second. If that fails, nothing is saved.
+pub fn change<E>(make_change: fn(edit Book, Second) fails E) fails E {
+  @now = calendar.second_of(Clock.now())
+  @slot.read_again()
+  var changed = copy @book
+  make_change(edit changed, @now)
+  if changed != @book { @slot.set(Saved.of(changed)) }
+}
+
+pub fn tap(which: Tap) { change((it, at) => it.tracker.tap(which, at)) }
+
+pub fn name(interruption: Int, job: JobId) { change((it, _) => it.tracker.name(interruption, job)) }
+
+// A tap on a job names the running interruption, if that has no name yet. But a job that's on hold
+// is resumed, so that going back to it can't bill it for someone else's call.
+pub fn choose(job: JobId) {
+  if @book.tracker.running?.work is some(:unnamed(number))
+      and not @book.tracker.on_hold.has(:job(job)) {
+    name(number, job)
+  } else {
+    tap(:start(job))
+  }
+}
