@@ -52,3 +52,9 @@ body { background: none }
   border-radius: 16px;
   background: var(--card);
 }
+
+/* The row at the top of a screen or a panel, with its heading and then its buttons. */
+.bar { display: flex; flex-wrap: wrap; align-items: center; gap: 0.5rem }
+.bar > :is(h2, h3, hgroup) { flex: 1 1 auto; margin: 0; overflow-wrap: anywhere }
+.bar h2 { font-size: 1.25rem }
+.bar h3 { margin: 0; font-size: 1rem }

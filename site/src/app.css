@@ -11,7 +11,8 @@
 h1 { display: flex; flex: 1; align-items: center; gap: 0.6rem; margin: 0; font-size: clamp(0.95rem, 3vw, 1.2rem) }
 
 main { display: grid; grid-template-columns: minmax(0, 1fr); align-items: start; gap: 1.5rem }
-.controls { display: grid; grid-template-columns: minmax(0, 1fr); gap: 0.875rem }
+.controls, .screens, .screen { display: grid; grid-template-columns: minmax(0, 1fr); gap: 0.875rem }
+.screen { padding: 0 }
 
 @media (min-width: 64rem) {
   main { grid-template-columns: 24rem minmax(0, 1fr) }

@@ -1,10 +1,12 @@
 // What the page tests share. Their clock starts on Monday, March 1, 2027, at 11:00 in Lviv. That's
 // 04:00 in New York, and 22:00 in Auckland, whose midnight comes two hours later.
 import json
-import test_tabs { BrowserTab, css, open_blank_tab }
+import test_tabs { BrowserTab, css, open_blank_tab, wait }
 import ./rules/book { Book, Client }
 import ./rules/rounding { Rounding }
 import ./rules/saved { Saved }
+import ./rules/span { Second }
+import ./rules/tracker { Tap }
 
 // Hudson has the jobs Portal and Support, and Kiwi has Shop.
 pub fn two_clients() -> Book {
@@ -39,6 +41,21 @@ pub fn open_saved(text: Str?) -> BrowserTab {
 }
 
 pub fn open_with(book: Book) -> BrowserTab { open_saved(json.encode(Saved.of(book))) }
+
+// A time on that Monday in Lviv. Hours below 0 reach into the days before it.
+pub fn at(hour: Int, minute: Int, second: Int = 0) -> Second {
+  1_803_891_600 + (hour - 11) * 3600 + minute * 60 + second
+}
+
+pub const portal = Tap.start(0)
+pub const shop = Tap.start(1)
+pub const support = Tap.start(2)
+
+pub fn after_taps(taps: [(Second, Tap)]) -> Book {
+  var book = two_clients()
+  for (second, tap) in taps { book.tracker.tap(tap, second) }
+  book
+}
 
 // Browsers differ in which space they put before AM and PM.
 pub fn texts(tab: BrowserTab, selector: Str) -> List<Text> {

@@ -3,6 +3,7 @@ import locale
 import time { Date }
 import ./calendar
 import ./rules/book { Book }
+import ./rules/rounding { Rounding }
 import ./rules/span { Second }
 import ./rules/timeline { Work }
 
@@ -16,6 +17,18 @@ pub fn length(seconds: Int) -> Text {
 
 expect [0, 59, 60, 3600, 93_605].map(length) == ["0m", "59s", "1m", "1h 00m", "26h 00m 05s"]
 
+pub fn difference(seconds: Int) -> Text {
+  if seconds < 0 { "−{length(-seconds)}" } else { "+{length(seconds)}" }
+}
+
+// Hours as an invoice has them, to the nearest hundredth.
+pub fn decimal_hours(seconds: Int) -> Text {
+  hundredths = (seconds + 18) / 36
+  "{hundredths / 100}.{(hundredths % 100).zero_pad(2)}"
+}
+
+expect [360, 600, 4500].map(decimal_hours) == ["0.10", "0.17", "1.25"]
+
 pub fn stopwatch(seconds: Int) -> Text {
   "{seconds / 3600}:{(seconds / 60 % 60).zero_pad(2)}:{(seconds % 60).zero_pad(2)}"
 }
@@ -27,6 +40,18 @@ pub fn time_at(second: Second, zone: Str = calendar.here) -> Text {
 }
 
 pub fn weekday(date: Date) -> Text { locale.date(date, style: :short_weekday) }
+
+pub fn day(date: Date) -> Text {
+  "{weekday(date)}, {locale.date(date, style: :month_and_day)}"
+}
+
+pub fn rule(rounding: Rounding) -> Text {
+  match rounding.direction {
+    :up => "up to {rounding.minutes} min"
+    :nearest => "to the nearest {rounding.minutes} min"
+    :down => "down to {rounding.minutes} min"
+  }
+}
 
 pub fn city(zone: Str) -> Text { (zone.cut_last('/').1 else zone).replace("_", " ") }
 

@@ -1,6 +1,8 @@
 // Everything that the page keeps: the clients, their jobs and the clock.
 import json { Json }
+import ./billing { BilledDay }
 import ./rounding { Rounding }
+import ./span { Second }
 import ./timeline { JobId, Work }
 import ./tracker { Tracker }
 
@@ -46,6 +48,15 @@ pub fn Book.add_job(edit self, client: ClientId, name: Str) -> ignorable JobId {
 pub fn Book.client_of(self, work: Work) -> ClientId? {
   :job(id) = work else return none
   @jobs[id].client
+}
+
+// One client's days. All of its jobs are added together before a day is rounded.
+pub fn Book.bill(self, client: ClientId, midnights: [Second], now: Second) -> List<BilledDay> {
+  require midnights.size >= 1
+
+  entries = @tracker.entries_touching(midnights[0], midnights[midnights.size - 1], now)
+  theirs = entries.filter(entry => @client_of(entry.work) == client)
+  billing.bill_days(theirs, midnights, @clients[client].rounding)
 }
 
 // The jobs that can be started, client by client.

@@ -52,6 +52,13 @@ pub fn Tracker.open_entry(self, now: Second) -> Entry? {
   Entry { work: running.work, span: try Span.between(running.since, now), depth: @on_hold.size }
 }
 
+// The whole of each entry that has a second between two times, including the running one.
+pub fn Tracker.entries_touching(self, start: Second, end: Second, now: Second) -> List<Entry> {
+  var found = @timeline.entries.filter(entry => entry.part(start, end) is not none)
+  if @open_entry(now) is some(open) and open.part(start, end) is not none { found.push(open) }
+  found
+}
+
 pub fn Tracker.tap(edit self, tap: Tap, now: Second) {
   // No tap loses or rewrites time that has been worked.
   claim every second: Int {

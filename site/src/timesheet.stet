@@ -1,0 +1,91 @@
+// A client's time sheet for a week or a month of that client's own calendar.
+import csv
+import fields
+import time { Date }
+import ./calendar
+import ./rules/billing { BilledDay }
+import ./rules/book { Book, Client, ClientId }
+import ./rules/span { Second }
+import ./rules/timeline { Work }
+import ./words
+
+pub table Unit | title: Str {
+  week         | "Week"
+  month        | "Month"
+}
+
+pub data Period { first: Date, days: Size }
+
+pub fn Period.around(date: Date, unit: Unit) -> Period {
+  match unit {
+    :week => Period { first: date.monday(), days: 7 }
+    :month => Period { first: date.with_day(1), days: time.days_in_month(date.year, date.month) }
+  }
+}
+
+pub fn Period.last(self) -> Date { calendar.days_after(@first, @days - 1) }
+
+// One day that has work in it. `worked` and `billed` are in seconds.
+pub data Line { date: Date, jobs: Text, fragments: Int, worked: Int, billed: Int }
+pub Line is fields.Fields
+
+// `billed_by_fragment` is what a timer that rounds each entry would have billed.
+pub data Sheet { key id: ClientId, client: Client, lines: List<Line>, billed_by_fragment: Int }
+
+pub fn Sheet.of(book: Book, id: ClientId, period: Period, now: Second) -> Sheet {
+  client = book.clients[id]
+  var sheet = Sheet { id, client, lines: [], billed_by_fragment: 0 }
+  for i, day in book.bill(id, calendar.midnights(period.first, period.days, client.zone), now) {
+    if day.parts.is_empty() { continue }
+    sheet.billed_by_fragment += day.parts.sum(part => client.rounding.apply(part.span.length()))
+    sheet.lines.push(Line {
+      date: calendar.days_after(period.first, i),
+      jobs: describe_jobs(book, day),
+      fragments: day.parts.size,
+      worked: day.worked,
+      billed: day.billed,
+    })
+  }
+
+  sheet
+}
+
+pub fn Sheet.worked(self) -> Int { @lines.sum(line => line.worked) }
+
+pub fn Sheet.billed(self) -> Int { @lines.sum(line => line.billed) }
+
+fn describe_jobs(book: Book, day: BilledDay) -> Text {
+  var seconds = Map<Work, Int>()
+  for part in day.parts { seconds.get_or_insert(part.work, 0) += part.span.length() }
+  seconds.map((work, total) => "{words.label(book, work).title} ({words.length(total)})").join(", ")
+}
+
+pub fn Sheet.to_csv(self) -> Text {
+  var writer = csv.Writer.for_people(',')
+  writer.write_row(["Client", "Date", "Time zone", "Jobs", "Worked", "Billed", "Billed hours"])
+  for line in @lines {
+    writer.write_row(
+      [@client.name, "{line.date}", @client.zone, line.jobs] + figures(line.worked, line.billed)
+    )
+  }
+
+  writer.write_row([@client.name, "Total", "", ""] + figures(@worked(), @billed()))
+
+  // Without this mark, Excel misreads names that aren't ASCII.
+  "\u{feff}{writer.take_text()}"
+}
+
+fn figures(worked: Int, billed: Int) -> List<Text> {
+  [words.stopwatch(worked), words.stopwatch(billed), words.decimal_hours(billed)]
+}
+
+// The seconds of unnamed interruptions that could belong on some client's sheet for the period.
+pub fn unnamed_time(book: Book, period: Period, now: Second) -> Int {
+  after = calendar.days_after(period.first, period.days)
+  start =
+    book.clients.map(client => calendar.midnight(period.first, client.zone)).min() else return 0
+  end = book.clients.map(client => calendar.midnight(after, client.zone)).max() else return 0
+  unnamed =
+    book.tracker.entries_touching(start, end, now).filter(entry => entry.work is :unnamed(_))
+  billing.total(billing.parts_between(unnamed, start, end))
+}

@@ -1,0 +1,133 @@
+// The time sheets: for each client, its days with the time worked and billed side by side.
+import browser
+import icons { Icon }
+import locale
+import time { Date }
+import extra/data_table
+import ../calendar
+import ../timesheet { Line, Period, Sheet, Unit }
+import ../words
+import ../workday
+
+var unit = Unit.week
+
+// A date in the period that's shown. While it's none, the sheets follow today.
+var chosen: Date? = none
+
+live period = Period.around(@chosen else workday.today, @unit)
+
+pub view Sheets() {
+  live all = List.filled_by(
+    workday.book.clients.size,
+    id => Sheet.of(workday.book, id, @period, workday.now),
+  )
+  live shown = @all.filter(sheet => not sheet.lines.is_empty())
+  live unnamed = timesheet.unnamed_time(workday.book, @period, workday.now)
+
+  <PeriodBar/>
+  if @unnamed > 0 {
+    <p class="alert warning unnamed">
+      "{words.length(@unnamed)} of interruptions has no job yet, so it's on nobody's sheet."
+    </p>
+  }
+  if @shown.is_empty() {
+    <p class="empty panel">"No client has any time in this {@unit.name}."</p>
+  }
+  for sheet in @shown { <ClientSheet sheet={sheet}/> }
+}
+
+view PeriodBar() {
+  <header class="bar">
+    <h2 class="period">
+      match @unit {
+        :week => "{locale.date(@period.first, style: :month_and_day)} – {locale.date(@period.last())}"
+        :month => "{locale.date(@period.first, style: :month_and_year)}"
+      }
+    </h2>
+    <div class="segmented" role="group" aria-label="Period">
+      for choice in Unit.all {
+        <button aria-pressed={@unit == choice} on.click={@unit = choice}>{choice.title}</button>
+      }
+    </div>
+    <div class="bar">
+      <button
+        class="icon"
+        aria-label="Previous {@unit.name}"
+        on.click={@chosen = calendar.days_after(@period.first, -1)}
+      >
+        <Icon name={icons.chevron_left}/>
+      </button>
+      <button on.click={@chosen = none}>"This {@unit.name}"</button>
+      <button
+        class="icon"
+        aria-label="Next {@unit.name}"
+        on.click={@chosen = calendar.days_after(@period.last(), 1)}
+      >
+        <Icon name={icons.chevron_right}/>
+      </button>
+    </div>
+  </header>
+}
+
+view ClientSheet(sheet: Sheet) {
+  fn download() {
+    name = "{sheet.client.name} {@period.first} to {@period.last()}.csv"
+    Files.download(File([sheet.to_csv()], name))
+  }
+
+  <section
+    class="sheet panel tone-{sheet.client.color.name}"
+    aria-label="Time sheet for {sheet.client.name}"
+  >
+    <header class="bar">
+      <hgroup>
+        <h3><span class="dot"></span>{sheet.client.name}</h3>
+        <p>
+          "Days in {words.city(sheet.client.zone)}, each rounded {words.rule(sheet.client.rounding)}"
+        </p>
+      </hgroup>
+      <dl class="totals">
+        <div><dt>"Worked"</dt><dd>{words.length(sheet.worked())}</dd></div>
+        <div class="billed"><dt>"Billed"</dt><dd>{words.length(sheet.billed())}</dd></div>
+        <div class="billed"><dt>"In hours"</dt><dd>{words.decimal_hours(sheet.billed())}</dd></div>
+      </dl>
+    </header>
+    <Days lines={sheet.lines} label="Days of {sheet.client.name}"/>
+    <footer class="bar">
+      <small class="comparison">
+        if sheet.billed_by_fragment != sheet.billed() {
+          "Rounding each fragment instead would have billed {words.length(sheet.billed_by_fragment)}."
+        }
+      </small>
+      <button class="small" aria-label="Download CSV for {sheet.client.name}" on.click={download()}>
+        <Icon name={icons.download}/>"Download CSV"
+      </button>
+    </footer>
+  </section>
+}
+
+view Days(lines: List<Line>, label: Str) {
+  live columns = [
+    data_table.column("date", "Their day", width: 120),
+    data_table.column("jobs", "Jobs", sortable: false, cell_class: "wrap"),
+    data_table.column("fragments", "Fragments", width: 116, cell_class: "wide-only"),
+    data_table.column("worked", "Worked", width: 116),
+    data_table.column("billed", "Billed", width: 92),
+    data_table.column("rounding", "Rounding", width: 104, numeric: true, has_data: false),
+  ]
+  live days =
+    data_table.table(lines, line => "{line.date}", @columns, default_sort: "date", is_paged: false)
+
+  <data_table.Table table={@days} label={label} class="in-pane">
+    view cell(line, field) {
+      match field {
+        "date" => "{words.day(line.date)}"
+        "jobs" => <span class="muted">{line.jobs}</span>
+        "fragments" => <span class="muted">"{line.fragments}"</span>
+        "worked" => "{words.length(line.worked)}"
+        "billed" => <strong class="billed">{words.length(line.billed)}</strong>
+        else => <span class="muted">{words.difference(line.billed - line.worked)}</span>
+      }
+    }
+  </data_table.Table>
+}

@@ -1,0 +1,92 @@
+import test_tabs { BrowserTab, wait }
+import tzdata
+import ../helpers { after_taps, at, open_with, portal, shop, support, texts, two_clients }
+import ../rules/book { Book }
+
+with test_tabs
+
+fn open_sheets(book: Book) -> BrowserTab {
+  tab = open_with(book)
+  tab.click("Time sheets")
+  tab
+}
+
+fn rows(tab: BrowserTab) -> List<Text> {
+  cells = texts(tab, ".sheet td")
+  List.filled_by(cells.size / 6, row => cells[row * 6..row * 6 + 6].join(" | "))
+}
+
+// New York's midnight is at 07:00 in Lviv, and this one also ends its week and its month.
+fn busy_morning() -> Book {
+  after_taps([
+    (at(6, 40), portal), (at(7, 1), shop), (at(7, 9), support), (at(7, 11), :interrupt),
+    (at(7, 14), portal), (at(7, 16, second: 5), :finish),
+  ])
+}
+
+test "fragments of all a client's jobs are added up, and then rounded once" {
+  tab = open_sheets(busy_morning())
+  expect rows(tab) == [
+    "Mon, Mar 1 | Portal (3m 05s), Support (2m) | 3 | 5m 05s | 15m | +9m 55s",
+    "Mon, Mar 1 | Shop (8m) | 1 | 8m | 6m | −2m",
+  ]
+  expect texts(tab, ".totals dd") == ["5m 05s", "15m", "0.25", "8m", "6m", "0.10"]
+  expect tab.is_visible("Rounding each fragment instead would have billed 45m.")
+  expect tab.is_visible("3m of interruptions has no job yet, so it's on nobody's sheet.")
+}
+
+test "work before the client's midnight is in the client's last week and month" {
+  tab = open_sheets(busy_morning())
+  sunday = "Sun, Feb 28 | Portal (20m) | 1 | 20m | 30m | +10m"
+  tab.click("Previous week")
+  expect texts(tab, ".period") == ["Feb 22 – Feb 28, 2027"] and rows(tab) == [sunday]
+  tab.click("Month")
+  expect texts(tab, ".period") == ["February 2027"] and rows(tab) == [sunday]
+  tab.click("This month")
+  tab.click("Next month")
+  expect texts(tab, ".period, .empty") == ["April 2027", "No client has any time in this month."]
+}
+
+test "the running job is counted as it goes, and one second can tip the rounding" {
+  tab = open_sheets(after_taps([(at(10, 45), portal)]))
+  expect texts(tab, ".totals dd") == ["15m", "15m", "0.25"]
+  wait(1s)
+  expect texts(tab, ".totals dd") == ["15m 01s", "30m", "0.50"]
+}
+
+test "a sheet's total is the sum of its rounded days, on the page and in its CSV" {
+  tab = open_sheets(after_taps([(at(-18, 59), portal), (at(-17, 2), :finish)]))
+  tab.click("Previous week")
+  expect texts(tab, ".totals dd") == ["3m", "30m", "0.50"]
+  tab.click("Download CSV for Hudson")
+  file = tab.downloads()[0]
+  expect file.name == "Hudson 2027-02-22 to 2027-02-28.csv"
+  expect file.text().replace("\"", "").lines()[1..] == [
+    "Hudson,2027-02-27,America/New_York,Portal (1m),0:01:00,0:15:00,0.25",
+    "Hudson,2027-02-28,America/New_York,Portal (2m),0:02:00,0:15:00,0.25",
+    "Hudson,Total,,,0:03:00,0:30:00,0.50",
+  ]
+}
+
+// Havana skips a midnight, the Azores repeat one, Santiago repeats the hour before one, and Lord
+// Howe moves by half an hour. The page asks the browser, and this test asks Stet's own tzdata.
+test "a day on which the clocks change has its true length" {
+  (name, month, day, length) = each(
+    ("America/New_York", 3, 8, "23h 00m"),
+    ("Europe/London", 10, 25, "25h 00m"),
+    ("America/Havana", 3, 8, "23h 00m"),
+    ("Atlantic/Azores", 10, 25, "25h 00m"),
+    ("America/Santiago", 4, 4, "25h 00m"),
+    ("Australia/Lord_Howe", 10, 4, "23h 30m"),
+  )
+  rules = tzdata.load(name) else panic("that's a zone")
+  start = calendar.second_of(rules.start_of_day(Date { year: 2026, month, day }))
+  end = calendar.second_of(rules.start_of_day(Date { year: 2026, month, day: day + 1 }))
+  var book = after_taps([(start - 1, portal), (end + 2, :finish)])
+  book.clients[0].zone = name
+
+  tab = open_sheets(book)
+  tab.click("Month")
+  for _ in month..15 { tab.click("Previous month") }
+  expect texts(tab, ".sheet td:nth-child(4)") == ["1s", length, "2s"]
+}
