@@ -46,6 +46,8 @@ body { background: none }
 }
 
 .panel {
+  --background: var(--card);
+
   min-width: 0;
   padding: 1rem 1.125rem;
   border: 1px solid var(--border);

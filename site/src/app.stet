@@ -3,15 +3,17 @@
 import widgets/tabs
 import widgets/tooltips
 import ./views/clock { ClockCard }
+import ./views/day { Day }
 import ./views/job_board { JobBoard }
 import ./views/sheets { Sheets }
 
 table Screen | title: Str {
+  day        | "Your day"
   sheets     | "Time sheets"
 }
 
 view Page() {
-  var screen = Screen.sheets
+  var screen = Screen.day
 
   <div class="app">
     <header class="top">
@@ -31,6 +33,7 @@ view Page() {
         </tabs.Tabs>
         <tabs.Panel id="screens" class="screen">
           match @screen {
+            :day => <Day/>
             :sheets => <Sheets/>
           }
         </tabs.Panel>

@@ -1,5 +1,5 @@
-// Days and midnights in a time zone. The zones are the browser's, which stay up to date when a
-// country changes its clocks. One that the browser doesn't know is taken as UTC.
+// Days and midnights in a time zone. The zones are the browser's, so they're updated along with
+// it, and not only when this page is rebuilt. One that the browser doesn't know is taken as UTC.
 import locale
 import time { Date, TimeOfDay }
 import ./rules/span { Second }

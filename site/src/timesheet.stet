@@ -5,7 +5,7 @@ import time { Date }
 import ./calendar
 import ./rules/billing { BilledDay }
 import ./rules/book { Book, Client, ClientId }
-import ./rules/span { Second }
+import ./rules/span { Second, Span }
 import ./rules/timeline { Work }
 import ./words
 
@@ -23,10 +23,16 @@ pub fn Period.around(date: Date, unit: Unit) -> Period {
   }
 }
 
+// The dates in a zone that a span has seconds in.
+pub fn Period.covering(span: Span, zone: Str) -> Period {
+  (first, last) = (calendar.date_at(span.start, zone), calendar.date_at(span.end - 1, zone))
+  Period { first, days: time.days_between(first, last) + 1 }
+}
+
 pub fn Period.last(self) -> Date { calendar.days_after(@first, @days - 1) }
 
 // One day that has work in it. `worked` and `billed` are in seconds.
-pub data Line { date: Date, jobs: Text, fragments: Int, worked: Int, billed: Int }
+pub data Line { date: Date, jobs: List<Text>, fragments: Int, worked: Int, billed: Int }
 pub Line is fields.Fields
 
 // `billed_by_fragment` is what a timer that rounds each entry would have billed.
@@ -54,10 +60,10 @@ pub fn Sheet.worked(self) -> Int { @lines.sum(line => line.worked) }
 
 pub fn Sheet.billed(self) -> Int { @lines.sum(line => line.billed) }
 
-fn describe_jobs(book: Book, day: BilledDay) -> Text {
+fn describe_jobs(book: Book, day: BilledDay) -> List<Text> {
   var seconds = Map<Work, Int>()
   for part in day.parts { seconds.get_or_insert(part.work, 0) += part.span.length() }
-  seconds.map((work, total) => "{words.label(book, work).title} ({words.length(total)})").join(", ")
+  seconds.map((work, total) => "{words.label(book, work).title} ({words.length(total)})")
 }
 
 pub fn Sheet.to_csv(self) -> Text {
@@ -65,7 +71,8 @@ pub fn Sheet.to_csv(self) -> Text {
   writer.write_row(["Client", "Date", "Time zone", "Jobs", "Worked", "Billed", "Billed hours"])
   for line in @lines {
     writer.write_row(
-      [@client.name, "{line.date}", @client.zone, line.jobs] + figures(line.worked, line.billed)
+      [@client.name, "{line.date}", @client.zone, line.jobs.join(", ")]
+        + figures(line.worked, line.billed)
     )
   }
 

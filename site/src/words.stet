@@ -18,6 +18,7 @@ pub fn length(seconds: Int) -> Text {
 expect [0, 59, 60, 3600, 93_605].map(length) == ["0m", "59s", "1m", "1h 00m", "26h 00m 05s"]
 
 pub fn difference(seconds: Int) -> Text {
+  if seconds == 0 { return "none" }
   if seconds < 0 { "−{length(-seconds)}" } else { "+{length(seconds)}" }
 }
 

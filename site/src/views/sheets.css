@@ -5,4 +5,5 @@ dt { color: var(--muted-foreground); font-size: 0.75rem; font-weight: 400 }
 dd { margin: 0; font-size: 1.2rem; font-weight: 600; white-space: nowrap }
 .billed { color: var(--tone-text) }
 
+.job { display: inline-block; font-size: 0.8125rem }
 .comparison { flex: 1; color: var(--muted-foreground) }

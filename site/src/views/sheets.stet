@@ -8,6 +8,7 @@ import ../calendar
 import ../timesheet { Line, Period, Sheet, Unit }
 import ../words
 import ../workday
+import ./pager { Pager }
 
 var unit = Unit.week
 
@@ -49,23 +50,14 @@ view PeriodBar() {
         <button aria-pressed={@unit == choice} on.click={@unit = choice}>{choice.title}</button>
       }
     </div>
-    <div class="bar">
-      <button
-        class="icon"
-        aria-label="Previous {@unit.name}"
-        on.click={@chosen = calendar.days_after(@period.first, -1)}
-      >
-        <Icon name={icons.chevron_left}/>
-      </button>
-      <button on.click={@chosen = none}>"This {@unit.name}"</button>
-      <button
-        class="icon"
-        aria-label="Next {@unit.name}"
-        on.click={@chosen = calendar.days_after(@period.last(), 1)}
-      >
-        <Icon name={icons.chevron_right}/>
-      </button>
-    </div>
+    <Pager
+      unit={@unit.name}
+      current="This {@unit.name}"
+      on.step={
+        @chosen = calendar.days_after(if value < 0 { @period.first } else { @period.last() }, value)
+      }
+      on.current={@chosen = none}
+    />
   </header>
 }
 
@@ -122,7 +114,12 @@ view Days(lines: List<Line>, label: Str) {
     view cell(line, field) {
       match field {
         "date" => "{words.day(line.date)}"
-        "jobs" => <span class="muted">{line.jobs}</span>
+        "jobs" => <span class="muted">
+          for i, job in line.jobs key i {
+            if i > 0 { ", " }
+            <span class="job">{job}</span>
+          }
+        </span>
         "fragments" => <span class="muted">"{line.fragments}"</span>
         "worked" => "{words.length(line.worked)}"
         "billed" => <strong class="billed">{words.length(line.billed)}</strong>

@@ -70,7 +70,9 @@ test "a sheet's total is the sum of its rounded days, on the page and in its CSV
 
 // Havana skips a midnight, the Azores repeat one, Santiago repeats the hour before one, and Lord
 // Howe moves by half an hour. The page asks the browser, and this test asks Stet's own tzdata.
+// The dates are in the past, since two copies of the zones can disagree about the future.
 test "a day on which the clocks change has its true length" {
+  set_time_limit(3m)
   (name, month, day, length) = each(
     ("America/New_York", 3, 8, "23h 00m"),
     ("Europe/London", 10, 25, "25h 00m"),

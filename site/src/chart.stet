@@ -1,0 +1,81 @@
+// Lays out one of the person's own days: the hours to show, and a lane for each client's calendar.
+import time { Date }
+import ./calendar
+import ./rules/billing
+import ./rules/book { Book, Client, ClientId }
+import ./rules/span { Second, Span }
+import ./rules/timeline { Entry }
+import ./timesheet { Line, Period, Sheet }
+
+const hour = 3600
+
+// `midnights` are the client's that fall in the window. `days` are the client's days that reach
+// into it, with all their work, even what's outside the window.
+pub data Lane {
+  key id: ClientId,
+  client: Client,
+  parts: List<Entry>,
+  midnights: List<Second>,
+  days: List<Line>,
+}
+
+// The whole hours of the day that cover all of its entries.
+pub fn window_for(entries: [Entry], day: Span) -> Span? {
+  first = max((try entries.first()).span.start, day.start) - day.start
+  last = (try entries.last()).span.end - day.start
+  Span.between(
+    day.start + first / hour * hour,
+    min(day.start + last.ceil_div(hour) * hour, day.end),
+  )
+}
+
+// How far across the window a time is, as a percentage.
+pub fn across(window: Span, second: Int) -> F64 {
+  F64(second.clamp(window.start, window.end) - window.start) * 100.0 / F64(window.length())
+}
+
+table tick_minutes(window_hours: Int) -> Int {
+  0..=1  => 15
+  2..=3  => 30
+  4..=7  => 60
+  8..=14 => 120
+  else   => 240
+}
+
+// The times to label along the window.
+pub fn ticks(window: Span) -> List<Second> {
+  step = tick_minutes(window.length() / hour) * 60
+  List.filled_by(window.length().ceil_div(step), i => window.start + i * step)
+}
+
+// A lane for each client that has work in the window.
+pub fn lanes(book: Book, entries: [Entry], window: Span, now: Second) -> List<Lane> {
+  var found = List<Lane>()
+  for id, client in book.clients {
+    parts = entries.filter(entry => book.client_of(entry.work) == id)
+    if parts.is_empty() { continue }
+    period = Period.covering(window, client.zone)
+    midnights = calendar.midnights(period.first, period.days, client.zone)
+    found.push(Lane {
+      id,
+      client,
+      parts,
+      midnights: midnights.filter(midnight => window.has(midnight)),
+      days: Sheet.of(book, id, period, now).lines,
+    })
+  }
+
+  found
+}
+
+// How many of the entry's seconds fall on each of its client's dates.
+pub fn split(book: Book, entry: Entry) -> List<(Date, Int)> {
+  client = book.clients[book.client_of(entry.work) else return []]
+  period = Period.covering(entry.span, client.zone)
+  days = billing.bill_days(
+    [entry],
+    calendar.midnights(period.first, period.days, client.zone),
+    client.rounding,
+  )
+  List.filled_by(days.size, i => (calendar.days_after(period.first, i), days[i].worked))
+}
