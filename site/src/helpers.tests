@@ -64,3 +64,9 @@ pub fn texts(tab: BrowserTab, selector: Str) -> List<Text> {
 
 // What's running and for how long, and then what's on hold, from the top down.
 pub fn clock_of(tab: BrowserTab) -> List<Text> { texts(tab, ".face h2, .elapsed, .pile strong") }
+
+// Each entry's job and length, as the log lists them.
+pub fn log_of(tab: BrowserTab) -> List<Text> {
+  (jobs, lengths) = (texts(tab, ".log .job strong"), texts(tab, ".log .length"))
+  List.filled_by(jobs.size, i => "{jobs[i]} {lengths[i]}")
+}

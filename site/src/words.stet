@@ -61,6 +61,8 @@ expect city("America/Argentina/Buenos_Aires") == "Buenos Aires" and city("UTC") 
 // What the page shows for a piece of work. `tone` is the class that colors it.
 pub data Label { title: Text, client: Text, tone: HtmlName }
 
+pub fn Label.in_full(self) -> Text { "{@title} · {@client}" }
+
 pub fn label(book: Book, work: Work) -> Label {
   :job(id) = work
     else return Label { title: "Interruption", client: "No client yet", tone: "tone-unnamed" }

@@ -7,6 +7,7 @@ import ../rules/billing
 import ../rules/span { Span }
 import ../words
 import ../workday
+import ./log { EntryLog }
 import ./pager { Pager }
 import ./ribbon { Ribbon }
 
@@ -41,6 +42,7 @@ pub view Day() {
   </header>
   if Span.between(@start, @end) is some(day) and chart.window_for(@entries, day) is some(window) {
     <Ribbon entries={@entries} window={window}/>
+    <EntryLog entries={@entries} date={@date}/>
   } else {
     <p class="empty panel">"Nothing is recorded on this day."</p>
   }

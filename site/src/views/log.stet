@@ -1,0 +1,89 @@
+// A day's entries, newest first.
+import fields
+import time { Date }
+import extra/data_table
+import widgets/menus
+import ../calendar
+import ../chart
+import ../rules/span { Second }
+import ../rules/timeline { Entry }
+import ../words
+import ../workday
+
+// What the table sorts by. `position` is the entry's place in the day's list.
+data Row { position: Int, start: Int, job: Text, length: Int }
+pub Row is fields.Fields
+
+pub view EntryLog(entries: List<Entry>, date: Date) {
+  live rows = List.filled_by(entries.size, position => Row {
+    position,
+    start: entries[position].span.start,
+    job: words.label(workday.book, entries[position].work).title,
+    length: entries[position].span.length(),
+  })
+
+  live columns = [
+    data_table.column("job", "Job", cell_class: "wrap"),
+    data_table.column("start", "Your time", width: 220),
+    data_table.column("length", "Length", width: 116),
+  ]
+  live log =
+    data_table.table(@rows, row => "{row.start}", @columns, default_sort: "-start", is_paged: false)
+
+  <section class="log panel">
+    <data_table.Table table={@log} label="Entries" class="in-pane">
+      view cell(row, field) {
+        entry = entries.get(row.position) else return
+        match field {
+          "job" => <JobCell entry={entry}/>
+          "start" => <span class="times">{times(entry, date)}</span>
+          else => <span class="length">{words.length(row.length)}</span>
+        }
+      }
+    </data_table.Table>
+  </section>
+}
+
+fn times(entry: Entry, date: Date) -> Text {
+  is_running = workday.book.tracker.running?.since == entry.span.start
+  "{time_on(date, entry.span.start)} – {if is_running { "now" } else { time_on(date, entry.span.end) }}"
+}
+
+// A time of day, with its weekday if that isn't the date's.
+fn time_on(date: Date, second: Second) -> Text {
+  actual = calendar.date_at(second, calendar.here)
+  if actual == date {
+    words.time_at(second)
+  } else {
+    "{words.weekday(actual)} {words.time_at(second)}"
+  }
+}
+
+view JobCell(entry: Entry) {
+  label = words.label(workday.book, entry.work)
+  parts = chart.split(workday.book, entry)
+    .map(((date, seconds)) => "{words.length(seconds)} on {words.weekday(date)}")
+
+  <div class="job {label.tone}" style.padding-inline-start="{min(entry.depth, 4)}rem">
+    <strong><span class="dot"></span>{label.title}</strong>
+    if entry.work is :unnamed(number) {
+      <JobMenu interruption={number}/>
+    } else {
+      <span class="muted">{label.client}</span>
+    }
+    if parts.size > 1 {
+      <small class="parts">"Split at their midnight: {parts.join(" + ")}"</small>
+    }
+  </div>
+}
+
+view JobMenu(interruption: Int) {
+  <menus.Menu class="small ask">
+    view label() { "Who was it for?" }
+    for job in workday.book.active_jobs() {
+      <menus.MenuItem on.click={workday.name(interruption, job)}>
+        {words.label(workday.book, :job(job)).in_full()}
+      </menus.MenuItem>
+    }
+  </menus.Menu>
+}
