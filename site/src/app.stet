@@ -1,11 +1,14 @@
 // A one-tap client timer that remembers nested interruptions, and bills each client by its own
 // days.
+import icons { Icon }
 import widgets/tabs
 import widgets/tooltips
 import ./views/clock { ClockCard }
 import ./views/day { Day }
 import ./views/job_board { JobBoard }
+import ./views/keys
 import ./views/sheets { Sheets }
+import ./workday
 
 table Screen | title: Str {
   day        | "Your day"
@@ -15,10 +18,8 @@ table Screen | title: Str {
 view Page() {
   var screen = Screen.day
 
-  <div class="app">
-    <header class="top">
-      <h1><img src="/icon.svg" alt="" width="26" height="26"/>"Interrupted Workday Clock"</h1>
-    </header>
+  <div class="app" on.keydown={keys.press(event)}>
+    <TopBar/>
     <main>
       <div class="controls"><ClockCard/><JobBoard/></div>
       <div class="screens">
@@ -39,6 +40,38 @@ view Page() {
         </tabs.Panel>
       </div>
     </main>
+    <keys.Help/>
     <tooltips.Tooltips/>
   </div>
+}
+
+view TopBar() {
+  <header class="top">
+    <h1><img src="/icon.svg" alt="" width="26" height="26"/>"Interrupted Workday Clock"</h1>
+    <button
+      class="ghost"
+      aria-label="Undo"
+      disabled={not workday.can_undo}
+      on.click={workday.undo_change()}
+    >
+      <Icon name={icons.undo_2}/><span class="wide-only">"Undo"</span>
+    </button>
+    <button
+      class="ghost icon"
+      aria-label="Redo"
+      data-tip="Redo"
+      disabled={not workday.can_redo}
+      on.click={workday.redo_change()}
+    >
+      <Icon name={icons.redo_2}/>
+    </button>
+    <button
+      class="ghost icon wide-only"
+      aria-label="Keyboard shortcuts"
+      data-tip="Keyboard shortcuts"
+      on.click={keys.show_help()}
+    >
+      <Icon name={icons.keyboard}/>
+    </button>
+  </header>
 }

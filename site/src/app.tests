@@ -1,5 +1,5 @@
 import test_tabs { open_tab, wait }
-import ./helpers { clock_of, open_saved, open_with, texts, two_clients }
+import ./helpers { clock_of, log_of, open_saved, open_with, texts, two_clients }
 
 with test_tabs
 
@@ -48,4 +48,40 @@ test "the clock outlasts a reload, and two tabs share it" {
   tab.reload()
   expect clock_of(tab) == ["Shop", "0:01:05", "Portal"] and clock_of(other) == clock_of(tab)
   expect tab.title() == "0:01:05 · Shop"
+}
+
+test "Undo takes back a wrong tap, as if the first job had never stopped" {
+  tab = open_with(two_clients())
+  expect tab.is_disabled("Undo")
+  tab.click("Portal")
+  wait(3s)
+  tab.click("Shop")
+  wait(2s)
+  tab.click("Shop")
+  tab.click("Undo")
+  expect log_of(tab) == ["Portal 5s"]
+  tab.click("Redo")
+  expect log_of(tab) == ["Shop 2s", "Portal 3s"]
+}
+
+test "Undo can't erase what another tab has done" {
+  tab = open_with(two_clients())
+  tab.click("Portal")
+  expect tab.is_enabled("Undo")
+  open_tab("/").click("Shop")
+  expect tab.is_disabled("Undo")
+}
+
+test "the keys follow the board's order, and one that's held down counts once" {
+  tab = open_with(two_clients())
+  tab.press("2")
+  tab.key_down("i")
+  tab.key_repeat("i")
+  tab.key_up("i")
+  tab.press("3")
+  expect clock_of(tab) == ["Shop", "0:00:00", "Support"]
+  tab.press("b")
+  expect clock_of(tab) == ["Support", "0:00:00"]
+  tab.press("?")
+  expect tab.is_visible("Shop · Kiwi")
 }

@@ -1,5 +1,6 @@
 // The page's state: the saved book and the time. Every change to the book goes through `change`.
 import storage
+import extra/undo { History }
 import ./calendar
 import ./rules/book { Book }
 import ./rules/saved { Saved }
@@ -12,10 +13,21 @@ pub var now = calendar.second_of(Clock.now())
 
 var first_visit = Saved.of(sample.book_at(calendar.second_of(Clock.now())))
 
-// This area is the one that keeps the latest save when the power goes.
-live slot = storage.slot("workday", @first_visit, from_text: saved.parse, area: :unsent)
+var history = History<Saved>.new(max_steps: 50)
+
+// This area is the one that keeps the latest save when the power goes. The history is dropped when
+// another tab saves, or Undo would erase that tab's work.
+live slot = storage.slot(
+  "workday",
+  @first_visit,
+  from_text: saved.parse,
+  area: :unsent,
+  on.outside_change: @history.clear(),
+)
 
 pub live book = @slot.value.book() else panic("the slot only holds books that keep the rules")
+pub live can_undo = @history.can_undo()
+pub live can_redo = @history.can_redo()
 pub live today = calendar.date_at(@now, calendar.here)
 
 task keep_time {
@@ -31,7 +43,21 @@ pub fn change<E>(make_change: fn(edit Book, Second) fails E) fails E {
   @slot.read_again()
   var changed = copy @book
   make_change(edit changed, @now)
-  if changed != @book { @slot.set(Saved.of(changed)) }
+  if changed == @book { return }
+  @history.record(@slot.value)
+  @slot.set(Saved.of(changed))
+}
+
+pub fn undo_change() {
+  @slot.read_again()
+  var value = copy @slot.value
+  if @history.undo(edit value) { @slot.set(value) }
+}
+
+pub fn redo_change() {
+  @slot.read_again()
+  var value = copy @slot.value
+  if @history.redo(edit value) { @slot.set(value) }
 }
 
 pub fn tap(which: Tap) { change((it, at) => it.tracker.tap(which, at)) }
