@@ -7,6 +7,7 @@ import ./views/clock { ClockCard }
 import ./views/day { Day }
 import ./views/job_board { JobBoard }
 import ./views/keys
+import ./views/late_tap { LateTapButton }
 import ./views/sheets { Sheets }
 import ./workday
 
@@ -21,7 +22,7 @@ view Page() {
   <div class="app" on.keydown={keys.press(event)}>
     <TopBar/>
     <main>
-      <div class="controls"><ClockCard/><JobBoard/></div>
+      <div class="controls"><ClockCard/><LateTapButton/><JobBoard/></div>
       <div class="screens">
         <tabs.Tabs
           id="screens"

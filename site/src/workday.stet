@@ -3,6 +3,7 @@ import storage
 import extra/undo { History }
 import ./calendar
 import ./rules/book { Book }
+import ./rules/correction { Correction }
 import ./rules/saved { Saved }
 import ./rules/span { Second }
 import ./rules/timeline { JobId }
@@ -61,6 +62,8 @@ pub fn redo_change() {
 }
 
 pub fn tap(which: Tap) { change((it, at) => it.tracker.tap(which, at)) }
+
+pub fn correct(wanted: Correction) { change((it, at) => wanted.apply(edit it.tracker, at)) }
 
 pub fn name(interruption: Int, job: JobId) { change((it, _) => it.tracker.name(interruption, job)) }
 

@@ -1,0 +1,79 @@
+// The dialog that every correction is made in. It shows who would gain and lose time first.
+import widgets/dialog
+import ../rules/correction { Correction }
+import ../rules/timeline { Work }
+import ../rules/tracker { Refusal }
+import ../words
+import ../workday
+
+// What a form's fields come to: a correction, or the reason that they don't make one.
+pub type Proposal = ready(Correction) | wrong(Text)
+
+type Preview = effects(List<(Work, Int)>) | problem(Text)
+
+pub table explain(refusal: Refusal) -> Str {
+  :in_the_future   => "That time hasn't come yet."
+  :clock_is_behind => "This device's clock is behind the latest entry. Put one of them right first."
+  :entry_changed   => "This entry has been changed in another tab. Close this, and open it again."
+}
+
+fn preview_of(proposal: Proposal) -> Preview {
+  match proposal {
+    :wrong(reason) => :problem(reason)
+    :ready(wanted) => Preview.effects(
+      wanted.effects(workday.book.tracker, workday.now)
+    ) catch refusal {
+      :problem(explain(refusal))
+    }
+  }
+}
+
+// `children` are the fields, and `buttons` go at the start of the footer.
+pub view CorrectionForm(
+  title: Str,
+  proposal: Proposal,
+  on.close,
+  children: view(),
+  buttons: view(),
+) {
+  live preview = preview_of(proposal)
+
+  fn submit() {
+    :ready(wanted) = proposal else return
+
+    // The dialog stays open after a refusal, and its preview gives the reason.
+    workday.correct(wanted) catch _ { return }
+    on.close()
+  }
+
+  <dialog.AlertDialog aria-label={title} on.close={on.close()}>
+    <form on.submit={submit()}>
+      <h2>{title}</h2>
+      children()
+      <div class="preview">
+        match @preview {
+          :problem(reason) => <p class="danger" role="alert">{reason}</p>
+          :effects(effects) => <Effects effects={effects}/>
+        }
+      </div>
+      <footer>
+        buttons()
+        <button type="button" on.click={on.close()}>"Cancel"</button>
+        <button class="primary" disabled={@preview is :problem(_)}>"Save"</button>
+      </footer>
+    </form>
+  </dialog.AlertDialog>
+}
+
+view Effects(effects: List<(Work, Int)>) {
+  <p class="muted">
+    if effects.is_empty() { "No job's total changes." } else { "What this changes" }
+  </p>
+  for i, (work, gain) in effects key i {
+    label = words.label(workday.book, work)
+    <p class="effect {label.tone}">
+      <span><span class="dot"></span>"{label.in_full()} "</span>
+      <strong>{words.difference(gain)}</strong>
+    </p>
+  }
+}
