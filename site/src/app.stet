@@ -5,6 +5,7 @@ import widgets/tabs
 import widgets/tooltips
 import ./views/clock { ClockCard }
 import ./views/day { Day }
+import ./views/entry_form { EntryDialog }
 import ./views/job_board { JobBoard }
 import ./views/keys
 import ./views/late_tap { LateTapButton }
@@ -41,6 +42,7 @@ view Page() {
         </tabs.Panel>
       </div>
     </main>
+    <EntryDialog/>
     <keys.Help/>
     <tooltips.Tooltips/>
   </div>

@@ -1,5 +1,5 @@
 // A correction as a value, so that the page can show what it would do before making it.
-import ./span { Second }
+import ./span { Second, Span }
 import ./timeline { Entry, Work }
 import ./tracker { Running, Tap, Tracker }
 
@@ -7,6 +7,7 @@ pub type Correction =
   | tap_late(tap: Tap, at: Second)
   | tap_late_and_return(tap: Tap, at: Second)
   | add(Entry)
+  | erase(Span)
   | replace(was: Entry, corrected: Entry)
   | remove(Entry)
   | replace_running(was: Running, corrected: Running)
@@ -16,6 +17,7 @@ pub fn Correction.apply(self, edit clock: Tracker, now: Second) {
     :tap_late(tap, at) => clock.tap_late(tap, at, now)
     :tap_late_and_return(tap, at) => clock.tap_late_and_return(tap, at, now)
     :add(entry) => clock.add_entry(entry, now)
+    :erase(span) => clock.erase(span, now)
     :replace(was, corrected) => clock.replace_entry(was, corrected, now)
     :remove(entry) => clock.remove_entry(entry)
     :replace_running(was, corrected) => clock.replace_running(was, corrected, now)

@@ -171,16 +171,32 @@ pub fn Tracker.add_entry(edit self, entry: Entry, now: Second) {
     }
   }
 
-  if entry.span.end > now { fail Refusal.in_the_future }
+  @erase(entry.span, now)
+  @timeline.put(entry)
+}
 
-  // The running work is recorded as far as the entry reaches, and can then be trimmed like the
-  // rest.
-  if @open_entry(entry.span.end) is some(so_far) {
+// Leaves the span to nobody.
+pub fn Tracker.erase(edit self, span: Span, now: Second) {
+  claim succeeds == (span.end <= now)
+  claim if fails { identical(self, old self) }
+  claim if succeeds {
+    every second: Int {
+      every work: Work {
+        @counts(second, work, now)
+          == ((old self).counts(second, work, now) and not span.has(second))
+      }
+    }
+  }
+
+  if span.end > now { fail Refusal.in_the_future }
+
+  // The running work is recorded as far as the span reaches, and can then be trimmed like the rest.
+  if @open_entry(span.end) is some(so_far) {
     @running = Running { work: so_far.work, since: so_far.span.end }
     @timeline.append(so_far)
   }
 
-  @timeline.put(entry)
+  @timeline.erase(span)
 }
 
 pub fn Tracker.remove_entry(edit self, entry: Entry) {

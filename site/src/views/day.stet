@@ -1,4 +1,5 @@
 // One of the person's own days, from their midnight to the next.
+import icons { Icon }
 import locale
 import time { Date }
 import ../calendar
@@ -7,6 +8,7 @@ import ../rules/billing
 import ../rules/span { Span }
 import ../words
 import ../workday
+import ./entry_form
 import ./log { EntryLog }
 import ./pager { Pager }
 import ./ribbon { Ribbon }
@@ -33,6 +35,9 @@ pub view Day() {
         "{words.length(@worked)} worked, in {@entries.size.with_noun("fragment", "fragments")}"
       </p>
     </hgroup>
+    <button disabled={@date > workday.today} on.click={entry_form.add_on(@date)}>
+      <Icon name={icons.plus}/>"Add entry"
+    </button>
     <Pager
       unit="day"
       current="Today"

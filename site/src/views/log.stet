@@ -1,5 +1,6 @@
 // A day's entries, newest first.
 import fields
+import icons { Icon }
 import time { Date }
 import extra/data_table
 import widgets/menus
@@ -9,6 +10,7 @@ import ../rules/span { Second }
 import ../rules/timeline { Entry }
 import ../words
 import ../workday
+import ./entry_form
 
 // What the table sorts by. `position` is the entry's place in the day's list.
 data Row { position: Int, start: Int, job: Text, length: Int }
@@ -26,6 +28,7 @@ pub view EntryLog(entries: List<Entry>, date: Date) {
     data_table.column("job", "Job", cell_class: "wrap"),
     data_table.column("start", "Your time", width: 220),
     data_table.column("length", "Length", width: 116),
+    data_table.actions_column("Correct"),
   ]
   live log =
     data_table.table(@rows, row => "{row.start}", @columns, default_sort: "-start", is_paged: false)
@@ -37,7 +40,8 @@ pub view EntryLog(entries: List<Entry>, date: Date) {
         match field {
           "job" => <JobCell entry={entry}/>
           "start" => <span class="times">{times(entry, date)}</span>
-          else => <span class="length">{words.length(row.length)}</span>
+          "length" => <span class="length">{words.length(row.length)}</span>
+          else => <EditButton entry={entry} job={row.job}/>
         }
       }
     </data_table.Table>
@@ -75,6 +79,16 @@ view JobCell(entry: Entry) {
       <small class="parts">"Split at their midnight: {parts.join(" + ")}"</small>
     }
   </div>
+}
+
+view EditButton(entry: Entry, job: Str) {
+  <button
+    class="ghost icon small"
+    aria-label="Correct {job} from {words.time_at(entry.span.start)}"
+    on.click={entry_form.correct(entry)}
+  >
+    <Icon name={icons.pencil}/>
+  </button>
 }
 
 view JobMenu(interruption: Int) {

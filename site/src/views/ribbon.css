@@ -10,7 +10,10 @@
   border-radius: 5px;
   background: var(--tone);
   color: var(--on-tone);
+  cursor: pointer;
 }
+
+.block:hover { filter: brightness(1.15) }
 
 .block span {
   display: block;

@@ -5,6 +5,7 @@ import ../rules/span { Span }
 import ../rules/timeline { Entry }
 import ../words
 import ../workday
+import ./entry_form
 
 // Deeper interruptions share the top row, so that the picture stays a sensible height.
 const top_level = 4
@@ -42,6 +43,7 @@ view Block(entry: Entry, window: Span) {
   <Stretch span={entry.span} window={window} class="column {label.tone}">
     <div
       class="block"
+      on.click={entry_form.correct(entry)}
       data-tip="{label.title} · {label.client}, from {words.time_at(entry.span.start)}"
     >
       <span>{label.title}</span>
