@@ -3,6 +3,8 @@
 import icons { Icon }
 import widgets/tabs
 import widgets/tooltips
+import ./views/client_form { ClientDialog }
+import ./views/clients { Clients }
 import ./views/clock { ClockCard }
 import ./views/day { Day }
 import ./views/entry_form { EntryDialog }
@@ -15,6 +17,7 @@ import ./workday
 table Screen | title: Str {
   day        | "Your day"
   sheets     | "Time sheets"
+  clients    | "Clients"
 }
 
 view Page() {
@@ -38,10 +41,12 @@ view Page() {
           match @screen {
             :day => <Day/>
             :sheets => <Sheets/>
+            :clients => <Clients/>
           }
         </tabs.Panel>
       </div>
     </main>
+    <ClientDialog/>
     <EntryDialog/>
     <keys.Help/>
     <tooltips.Tooltips/>

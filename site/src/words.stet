@@ -2,7 +2,7 @@
 import locale
 import time { Date }
 import ./calendar
-import ./rules/book { Book }
+import ./rules/book { Book, Client }
 import ./rules/rounding { Rounding }
 import ./rules/span { Second }
 import ./rules/timeline { Work }
@@ -46,7 +46,11 @@ pub fn day(date: Date) -> Text {
   "{weekday(date)}, {locale.date(date, style: :month_and_day)}"
 }
 
-pub fn rule(rounding: Rounding) -> Text {
+pub fn terms(client: Client) -> Text {
+  "Days in {city(client.zone)}, each rounded {rule(client.rounding)}"
+}
+
+fn rule(rounding: Rounding) -> Text {
   match rounding.direction {
     :up => "up to {rounding.minutes} min"
     :nearest => "to the nearest {rounding.minutes} min"

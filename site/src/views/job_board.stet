@@ -4,6 +4,7 @@ import ../rules/book { Client, ClientId }
 import ../rules/timeline { JobId, Work }
 import ../words
 import ../workday
+import ./client_form
 
 live jobs = workday.book.active_jobs()
 live is_asking = workday.book.tracker.running?.work is some(:unnamed(_))
@@ -11,7 +12,9 @@ live is_asking = workday.book.tracker.running?.work is some(:unnamed(_))
 pub view JobBoard() {
   <section class="board panel" class.asking={@is_asking} aria-label="Jobs">
     <p class="prompt">
-      if @is_asking {
+      if @jobs.is_empty() {
+        "Add a client, and its jobs appear here to tap."
+      } else if @is_asking {
         "Who is it for? Tap a job now, or sort it out later."
       } else {
         "Tap a job to switch to it."
@@ -19,6 +22,9 @@ pub view JobBoard() {
     </p>
     for id, client in workday.book.clients key id {
       if not client.is_archived { <ClientJobs id={id} client={client}/> }
+    }
+    if @jobs.is_empty() {
+      <button class="primary" on.click={client_form.add()}>"Add a client"</button>
     }
   </section>
 }

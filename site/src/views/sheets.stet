@@ -74,9 +74,7 @@ view ClientSheet(sheet: Sheet) {
     <header class="bar">
       <hgroup>
         <h3><span class="dot"></span>{sheet.client.name}</h3>
-        <p>
-          "Days in {words.city(sheet.client.zone)}, each rounded {words.rule(sheet.client.rounding)}"
-        </p>
+        <p>{words.terms(sheet.client)}</p>
       </hgroup>
       <dl class="totals">
         <div><dt>"Worked"</dt><dd>{words.length(sheet.worked())}</dd></div>

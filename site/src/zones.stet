@@ -1,0 +1,32 @@
+// Finding a time zone from what someone has typed.
+import locale
+import text_search
+import tzdata
+import ./calendar
+import ./words
+
+// This is worked out at build time. It leaves out names such as EST and Etc/GMT+5, which look like
+// what people mean but have no summer time, or the opposite sign.
+const names: List<Text> =
+  tzdata.names().filter(name => name == "UTC" or (name.has('/') and not name.starts_with("Etc/")))
+
+pub fn is_known(zone: Str) -> Bool {
+  zone != calendar.here and locale.utc_offset(calendar.moment_of(0), zone: zone) is not none
+}
+
+pub fn suggestions(typed: Str) -> List<Text> {
+  var found = names.filter(name => plain(name).contains(plain(typed)))
+  found.sort_by(name => not plain(words.city(name)).starts_with(plain(typed)))
+  found.truncate(8)
+  found.filter(name => is_known(name))
+}
+
+// The zone whose whole name, or whole city, is what was typed.
+pub fn find(typed: Str) -> Text? {
+  wanted = plain(typed)
+  names.first_where(
+    name => (plain(name) == wanted or plain(words.city(name)) == wanted) and is_known(name)
+  )
+}
+
+fn plain(text: Str) -> Text { text_search.fold(text.trim().replace("_", " ")) }
