@@ -60,3 +60,16 @@ body { background: none }
 .bar > :is(h2, h3, hgroup) { flex: 1 1 auto; margin: 0; overflow-wrap: anywhere }
 .bar h2 { font-size: 1.25rem }
 .bar h3 { margin: 0; font-size: 1rem }
+
+/* A message across the page, with its buttons at the end. */
+.notice {
+  display: flex;
+  flex-wrap: wrap;
+  align-items: center;
+  gap: 0.5rem;
+  padding: 0.5rem 0.625rem 0.5rem 1rem;
+  border: 1px dashed var(--input);
+  border-radius: 14px;
+}
+
+.notice p { flex: 1 1 12rem; margin: 0 }

@@ -1,8 +1,11 @@
 // A one-tap client timer that remembers nested interruptions, and bills each client by its own
 // days.
 import icons { Icon }
+import widgets/dialog
 import widgets/tabs
+import widgets/toasts
 import widgets/tooltips
+import ./views/backup { BackupMenu }
 import ./views/client_form { ClientDialog }
 import ./views/clients { Clients }
 import ./views/clock { ClockCard }
@@ -11,6 +14,7 @@ import ./views/entry_form { EntryDialog }
 import ./views/job_board { JobBoard }
 import ./views/keys
 import ./views/late_tap { LateTapButton }
+import ./views/notices { Notices }
 import ./views/sheets { Sheets }
 import ./workday
 
@@ -25,6 +29,7 @@ view Page() {
 
   <div class="app" on.keydown={keys.press(event)}>
     <TopBar/>
+    <Notices/>
     <main>
       <div class="controls"><ClockCard/><LateTapButton/><JobBoard/></div>
       <div class="screens">
@@ -49,6 +54,8 @@ view Page() {
     <ClientDialog/>
     <EntryDialog/>
     <keys.Help/>
+    <dialog.ConfirmDialog/>
+    <toasts.ToastList/>
     <tooltips.Tooltips/>
   </div>
 }
@@ -81,5 +88,6 @@ view TopBar() {
     >
       <Icon name={icons.keyboard}/>
     </button>
+    <BackupMenu/>
   </header>
 }

@@ -27,6 +27,7 @@ live slot = storage.slot(
 )
 
 pub live book = @slot.value.book() else panic("the slot only holds books that keep the rules")
+pub live is_unreadable = @slot.is_unreadable
 pub live can_undo = @history.can_undo()
 pub live can_redo = @history.can_redo()
 pub live today = calendar.date_at(@now, calendar.here)
