@@ -5,6 +5,7 @@ import widgets/dialog
 import widgets/tabs
 import widgets/toasts
 import widgets/tooltips
+import ./views/absence { AbsenceNotice }
 import ./views/backup { BackupMenu }
 import ./views/client_form { ClientDialog }
 import ./views/clients { Clients }
@@ -30,6 +31,7 @@ view Page() {
   <div class="app" on.keydown={keys.press(event)}>
     <TopBar/>
     <Notices/>
+    <AbsenceNotice/>
     <main>
       <div class="controls"><ClockCard/><LateTapButton/><JobBoard/></div>
       <div class="screens">

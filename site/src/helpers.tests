@@ -31,11 +31,15 @@ pub fn two_clients() -> Book {
   book
 }
 
-// Opens the page in Lviv, with this text saved.
-pub fn open_saved(text: Str?) -> BrowserTab {
+pub fn open_in_lviv() -> BrowserTab {
   tab = open_blank_tab()
   tab.set_time_zone("Europe/Kyiv")
   tab.visit("/")
+  tab
+}
+
+pub fn open_saved(text: Str?) -> BrowserTab {
+  tab = open_in_lviv()
   tab.store(:unsent, "workday", text)
   tab
 }

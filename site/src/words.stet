@@ -40,6 +40,12 @@ pub fn time_at(second: Second, zone: Str = calendar.here) -> Text {
   locale.moment_time(calendar.moment_of(second), zone: zone)
 }
 
+// A time of day, with its weekday if that isn't the date's.
+pub fn time_on(date: Date, second: Second) -> Text {
+  actual = calendar.date_at(second, calendar.here)
+  if actual == date { time_at(second) } else { "{weekday(actual)} {time_at(second)}" }
+}
+
 pub fn weekday(date: Date) -> Text { locale.date(date, style: :short_weekday) }
 
 pub fn day(date: Date) -> Text {

@@ -4,9 +4,7 @@ import icons { Icon }
 import time { Date }
 import extra/data_table
 import widgets/menus
-import ../calendar
 import ../chart
-import ../rules/span { Second }
 import ../rules/timeline { Entry }
 import ../words
 import ../workday
@@ -50,17 +48,7 @@ pub view EntryLog(entries: List<Entry>, date: Date) {
 
 fn times(entry: Entry, date: Date) -> Text {
   is_running = workday.book.tracker.running?.since == entry.span.start
-  "{time_on(date, entry.span.start)} – {if is_running { "now" } else { time_on(date, entry.span.end) }}"
-}
-
-// A time of day, with its weekday if that isn't the date's.
-fn time_on(date: Date, second: Second) -> Text {
-  actual = calendar.date_at(second, calendar.here)
-  if actual == date {
-    words.time_at(second)
-  } else {
-    "{words.weekday(actual)} {words.time_at(second)}"
-  }
+  "{words.time_on(date, entry.span.start)} – {if is_running { "now" } else { words.time_on(date, entry.span.end) }}"
 }
 
 view JobCell(entry: Entry) {

@@ -1,0 +1,1 @@
+.absence { border: 1px solid var(--amber); background: var(--warning-soft) }

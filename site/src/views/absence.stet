@@ -1,0 +1,52 @@
+// After a power cut, the page knows when it was last awake, and offers to take that time out.
+import icons { Icon }
+import storage
+import ../rules/billing
+import ../rules/presence { Presence }
+import ../rules/span { Span }
+import ../words
+import ../workday
+
+live record = storage.slot("presence", Presence {}, shows_notice: false)
+live is_running = workday.book.tracker.running is not none and not workday.book.is_sample
+live quarter_minute = workday.now / 15
+
+task check_in {
+  restart on @quarter_minute, @is_running
+
+  (now, is_counting) = (workday.now, @is_running)
+  @record.change(it => it.check_in(now, is_counting))
+}
+
+fn counted_in(absence: Span) -> Int {
+  entries = workday.book.tracker.entries_touching(absence.start, absence.end, workday.now)
+  billing.total(billing.parts_between(entries, absence.start, absence.end))
+}
+
+fn dismiss(absence: Span) {
+  @record.change(it => it.absences.retain(other => other != absence))
+}
+
+fn remove(absence: Span) {
+  workday.correct(:erase(absence))
+  dismiss(absence)
+}
+
+pub view AbsenceNotice() {
+  absence = @record.value.absences.last_where(it => it.end <= workday.now and counted_in(it) > 0)
+    else return
+  (from, to) =
+    (words.time_on(workday.today, absence.start), words.time_on(workday.today, absence.end))
+
+  <div class="notice absence" role="status">
+    <Icon name={icons.zap_off}/>
+    <p>
+      <strong>"A power cut? "</strong>
+      "This page was closed or asleep from {from} to {to}, and the clock kept counting."
+    </p>
+    <button class="primary small" on.click={remove(absence)}>
+      "Remove {words.length(counted_in(absence))}"
+    </button>
+    <button class="small" on.click={dismiss(absence)}>"I was working"</button>
+  </div>
+}

@@ -1,0 +1,27 @@
+import test_tabs { BrowserTab, css, wait }
+import ../helpers { after_taps, at, log_of, open_in_lviv, open_with, portal, texts }
+
+with test_tabs
+
+fn back_after(time: Duration) -> BrowserTab {
+  open_with(after_taps([(at(10, 0), portal)])).close()
+  wait(time)
+  open_in_lviv()
+}
+
+test "the time that the page was off can be removed with one tap" {
+  tab = back_after(23m)
+  expect texts(tab, ".absence p") == [
+    "A power cut? This page was closed or asleep from 11:00 AM to 11:23 AM, and the clock kept counting.",
+  ]
+  wait(4s)
+  tab.click("Remove 23m")
+  expect log_of(tab) == ["Portal 4s", "Portal 1h 00m"] and tab.count(css(".absence")) == 0
+}
+
+test "the question outlasts a reload, and the time can be kept" {
+  tab = back_after(23m)
+  tab.reload()
+  tab.click("I was working")
+  expect log_of(tab) == ["Portal 1h 23m"] and tab.count(css(".absence")) == 0
+}
