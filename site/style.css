@@ -25,8 +25,14 @@ body { background: none }
 
 [class*="tone-"] {
   --on-tone: white;
-  --tone-soft: color-mix(in oklab, var(--tone) 12%, var(--card));
-  --tone-text: color-mix(in oklab, var(--tone) 62%, var(--foreground));
+  --tone-soft: light-dark(
+    color-mix(in oklab, var(--tone) 12%, var(--card)),
+    color-mix(in oklab, var(--tone) 22%, var(--card))
+  );
+  --tone-text: light-dark(
+    color-mix(in oklab, var(--tone) 78%, black),
+    color-mix(in oklab, var(--tone) 45%, white)
+  );
 }
 
 .tone-unnamed {
@@ -46,8 +52,6 @@ body { background: none }
 }
 
 .panel {
-  --background: var(--card);
-
   min-width: 0;
   padding: 1rem 1.125rem;
   border: 1px solid var(--border);
@@ -55,9 +59,13 @@ body { background: none }
   background: var(--card);
 }
 
+.panel tr { --row-background: var(--card) }
+.panel thead th { background: var(--card) }
+.panel.empty { padding-block: 3.5rem }
+
 /* The row at the top of a screen or a panel, with its heading and then its buttons. */
 .bar { display: flex; flex-wrap: wrap; align-items: center; gap: 0.5rem }
-.bar > :is(h2, h3, hgroup) { flex: 1 1 auto; margin: 0; overflow-wrap: anywhere }
+.bar > :is(h2, h3, hgroup) { flex: 1 1 17rem; margin: 0; overflow-wrap: anywhere }
 .bar h2 { font-size: 1.25rem }
 .bar h3 { margin: 0; font-size: 1rem }
 

@@ -16,4 +16,20 @@ main { display: grid; grid-template-columns: minmax(0, 1fr); align-items: start;
 
 @media (min-width: 64rem) {
   main { grid-template-columns: 24rem minmax(0, 1fr) }
+
+  /* Interrupt stays in reach however far a time sheet is scrolled. The padding is room for shadows. */
+  .controls {
+    position: sticky;
+    top: 0;
+    max-height: 100dvh;
+    margin: -0.5rem;
+    padding: 0.5rem;
+    overflow-y: auto;
+    scrollbar-width: thin;
+  }
+}
+
+@media print {
+  main { display: block }
+  .top, .controls { display: none }
 }

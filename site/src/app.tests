@@ -1,5 +1,7 @@
-import test_tabs { open_tab, wait }
-import ./helpers { clock_of, log_of, open_saved, open_with, texts, two_clients }
+import test_tabs { css, open_tab, wait }
+import ./helpers {
+  after_taps, at, clock_of, log_of, open_saved, open_with, portal, texts, two_clients,
+}
 
 with test_tabs
 
@@ -84,4 +86,16 @@ test "the keys follow the board's order, and one that's held down counts once" {
   expect clock_of(tab) == ["Support", "0:00:00"]
   tab.press("?")
   expect tab.is_visible("Shop · Kiwi")
+}
+
+test "every screen fits a small phone, even with long names" {
+  var book = after_taps([(at(0, 10, second: 7), portal)])
+  book.clients[0].name = "Hudson".repeat(12)
+  book.jobs[0].name = "Portal".repeat(12)
+  tab = open_with(book)
+  tab.resize(340, 700)
+  for name in ["Your day", "Time sheets", "Clients"] {
+    tab.click(name)
+    expect not tab.overflows_horizontally(css("html"))
+  }
 }

@@ -58,9 +58,9 @@ pub fn terms(client: Client) -> Text {
 
 fn rule(rounding: Rounding) -> Text {
   match rounding.direction {
-    :up => "up to {rounding.minutes} min"
+    :up => "up in steps of {rounding.minutes} min"
     :nearest => "to the nearest {rounding.minutes} min"
-    :down => "down to {rounding.minutes} min"
+    :down => "down in steps of {rounding.minutes} min"
   }
 }
 

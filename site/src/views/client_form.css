@@ -1,5 +1,6 @@
 .field { display: grid; gap: 0.375rem }
 .field > span, .colors > span { font-weight: 500 }
+.field > * { margin-block: 0 }
 small { color: var(--muted-foreground) }
 
 .pair { display: grid; grid-template-columns: repeat(2, minmax(0, 1fr)); align-items: end; gap: 0.375rem 0.75rem }

@@ -35,7 +35,7 @@ test "a new zone and rule bill the same work again" {
   tab.type("Increment in minutes", "5")
   tab.click("Save")
   expect texts(tab, ".client-card p")[..2]
-    == ["Days in Lisbon, each rounded down to 5 min", "Portal · Support"]
+    == ["Days in Lisbon, each rounded down in steps of 5 min", "Portal · Support"]
   tab.click("Your day")
   expect texts(tab, ".their-day") == ["Mon 39m worked, 35m billed"]
 }

@@ -49,6 +49,10 @@ pub view Day() {
     <Ribbon entries={@entries} window={window}/>
     <EntryLog entries={@entries} date={@date}/>
   } else {
-    <p class="empty panel">"Nothing is recorded on this day."</p>
+    <div class="empty panel">
+      <Icon name={icons.layers}/>
+      <h3>"Nothing is recorded on this day."</h3>
+      <p>"Tap a job to start it, Interrupt when a call comes, and Back when it's over."</p>
+    </div>
   }
 }

@@ -16,6 +16,8 @@ pub view JobBoard() {
         "Add a client, and its jobs appear here to tap."
       } else if @is_asking {
         "Who is it for? Tap a job now, or sort it out later."
+      } else if workday.book.tracker.running is none {
+        "What are you working on?"
       } else {
         "Tap a job to switch to it."
       }

@@ -1,5 +1,7 @@
 .ribbon { margin: 0 }
 
+figcaption { margin: 0 0 0.625rem; color: var(--muted-foreground); font-size: 0.8125rem }
+
 .levels { position: relative }
 .column { position: absolute; bottom: 0; min-width: 3px; padding-right: 1px }
 

@@ -15,7 +15,10 @@ const level_rem = 2.0
 pub view Ribbon(entries: List<Entry>, window: Span) {
   live levels = min(entries.map(entry => entry.depth).max() else 0, top_level) + 1
 
-  <figure class="ribbon panel" aria-label="The day, hour by hour">
+  <figure class="ribbon panel">
+    <figcaption>
+      "Interruptions sit above what they put on hold. Tap a block to correct it."
+    </figcaption>
     <div class="levels" style.height="{F64(@levels) * level_rem}rem">
       for entry in entries key entry.span.start { <Block entry={entry} window={window}/> }
     </div>
