@@ -80,4 +80,5 @@ body { background: none }
   border-radius: 14px;
 }
 
+.notice.urgent { border: 1px solid var(--amber); background: var(--warning-soft) }
 .notice p { flex: 1 1 12rem; margin: 0 }

@@ -1,6 +1,7 @@
 // A one-tap client timer that remembers nested interruptions, and bills each client by its own
 // days.
 import icons { Icon }
+import time { Date }
 import widgets/dialog
 import widgets/tabs
 import widgets/toasts
@@ -28,6 +29,11 @@ table Screen | title: Str {
 view Page() {
   var screen = Screen.day
 
+  fn show_day(date: Date) {
+    day.show(date)
+    @screen = :day
+  }
+
   <div class="app" on.keydown={keys.press(event)}>
     <TopBar/>
     <Notices/>
@@ -47,7 +53,7 @@ view Page() {
         <tabs.Panel id="screens" class="screen">
           match @screen {
             :day => <Day/>
-            :sheets => <Sheets/>
+            :sheets => <Sheets on.show_day={show_day(value)}/>
             :clients => <Clients/>
           }
         </tabs.Panel>

@@ -6,7 +6,7 @@ import ./calendar
 import ./rules/billing { BilledDay }
 import ./rules/book { Book, Client, ClientId }
 import ./rules/span { Second, Span }
-import ./rules/timeline { Work }
+import ./rules/timeline { Entry, Work }
 import ./words
 
 pub table Unit | title: Str {
@@ -86,13 +86,13 @@ fn figures(worked: Int, billed: Int) -> List<Text> {
   [words.stopwatch(worked), words.stopwatch(billed), words.decimal_hours(billed)]
 }
 
-// The seconds of unnamed interruptions that could belong on some client's sheet for the period.
-pub fn unnamed_time(book: Book, period: Period, now: Second) -> Int {
+// The unnamed interruptions that could belong on some client's sheet for the period.
+pub fn unnamed_entries(book: Book, period: Period, now: Second) -> List<Entry> {
   after = calendar.days_after(period.first, period.days)
   start =
-    book.clients.map(client => calendar.midnight(period.first, client.zone)).min() else return 0
-  end = book.clients.map(client => calendar.midnight(after, client.zone)).max() else return 0
+    book.clients.map(client => calendar.midnight(period.first, client.zone)).min() else return []
+  end = book.clients.map(client => calendar.midnight(after, client.zone)).max() else return []
   unnamed =
     book.tracker.entries_touching(start, end, now).filter(entry => entry.work is :unnamed(_))
-  billing.total(billing.parts_between(unnamed, start, end))
+  billing.parts_between(unnamed, start, end)
 }

@@ -38,7 +38,7 @@ pub view AbsenceNotice() {
   (from, to) =
     (words.time_on(workday.today, absence.start), words.time_on(workday.today, absence.end))
 
-  <div class="notice absence" role="status">
+  <div class="notice urgent absence" role="status">
     <Icon name={icons.zap_off}/>
     <p>
       <strong>"A power cut? "</strong>

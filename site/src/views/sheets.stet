@@ -5,6 +5,7 @@ import locale
 import time { Date }
 import extra/data_table
 import ../calendar
+import ../rules/billing
 import ../timesheet { Line, Period, Sheet, Unit }
 import ../words
 import ../workday
@@ -17,19 +18,27 @@ var chosen: Date? = none
 
 live period = Period.around(@chosen else workday.today, @unit)
 
-pub view Sheets() {
+pub view Sheets(on.show_day: Date) {
   live all = List.filled_by(
     workday.book.clients.size,
     id => Sheet.of(workday.book, id, @period, workday.now),
   )
   live shown = @all.filter(sheet => not sheet.lines.is_empty())
-  live unnamed = timesheet.unnamed_time(workday.book, @period, workday.now)
+  live unnamed = timesheet.unnamed_entries(workday.book, @period, workday.now)
 
   <PeriodBar/>
-  if @unnamed > 0 {
-    <p class="alert warning unnamed">
-      "{words.length(@unnamed)} of interruptions has no job yet, so it's on nobody's sheet."
-    </p>
+  if @unnamed.first() is some(earliest) {
+    <div class="notice urgent">
+      <p>
+        "{words.length(billing.total(@unnamed))} of interruptions has no job yet, so it's on nobody's sheet."
+      </p>
+      <button
+        class="primary small"
+        on.click={on.show_day(calendar.date_at(earliest.span.start, calendar.here))}
+      >
+        "Show me"
+      </button>
+    </div>
   }
   if @shown.is_empty() {
     <p class="empty panel">"No client has any time in this {@unit.name}."</p>

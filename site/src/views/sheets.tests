@@ -47,6 +47,15 @@ test "work before the client's midnight is in the client's last week and month" 
   expect texts(tab, ".period, .empty") == ["April 2027", "No client has any time in this month."]
 }
 
+test "the warning about unnamed time leads to its day" {
+  tab = open_sheets(after_taps([(at(-40, 0), :interrupt), (at(-40, 9), :finish)]))
+  expect not tab.is_visible("Show me")
+  tab.click("Previous week")
+  tab.click("Show me")
+  expect texts(tab, ".date") == ["Saturday, February 27, 2027"]
+    and tab.is_visible("Who was it for?")
+}
+
 test "the running job is counted as it goes, and one second can tip the rounding" {
   tab = open_sheets(after_taps([(at(10, 45), portal)]))
   expect texts(tab, ".totals dd") == ["15m", "15m", "0.25"]

@@ -1,1 +1,0 @@
-.absence { border: 1px solid var(--amber); background: var(--warning-soft) }
