@@ -5,10 +5,14 @@ import tzdata
 import ./calendar
 import ./words
 
-// This is worked out at build time. It leaves out names such as EST and Etc/GMT+5, which look like
-// what people mean but have no summer time, or the opposite sign.
-const names: List<Text> =
-  tzdata.names().filter(name => name == "UTC" or (name.has('/') and not name.starts_with("Etc/")))
+const regions: List<Text> = [
+  "Africa", "America", "Antarctica", "Arctic", "Asia", "Atlantic", "Australia", "Europe", "Indian",
+  "Pacific", "UTC",
+]
+
+// This is worked out at build time. It leaves out old names such as EST, Etc/GMT+5 and
+// Canada/Pacific, which look like what people mean but may keep a different time.
+const names: List<Text> = tzdata.names().filter(name => regions.has(name.cut('/').0))
 
 pub fn is_known(zone: Str) -> Bool {
   zone != calendar.here and locale.utc_offset(calendar.moment_of(0), zone: zone) is not none

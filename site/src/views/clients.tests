@@ -80,3 +80,14 @@ test "a client that another tab has changed isn't overwritten" {
   tab.click("Save")
   expect tab.is_visible("This client has been changed in another tab. Open it again.")
 }
+
+test "a word that only looks like a zone isn't taken for one" {
+  tab = open_with(Book {})
+  tab.click("Add a client")
+  tab.type("Name", "Acme")
+  for typed in ["Pacific", "EST"] {
+    tab.type("Time zone", typed)
+    tab.press_in("Name", "enter")
+    expect tab.is_visible("Choose a time zone from the list. Try the nearest large city.")
+  }
+}
