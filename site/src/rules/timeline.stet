@@ -24,6 +24,7 @@ pub type Timeline { pub readonly entries: List<Entry> }
 
 pub fn Timeline.new() -> Timeline { Timeline { entries: [] } }
 
+// Whether the entries give this second to this work.
 pub spec fn gives(entries: [Entry], second: Int, work: Work) -> Bool {
   any entry in entries { entry.work == work and entry.span.has(second) }
 }

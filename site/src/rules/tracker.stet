@@ -200,12 +200,36 @@ pub fn Tracker.erase(edit self, span: Span, now: Second) {
 }
 
 pub fn Tracker.remove_entry(edit self, entry: Entry) {
+  claim succeeds == (old @timeline).entries.has(entry)
+  claim @running == old @running
+  claim if succeeds {
+    every second: Int {
+      every work: Work {
+        timeline.gives(@timeline.entries, second, work)
+          == (timeline.gives((old @timeline).entries, second, work) and not entry.span.has(second))
+      }
+    }
+  }
+
   if not @timeline.entries.has(entry) { fail Refusal.entry_changed }
   @timeline.erase(entry.span)
 }
 
 pub fn Tracker.replace_entry(edit self, entry: Entry, corrected: Entry, now: Second) {
+  claim succeeds == (corrected.span.end <= now and (old @timeline).entries.has(entry))
   claim if fails { identical(self, old self) }
+  claim if succeeds {
+    every second: Int {
+      every work: Work {
+        @counts(second, work, now)
+          == if corrected.span.has(second) {
+            work == corrected.work
+          } else {
+            (old self).counts(second, work, now) and not entry.span.has(second)
+          }
+      }
+    }
+  }
 
   if corrected.span.end > now { fail Refusal.in_the_future }
   @remove_entry(entry)
@@ -215,6 +239,13 @@ pub fn Tracker.replace_entry(edit self, entry: Entry, corrected: Entry, now: Sec
 // Corrects what's running, or when it began. An earlier start trims the entries before it.
 pub fn Tracker.replace_running(edit self, was: Running, corrected: Running, now: Second) {
   claim if fails { identical(self, old self) } else { @running == corrected }
+  claim succeeds
+    == (old @running == was and corrected.since <= now and (old @timeline).end() <= now)
+  claim every second in 0..min(was.since, corrected.since) {
+    every work: Work {
+      @counts(second, work, now) == (old self).counts(second, work, now)
+    }
+  }
 
   if @running != was { fail Refusal.entry_changed }
   if corrected.since > now { fail Refusal.in_the_future }
@@ -227,6 +258,17 @@ pub fn Tracker.replace_running(edit self, was: Running, corrected: Running, now:
 spec fn Tracker.counts(self, second: Int, work: Work, now: Second) -> Bool {
   timeline.gives(@timeline.entries, second, work)
     or (@running is some(running) and running.work == work and running.since <= second < now)
+}
+
+pub proof fn no_second_belongs_to_two_jobs(
+  tracker: Tracker,
+  second: Int,
+  one: Work,
+  other: Work,
+  now: Second,
+) {
+  require tracker.counts(second, one, now) and tracker.counts(second, other, now)
+  claim one == other
 }
 
 // However deep the pile is, Back undoes one Interrupt or Pause.
