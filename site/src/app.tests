@@ -99,3 +99,29 @@ test "every screen fits a small phone, even with long names" {
     expect not tab.overflows_horizontally(css("html"))
   }
 }
+
+test "random use never breaks the page" {
+  set_time_limit(3m)
+  open_saved(none).run_random_steps(150)
+}
+
+test "when storage is full, the page says so and the clock goes on" {
+  tab = open_with(two_clients())
+  tab.set_storage_full(true)
+  tab.click("Portal")
+  wait(2s)
+  tab.click("Interrupt")
+  expect tab.is_visible("Your changes couldn't be saved on this device.")
+  expect log_of(tab) == ["Portal 2s"]
+}
+
+test "the page works with 30,000 entries" {
+  set_time_limit(3m)
+  var book = two_clients()
+  for i in reverse 0..30_000 { book.tracker.tap(:start(i % 3), at(10, 50) - i * 600) }
+  tab = open_with(book)
+  tab.click("Interrupt")
+  wait(5s)
+  tab.click("Back")
+  expect texts(tab, ".summary") == ["11h 00m 05s worked, in 67 fragments"]
+}
