@@ -7,12 +7,17 @@ figcaption { margin: 0 0 0.625rem; color: var(--muted-foreground); font-size: 0.
 
 .block {
   container-type: inline-size;
+  display: block;
+  width: 100%;
+  min-width: 0;
+  min-height: 0;
   height: calc(2rem - 2px);
   margin-bottom: 2px;
   border-radius: 5px;
   background: var(--tone);
   color: var(--on-tone);
   cursor: pointer;
+  text-align: start;
 }
 
 .block:hover { filter: brightness(1.15) }

@@ -42,15 +42,17 @@ view Stretch(span: Span, window: Span, children: view(), ...div) {
 
 view Block(entry: Entry, window: Span) {
   label = words.label(workday.book, entry.work)
+  about = "{label.in_full()}, from {words.time_at(entry.span.start)}"
 
   <Stretch span={entry.span} window={window} class="column {label.tone}">
-    <div
-      class="block"
+    <button
+      class="block plain"
+      aria-label={about}
+      data-tip={about}
       on.click={entry_form.correct(entry)}
-      data-tip="{label.title} · {label.client}, from {words.time_at(entry.span.start)}"
     >
       <span>{label.title}</span>
-    </div>
+    </button>
     <div class="beneath" style.height="{F64(min(entry.depth, top_level)) * level_rem}rem"></div>
   </Stretch>
 }
