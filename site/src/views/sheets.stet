@@ -106,13 +106,21 @@ view ClientSheet(sheet: Sheet) {
 }
 
 view Days(lines: List<Line>, label: Str) {
+  // A narrow screen keeps just the day, so that worked and billed can still be side by side.
   live columns = [
     data_table.column("date", "Their day", width: 120),
-    data_table.column("jobs", "Jobs", sortable: false, cell_class: "wrap"),
+    data_table.column("jobs", "Jobs", sortable: false, cell_class: "wrap wide-only"),
     data_table.column("fragments", "Fragments", width: 116, cell_class: "wide-only"),
     data_table.column("worked", "Worked", width: 116),
     data_table.column("billed", "Billed", width: 92),
-    data_table.column("rounding", "Rounding", width: 104, numeric: true, has_data: false),
+    data_table.column(
+      "rounding",
+      "Rounding",
+      width: 104,
+      numeric: true,
+      cell_class: "wide-only",
+      has_data: false,
+    ),
   ]
   live days =
     data_table.table(lines, line => "{line.date}", @columns, default_sort: "date", is_paged: false)
