@@ -50,3 +50,16 @@ test "bad minutes can't be saved, and Cancel changes nothing" {
   tab.click("Cancel")
   expect log_of(tab) == ["Shop 4m", "Portal 56m"]
 }
+
+test "a missed Interrupt and a missed Back can both be made late" {
+  tab = open_form()
+  tab.type("What happened?", "An interruption")
+  tab.type("Minutes ago", "3")
+  tab.click("Save")
+  tab.click("Power cut or missed tap…")
+  tab.type("What happened?", "I went back to Shop")
+  tab.type("Minutes ago", "2")
+  tab.click("Save")
+  expect log_of(tab) == ["Shop 2m", "Interruption 1m", "Shop 1m", "Portal 56m"]
+  expect clock_of(tab) == ["Shop", "0:02:00"]
+}

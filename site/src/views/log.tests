@@ -34,3 +34,8 @@ test "tapping the job on hold resumes it, and doesn't give it the interruption" 
   wait(2s)
   expect log_of(tab) == ["Portal 2s", "Interruption 10m", "Portal 50m"]
 }
+
+test "an entry that ends on its client's midnight isn't called split" {
+  tab = open_with(after_taps([(at(6, 40), portal), (at(7, 0), :finish)]))
+  expect log_of(tab) == ["Portal 20m"] and tab.count(css(".parts")) == 0
+}
