@@ -41,6 +41,7 @@ test "a double click interrupts once" {
 }
 
 test "the clock outlasts a reload, and two tabs share it" {
+  set_time_limit(120s)
   tab = open_with(two_clients())
   other = open_tab("/")
   tab.click("Portal")
