@@ -61,6 +61,8 @@ pub fn after_taps(taps: [(Second, Tap)]) -> Book {
   book
 }
 
+pub fn open_entry(tab: BrowserTab, job: Str) { tab.click(css("[aria-label^='Correct {job}']")) }
+
 // Browsers differ in which space they put before AM and PM.
 pub fn texts(tab: BrowserTab, selector: Str) -> List<Text> {
   tab.texts(css(selector)).map(text => text.replace("\u{202f}", " "))

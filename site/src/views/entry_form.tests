@@ -1,5 +1,5 @@
 import test_tabs { BrowserTab, css, open_tab }
-import ../helpers { after_taps, at, log_of, open_with, portal, shop, support, texts }
+import ../helpers { after_taps, at, log_of, open_entry, open_with, portal, shop, support, texts }
 
 with test_tabs
 
@@ -8,8 +8,6 @@ const untouched: List<Text> = ["Support 30m", "Shop 29m 53s", "Portal 1h 00m 07s
 fn open_morning() -> BrowserTab {
   open_with(after_taps([(at(9, 0), portal), (at(10, 0, second: 7), shop), (at(10, 30), support)]))
 }
-
-fn open_entry(tab: BrowserTab, job: Str) { tab.click(css("[aria-label^='Correct {job}']")) }
 
 test "a longer entry trims the one before it and the one that's running" {
   tab = open_morning()
