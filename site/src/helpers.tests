@@ -31,20 +31,24 @@ pub fn two_clients() -> Book {
   book
 }
 
-pub fn open_in_lviv() -> BrowserTab {
+const lviv: Str = "Europe/Kyiv"
+
+pub fn open_in_lviv() -> BrowserTab { open_in(lviv) }
+
+fn open_in(zone: Str) -> BrowserTab {
   tab = open_blank_tab()
-  tab.set_time_zone("Europe/Kyiv")
+  tab.set_time_zone(zone)
   tab.visit("/")
   tab
 }
 
-pub fn open_saved(text: Str?) -> BrowserTab {
-  tab = open_in_lviv()
+pub fn open_saved(text: Str?, zone: Str = lviv) -> BrowserTab {
+  tab = open_in(zone)
   tab.store(:unsent, "workday", text)
   tab
 }
 
-pub fn open_with(book: Book) -> BrowserTab { open_saved(json.encode(Saved.of(book))) }
+pub fn open_with(book: Book, zone: Str = lviv) -> BrowserTab { open_saved(json.encode(Saved.of(book)), zone: zone) }
 
 // A time on that Monday in Lviv. Hours below 0 reach into the days before it.
 pub fn at(hour: Int, minute: Int, second: Int = 0) -> Second {

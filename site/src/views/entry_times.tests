@@ -2,6 +2,8 @@
 import clock { FakeClock }
 import test_tabs { BrowserTab }
 import time
+import tzdata
+import zone { LocalTime, Zone }
 import ../calendar
 import ../helpers { after_taps, log_of, open_entry, open_with, portal, shop, texts }
 import ../rules/book { Client }
@@ -129,4 +131,99 @@ test "an entry in the second of two hours from 03:00 shows its times, and keeps 
   tab.type("Spent on", "Portal · Redwood")
   tab.click("Save")
   expect saved_in(tab).entries == [(:job(0), start, end, 0)]
+}
+
+// A device's zone, and when its clocks change. Lord Howe's move by half an hour, and Kathmandu's
+// stay as they are.
+table Place        | zone_name: Str        | change: Str {
+  kyiv_autumn      | "Europe/Kyiv"         | "2026-10-25T01:00:00Z"
+  kyiv_spring      | "Europe/Kyiv"         | "2026-03-29T01:00:00Z"
+  new_york_autumn  | "America/New_York"    | "2026-11-01T06:00:00Z"
+  lord_howe_autumn | "Australia/Lord_Howe" | "2026-04-04T15:00:00Z"
+  kathmandu        | "Asia/Kathmandu"      | "2026-06-01T00:00:00Z"
+}
+
+type Shift = Int where -5400 <= it <= 5400
+type Length = Int where 1 <= it <= 5400
+
+// The entry begins `after_change` seconds after the clocks change. With no length, it's running.
+data Drawn { after_change: Shift, length: Length?, moves_end: Bool, shift: Shift }
+
+// The page asks the browser about zones, and this asks Stet's own tzdata.
+fn check_form(place: Place, drawn: Drawn) {
+  rules = tzdata.load(place.zone_name) else panic("that's a zone")
+  change = instant(place.change)
+  start = change + drawn.after_change
+  var taps: List<(Second, Tap)> = [(start - 60, portal), (start, shop)]
+  if drawn.length is some(length) { taps.push((start + length, :finish)) }
+  times = taps[1..].map(tap => tap.0)
+  fields = ["Began", "Ended"][..times.size]
+
+  with Clock = FakeClock { ms: (change + 8 * 3600) * 1000 } {
+    tab = open_with(after_taps(taps), zone: place.zone_name)
+    before = saved_in(tab)
+    open_entry(tab, "Shop")
+    tab.click("Save")
+    expect saved_in(tab) == before and tab.is_disabled("Undo")
+
+    open_entry(tab, "Shop")
+    var shown = times.map(second => rules.to_local(calendar.moment_of(second)))
+    expect fields.map(field => tab.value(field)) == shown.map(as_value)
+
+    moved = if drawn.moves_end { times.size - 1 } else { 0 }
+    shown[moved] = shown[moved].plus(1s * drawn.shift) else panic("that's in 2026")
+    tab.type(fields[moved], as_value(shown[moved]))
+    tab.focus("Spent on")
+    expect fields.map(field => tab.value(field)) == shown.map(as_value)
+
+    var wanted = copy times
+    wanted[moved] = calendar.second_of(match rules.to_moment(shown[moved]) {
+      :unique(only) => only
+      :ambiguous(first, again) => if times[moved] < change { first } else { again }
+      :skipped(_, _) => {
+        expect tab.is_disabled("Save")
+        return
+      }
+    })
+
+    if wanted is [began, ended] and ended <= began {
+      expect tab.is_disabled("Save")
+      return
+    }
+
+    tab.click("Save")
+    expect times_of_shop(saved_in(tab)) == wanted
+  }
+}
+
+// A field's value leaves out seconds that are zero.
+fn as_value(local: LocalTime) -> Text {
+  if local.time.second == 0 { "{local}".first_bytes(16) } else { "{local}" }
+}
+
+fn times_of_shop(book: Saved) -> List<Second> {
+  if book.running is some(running) { return [running.since] }
+  book.entries.filter(entry => entry.0 == :job(1)).flat_map(entry => [entry.1, entry.2])
+}
+
+test "any entry is shown as it's recorded, and recorded as it's shown" (
+  place: Place,
+  drawn: Drawn,
+) {
+  set_time_limit(120s)
+  check_form(place, drawn)
+}
+
+test "a time that's changed within a repeated hour stays in that one of the two" {
+  set_time_limit(120s)
+  check_form(each(:kyiv_autumn, :lord_howe_autumn), Drawn {
+    after_change: each(-1200, 600),
+    length: 300,
+    moves_end: true,
+    shift: 60,
+  })
+}
+
+test "a time that the clocks skip isn't saved as another" {
+  check_form(:kyiv_spring, Drawn { after_change: -1200, length: 600, moves_end: true, shift: 3600 })
 }
