@@ -37,6 +37,7 @@ The rules are in site/src/rules, which has no vars or views. The state is in sit
 - Finding a client's midnights. They come from the browser's time zones, so they're as up to date as the browser. Tests compare six clock changes with Stet's own tzdata.
 - Picking out each client's entries to bill, which is compared with a second-by-second count on generated days.
 - Naming an interruption, the time given to a late tap that's already over, and moving the running entry's start.
+- The times that an entry's form shows are the times that Save records, to the second, and saving it untouched changes nothing. That's compared with tzdata on generated entries near clock changes.
 - Previews, a sheet's totals, the CSV, saving, backups, Undo, noticing a power cut, and all that the page draws.
 
 ## Where the brief was silent
@@ -46,6 +47,7 @@ The rules are in site/src/rules, which has no vars or views. The state is in sit
 - An interruption is billed to nobody until it's named, and the sheets warn of that. Tapping a job that's on hold resumes it, and doesn't give it the interruption.
 - Switching jobs leaves the rest of the pile on hold. Finish clears it. A late tap acts on the pile as it is now.
 - Shortening an entry leaves a gap, and never stretches a neighbor. No correction reaches into the future, and the form won't lengthen an entry past a week, since that's likely a mistyped date.
+- An entry's form is in the device's zone, and refuses a time that the clocks skipped. In an hour that comes twice, a time stays on the side of the change that it was on. A new entry takes the first of the two, unless the time that its form offered was in the second.
 - Weeks begin on Monday. Decimal hours are rounded to two places, so a CSV's rows may not add up to the last digit of its total. Its h:mm:ss columns are exact.
 - Clients and jobs are archived and never deleted. One that's running or on hold stays so until you leave it.
 - Undo goes back 50 steps, until the page is reloaded or another tab saves. A backup is paused at the moment that it's made.

@@ -2,6 +2,7 @@
 // it, and not only when this page is rebuilt. One that the browser doesn't know is taken as UTC.
 import locale
 import time { Date, TimeOfDay }
+import zone { LocalTime }
 import ./rules/span { Second }
 
 // The name that stands for the device's own zone.
@@ -31,3 +32,22 @@ pub fn midnights(first: Date, days: Size, zone: Str) -> List<Second> {
 }
 
 pub fn days_after(date: Date, days: Int) -> Date { Date.from_day_number(date.day_number() + days) }
+
+// What the device's clock shows at a second.
+pub fn local_time(second: Second) -> LocalTime {
+  shifted = moment_of(second) + offset_at(second)
+  LocalTime { date: time.date(shifted), time: time.time_of_day(shifted) }
+}
+
+// The second at which the device's clock shows a time, or none if it never does. Where the clocks
+// go back and show it twice, that's the one with the same offset as `like`, or else the first.
+pub fn second_showing(local: LocalTime, like: Second? = none) -> Second? {
+  same_offset = like.map(second => local.date.at(local.time) - offset_at(second))
+  [same_offset, locale.moment_at(local.date, local.time)]
+    .filter_map(moment => moment.map(second_of))
+    .first_where(second => local_time(second) == local)
+}
+
+fn offset_at(second: Second) -> Duration {
+  locale.utc_offset(moment_of(second)) else panic("a browser knows its own zone")
+}

@@ -1,5 +1,6 @@
 // Adds an entry, or corrects one. Its neighbors are trimmed to make room.
 import time { Date }
+import zone { LocalTime }
 import ../calendar
 import ../rules/span { Second, Span }
 import ../rules/timeline { Entry, Work }
@@ -38,8 +39,9 @@ pub view EntryDialog() {
   }
 }
 
-// `job` is an option's value. The running entry's `end` isn't shown.
-data Fields { job: Text, start: Moment?, end: Moment? }
+// `job` is an option's value. The running entry's `end` isn't shown. The times aren't Moments,
+// since a field that's tied to a Moment shows no seconds.
+data Fields { job: Text, start: LocalTime?, end: LocalTime? }
 
 const nobody: Str = "nobody"
 
@@ -77,8 +79,8 @@ fn Subject.fields(self) -> Fields {
   (start, end) = @times()
   Fields {
     job: @work().map(option_for) else "",
-    start: calendar.moment_of(start),
-    end: calendar.moment_of(end),
+    start: calendar.local_time(start),
+    end: calendar.local_time(end),
   }
 }
 
@@ -89,10 +91,23 @@ fn Subject.longest_likely(self) -> Int {
   max(7 * 86_400, end - start)
 }
 
+// In an hour that comes twice, a time stays on the same side of the change as the one that it
+// replaces. A new entry takes the first of the two, unless its form opened on the second.
+fn Subject.second_for(self, shown: LocalTime, replaced: Second) -> Second? {
+  takes_first =
+    self is :new(_, _) and calendar.second_showing(calendar.local_time(replaced)) == replaced
+  calendar.second_showing(shown, like: if takes_first { none } else { replaced })
+}
+
+const no_such_time: Str = "The clocks skipped that time, or it's before 1970."
+
 fn Subject.propose(self, fields: Fields) -> Proposal {
   chosen = @choices().first_where(work => option_for(work) == fields.job)
-  start = calendar.second_of(fields.start else return :wrong("Say when it began."))
-  end = calendar.second_of(fields.end else return :wrong("Say when it ended."))
+  began = fields.start else return :wrong("Say when it began.")
+  ended = fields.end else return :wrong("Say when it ended.")
+  (old_start, old_end) = @times()
+  start = @second_for(began, old_start) else return :wrong(no_such_time)
+  end = @second_for(ended, old_end) else return :wrong(no_such_time)
   if end - start > @longest_likely() {
     return :wrong("That's more than a week long. Check the dates.")
   }

@@ -133,6 +133,47 @@ test "an entry in the second of two hours from 03:00 shows its times, and keeps 
   expect saved_in(tab).entries == [(:job(0), start, end, 0)]
 }
 
+test "a new entry is in the first of two repeated hours, unless its form opened on the second" {
+  (now, began) = each(
+    ("2026-10-25T10:00:00Z", "2026-10-25T00:20:05Z"),
+    ("2026-10-25T01:45:00Z", "2026-10-25T01:20:05Z"),
+  )
+  with Clock = clock_at(now) {
+    tab = open_after([])
+    tab.click("Add entry")
+    tab.type("Began", "2026-10-25T03:20:05")
+    tab.type("Ended", "2026-10-25T03:21:05")
+    tab.type("Spent on", "Shop · Alder")
+    tab.click("Save")
+    expect times_of_shop(saved_in(tab)) == [instant(began), instant(began) + 60]
+  }
+}
+
+test "clearing one part of a time leaves the others alone" {
+  tab = open_after(three_taps)
+  open_entry(tab, "Shop")
+  press_in_part(tab, "Ended", :minute, ["delete"])
+  tab.click("Began")
+  expect texts(tab, ".preview") == ["Say when it ended."]
+  press_in_part(tab, "Ended", :minute, ["3", "5"])
+  expect tab.value("Ended") == "2027-01-08T11:35:45"
+}
+
+test "a time at either end of the calendar stays as typed, and is refused" {
+  tab = open_after(three_taps)
+  open_entry(tab, "Shop")
+  for (typed, reason) in [
+    ("0002-01-08T11:40:45", "Say when it ended."),  // A field takes this year to be half typed.
+    ("1969-12-31T23:59:59", "The clocks skipped that time, or it's before 1970."),
+    ("9999-12-31T23:59:59", "That's more than a week long. Check the dates."),
+  ] {
+    tab.type("Ended", typed)
+    tab.focus("Began")
+    expect tab.value("Ended") == typed
+    expect texts(tab, ".preview") == [reason] and tab.is_disabled("Save")
+  }
+}
+
 // A device's zone, and when its clocks change. Lord Howe's move by half an hour, and Kathmandu's
 // stay as they are.
 table Place        | zone_name: Str        | change: Str {
