@@ -1,5 +1,6 @@
 // The times that the entry form shows are the times that it records, to the second.
 import clock { FakeClock }
+import random
 import test_tabs { BrowserTab }
 import time
 import tzdata
@@ -184,11 +185,8 @@ table Place        | zone_name: Str        | change: Str {
   kathmandu        | "Asia/Kathmandu"      | "2026-06-01T00:00:00Z"
 }
 
-type Shift = Int where -5400 <= it <= 5400
-type Length = Int where 1 <= it <= 5400
-
 // The entry begins `after_change` seconds after the clocks change. With no length, it's running.
-data Drawn { after_change: Shift, length: Length?, moves_end: Bool, shift: Shift }
+data Drawn { after_change: Int, length: Int?, moves_end: Bool, shift: Int }
 
 // The page asks the browser about zones, and this asks Stet's own tzdata.
 fn check_form(place: Place, drawn: Drawn) {
@@ -247,12 +245,21 @@ fn times_of_shop(book: Saved) -> List<Second> {
   book.entries.filter(entry => entry.0 == :job(1)).flat_map(entry => [entry.1, entry.2])
 }
 
-test "any entry is shown as it's recorded, and recorded as it's shown" (
-  place: Place,
-  drawn: Drawn,
-) {
+// A run takes seconds in Chromium, so this draws a few cases for each place from seeds.
+test "any entry is shown as it's recorded, and recorded as it's shown" {
   set_time_limit(120s)
-  check_form(place, drawn)
+  (place, round) = (each(Place.all), each(0..4))
+  var dice = random.new(u64(Int(place) * 4 + round))
+  check_form(place, Drawn {
+    after_change: dice.below(10_800) - 5400,
+    length: if round == 0 { none } else { 1 + dice.below(5400) },
+    moves_end: round % 2 == 1,
+    shift: dice.below(10_800) - 5400,
+  })
+}
+
+test "an entry can be the first second after the clocks go back" {
+  check_form(:kyiv_autumn, Drawn { after_change: 0, length: 1, moves_end: false, shift: 0 })
 }
 
 test "a time that's changed within a repeated hour stays in that one of the two" {
