@@ -1,7 +1,7 @@
 // What the tables show in windows of each width. A test's browser has no scroll bar that takes up
 // room, so a window of 1280 pixels that has one is tried as 1265.
 import test_tabs { BrowserTab, css }
-import ./helpers { open_saved, texts }
+import ./helpers { after_taps, at, open_saved, open_with, portal, support, texts }
 
 with test_tabs
 
@@ -40,4 +40,50 @@ test "a small laptop shows each day's jobs" {
     "Code review (18m)",
   ]
   expect not scrolls_sideways(tab)
+}
+
+// This has long names, long figures and a deep pile of interruptions.
+fn open_crowded_day() -> BrowserTab {
+  var book = after_taps([(at(-3, 10, second: 7), portal), (at(10, 29, second: 9), support)])
+  for minute in 50..55 { book.tracker.tap(:interrupt, at(10, minute, second: 11)) }
+  book.clients[0].name = "Hudson".repeat(12)
+  book.clients[0].zone = "Europe/Kyiv"
+  book.jobs[0].name = "Portal".repeat(12)
+  open_with(book)
+}
+
+test "no window from 1024 pixels up loses a day's jobs, and none from 1280 loses a column" {
+  set_time_limit(120s)
+  scroll_bar = each(0, 17)
+  tab = open_crowded_day()
+  for window in 1024..=1600 by 32 {
+    tab.resize(window - scroll_bar, 900)
+    tab.click("Your day")
+    expect not scrolls_sideways(tab)
+    if window >= 1280 { expect is_in_rows(tab, ".log") }
+
+    tab.click("Time sheets")
+    cells = texts(tab, ".sheet td")
+    for wanted in [
+      "{"Portal".repeat(12)} (10h 29m 09s), Support (21m 02s)",
+      "10h 50m 11s",
+      "11h 00m",
+    ] {
+      expect cells.has(wanted)
+    }
+
+    expect not scrolls_sideways(tab) and not tab.overflows_horizontally(css(".sheet td"))
+    if window >= 1280 {
+      expect texts(tab, ".sheet th") == all_columns and is_in_rows(tab, ".sheet")
+    }
+  }
+}
+
+test "a phone has cards, upright or on its side" {
+  tab = open_crowded_day()
+  tab.resize(each(390, 812), 700)
+  expect not is_in_rows(tab, ".log")
+  tab.click("Time sheets")
+  expect not is_in_rows(tab, ".sheet")
+  expect texts(tab, ".sheet td") == ["Mon, Mar 1", "10h 50m 11s", "11h 00m"]
 }
