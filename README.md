@@ -18,6 +18,7 @@ A first visit shows a sample week to play with. **Start my own** clears it.
 - **Power cut or missed tap** records something that began some minutes ago. Any entry can be corrected too. Both show who gains and loses time before you save.
 - If the page was off for five minutes or more while the clock ran, it offers to remove that time.
 - **Your day** draws the interruptions, and where each client's midnight falls. **Time sheets** has worked and billed time side by side, by week or month, with a CSV for each client.
+- In a window of 1280 pixels or more, a sheet has a row of six columns for each day, and the log has a row for each entry. From 1024, a sheet has at least each day's jobs, worked time and billed time. A phone has cards, with just worked and billed.
 - The top bar has Undo, the keyboard shortcuts and backups.
 
 ## The rules that it keeps

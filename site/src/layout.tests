@@ -73,9 +73,10 @@ test "no window from 1024 pixels up loses a day's jobs, and none from 1280 loses
     }
 
     expect not scrolls_sideways(tab) and not tab.overflows_horizontally(css(".sheet td"))
-    if window >= 1280 {
-      expect texts(tab, ".sheet th") == all_columns and is_in_rows(tab, ".sheet")
-    }
+    expect is_in_rows(tab, ".sheet")
+    headings = texts(tab, ".sheet th")
+    expect headings == all_columns
+      or (window < 1280 and headings == ["Their day", "Jobs", "Worked", "Billed"])
   }
 }
 
@@ -86,4 +87,12 @@ test "a phone has cards, upright or on its side" {
   tab.click("Time sheets")
   expect not is_in_rows(tab, ".sheet")
   expect texts(tab, ".sheet td") == ["Mon, Mar 1", "10h 50m 11s", "11h 00m"]
+}
+
+test "paper has all six columns" {
+  tab = open_crowded_day()
+  tab.click("Time sheets")
+  tab.resize(718, 900)
+  tab.set_printing(true)
+  expect texts(tab, ".sheet th") == all_columns
 }

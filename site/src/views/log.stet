@@ -5,6 +5,7 @@ import time { Date }
 import extra/data_table
 import widgets/menus
 import ../chart
+import ../layout
 import ../rules/timeline { Entry }
 import ../words
 import ../workday
@@ -32,7 +33,8 @@ pub view EntryLog(entries: List<Entry>, date: Date) {
     data_table.table(@rows, row => "{row.start}", @columns, default_sort: "-start", is_paged: false)
 
   <section class="log panel">
-    <data_table.Table table={@log} label="Entries" class="in-pane">
+    // Beside the clock, data_table would choose cards even where rows fit.
+    <data_table.Table table={@log} label="Entries" class="in-pane" cards={not layout.is_at_least(1152)}>
       view cell(row, field) {
         entry = entries.get(row.position) else return
         match field {

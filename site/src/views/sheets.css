@@ -5,5 +5,15 @@ dt { color: var(--muted-foreground); font-size: 0.75rem; font-weight: 400 }
 dd { margin: 0; font-size: 1.2rem; font-weight: 600; white-space: nowrap }
 .billed { color: var(--tone-text) }
 
-.job { display: inline-block; font-size: 0.8125rem }
+.job { display: inline-block; font-size: 0.8125rem; overflow-wrap: anywhere }
 .comparison { flex: 1; color: var(--muted-foreground) }
+
+/* A sheet with no room for six columns leaves out Fragments and Rounding, and keeps its jobs. */
+@media screen {
+  .sheet { container: sheet / inline-size }
+
+  @container sheet (width < 720px) {
+    .sheet :global(:is(th, td):is(:nth-child(3), :nth-child(6))) { display: none }
+    .sheet :global(table) { min-width: 0 }
+  }
+}

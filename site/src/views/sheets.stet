@@ -5,6 +5,7 @@ import locale
 import time { Date }
 import extra/data_table
 import ../calendar
+import ../layout
 import ../rules/billing
 import ../timesheet { Line, Period, Sheet, Unit }
 import ../words
@@ -125,7 +126,8 @@ view Days(lines: List<Line>, label: Str) {
   live days =
     data_table.table(lines, line => "{line.date}", @columns, default_sort: "date", is_paged: false)
 
-  <data_table.Table table={@days} label={label} class="in-pane">
+  // Beside the clock, data_table would choose cards even where rows fit.
+  <data_table.Table table={@days} label={label} class="in-pane" cards={not layout.is_at_least(1024)}>
     view cell(line, field) {
       match field {
         "date" => "{words.day(line.date)}"
