@@ -1,0 +1,46 @@
+import clock { FakeClock }
+import test_tabs { BrowserTab, css }
+import ../helpers { open_with, texts }
+import ../rules/book { Book }
+
+// It's noon in Lviv on Friday, January 8, 2027.
+with test_tabs, Clock = FakeClock { ms: 1_799_402_400_000 }
+
+// This form lacks only its zone.
+fn open_new_client() -> BrowserTab {
+  tab = open_with(Book {})
+  tab.click("Add a client")
+  tab.type("Name", "Redwood")
+  tab.type("Job 1", "Portal")
+  tab
+}
+
+fn offered(tab: BrowserTab) -> List<Text> { texts(tab, "[role=option]") }
+
+fn says_no_zone(tab: BrowserTab) -> Bool {
+  tab.has_text(css("form"), "No time zone has that name.")
+}
+
+test "a city that names no zone gets a list of well-known ones to pick from" {
+  tab = open_new_client()
+  tab.type("Time zone", "San Francisco")
+  expect says_no_zone(tab)
+  wanted: List<Text> = [
+    "Los Angeles 2:00 AM",
+    "New York 5:00 AM",
+    "London 10:00 AM",
+    "Sydney 9:00 PM",
+  ]
+  expect offered(tab).filter(option => wanted.has(option)) == wanted
+
+  tab.press("tab")
+  tab.click("Save")
+  expect tab.has_text(css("form [role=alert]"), "Choose a time zone")
+  expect tab.value("Time zone") == "San Francisco" and says_no_zone(tab)
+
+  tab.click("Time zone")
+  tab.click(css("[role=option]", showing: "Los Angeles"))
+  expect not says_no_zone(tab) and tab.count(css("form [role=alert]")) == 0
+  tab.click("Save")
+  expect texts(tab, ".their-time") == ["Fri 2:00 AM in Los Angeles"]
+}
