@@ -44,3 +44,32 @@ test "a city that names no zone gets a list of well-known ones to pick from" {
   tab.click("Save")
   expect texts(tab, ".their-time") == ["Fri 2:00 AM in Los Angeles"]
 }
+
+test "whatever is typed, there's a zone to pick that Save accepts" {
+  set_time_limit(120s)
+  typed =
+    each("Seattle", "Munich", "Mumbai", "Львів", "GMT+2", "US/Pacific", "?", "san", "EST", "/")
+  tab = open_new_client()
+  tab.type("Time zone", typed)
+  expect not offered(tab).is_empty()
+  tab.press("down")
+  tab.press("enter")
+  picked = tab.value("Time zone")
+  tab.click("Save")
+  expect tab.has_text(css(".their-time"), " in {words.city(picked)}")
+}
+
+// Each of these begins like some zone's name, which is highlighted until the match is lost.
+test "no key but an arrow chooses a zone for a name that matches none" {
+  set_time_limit(120s)
+  tab = open_new_client()
+  for typed in ["San Francisco", "Boston"] {
+    for key in ["enter", "tab", "escape"] {
+      tab.type("Time zone", typed)
+      tab.press(key)
+      tab.press_in("Name", "enter")
+      expect tab.value("Time zone") == typed and says_no_zone(tab)
+      expect tab.has_text(css("form [role=alert]"), "Choose a time zone")
+    }
+  }
+}
