@@ -19,6 +19,7 @@ A first visit shows a sample week to play with. **Start my own** clears it.
 - If the page was off for five minutes or more while the clock ran, it offers to remove that time.
 - **Your day** draws the interruptions, and where each client's midnight falls. **Time sheets** has worked and billed time side by side, by week or month, with a CSV for each client.
 - In a window of 1280 pixels or more, a sheet has a row of six columns for each day, and the log has a row for each entry. From 1024, a sheet has at least each day's jobs, worked time and billed time. A phone has cards, with just worked and billed.
+- Type a city for a client's time zone. **Only the cities that name a zone are found,** so Los Angeles is, and San Francisco isn't. When nothing matches, the page says so, and lists well-known zones from west to east, each with its time now. It picks none for you.
 - The top bar has Undo, the keyboard shortcuts and backups.
 
 ## The rules that it keeps
@@ -39,11 +40,12 @@ The rules are in site/src/rules, which has no vars or views. The state is in sit
 - Picking out each client's entries to bill, which is compared with a second-by-second count on generated days.
 - Naming an interruption, the time given to a late tap that's already over, and moving the running entry's start.
 - The times that an entry's form shows are the times that Save records, to the second, and saving it untouched changes nothing. That's compared with tzdata on generated entries near clock changes.
-- Previews, a sheet's totals, the CSV, saving, backups, Undo, noticing a power cut, and all that the page draws.
+- Previews, a sheet's totals, the CSV, saving, backups, Undo, finding a zone, noticing a power cut, and all that the page draws.
 
 ## Where the brief was silent
 
 - A client has one zone and one rule, so **changing either bills its past days again.** Download the old sheets first, or add the client again under a new name.
+- There are no rates or money.
 - A rule rounds up, down or to the nearest 1 to 1440 minutes, and a half goes up. Rounding up bills a whole increment for a day of one second, so undo a stray tap.
 - An interruption is billed to nobody until it's named, and the sheets warn of that. Tapping a job that's on hold resumes it, and doesn't give it the interruption.
 - Switching jobs leaves the rest of the pile on hold. Finish clears it. A late tap acts on the pile as it is now.

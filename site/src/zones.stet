@@ -14,6 +14,13 @@ const regions: List<Text> = [
 // Canada/Pacific, which look like what people mean but may keep a different time.
 const names: List<Text> = tzdata.names().filter(name => regions.has(name.cut('/').0))
 
+const west_to_east: List<Text> = [
+  "Pacific/Honolulu", "America/Anchorage", "America/Los_Angeles", "America/Denver",
+  "America/Chicago", "America/New_York", "America/Sao_Paulo", "Europe/London", "Europe/Berlin",
+  "Europe/Kyiv", "Asia/Riyadh", "Asia/Dubai", "Asia/Karachi", "Asia/Kolkata", "Asia/Bangkok",
+  "Asia/Singapore", "Asia/Tokyo", "Australia/Sydney", "Pacific/Auckland",
+]
+
 pub fn is_known(zone: Str) -> Bool {
   zone != calendar.here and locale.utc_offset(calendar.moment_of(0), zone: zone) is not none
 }
@@ -24,6 +31,9 @@ pub fn suggestions(typed: Str) -> List<Text> {
   found.truncate(8)
   found.filter(name => is_known(name))
 }
+
+// What's offered when nothing matches.
+pub fn well_known() -> List<Text> { west_to_east.filter(name => is_known(name)) }
 
 // The zone whose whole name, or whole city, is what was typed.
 pub fn find(typed: Str) -> Text? {

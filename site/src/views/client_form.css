@@ -3,6 +3,11 @@
 .field > * { margin-block: 0 }
 small { color: var(--muted-foreground) }
 
+/* The list of well-known zones scrolls, so that it doesn't cover Save. */
+.field :global([role="listbox"]) { max-height: min(16.5rem, var(--available-height, 100vh)) }
+.no-match { display: block; padding: 0.375rem 0.5rem }
+.choice { display: flex; flex: 1; justify-content: space-between; gap: 1rem }
+
 .pair { display: grid; grid-template-columns: repeat(2, minmax(0, 1fr)); align-items: end; gap: 0.375rem 0.75rem }
 .pair small { grid-column: 1 / -1 }
 

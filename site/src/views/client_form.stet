@@ -45,7 +45,7 @@ view ClientForm(original: ClientDraft, on.close) {
     <form on.submit={submit()} on.input={@problem = none}>
       <h2>{@title}</h2>
       <label>"Name" <input autocomplete="off" value={edit @draft.name}/></label>
-      <ZoneField zone={edit @draft.zone}/>
+      <ZoneField zone={edit @draft.zone} on.pick={@problem = none}/>
       <div class="pair">
         <label>
           "Round each day"
@@ -73,23 +73,49 @@ view ClientForm(original: ClientDraft, on.close) {
   </dialog.AlertDialog>
 }
 
-view ZoneField(edit zone: Text) {
+view ZoneField(edit zone: Text, on.pick) {
+  live matches: List<Text> = if @zone.is_blank() { [] } else { zones.suggestions(@zone) }
+  live is_unknown = not @zone.is_blank() and @matches.is_empty()
+
+  fn pick(name: Str) {
+    @zone = name
+    on.pick()
+  }
+
   <div class="field">
     <label for="zone">"Time zone"</label>
+    // No well-known zone starts out highlighted, or Enter would pick it.
     <combobox.Combobox
       id="zone"
       placeholder="Type a city, such as New York"
-      mode={:auto_highlight}
+      mode={if @is_unknown { :suggest } else { :auto_highlight }}
       text={@zone}
-      options={if @zone.is_blank() { [] } else { zones.suggestions(@zone) }}
+      options={if @is_unknown { zones.well_known() } else { @matches }}
       on.input={@zone = value}
-      on.pick={@zone = value}
+      on.pick={pick(value)}
     >
-      view row(name) { {name.replace("_", " ")} }
+      view heading(_, index) {
+        // The open list covers the hint under the field.
+        if @is_unknown and index == 0 {
+          <small class="no-match">"No time zone has that name. Pick one of these."</small>
+        }
+      }
+      view row(name) {
+        if @is_unknown {
+          <span class="choice">
+            "{words.city(name)} "
+            <span class="muted">{words.time_at(workday.now, zone: name)}</span>
+          </span>
+        } else {
+          {name.replace("_", " ")}
+        }
+      }
     </combobox.Combobox>
     <small>
       if zones.find(@zone) is some(found) {
         "It's {words.time_at(workday.now, zone: found)} there now."
+      } else if @is_unknown {
+        "No time zone has that name. Tap the field for a list."
       } else {
         "Their days begin at midnight in this zone."
       }

@@ -73,3 +73,14 @@ test "no key but an arrow chooses a zone for a name that matches none" {
     }
   }
 }
+
+test "the open list leaves Save in reach, and scrolls to its last zone" {
+  tab = open_new_client()
+  tab.resize(each(390, 1280), 800)
+  tab.type("Time zone", "Wellington")
+  tab.click("Save")
+  expect tab.value("Time zone") == "Wellington"
+  tab.click("Time zone")
+  tab.click(css("[role=option]", showing: "Auckland"))
+  expect tab.value("Time zone") == "Pacific/Auckland"
+}

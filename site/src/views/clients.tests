@@ -9,7 +9,11 @@ test "a first client is added, and each mistake on the way is explained" {
   tab.click("Add a client")
   for (problem, field, typed) in [
     ("Give the client a name.", "Name", " Сова "),
-    ("Choose a time zone from the list. Try the nearest large city.", "Time zone", "kathmandu"),
+    (
+      "Choose a time zone. Type a city, and pick from the list that opens.",
+      "Time zone",
+      "kathmandu",
+    ),
     ("Add a job, so that there's something to tap.", "Job 1", "Design"),
   ] {
     tab.click("Save")
@@ -88,6 +92,6 @@ test "a word that only looks like a zone isn't taken for one" {
   for typed in ["Pacific", "EST"] {
     tab.type("Time zone", typed)
     tab.press_in("Name", "enter")
-    expect tab.is_visible("Choose a time zone from the list. Try the nearest large city.")
+    expect tab.is_visible("Choose a time zone. Type a city, and pick from the list that opens.")
   }
 }
