@@ -48,7 +48,9 @@ pub fn open_saved(text: Str?, zone: Str = lviv) -> BrowserTab {
   tab
 }
 
-pub fn open_with(book: Book, zone: Str = lviv) -> BrowserTab { open_saved(json.encode(Saved.of(book)), zone: zone) }
+pub fn open_with(book: Book, zone: Str = lviv) -> BrowserTab {
+  open_saved(json.encode(Saved.of(book)), zone: zone)
+}
 
 // A time on that Monday in Lviv. Hours below 0 reach into the days before it.
 pub fn at(hour: Int, minute: Int, second: Int = 0) -> Second {

@@ -56,8 +56,10 @@ pub fn ClientDraft.save(self, edit book: Book, found_zone: Text?) {
     }
   }
 
-  zone = found_zone
-    else fail Mistake { message: "Choose a time zone. Type a city, and pick from the list that opens." }
+  zone = found_zone else fail Mistake {
+    message: "Choose a time zone. Type a city, and pick from the list that opens.",
+  }
+
   minutes = @minutes else fail Mistake { message: "An increment is from 1 to 1440 minutes." }
   jobs = @jobs.filter(job => job.id is not none or not unicode.trim(job.name).is_empty())
   check_jobs(jobs)

@@ -127,7 +127,12 @@ view Days(lines: List<Line>, label: Str) {
     data_table.table(lines, line => "{line.date}", @columns, default_sort: "date", is_paged: false)
 
   // Beside the clock, data_table would choose cards even where rows fit.
-  <data_table.Table table={@days} label={label} class="in-pane" cards={not layout.is_at_least(1024)}>
+  <data_table.Table
+    table={@days}
+    label={label}
+    class="in-pane"
+    cards={not layout.is_at_least(1024)}
+  >
     view cell(line, field) {
       match field {
         "date" => "{words.day(line.date)}"
