@@ -68,6 +68,37 @@ pub fn Tracker.tap(edit self, tap: Tap, now: Second) {
   }
 
   claim if tap is :start(job) { @running?.work == Work.job(job) }
+  claim every work: Work { (@running?.work == work) == (old self).runs_after(tap, work) }
+
+  // What runs next has all the time from the tap on, or from when a slow clock catches up.
+  claim if @running is some(running) { max(running.since, now) == max(old @latest(), now) }
+
+  // Pause and Finish stop the clock, so nobody gains a second however long it's left.
+  claim if tap is :pause | :finish {
+    every later: Second {
+      every second: Int {
+        every work: Work {
+          @counts(second, work, later) == (old self).counts(second, work, now)
+        }
+      }
+    }
+  }
+
+  spec pile = old @on_hold
+  claim match tap {
+    :start(job) => if (old @running)?.work == Work.job(job) {
+      @on_hold == pile
+    } else {
+      @on_hold == pile.filter(work => work != :job(job))
+    }
+    :interrupt | :pause => if old @running is some(held) {
+      @on_hold == pile + [held.work]
+    } else {
+      @on_hold == pile
+    }
+    :back => @on_hold == pile[..max(pile.size - 1, 0)]
+    :finish => @on_hold.is_empty()
+  }
 
   if not @accepts(tap) { return }
 
@@ -92,6 +123,16 @@ pub fn Tracker.tap(edit self, tap: Tap, now: Second) {
   }
 }
 
+// Whether this is the work that's to be running once the tap is made.
+spec fn Tracker.runs_after(self, tap: Tap, work: Work) -> Bool {
+  match tap {
+    :start(job) => work == :job(job)
+    :interrupt => work is :unnamed(number) and number == @interruptions + 1
+    :back => if @on_hold.is_empty() { @running?.work == work } else { @on_hold.last() == work }
+    :pause | :finish => false
+  }
+}
+
 // Whether the tap would change anything.
 pub fn Tracker.accepts(self, tap: Tap) -> Bool {
   match tap {
@@ -111,6 +152,23 @@ fn Tracker.stop(edit self, now: Second) {
 
 // Says which job an interruption was for. That covers every fragment of it, wherever it is.
 pub fn Tracker.name(edit self, interruption: Int, job: JobId) {
+  // The job gains just the interruption's seconds, and nobody else's time changes hands.
+  claim every now: Second {
+    every second: Int {
+      every work: Work {
+        @counts(second, work, now)
+          == if (old self).counts(second, :unnamed(interruption), now) {
+            work == :job(job)
+          } else {
+            (old self).counts(second, work, now)
+          }
+      }
+    }
+  }
+
+  claim @on_hold
+    == (old @on_hold).map(work => if work == :unnamed(interruption) { Work.job(job) } else { work })
+
   (from, to) = (Work.unnamed(interruption), Work.job(job))
   @timeline.reassign(from, to)
   @on_hold = @on_hold.map(work => if work == from { to } else { work })
@@ -134,6 +192,12 @@ pub fn Tracker.tap_late(edit self, tap: Tap, at: Second, now: Second) {
     }
   }
 
+  claim if succeeds {
+    every work: Work { (@running?.work == work) == (old self).runs_after(tap, work) }
+  }
+
+  claim if succeeds { @latest() <= at }
+
   if at > now { fail Refusal.in_the_future }
   if @latest() > now { fail Refusal.clock_is_behind }
   if Span.between(at, now) is some(missed) { @timeline.erase(missed) }
@@ -145,6 +209,20 @@ pub fn Tracker.tap_late(edit self, tap: Tap, at: Second, now: Second) {
 // The clock then carries on with what it was doing.
 pub fn Tracker.tap_late_and_return(edit self, tap: Tap, at: Second, now: Second) {
   claim @running?.work == old @running?.work and @on_hold == old @on_hold
+  claim succeeds == (at <= now and old @latest() <= now)
+  claim if fails { identical(self, old self) } else { @latest() <= now }
+  claim if succeeds {
+    every second: Int {
+      every work: Work {
+        @counts(second, work, now)
+          == if at <= second < now {
+            (old self).runs_after(tap, work)
+          } else {
+            (old self).counts(second, work, now)
+          }
+      }
+    }
+  }
 
   (work, on_hold) = (@running?.work, copy @on_hold)
   @tap_late(tap, at, now)
