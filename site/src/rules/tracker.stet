@@ -235,6 +235,7 @@ pub fn Tracker.tap_late_and_return(edit self, tap: Tap, at: Second, now: Second)
 // Gives the entry its span, which is trimmed from its neighbors and from the running work.
 pub fn Tracker.add_entry(edit self, entry: Entry, now: Second) {
   claim succeeds == (entry.span.end <= now)
+  claim @carries_on_from(old self, now)
   claim if fails { identical(self, old self) }
   claim if succeeds {
     every second: Int {
@@ -256,6 +257,7 @@ pub fn Tracker.add_entry(edit self, entry: Entry, now: Second) {
 // Leaves the span to nobody.
 pub fn Tracker.erase(edit self, span: Span, now: Second) {
   claim succeeds == (span.end <= now)
+  claim @carries_on_from(old self, now)
   claim if fails { identical(self, old self) }
   claim if succeeds {
     every second: Int {
@@ -279,7 +281,8 @@ pub fn Tracker.erase(edit self, span: Span, now: Second) {
 
 pub fn Tracker.remove_entry(edit self, entry: Entry) {
   claim succeeds == (old @timeline).entries.has(entry)
-  claim @running == old @running
+  claim @running == old @running and @on_hold == old @on_hold
+  claim if fails { identical(self, old self) }
   claim if succeeds {
     every second: Int {
       every work: Work {
@@ -295,6 +298,7 @@ pub fn Tracker.remove_entry(edit self, entry: Entry) {
 
 pub fn Tracker.replace_entry(edit self, entry: Entry, corrected: Entry, now: Second) {
   claim succeeds == (corrected.span.end <= now and (old @timeline).entries.has(entry))
+  claim @carries_on_from(old self, now)
   claim if fails { identical(self, old self) }
   claim if succeeds {
     every second: Int {
@@ -325,6 +329,22 @@ pub fn Tracker.replace_running(edit self, was: Running, corrected: Running, now:
     }
   }
 
+  claim @on_hold == old @on_hold
+
+  // A later start leaves the seconds that it gives up to nobody.
+  claim if succeeds {
+    every second: Int {
+      every work: Work {
+        @counts(second, work, now)
+          == if corrected.since <= second < now {
+            work == corrected.work
+          } else {
+            second < was.since and (old self).counts(second, work, now)
+          }
+      }
+    }
+  }
+
   if @running != was { fail Refusal.entry_changed }
   if corrected.since > now { fail Refusal.in_the_future }
   if @timeline.end() > now { fail Refusal.clock_is_behind }
@@ -336,6 +356,13 @@ pub fn Tracker.replace_running(edit self, was: Running, corrected: Running, now:
 spec fn Tracker.counts(self, second: Int, work: Work, now: Second) -> Bool {
   timeline.gives(@timeline.entries, second, work)
     or (@running is some(running) and running.work == work and running.since <= second < now)
+}
+
+// Whether the same work is on hold, and the same work gets each second from now on.
+spec fn Tracker.carries_on_from(self, before: Tracker, now: Second) -> Bool {
+  @running?.work == before.running?.work
+    and @on_hold == before.on_hold
+    and (@running is none or max(@latest(), now) == max(before.latest(), now))
 }
 
 pub proof fn no_second_belongs_to_two_jobs(
