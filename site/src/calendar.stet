@@ -3,6 +3,7 @@
 import locale
 import time { Date, TimeOfDay }
 import zone { LocalTime }
+import ./rules/billing
 import ./rules/span { Second }
 
 // The name that stands for the device's own zone.
@@ -28,7 +29,9 @@ pub fn midnight(date: Date, zone: Str) -> Second {
 
 // The midnight that begins each of some days in a row, and then the one that ends the last.
 pub fn midnights(first: Date, days: Size, zone: Str) -> List<Second> {
-  List.filled_by(days + 1, i => midnight(days_after(first, i), zone))
+  claim result.size == days + 1 and billing.is_ascending(result)
+
+  billing.ascending(List.filled_by(days + 1, i => midnight(days_after(first, i), zone)))
 }
 
 pub fn days_after(date: Date, days: Int) -> Date { Date.from_day_number(date.day_number() + days) }

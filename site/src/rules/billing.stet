@@ -21,14 +21,25 @@ spec fn overlap(entry: Entry, start: Int, end: Int) -> Int {
   max(0, min(entry.span.end, end) - max(entry.span.start, start))
 }
 
-spec fn worked_between(entries: [Entry], start: Int, end: Int) -> Int {
+pub spec fn worked_between(entries: [Entry], start: Int, end: Int) -> Int {
   entries.sum(entry => overlap(entry, start, end))
 }
 
-spec fn is_ascending(times: [Second]) -> Bool {
+pub spec fn is_ascending(times: [Second]) -> Bool {
   every later in 0..times.size {
     every earlier in 0..later { times[earlier] <= times[later] }
   }
+}
+
+// Midnights come from the browser. Should it put one before an earlier day's, the day between them
+// is left empty, so that no second is billed twice.
+pub fn ascending(times: [Second]) -> List<Second> {
+  claim result.size == times.size and is_ascending(result)
+  claim if is_ascending(times) { result == times }
+
+  var raised = List<Second>()
+  for time in times { raised.push(max(raised.last() else 0, time)) }
+  raised
 }
 
 // The parts of the entries that lie between two times.
@@ -71,6 +82,21 @@ pub fn bill_days(entries: [Entry], midnights: [Second], rounding: Rounding) -> L
   }
 
   days
+}
+
+// Where no entries overlap, adding up their lengths counts each of their seconds once.
+pub proof fn lengths_count_seconds(
+  entries: [Entry],
+  start: Int,
+  end: Int,
+  is_worked: fn(Int) -> Bool,
+) {
+  require timeline.are_in_order(entries)
+  require every second in start..end {
+    is_worked(second) == any entry in entries { entry.span.has(second) }
+  }
+
+  claim worked_between(entries, start, end) == range_list(start, end).count(is_worked)
 }
 
 pub proof fn the_parts_of_an_entry_add_up(entry: Entry, midnights: [Second], rounding: Rounding) {

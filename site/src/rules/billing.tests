@@ -21,3 +21,8 @@ test "an entry is split at every midnight that it crosses" {
 test "an entry that ends on the stroke of midnight gives the next day nothing" {
   expect figures([entry(86_000, 86_400)], [0, 86_400, 172_800]) == [(400, 900), (0, 0)]
 }
+
+test "a midnight that's out of order can't bill a second twice" {
+  midnights = ascending([0, 900, 600, 1800])
+  expect figures([entry(0, 1800)], midnights) == [(900, 900), (0, 0), (900, 900)]
+}

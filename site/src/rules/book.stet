@@ -50,12 +50,43 @@ pub fn Book.client_of(self, work: Work) -> ClientId? {
   @jobs[id].client
 }
 
+// How many of the seconds between two times went to one of the client's jobs, counted one by one.
+pub spec fn Book.seconds_for(self, client: ClientId, start: Int, end: Int, now: Second) -> Int {
+  range_list(start, end).count(second => @is_for(client, second, now))
+}
+
+spec fn Book.is_for(self, client: ClientId, second: Int, now: Second) -> Bool {
+  any id, job in @jobs {
+    job.client == client and @tracker.counts(second, :job(id), now)
+  }
+}
+
 // One client's days. All of its jobs are added together before a day is rounded.
 pub fn Book.bill(self, client: ClientId, midnights: [Second], now: Second) -> List<BilledDay> {
   require midnights.size >= 1
+  proved require billing.is_ascending(midnights)
+  claim result.size == midnights.size - 1
+
+  // A client is billed for all of its own seconds, and for nobody else's.
+  claim every i, day in result {
+    day.worked == @seconds_for(client, midnights[i], midnights[i + 1], now)
+      and day.billed == @clients[client].rounding.apply(day.worked)
+  }
 
   entries = @tracker.entries_touching(midnights[0], midnights[midnights.size - 1], now)
   theirs = entries.filter(entry => @client_of(entry.work) == client)
+  prove every i in 0..midnights.size - 1 {
+    billing.worked_between(theirs, midnights[i], midnights[i + 1])
+      == @seconds_for(client, midnights[i], midnights[i + 1], now)
+  } by {
+    billing.lengths_count_seconds(
+      theirs,
+      midnights[i],
+      midnights[i + 1],
+      second => @is_for(client, second, now),
+    )
+  }
+
   billing.bill_days(theirs, midnights, @clients[client].rounding)
 }
 

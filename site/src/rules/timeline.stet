@@ -29,6 +29,13 @@ pub spec fn gives(entries: [Entry], second: Int, work: Work) -> Bool {
   any entry in entries { entry.work == work and entry.span.has(second) }
 }
 
+// Whether each entry ends before the later ones begin.
+pub spec fn are_in_order(entries: [Entry]) -> Bool {
+  every later in 0..entries.size {
+    every earlier in 0..later { entries[earlier].span.end <= entries[later].span.start }
+  }
+}
+
 pub proof fn no_second_is_in_two_entries(timeline: Timeline, second: Int, i: Size, j: Size) {
   require i < timeline.entries.size and j < timeline.entries.size and i != j
   claim not (timeline.entries[i].span.has(second) and timeline.entries[j].span.has(second))

@@ -54,6 +54,19 @@ pub fn Tracker.open_entry(self, now: Second) -> Entry? {
 
 // The whole of each entry that has a second between two times, including the running one.
 pub fn Tracker.entries_touching(self, start: Second, end: Second, now: Second) -> List<Entry> {
+  claim timeline.are_in_order(result)
+  claim every entry: Entry {
+    result.has(entry)
+      == ((@timeline.entries.has(entry) or @open_entry(now) == entry)
+        and max(entry.span.start, start) < min(entry.span.end, end))
+  }
+
+  claim every second in start..end {
+    every work: Work {
+      timeline.gives(result, second, work) == @counts(second, work, now)
+    }
+  }
+
   var found = @timeline.entries.filter(entry => entry.part(start, end) is not none)
   if @open_entry(now) is some(open) and open.part(start, end) is not none { found.push(open) }
   found
@@ -353,7 +366,7 @@ pub fn Tracker.replace_running(edit self, was: Running, corrected: Running, now:
 }
 
 // Whether, as of now, the second counts toward the work.
-spec fn Tracker.counts(self, second: Int, work: Work, now: Second) -> Bool {
+pub spec fn Tracker.counts(self, second: Int, work: Work, now: Second) -> Bool {
   timeline.gives(@timeline.entries, second, work)
     or (@running is some(running) and running.work == work and running.since <= second < now)
 }
