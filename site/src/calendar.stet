@@ -34,7 +34,11 @@ pub fn midnights(first: Date, days: Size, zone: Str) -> List<Second> {
   billing.ascending(List.filled_by(days + 1, i => midnight(days_after(first, i), zone)))
 }
 
-pub fn days_after(date: Date, days: Int) -> Date { Date.from_day_number(date.day_number() + days) }
+pub fn days_after(date: Date, days: Int) -> Date {
+  claim result.day_number() == date.day_number() + days
+
+  Date.from_day_number(date.day_number() + days)
+}
 
 // What the device's clock shows at a second.
 pub fn local_time(second: Second) -> LocalTime {

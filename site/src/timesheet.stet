@@ -39,13 +39,44 @@ pub Line is fields.Fields
 pub data Sheet { key id: ClientId, client: Client, lines: List<Line>, billed_by_fragment: Int }
 
 pub fn Sheet.of(book: Book, id: ClientId, period: Period, now: Second) -> Sheet {
+  // The days are the client's own, and not the device's.
+  claim before calendar.midnights(first, days, zone) {
+    first == period.first and days == period.days and zone == book.clients[id].zone
+  }
+
+  midnights = calendar.midnights(period.first, period.days, book.clients[id].zone)
+  Sheet.between(book, id, period.first, midnights, now)
+}
+
+// `first` is the date that begins at the first of the midnights.
+fn Sheet.between(book: Book, id: ClientId, first: Date, midnights: [Second], now: Second) -> Sheet {
+  proved require midnights.size >= 1 and billing.is_ascending(midnights)
+  claim result.id == id and result.client == book.clients[id]
+  claim every line in result.lines { line.is_true_to(book, id, first, midnights, now) }
+
+  // No day is there twice, and no second is left out.
+  claim are_in_date_order(result.lines)
+  claim result.lines.sum(line => line.worked)
+    == book.seconds_for(id, midnights[0], midnights[midnights.size - 1], now)
+
   client = book.clients[id]
   var sheet = Sheet { id, client, lines: [], billed_by_fragment: 0 }
-  for i, day in book.bill(id, calendar.midnights(period.first, period.days, client.zone), now) {
+  for i, day in book.bill(id, midnights, now) {
+    invariant every line in sheet.lines {
+      line.is_true_to(book, id, first, midnights, now)
+        and line.date.day_number() < first.day_number() + i
+    }
+
+    invariant are_in_date_order(sheet.lines)
+    invariant sheet.lines.sum(line => line.worked)
+      == book.seconds_for(id, midnights[0], midnights[i], now)
+
+    proof range_list_join(midnights[0], midnights[i], midnights[i + 1])
+
     if day.parts.is_empty() { continue }
     sheet.billed_by_fragment += day.parts.sum(part => client.rounding.apply(part.span.length()))
     sheet.lines.push(Line {
-      date: calendar.days_after(period.first, i),
+      date: calendar.days_after(first, i),
       jobs: describe_jobs(book, day),
       fragments: day.parts.size,
       worked: day.worked,
@@ -54,6 +85,25 @@ pub fn Sheet.of(book: Book, id: ClientId, period: Period, now: Second) -> Sheet 
   }
 
   sheet
+}
+
+// Whether the line has the client's seconds on its date, and those rounded once.
+spec fn Line.is_true_to(
+  self,
+  book: Book,
+  id: ClientId,
+  first: Date,
+  midnights: [Second],
+  now: Second,
+) -> Bool {
+  day = @date.day_number() - first.day_number()
+  0 <= day < midnights.size - 1
+    and @worked == book.seconds_for(id, midnights[day], midnights[day + 1], now)
+    and @billed == book.clients[id].rounding.apply(@worked)
+}
+
+spec fn are_in_date_order(lines: [Line]) -> Bool {
+  every i in 1..lines.size { lines[i - 1].date.day_number() < lines[i].date.day_number() }
 }
 
 pub fn Sheet.worked(self) -> Int { @lines.sum(line => line.worked) }

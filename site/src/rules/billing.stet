@@ -12,7 +12,7 @@ pub fn total(entries: [Entry]) -> Int {
   entries.sum(entry => entry.span.length())
 }
 
-spec fn length_of(entries: [Entry]) -> Int {
+pub spec fn length_of(entries: [Entry]) -> Int {
   entries.sum(entry => entry.span.end - entry.span.start)
 }
 

@@ -71,6 +71,7 @@ pub fn Book.bill(self, client: ClientId, midnights: [Second], now: Second) -> Li
   claim every i, day in result {
     day.worked == @seconds_for(client, midnights[i], midnights[i + 1], now)
       and day.billed == @clients[client].rounding.apply(day.worked)
+      and day.worked == billing.length_of(day.parts)
   }
 
   entries = @tracker.entries_touching(midnights[0], midnights[midnights.size - 1], now)
