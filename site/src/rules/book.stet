@@ -34,6 +34,30 @@ pub data Book {
   is_sample: Bool = false,
 }
 
+// Whether every client, job and interruption that the book refers to is there.
+pub fn Book.is_whole(self) -> Bool {
+  @jobs.all(job => job.client < @clients.size)
+    and @tracker.timeline.entries.all(entry => @has(entry.work))
+    and @tracker.on_hold.all(work => @has(work))
+    and (@tracker.running.map(running => @has(running.work)) else true)
+}
+
+pub fn Book.has(self, work: Work) -> Bool {
+  match work {
+    :job(id) => id < @jobs.size
+    :unnamed(number) => number <= @tracker.interruptions
+  }
+}
+
+// Time on a job always has a client to bill, and the next interruption has a number of its own.
+pub proof fn no_time_is_astray_in_a_whole_book(book: Book, second: Int, work: Work, now: Second) {
+  require book.is_whole() and book.tracker.counts(second, work, now)
+  claim match work {
+    :job(id) => id < book.jobs.size and book.jobs[id].client < book.clients.size
+    :unnamed(_) => not book.tracker.runs_after(:interrupt, work)
+  }
+}
+
 pub fn Book.add_client(edit self, client: Client) -> ClientId {
   @clients.push(client)
   @clients.size - 1

@@ -19,7 +19,12 @@ pub data Saved {
 
 pub Saved is Json
 
+// A book that isn't whole couldn't be read again, so it mustn't replace the one that's saved.
 pub fn Saved.of(book: Book) -> Saved {
+  require book.is_whole()
+  claim result.stands_for(book)
+  claim result.book() == book
+
   Saved {
     clients: book.clients,
     jobs: book.jobs,
@@ -35,7 +40,11 @@ pub fn Saved.of(book: Book) -> Saved {
 
 // Returns none if any entries overlap, or if something refers to what isn't there.
 pub fn Saved.book(self) -> Book? {
-  if not @has_all_it_refers_to() { return none }
+  claim never panics
+  claim if result is some(book) { book.is_whole() and @stands_for(book) }
+  claim every book: Book {
+    if book.is_whole() and @stands_for(book) { result == book }
+  }
 
   var timeline = Timeline()
   for (work, start, end, depth) in @entries {
@@ -44,24 +53,32 @@ pub fn Saved.book(self) -> Book? {
   }
 
   tracker = try Tracker.resume(timeline, @running, @on_hold, @interruptions)
-  Book { clients: @clients, jobs: @jobs, tracker, is_sample: @is_sample }
+  found = Book { clients: @clients, jobs: @jobs, tracker, is_sample: @is_sample }
+  if found.is_whole() { found } else { none }
 }
 
-fn Saved.has_all_it_refers_to(self) -> Bool {
-  @jobs.all(job => job.client < @clients.size)
-    and @entries.all(entry => @has(entry.0))
-    and @on_hold.all(work => @has(work))
-    and (@running.map(running => @has(running.work)) else true)
-}
-
-fn Saved.has(self, work: Work) -> Bool {
-  match work {
-    :job(id) => id < @jobs.size
-    :unnamed(number) => number <= @interruptions
-  }
+spec fn Saved.stands_for(self, book: Book) -> Bool {
+  recorded = book.tracker.timeline.entries
+  @clients == book.clients
+    and @jobs == book.jobs
+    and @running == book.tracker.running
+    and @on_hold == book.tracker.on_hold
+    and @interruptions == book.tracker.interruptions
+    and @is_sample == book.is_sample
+    and @entries.size == recorded.size
+    and every i, it in recorded {
+      @entries[i] == (it.work, it.span.start, it.span.end, it.depth)
+    }
 }
 
 pub fn parse(text: Str) -> Saved? {
+  claim if result is some(parsed) { parsed.book() is not none }
+
   saved = try json.try_decode<Saved>(text)
   if saved.book() is none { none } else { saved }
+}
+
+pub proof fn a_book_reads_back_from_its_text(book: Book) {
+  require book.is_whole()
+  claim if Saved.of(book) returns written { parse(json.encode(written))?.book() == book }
 }

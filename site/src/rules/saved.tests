@@ -15,6 +15,16 @@ test "a book reads back as it was saved" {
   expect parse(json.encode(Saved.of(small_book())))?.book() == small_book()
 }
 
+// The round trip would still hold if both sides changed, but people's saved books wouldn't open.
+test "text that was saved by the first version still reads" {
+  text = `{"clients":[{"name":"Acme","zone":"UTC","rounding":{"direction":"up","minutes":15},`
+    + `"color":"teal","is_archived":false}],"jobs":[{"name":"API","client":0,"is_archived":false}],`
+    + `"entries":[[{"job":0},100,200,0],[{"unnamed":1},200,300,1]],`
+    + `"running":{"work":{"unnamed":2},"since":300},"on_hold":[{"job":0},{"unnamed":1}],`
+    + `"interruptions":2,"is_sample":false}`
+  expect parse(text)?.book() == small_book()
+}
+
 test "text that breaks a rule isn't accepted" {
   text = json.encode(Saved.of(small_book()))
   (good, bad) = each(
@@ -25,6 +35,8 @@ test "text that breaks a rule isn't accepted" {
     (`{"job":0},100`, `{"job":1},100`),
     (`"on_hold":[{"job":0}`, `"on_hold":[{"job":1}`),
     (`"interruptions":2`, `"interruptions":1`),
+    (`"running":{"work":{"unnamed":2}`, `"running":{"work":{"job":1}`),
+    (`{"unnamed":1},200`, `{"unnamed":3},200`),
     (`"minutes":15`, `"minutes":0`),
   )
   expect text.contains(good) and parse(text.replace(good, bad)) is none

@@ -137,7 +137,7 @@ pub fn Tracker.tap(edit self, tap: Tap, now: Second) {
 }
 
 // Whether this is the work that's to be running once the tap is made.
-spec fn Tracker.runs_after(self, tap: Tap, work: Work) -> Bool {
+pub spec fn Tracker.runs_after(self, tap: Tap, work: Work) -> Bool {
   match tap {
     :start(job) => work == :job(job)
     :interrupt => work is :unnamed(number) and number == @interruptions + 1
