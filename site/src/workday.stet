@@ -1,12 +1,13 @@
 // The page's state: the saved book and the time. Every change to the book goes through `change`.
 import storage
 import extra/undo { History }
+import widgets/toasts
 import ./calendar
 import ./rules/book { Book }
 import ./rules/correction { Correction }
 import ./rules/saved { Saved }
 import ./rules/span { Second }
-import ./rules/timeline { JobId }
+import ./rules/timeline { JobId, Work }
 import ./rules/tracker { Tap }
 import ./sample
 
@@ -50,6 +51,20 @@ pub fn change<E>(make_change: fn(edit Book, Second) fails E) fails E {
   @slot.set(Saved.of(changed))
 }
 
+// The same for a change that gives time to some work. A tab that has missed another's save may show
+// a job that has gone, or whose id is now another job's.
+fn change_for<E>(picked: Work?, make_change: fn(edit Book, Second) fails E) fails E {
+  shown = copy @book.jobs
+  change((it, at) => if picked is some(:job(id)) and it.jobs.get(id) != shown.get(id) {
+    toasts.show(
+      "That job has been changed in another tab, so nothing was saved. Try again.",
+      kind: :error,
+    )
+  } else {
+    make_change(edit it, at)
+  })
+}
+
 pub fn undo_change() {
   @slot.read_again()
   var value = copy @slot.value
@@ -62,11 +77,17 @@ pub fn redo_change() {
   if @history.redo(edit value) { @slot.set(value) }
 }
 
-pub fn tap(which: Tap) { change((it, at) => it.tracker.tap(which, at)) }
+pub fn tap(which: Tap) {
+  change_for(which.picked(), (it, at) => it.tracker.tap(which, at))
+}
 
-pub fn correct(wanted: Correction) { change((it, at) => wanted.apply(edit it.tracker, at)) }
+pub fn correct(wanted: Correction) {
+  change_for(wanted.picked(), (it, at) => wanted.apply(edit it.tracker, at))
+}
 
-pub fn name(interruption: Int, job: JobId) { change((it, _) => it.tracker.name(interruption, job)) }
+pub fn name(interruption: Int, job: JobId) {
+  change_for(Work.job(job), (it, _) => it.tracker.name(interruption, job))
+}
 
 // A tap on a job names the running interruption, if that has no name yet. But a job that's on hold
 // is resumed, so that going back to it can't bill it for someone else's call.

@@ -12,6 +12,16 @@ pub type Correction =
   | remove(Entry)
   | replace_running(was: Running, corrected: Running)
 
+// The work that the person chose to give time to, if any.
+pub fn Correction.picked(self) -> Work? {
+  match self {
+    :tap_late(tap, _) | :tap_late_and_return(tap, _) => tap.picked()
+    :add(entry) | :replace(_, entry) => entry.work
+    :replace_running(_, corrected) => corrected.work
+    :erase(_) | :remove(_) => none
+  }
+}
+
 pub fn Correction.apply(self, edit clock: Tracker, now: Second) {
   match self {
     :tap_late(tap, at) => clock.tap_late(tap, at, now)

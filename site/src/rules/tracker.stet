@@ -13,6 +13,11 @@ pub type Tap =
   | back          // Resumes whatever was last put on hold.
   | finish        // Stops, and forgets what was on hold.
 
+// The work that the person chose, if the tap has any.
+pub fn Tap.picked(self) -> Work? {
+  if self is :start(job) { Work.job(job) } else { none }
+}
+
 // Why a correction wasn't made. `entry_changed` means that it was for an entry that's no longer
 // there, as when another tab has changed it.
 pub type Refusal = in_the_future | clock_is_behind | entry_changed

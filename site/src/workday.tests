@@ -1,0 +1,82 @@
+// A tab that was frozen misses what other tabs save, and still shows the book as it was.
+import json
+import test_tabs { BrowserTab }
+import ./helpers { after_taps, at, clock_of, open_with, portal }
+import ./rules/book { Job }
+
+with test_tabs
+
+type Way = board | log | late_tap | new_entry
+
+// An interruption has ended, and Portal is running again.
+fn shown_book() -> Book {
+  after_taps([(at(10, 0), portal), (at(10, 10), :interrupt), (at(10, 20), :back)])
+}
+
+fn open_behind(newer: Book) -> BrowserTab {
+  tab = open_with(shown_book())
+  tab.store(:unsent, "workday", json.encode(Saved.of(newer)), is_heard: false)
+  tab
+}
+
+fn stored_book(tab: BrowserTab) -> Book? { saved.parse(try tab.stored(:unsent, "workday"))?.book() }
+
+fn give_time_to_support(tab: BrowserTab, way: Way) {
+  match way {
+    :board => tab.click("Support")
+    :log => {
+      tab.click("Who was it for?")
+      tab.click("Support · Hudson")
+    }
+    :late_tap => {
+      tab.click("Power cut or missed tap…")
+      tab.type("What happened?", "I switched to Support · Hudson")
+      tab.click("Save")
+    }
+    :new_entry => {
+      tab.click("Add entry")
+      tab.type("Spent on", "Support · Hudson")
+      tab.click("Save")
+    }
+  }
+}
+
+test "a job that has gone from the saved book gets no time, and the book stays readable" {
+  set_time_limit(120s)
+  var newer = shown_book()
+  newer.jobs.truncate(2)
+  tab = open_behind(newer)
+  give_time_to_support(tab, each(Way.all))
+  expect stored_book(tab) == newer
+  expect tab.is_visible(
+    "That job has been changed in another tab, so nothing was saved. Try again."
+  )
+}
+
+test "another client's job that has taken its place gets no time either" {
+  var newer = shown_book()
+  newer.jobs[2] = Job { name: "Stock", client: 1 }
+  tab = open_behind(newer)
+  tab.click("Support")
+  expect stored_book(tab) == newer and tab.is_visible("Stock")
+}
+
+test "a job that's still there starts, and what the other tab saved is kept" {
+  var newer = shown_book()
+  newer.add_job(1, "Stock")
+  newer.tracker.tap(:pause, at(10, 30))
+  tab = open_behind(newer)
+  tab.click("Support")
+  expect clock_of(tab) == ["Support", "0:00:00", "Portal"]
+  newer.tracker.tap(:start(2), at(11, 0))
+  expect stored_book(tab) == newer
+}
+
+test "Undo can't erase a save that this tab missed" {
+  tab = open_with(shown_book())
+  tab.click("Support")
+  newer = after_taps([(at(9, 0), portal)])
+  tab.store(:unsent, "workday", json.encode(Saved.of(newer)), is_heard: false)
+  tab.click("Undo")
+  expect stored_book(tab) == newer
+}
