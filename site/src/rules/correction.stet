@@ -36,20 +36,76 @@ pub fn Correction.apply(self, edit clock: Tracker, now: Second) {
 
 // How many seconds each piece of work would gain or lose, with the largest loss first.
 pub fn Correction.effects(self, before: Tracker, now: Second) -> List<(Work, Int)> {
+  // A preview is refused just when the correction is.
+  claim succeeds == (@outcome(before, now) is not none)
+
+  // It lists each piece of work whose total the correction changes, once, and by just that much.
+  claim if succeeds and @outcome(before, now) is some(saved) {
+    every work: Work {
+      every gain: Int {
+        result.has((work, gain))
+          == (gain != 0 and gain == total_for(saved, work, now) - total_for(before, work, now))
+      }
+    }
+  }
+
+  claim if succeeds {
+    every later in 0..result.size {
+      every earlier in 0..later {
+        result[earlier].0 != result[later].0 and result[earlier].1 <= result[later].1
+      }
+    }
+  }
+
   var after = copy before
   @apply(edit after, now)
 
   var gains = totals(after, now)
-  for work, seconds in totals(before, now) { gains.get_or_insert(work, 0) -= seconds }
+  had = totals(before, now)
+  for work, seconds in had {
+    invariant every other: Work {
+      (gains.get(other) else 0)
+        == total_for(after, other, now)
+          - (if _rest.has(other) { 0 } else { total_for(before, other, now) })
+    }
+
+    gains.get_or_insert(work, 0) -= seconds
+  }
+
   gains
     .map((work, gain) => (work, gain))
     .filter(effect => effect.1 != 0)
     .sorted_by(effect => effect.1)
 }
 
+// The clock as Save leaves it, or none if Save is refused.
+fn Correction.outcome(self, take clock: Tracker, now: Second) -> Tracker? {
+  @apply(edit clock, now) catch _ { return none }
+  clock
+}
+
+spec fn total_for(clock: Tracker, work: Work, now: Second) -> Int {
+  recorded = recorded_for(clock.timeline.entries, work)
+  if clock.running is some(running) and running.work == work {
+    recorded + max(now - running.since, 0)
+  } else {
+    recorded
+  }
+}
+
+spec fn recorded_for(entries: [Entry], work: Work) -> Int {
+  entries.sum(entry => if entry.work == work { entry.span.end - entry.span.start } else { 0 })
+}
+
 fn totals(clock: Tracker, now: Second) -> Map<Work, Int> {
+  claim every work: Work { (result.get(work) else 0) == total_for(clock, work, now) }
+
   var seconds = Map<Work, Int>()
-  for entry in clock.timeline.entries {
+  for at, entry in clock.timeline.entries {
+    invariant every work: Work {
+      (seconds.get(work) else 0) == recorded_for(clock.timeline.entries[..at], work)
+    }
+
     seconds.get_or_insert(entry.work, 0) += entry.span.length()
   }
 
