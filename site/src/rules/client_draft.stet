@@ -24,6 +24,8 @@ pub fn ClientDraft.blank(book: Book) -> ClientDraft {
 }
 
 pub fn ClientDraft.of(book: Book, id: ClientId) -> ClientDraft? {
+  claim if result is some(draft) { draft.has_only_its_own_jobs(book) }
+
   client = try book.clients.get(id)
   var jobs = List<JobDraft>()
   for job_id, job in book.jobs {
@@ -47,6 +49,17 @@ pub fn ClientDraft.of(book: Book, id: ClientId) -> ClientDraft? {
 // dropped.
 pub fn ClientDraft.save(self, edit book: Book, found_zone: Text?) {
   claim identical(book.tracker, old book.tracker)
+  claim if fails { identical(book, old book) }
+  claim if (old book).is_whole() { book.is_whole() }
+
+  // No other client's terms change, and no job takes its past time to another client.
+  claim every other, client in (old book).clients {
+    other == @id or book.clients.get(other) == client
+  }
+
+  claim if @has_only_its_own_jobs(old book) {
+    every job_id, job in (old book).jobs { book.jobs.get(job_id)?.client == job.client }
+  }
 
   name = unicode.trim(@name)
   if name.is_empty() { fail Mistake { message: "Give the client a name." } }
@@ -76,6 +89,12 @@ pub fn ClientDraft.save(self, edit book: Book, found_zone: Text?) {
   for draft in jobs {
     job = Job { name: unicode.trim(draft.name), client: id, is_archived: draft.is_archived }
     if draft.id is some(job_id) { book.jobs[job_id] = job } else { book.jobs.push(job) }
+  }
+}
+
+spec fn ClientDraft.has_only_its_own_jobs(self, book: Book) -> Bool {
+  every job in @jobs {
+    if job.id is some(id) { id < book.jobs.size and @id == book.jobs[id].client }
   }
 }
 

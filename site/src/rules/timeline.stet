@@ -59,6 +59,10 @@ pub fn Timeline.append(edit self, entry: Entry) {
 pub fn Timeline.erase(edit self, span: Span) {
   claim every entry in @entries { entry.span.end <= span.start or span.end <= entry.span.start }
   claim @end() <= old @end()
+  claim every left in @entries {
+    any entry in old @entries { entry.work == left.work }
+  }
+
   claim every second: Int {
     every work: Work {
       gives(@entries, second, work) == (gives(old @entries, second, work) and not span.has(second))
@@ -77,6 +81,10 @@ pub fn Timeline.erase(edit self, span: Span) {
 // Gives the entry all of its span, and trims its neighbors to make room.
 pub fn Timeline.put(edit self, entry: Entry) {
   claim @end() <= max(old @end(), entry.span.end)
+  claim every left in @entries {
+    left == entry or any other in old @entries { other.work == left.work }
+  }
+
   claim every second: Int {
     every work: Work {
       gives(@entries, second, work)
