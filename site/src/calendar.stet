@@ -49,10 +49,32 @@ pub fn local_time(second: Second) -> LocalTime {
 // The second at which the device's clock shows a time, or none if it never does. Where the clocks
 // go back and show it twice, that's the one with the same offset as `like`, or else the first.
 pub fn second_showing(local: LocalTime, like: Second? = none) -> Second? {
+  claim if result is some(found) {
+    any local_time(asked) returned shown { asked == found and shown == local }
+  }
+
   same_offset = like.map(second => local.date.at(local.time) - offset_at(second))
   [same_offset, locale.moment_at(local.date, local.time)]
     .filter_map(moment => moment.map(second_of))
     .first_where(second => local_time(second) == local)
+}
+
+// So a time that's left as it's shown is saved as it was, even in an hour that comes twice. That
+// leaves out the last day of the year 9999. Nothing calls this: it's here to be proved.
+pub fn a_shown_time_reads_back(second: Second) -> Bool {
+  require second <= time.max_millis / 1000 - 86_400
+
+  // It supposes that the browser gives the same offset, of a day at most, each time that it's
+  // asked.
+  claim every ahead in -86_400..=86_400 {
+    if (every offset_at(asked) returned offset {
+      asked != second or offset.micros() == ahead * 1_000_000
+    }) {
+      result
+    }
+  }
+
+  second_showing(local_time(second), like: second) == second
 }
 
 fn offset_at(second: Second) -> Duration {
