@@ -25,8 +25,16 @@ pub fn Period.around(date: Date, unit: Unit) -> Period {
 
 // The dates in a zone that a span has seconds in.
 pub fn Period.covering(span: Span, zone: Str) -> Period {
-  (first, last) = (calendar.date_at(span.start, zone), calendar.date_at(span.end - 1, zone))
+  (first, last) = (billed_on(span.start, zone), billed_on(span.end - 1, zone))
   Period { first, days: time.days_between(first, last) + 1 }
+}
+
+// A day begins at its first midnight, even if the clocks then go back to the evening before, as
+// Newfoundland's did until 2010.
+fn billed_on(second: Second, zone: Str) -> Date {
+  shown = calendar.date_at(second, zone)
+  next = calendar.days_after(shown, 1)
+  if calendar.midnight(next, zone) <= second { next } else { shown }
 }
 
 pub fn Period.last(self) -> Date { calendar.days_after(@first, @days - 1) }
