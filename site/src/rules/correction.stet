@@ -12,6 +12,9 @@ pub type Correction =
   | remove(Entry)
   | replace_running(was: Running, corrected: Running)
 
+// What a form's fields come to: a correction, or the reason that they don't make one.
+pub type Proposal = ready(Correction) | wrong(Text)
+
 // The work that the person chose to give time to, if any.
 pub fn Correction.picked(self) -> Work? {
   match self {

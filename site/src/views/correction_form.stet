@@ -1,13 +1,10 @@
 // The dialog that every correction is made in. It shows who would gain and lose time first.
 import widgets/dialog
-import ../rules/correction { Correction }
+import ../rules/correction { Proposal }
 import ../rules/timeline { Work }
 import ../rules/tracker { Refusal }
 import ../words
 import ../workday
-
-// What a form's fields come to: a correction, or the reason that they don't make one.
-pub type Proposal = ready(Correction) | wrong(Text)
 
 type Preview = effects(List<(Work, Int)>) | problem(Text)
 

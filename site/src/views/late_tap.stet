@@ -1,10 +1,11 @@
 // For something that began a while ago and wasn't tapped, such as a power cut.
 import icons { Icon }
+import ../rules/correction { Proposal }
 import ../rules/span { Second }
 import ../rules/tracker { Tap }
 import ../words
 import ../workday
-import ./correction_form { CorrectionForm, Proposal }
+import ./correction_form { CorrectionForm }
 
 type MinutesAgo = Int where 1 <= it <= 1440, "Give the minutes as a whole number from 1 to 1440."
 
