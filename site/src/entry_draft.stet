@@ -77,7 +77,12 @@ pub fn Subject.propose(self, fields: Fields, book: Book, now: Second) -> Proposa
   ended = fields.end else return :wrong("Say when it ended.")
   (old_start, old_end) = @times(now)
   start = @second_for(began, old_start) else return :wrong(no_such_time)
-  end = @second_for(ended, old_end) else return :wrong(no_such_time)
+  end = if self is :running(_) {
+    now
+  } else {
+    @second_for(ended, old_end) else return :wrong(no_such_time)
+  }
+
   if end - start > @longest_likely(now) {
     return :wrong("That's more than a week long. Check the dates.")
   }
