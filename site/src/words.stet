@@ -29,6 +29,7 @@ pub fn decimal_hours(seconds: Int) -> Text {
 }
 
 expect [360, 600, 4500].map(decimal_hours) == ["0.10", "0.17", "1.25"]
+expect [17, 18, 3581, 3582].map(decimal_hours) == ["0.00", "0.01", "0.99", "1.00"]
 
 pub fn stopwatch(seconds: Int) -> Text {
   "{seconds / 3600}:{(seconds / 60 % 60).zero_pad(2)}:{(seconds % 60).zero_pad(2)}"

@@ -21,6 +21,13 @@ test "a backup comes back paused at the moment that it was made" {
   expect log_of(tab) == ["Portal 1h 00m"] and clock_of(tab) == ["Paused", "0:00:00", "Portal"]
 }
 
+test "a restore that's canceled changes nothing" {
+  tab = open_with(after_taps([(at(10, 0), portal)]))
+  choose_file(tab, json.encode(Saved.of(after_taps([]))))
+  tab.click("Cancel")
+  expect log_of(tab) == ["Portal 1h 00m"] and tab.is_disabled("Undo")
+}
+
 test "a file that isn't a backup changes nothing" {
   tab = open_with(after_taps([(at(10, 0), portal)]))
   choose_file(tab, "\{}")

@@ -56,6 +56,16 @@ test "the warning about unnamed time leads to its day" {
     and tab.is_visible("Who was it for?")
 }
 
+// Last week began in Auckland at 13:00 on Lviv's February 21, and ended in New York at 07:00 today.
+test "the warning counts unnamed time that's in any client's week" {
+  tab = open_sheets(after_taps([
+    (at(-180, 55), :interrupt), (at(-179, 2), :finish), (at(6, 56), :interrupt),
+    (at(7, 10), :finish),
+  ]))
+  tab.click("Previous week")
+  expect tab.is_visible("6m of interruptions has no job yet, so it's on nobody's sheet.")
+}
+
 test "the running job is counted as it goes, and one second can tip the rounding" {
   tab = open_sheets(after_taps([(at(10, 45), portal)]))
   expect texts(tab, ".totals dd") == ["15m", "15m", "0.25"]
