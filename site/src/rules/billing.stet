@@ -47,9 +47,7 @@ pub fn parts_between(entries: [Entry], start: Second, end: Second) -> List<Entry
   claim length_of(result) == worked_between(entries, start, end)
 
   var parts = List<Entry>()
-  for at, entry in entries {
-    invariant length_of(parts) == worked_between(entries[..at], start, end)
-
+  for entry in entries {
     if entry.part(start, end) is some(part) { parts.push(part) }
   }
 
