@@ -24,23 +24,34 @@ A first visit shows a sample week to play with. **Start my own** clears it.
 
 ## The rules that it keeps
 
-The rules are in site/src/rules, which has no vars or views. The state is in site/src/workday.stet, and the views are in site/src/views.
+The rules are in site/src/rules, which has no vars or views. Those that need the browser's time zones are beside it, in calendar.stet, timesheet.stet and entry_draft.stet. The state is in site/src/workday.stet, and the views are in site/src/views.
 
 **Proved,** for every call that returns:
 
 - **No second belongs to two jobs,** counting the running one, after any taps and corrections, and even if the device's clock is set back.
-- **Rounding is applied once, to a day's total.** Given a client's entries and midnights, a day's bill is its exact total, rounded by the client's rule. So days with the same total get the same bill however they're fragmented, a bill is less than one increment from the work, and a day with no work is billed nothing.
-- **An entry that's split at midnights adds up exactly** to the original, whatever the lengths of the days.
-- A tap of start, Interrupt, Pause, Back or Finish never changes who has the time already worked. Back undoes an Interrupt or a Pause of running work, and leaves the pile as it was.
-- Adding, correcting or deleting a finished entry, or taking out a break, changes just the seconds that it covers or covered. A late tap gives the time since then to whatever it starts, and leaves all earlier time alone.
+- **A client is billed for all of its own seconds, and for nobody else's.** Given its midnights, each line of its sheet has just the seconds that its jobs had on that day, counting the running one. No day is there twice, and no second is left out.
+- **Rounding is applied once, to a day's total,** by the client's own rule. So days with the same total get the same bill however they're fragmented, a bill is less than one increment from the work, and a day with no work is billed nothing.
+- **An entry that's split at midnights adds up exactly** to the original, whatever the lengths of the days. That needs the midnights to be in order, and a sheet's are, whatever the browser answers. They're asked for in the client's zone.
+- A tap of start, Interrupt, Pause, Back or Finish never changes who has the time already worked. Each starts the work and leaves the pile that this page describes. **Pause and Finish stop the clock,** so nobody gains a second afterward. Back undoes an Interrupt or a Pause of running work, and leaves the pile as it was.
+- Naming an interruption gives the job all of its seconds and its place on the pile, and changes nobody else's time.
+- Adding, correcting or deleting a finished entry, or taking out a break, changes just the seconds that it covers or covered, and the same work goes on running. Correcting the running entry gives it all the time since its new start, and leaves any that it gives up to nobody.
+- A late tap gives the time since then to whatever it starts, and leaves all earlier time alone. So does one that's already over, after which the clock carries on as before.
+- **A preview is what its correction does,** to the same book at the same second. It lists each job or interruption whose total changes, once and by just that much, and is refused just when the correction is.
+- **A book reads back as it was saved,** through its JSON too, if it's whole: that is, if every client, job and interruption that it refers to is there. Only a whole book is read. Taps, namings and corrections keep a book whole if the work that was picked is in it, and so does saving a client.
+- Saving a client changes no recorded time and no other client's terms, and a refusal changes nothing. If its form lists only its own jobs, as it does when it opens, no job moves to another client.
+- A typed time is only read as a second at which the device's clock shows it. A time that's left as it's shown reads back as the same second, even in an hour that comes twice. That supposes that the browser keeps to one offset for that second, of a day at most, and leaves out the last day of 9999.
 
-**Only tested:**
+**Checked on every save:** the book is whole. If a bug broke that, the change would panic and the saved book would stay as it was.
 
-- Finding a client's midnights. They come from the browser's time zones, so they're as up to date as the browser. Tests compare six clock changes with Stet's own tzdata.
-- Picking out each client's entries to bill, which is compared with a second-by-second count on generated days.
-- Naming an interruption, the time given to a late tap that's already over, and moving the running entry's start.
-- The times that an entry's form shows are the times that Save records, to the second, and saving it untouched changes nothing. That's compared with tzdata on generated entries near clock changes.
-- Previews, a sheet's totals, the CSV, saving, backups, Undo, finding a zone, noticing a power cut, and all that the page draws.
+**Only tested,** which is where those proofs stop:
+
+- That a midnight or a shown time is the true one. They come from the browser's time zones, so they're as up to date as the browser. With Stet's own tzdata in the browser's place, tests try every clock change from 1971 to 2040 in every zone, for the log's split of an entry too. Six clock changes are tried on the sheets in Chromium.
+- Turning a form's fields into a correction. The entry form's is compared with tzdata on thousands of generated entries near clock changes, and on the same 20 each time in Chromium.
+- That each kind of correction makes the change of its own kind, which is compared with a list that has an owner for each second.
+- That each button makes the tap that it names, and that Save makes the correction that was previewed. Save uses the newest book at that second, so it can differ from the preview if the clock has ticked, or if the tab has missed another's save.
+- That a valid client is accepted, and saved as it was typed.
+- Which days a week or a month has, a sheet's list of jobs and its totals, the CSV, and the warning about unnamed time.
+- The browser's storage and JSON parser, several tabs, backups, Undo, finding a zone, noticing a power cut, and all that the page draws.
 
 ## Where the brief was silent
 
@@ -53,6 +64,8 @@ The rules are in site/src/rules, which has no vars or views. The state is in sit
 - An entry's form is in the device's zone, and refuses a time that the clocks skipped. In an hour that comes twice, a time stays on the side of the change that it was on. A new entry takes the first of the two, unless the time that its form offered was in the second.
 - Weeks begin on Monday. Decimal hours are rounded to two places, so a CSV's rows may not add up to the last digit of its total. Its h:mm:ss columns are exact.
 - Clients and jobs are archived and never deleted. One that's running or on hold stays so until you leave it.
+- A tab that was frozen may show a job that another tab has since changed or removed. Giving that job time saves nothing, and the page says so and catches up.
+- Where the clocks go back across a midnight, the new day begins at the first of the two.
 - Undo goes back 50 steps, until the page is reloaded or another tab saves. A backup is paused at the moment that it's made.
 
 ## Stet's parts
