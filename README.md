@@ -32,7 +32,7 @@ The rules are in site/src/rules, which has no vars or views. Those that need the
 - **A client is billed for all of its own seconds, and for nobody else's.** Given its midnights, each line of its sheet has just the seconds that its jobs had on that day, counting the running one. No day is there twice, and no second is left out.
 - **Rounding is applied once, to a day's total,** by the client's own rule. So days with the same total get the same bill however they're fragmented, a bill is less than one increment from the work, and a day with no work is billed nothing.
 - **An entry that's split at midnights adds up exactly** to the original, whatever the lengths of the days. That needs the midnights to be in order, and a sheet's are, whatever the browser answers. They're asked for in the client's zone.
-- A tap of start, Interrupt, Pause, Back or Finish never changes who has the time already worked. Each starts the work and leaves the pile that this page describes. **Pause and Finish stop the clock,** so nobody gains a second afterward. Back undoes an Interrupt or a Pause of running work, and leaves the pile as it was.
+- A tap of start, Interrupt, Pause, Back or Finish never changes who has the time already worked. What runs after each, and what it leaves on hold, are as described here. **Pause and Finish stop the clock,** so nobody gains a second afterward. Back undoes an Interrupt or a Pause of running work, and leaves the pile as it was.
 - Naming an interruption gives the job all of its seconds and its place on the pile, and changes nobody else's time.
 - Adding, correcting or deleting a finished entry, or taking out a break, changes just the seconds that it covers or covered, and the same work goes on running. Correcting the running entry gives it all the time since its new start, and leaves any that it gives up to nobody.
 - A late tap gives the time since then to whatever it starts, and leaves all earlier time alone. So does one that's already over, after which the clock carries on as before.
