@@ -30,3 +30,17 @@ test "only a long silence while the clock runs is an absence, and it's kept for 
   presence.check_in(599 + 86_400, false)
   expect presence.absences.is_empty()
 }
+
+test "a clock that's reset by a power cut, and then put right, makes no earlier work an absence" {
+  var presence = Presence {}
+  for now in [9000, 0, 15, 9600] { presence.check_in(now, true) }
+
+  expect presence.absences == [Span { start: 9000, end: 9600 }]
+}
+
+test "a clock that jumps ahead, and is then put right, makes no later work an absence" {
+  var presence = Presence {}
+  for now in [0, 7800, 600] { presence.check_in(now, true) }
+
+  expect presence.absences == [Span { start: 0, end: 600 }]
+}

@@ -25,3 +25,11 @@ test "the question outlasts a reload, and the time can be kept" {
   tab.click("I was working")
   expect log_of(tab) == ["Portal 1h 23m"] and tab.count(css(".absence")) == 0
 }
+
+test "work from before the clock fell behind isn't taken for a power cut when it catches up" {
+  open_with(after_taps([(at(10, 0), portal), (at(12, 0), :pause), (at(11, 0), :back)])).close()
+  wait(90m)
+  tab = open_in_lviv()
+  tab.click(css(".absence .primary"))
+  expect log_of(tab) == ["Portal 2h 00m"]
+}
