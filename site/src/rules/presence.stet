@@ -12,12 +12,25 @@ pub data Presence { last_seen: Second? = none, absences: List<Span> = [] }
 pub Presence is Json
 
 pub fn Presence.check_in(edit self, now: Second, is_running: Bool) {
+  // However the device's clock jumps, time that the page was awake for never comes into doubt.
+  claim every absence in @absences { not absence.has(now) }
+  claim if old @last_seen is not none {
+    every second: Int {
+      if @doubts(second) { (old self).doubts(second) }
+    }
+  }
+
   if @last_seen is some(seen) and now - seen >= shortest_absence {
     @absences.push(Span { start: seen, end: now })
   }
 
   @absences.retain(absence => now - absence.end < forget_after)
   @last_seen = if is_running { now } else { none }
+}
+
+// Whether the second is in an absence, or would be if the page stopped now.
+spec fn Presence.doubts(self, second: Int) -> Bool {
+  (@last_seen is some(seen) and seen <= second) or any absence in @absences { absence.has(second) }
 }
 
 test "only a long silence while the clock runs is an absence, and it's kept for a day" {
