@@ -11,7 +11,12 @@ const forget_after = 86_400
 pub data Presence { last_seen: Second? = none, absences: List<Span> = [] }
 pub Presence is Json
 
-pub fn Presence.check_in(edit self, now: Second, is_running: Bool) {
+// `running_since` is when the running work began, if there is any.
+pub fn Presence.check_in(edit self, now: Second, running_since: Second?) {
+  claim if old @last_seen is some(seen) and now - seen >= 300 {
+    any absence in @absences { absence.start == seen and absence.end == now }
+  }
+
   // However the device's clock jumps, time that the page was awake for never comes into doubt.
   claim every absence in @absences { not absence.has(now) }
   claim if old @last_seen is not none {
@@ -20,12 +25,22 @@ pub fn Presence.check_in(edit self, now: Second, is_running: Bool) {
     }
   }
 
-  if @last_seen is some(seen) and now - seen >= shortest_absence {
-    @absences.push(Span { start: seen, end: now })
+  // The next absence can't reach back into work that's already recorded.
+  claim match running_since {
+    some(since) => @last_seen is some(seen) and seen >= max(since, now)
+    none => @last_seen is none
   }
 
+  if @last_seen is some(seen) and silence(seen, now) is some(absence) { @absences.push(absence) }
+
+  // An absence that hasn't ended yet was measured by a clock that was ahead.
+  @absences = @absences.filter_map(it => if it.has(now) { silence(it.start, now) } else { it })
   @absences.retain(absence => now - absence.end < forget_after)
-  @last_seen = if is_running { now } else { none }
+  @last_seen = running_since.map(since => max(max(since, now), @last_seen else 0))
+}
+
+fn silence(start: Second, end: Second) -> Span? {
+  if end - start >= shortest_absence { Span { start, end } } else { none }
 }
 
 // Whether the second is in an absence, or would be if the page stopped now.
@@ -35,25 +50,24 @@ spec fn Presence.doubts(self, second: Int) -> Bool {
 
 test "only a long silence while the clock runs is an absence, and it's kept for a day" {
   var presence = Presence {}
-  for (now, is_running) in [(0, true), (299, true), (599, false), (5000, false)] {
-    presence.check_in(now, is_running)
-  }
+  for now in [0, 299] { presence.check_in(now, 0) }
+  for now in [599, 5000] { presence.check_in(now, none) }
 
   expect presence.absences == [Span { start: 299, end: 599 }]
-  presence.check_in(599 + 86_400, false)
+  presence.check_in(599 + 86_400, none)
   expect presence.absences.is_empty()
 }
 
 test "a clock that's reset by a power cut, and then put right, makes no earlier work an absence" {
   var presence = Presence {}
-  for now in [9000, 0, 15, 9600] { presence.check_in(now, true) }
+  for now in [9000, 0, 15, 9600] { presence.check_in(now, 0) }
 
   expect presence.absences == [Span { start: 9000, end: 9600 }]
 }
 
 test "a clock that jumps ahead, and is then put right, makes no later work an absence" {
   var presence = Presence {}
-  for now in [0, 7800, 600] { presence.check_in(now, true) }
+  for now in [0, 7800, 600] { presence.check_in(now, 0) }
 
   expect presence.absences == [Span { start: 0, end: 600 }]
 }

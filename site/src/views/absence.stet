@@ -1,6 +1,7 @@
 // After a power cut, the page knows when it was last awake, and offers to take that time out.
 import icons { Icon }
 import storage
+import ../calendar
 import ../rules/billing
 import ../rules/presence { Presence }
 import ../rules/span { Span }
@@ -8,14 +9,15 @@ import ../words
 import ../workday
 
 live record = storage.slot("presence", Presence {}, shows_notice: false)
-live is_running = workday.book.tracker.running is not none and not workday.book.is_sample
+live running_since = if workday.book.is_sample { none } else { workday.book.tracker.running?.since }
 live quarter_minute = workday.now / 15
 
 task check_in {
-  restart on @quarter_minute, @is_running
+  restart on @quarter_minute, @running_since
 
-  (now, is_counting) = (workday.now, @is_running)
-  @record.change(it => it.check_in(now, is_counting))
+  // workday.now can be hours old in a tab that has just woken.
+  (now, since) = (calendar.second_of(Clock.now()), @running_since)
+  @record.change(it => it.check_in(now, since))
 }
 
 fn counted_in(absence: Span) -> Int {
