@@ -33,3 +33,13 @@ test "work from before the clock fell behind isn't taken for a power cut when it
   tab.click(css(".absence .primary"))
   expect log_of(tab) == ["Portal 2h 00m"]
 }
+
+test "a night that the clock ran through is still asked about after the next one" {
+  back_after(16h).close()
+  wait(30h)
+  tab = open_in_lviv()
+  tab.click("Remove 30h 00m")
+  tab.click("Remove 16h 00m")
+  tab.click("Time sheets")
+  expect texts(tab, ".totals dd") == ["1h 00m", "1h 00m", "1.00"]
+}
