@@ -17,6 +17,11 @@ pub fn Presence.check_in(edit self, now: Second, running_since: Second?) {
     any absence in @absences { absence.start == seen and absence.end == now }
   }
 
+  // No question goes away just because time has passed.
+  claim every absence in old @absences {
+    if absence.end <= now { @absences.has(absence) }
+  }
+
   // However the device's clock jumps, time that the page was awake for never comes into doubt.
   claim every absence in @absences { not absence.has(now) }
   claim if old @last_seen is not none {
