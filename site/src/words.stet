@@ -41,10 +41,14 @@ pub fn time_at(second: Second, zone: Str = calendar.here) -> Text {
   locale.moment_time(calendar.moment_of(second), zone: zone)
 }
 
-// A time of day, with its weekday if that isn't the date's.
+// A time of day, with its weekday if it's on another date, or its date if that's a week or more off.
 pub fn time_on(date: Date, second: Second) -> Text {
   actual = calendar.date_at(second, calendar.here)
-  if actual == date { time_at(second) } else { "{weekday(actual)} {time_at(second)}" }
+  match time.days_between(actual, date).abs() {
+    0 => time_at(second)
+    1..=6 => "{weekday(actual)} {time_at(second)}"
+    else => "{day(actual)}, {time_at(second)}"
+  }
 }
 
 pub fn weekday(date: Date) -> Text { locale.date(date, style: :short_weekday) }

@@ -5,8 +5,6 @@ import ./span { Second, Span }
 // A hidden tab may only be woken once a minute, so a shorter silence than this means nothing.
 const shortest_absence = 5 * 60
 
-const forget_after = 86_400
-
 // `last_seen` is none while nothing is running. `absences` are those that haven't been answered.
 pub data Presence { last_seen: Second? = none, absences: List<Span> = [] }
 pub Presence is Json
@@ -40,7 +38,6 @@ pub fn Presence.check_in(edit self, now: Second, running_since: Second?) {
 
   // An absence that hasn't ended yet was measured by a clock that was ahead.
   @absences = @absences.filter_map(it => if it.has(now) { silence(it.start, now) } else { it })
-  @absences.retain(absence => now - absence.end < forget_after)
   @last_seen = running_since.map(since => max(max(since, now), @last_seen else 0))
 }
 
@@ -53,14 +50,12 @@ spec fn Presence.doubts(self, second: Int) -> Bool {
   (@last_seen is some(seen) and seen <= second) or any absence in @absences { absence.has(second) }
 }
 
-test "only a long silence while the clock runs is an absence, and it's kept for a day" {
+test "only a long silence while the clock runs is an absence, and it's kept" {
   var presence = Presence {}
   for now in [0, 299] { presence.check_in(now, 0) }
-  for now in [599, 5000] { presence.check_in(now, none) }
+  for now in [599, 5000, 599 + 86_400] { presence.check_in(now, none) }
 
   expect presence.absences == [Span { start: 299, end: 599 }]
-  presence.check_in(599 + 86_400, none)
-  expect presence.absences.is_empty()
 }
 
 test "a clock that's reset by a power cut, and then put right, makes no earlier work an absence" {

@@ -20,6 +20,18 @@ task check_in {
   @record.change(it => it.check_in(now, since))
 }
 
+// An absence whose time was taken out in some other way is never asked about. If those piled up,
+// the notice would search the whole book for each of them every second.
+task forget_settled {
+  restart on workday.today
+
+  absences = copy @record.value.absences
+  for absence in reverse absences {
+    if absence.end > workday.now or counted_in(absence) > 0 { return }
+    dismiss(absence)
+  }
+}
+
 fn counted_in(absence: Span) -> Int {
   entries = workday.book.tracker.entries_touching(absence.start, absence.end, workday.now)
   billing.total(billing.parts_between(entries, absence.start, absence.end))

@@ -1,3 +1,4 @@
+import json
 import test_tabs { BrowserTab, css, wait }
 import ../helpers { after_taps, at, log_of, open_in_lviv, open_with, portal, texts }
 
@@ -42,4 +43,19 @@ test "a night that the clock ran through is still asked about after the next one
   tab.click("Remove 16h 00m")
   tab.click("Time sheets")
   expect texts(tab, ".totals dd") == ["1h 00m", "1h 00m", "1.00"]
+}
+
+test "an absence that began a week ago gives its date" {
+  tab = back_after(24h * 7)
+  expect texts(tab, ".absence p")[0].contains("from Mon, Mar 1, 11:00 AM to 11:00 AM")
+}
+
+test "an absence is forgotten once its time has been taken out in another way" {
+  tab = back_after(23m)
+  tab.click("Power cut or missed tap…")
+  tab.click("30 minutes ago")
+  tab.click("Save")
+  expect tab.count(css(".absence")) == 0
+  tab.reload()
+  expect tab.stored(:local, "presence") == json.encode(Presence {})
 }
