@@ -59,3 +59,12 @@ test "an absence is forgotten once its time has been taken out in another way" {
   tab.reload()
   expect tab.stored(:local, "presence") == json.encode(Presence {})
 }
+
+test "a call that was taken during a power cut isn't removed along with it" {
+  tab = back_after(23m)
+  tab.click("Power cut or missed tap…")
+  tab.type("What happened?", "I switched to Shop · Kiwi")
+  tab.click("Save")
+  tab.click(css(".absence .primary"))
+  expect log_of(tab) == ["Shop 10m", "Portal 1h 00m"]
+}
