@@ -1,6 +1,8 @@
 import json
 import test_tabs { BrowserTab, css, wait }
-import ../helpers { after_taps, at, log_of, open_in_lviv, open_with, portal, texts }
+import ../helpers {
+  after_taps, at, log_of, open_entry, open_in_lviv, open_with, portal, support, texts,
+}
 
 with test_tabs
 
@@ -67,4 +69,62 @@ test "a call that was taken during a power cut isn't removed along with it" {
   tab.click("Save")
   tab.click(css(".absence .primary"))
   expect log_of(tab) == ["Shop 10m", "Portal 1h 00m"]
+}
+
+type ByHand =
+  | late_switch
+  | late_interruption
+  | late_and_over
+  | new_entry
+  | old_entry
+  | running_entry
+
+// Records ten minutes of work between 11:00 and 11:23. Some ways use the job that was left running.
+fn record_ten_minutes(tab: BrowserTab, way: ByHand) {
+  match way {
+    :late_switch | :late_interruption | :late_and_over => {
+      tab.click("Power cut or missed tap…")
+      tab.type(
+        "What happened?",
+        if way == :late_switch { "I switched to Portal · Hudson" } else { "An interruption" },
+      )
+      if way == :late_and_over { tab.click("It's over, so carry on as before") }
+    }
+    :new_entry | :old_entry => {
+      if way == :new_entry { tab.click("Add entry") } else { open_entry(tab, "Support") }
+      tab.type("Spent on", "Portal · Hudson")
+      tab.type("Began", "2027-03-01T11:02")
+      tab.type("Ended", "2027-03-01T11:12")
+    }
+    :running_entry => {
+      tab.click("Shop")
+      wait(1s)
+      open_entry(tab, "Shop")
+      tab.type("Began", "2027-03-01T11:13:01")
+    }
+  }
+
+  tab.click("Save")
+}
+
+test "however work in a power cut is recorded, removing the cut takes all the rest and no more" {
+  set_time_limit(120s)
+  open_with(after_taps([(at(9, 50), support), (at(10, 0), portal)])).close()
+  wait(23m)
+  (tab, way) = (open_in_lviv(), each(ByHand.all))
+  record_ten_minutes(tab, way)
+  while tab.count(css(".absence")) > 0 { tab.click(css(".absence .primary")) }
+
+  // The old entry was moved, so it adds nothing.
+  expect texts(tab, ".summary")[0]
+    .starts_with(if way == :old_entry { "1h 10m worked" } else { "1h 20m worked" })
+}
+
+test "correcting an entry that runs right through a power cut leaves the question open" {
+  tab = back_after(23m)
+  open_entry(tab, "Portal")
+  tab.type("Spent on", "Shop · Kiwi")
+  tab.click("Save")
+  tab.click("Remove 23m")
+  expect log_of(tab) == ["Shop 1h 00m"]
 }
