@@ -41,6 +41,28 @@ pub fn Presence.check_in(edit self, now: Second, running_since: Second?) {
   @last_seen = running_since.map(since => max(max(since, now), @last_seen else 0))
 }
 
+// Takes some work that was recorded by hand out of the absences. Work that spans a whole absence
+// says nothing about it, since the power may have gone in the middle.
+pub fn Presence.leave_out(edit self, worked: Span) {
+  claim @last_seen == old @last_seen
+  claim every second: Int {
+    (any absence in @absences { absence.has(second) })
+      == any absence in old @absences {
+        absence.has(second)
+          and (not worked.has(second) or (worked.has(absence.start) and worked.has(absence.end - 1)))
+      }
+  }
+
+  var kept = List<Span>()
+  for it in @absences {
+    if worked.start <= it.start and it.end <= worked.end { kept.push(it) }
+    if Span.between(it.start, min(it.end, worked.start)) is some(head) { kept.push(head) }
+    if Span.between(max(it.start, worked.end), it.end) is some(tail) { kept.push(tail) }
+  }
+
+  @absences = kept
+}
+
 fn silence(start: Second, end: Second) -> Span? {
   if end - start >= shortest_absence { Span { start, end } } else { none }
 }

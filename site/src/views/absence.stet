@@ -41,6 +41,8 @@ fn dismiss(absence: Span) {
   @record.change(it => it.absences.retain(other => other != absence))
 }
 
+pub fn leave_out(worked: Span) { @record.change(it => it.leave_out(worked)) }
+
 fn remove(absence: Span) {
   workday.correct(:erase(absence))
   dismiss(absence)

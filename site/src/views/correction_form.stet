@@ -5,6 +5,7 @@ import ../rules/timeline { Work }
 import ../rules/tracker { Refusal }
 import ../words
 import ../workday
+import ./absence
 
 type Preview = effects(List<(Work, Int)>) | problem(Text)
 
@@ -40,6 +41,7 @@ pub view CorrectionForm(
 
     // The dialog stays open after a refusal, and its preview gives the reason.
     workday.correct(wanted) catch _ { return }
+    if wanted.worked(workday.now) is some(span) { absence.leave_out(span) }
     on.close()
   }
 
