@@ -128,3 +128,11 @@ test "correcting an entry that runs right through a power cut leaves the questio
   tab.click("Remove 23m")
   expect log_of(tab) == ["Shop 1h 00m"]
 }
+
+test "a double click answers just the question that was showing" {
+  back_after(2h).close()
+  wait(23m)
+  tab = open_in_lviv()
+  tab.double_click(each("Remove 23m", "I was working"))
+  expect texts(tab, ".absence .primary") == ["Remove 2h 00m"]
+}
