@@ -54,7 +54,8 @@ pub view AbsenceNotice() {
   (from, to) =
     (words.time_on(workday.today, absence.start), words.time_on(workday.today, absence.end))
 
-  <div class="notice urgent absence" role="status">
+  // With the key, the next question has new buttons, so a double click can't answer it unseen.
+  <div class="notice urgent absence" role="status" key={absence.start}>
     <Icon name={icons.zap_off}/>
     <p>
       <strong>"A power cut? "</strong>
