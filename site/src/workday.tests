@@ -1,6 +1,6 @@
 // A tab that was frozen misses what other tabs save, and still shows the book as it was.
 import json
-import test_tabs { BrowserTab }
+import test_tabs { BrowserTab, wait }
 import ./helpers { after_taps, at, clock_of, open_with, portal }
 import ./rules/book { Job }
 
@@ -79,4 +79,20 @@ test "Undo can't erase a save that this tab missed" {
   tab.store(:unsent, "workday", json.encode(Saved.of(newer)), is_heard: false)
   tab.click("Undo")
   expect stored_book(tab) == newer
+}
+
+test "a tab that has missed a save shows it within a second, and has it in its time sheets" {
+  tab = open_behind(after_taps([(at(8, 0), portal), (at(10, 30), :finish)]))
+  wait(1s)
+  tab.click("Time sheets")
+  tab.click("Download CSV for Hudson")
+  expect tab.downloads()[0].text().contains("Total,,,2:30:00,2:30:00,2.50")
+}
+
+test "a backup has a save that this tab missed" {
+  newer = after_taps([(at(8, 0), portal), (at(10, 30), :finish)])
+  tab = open_behind(newer)
+  tab.click("Backup")
+  tab.click("Download a backup")
+  expect saved.parse(tab.downloads()[0].text())?.book() == newer
 }
