@@ -36,14 +36,19 @@ pub live today = calendar.date_at(@now, calendar.here)
 task keep_time {
   loop {
     await sleep(Duration.from_ms(1000 - Clock.now().ms().floor_mod(1000)))
-    @now = calendar.second_of(Clock.now())
+    catch_up()
   }
+}
+
+// A tab that's frozen doesn't hear what other tabs save, so the book is read along with the time.
+pub fn catch_up() {
+  @now = calendar.second_of(Clock.now())
+  @slot.read_again()
 }
 
 // Changes the newest saved book, as of this second. If that fails, nothing is saved.
 pub fn change<E>(make_change: fn(edit Book, Second) fails E) fails E {
-  @now = calendar.second_of(Clock.now())
-  @slot.read_again()
+  catch_up()
   var changed = copy @book
   make_change(edit changed, @now)
   if changed == @book { return }

@@ -29,6 +29,8 @@ pub view BackupMenu() {
 }
 
 fn download() {
+  workday.catch_up()
+
   // The copy is paused, or restoring it next month would bill the month to whatever's running now.
   var paused = copy workday.book
   paused.tracker.tap(:pause, workday.now)
