@@ -1,7 +1,7 @@
 // A tab that was frozen misses what other tabs save, and still shows the book as it was.
 import json
 import test_tabs { BrowserTab, wait }
-import ./helpers { after_taps, at, clock_of, open_with, portal }
+import ./helpers { after_taps, at, clock_of, open_with, portal, texts }
 import ./rules/book { Job }
 
 with test_tabs
@@ -95,4 +95,17 @@ test "a backup has a save that this tab missed" {
   tab.click("Backup")
   tab.click("Download a backup")
   expect saved.parse(tab.downloads()[0].text())?.book() == newer
+}
+
+test "a late tap doesn't erase a call that its preview didn't show" {
+  var newer = shown_book()
+  newer.tracker.tap(:start(1), at(10, 52))
+  tab = open_behind(newer)
+  tab.click("Power cut or missed tap…")
+  expect texts(tab, ".effect") == ["Portal · Hudson −10m"]
+  tab.click("Save")
+  expect stored_book(tab) == newer
+  expect texts(tab, ".effect") == ["Shop · Kiwi −8m", "Portal · Hudson −2m"]
+  tab.click("Save")
+  expect clock_of(tab) == ["Paused", "0:00:00", "Shop"]
 }
