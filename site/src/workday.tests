@@ -1,7 +1,7 @@
 // A tab that was frozen misses what other tabs save, and still shows the book as it was.
 import json
-import test_tabs { BrowserTab, wait }
-import ./helpers { after_taps, at, clock_of, open_with, portal, texts }
+import test_tabs { BrowserTab, css, wait }
+import ./helpers { after_taps, at, clock_of, open_entry, open_with, portal, texts }
 import ./rules/book { Job }
 
 with test_tabs
@@ -108,4 +108,36 @@ test "a late tap doesn't erase a call that its preview didn't show" {
   expect texts(tab, ".effect") == ["Shop · Kiwi −8m", "Portal · Hudson −2m"]
   tab.click("Save")
   expect clock_of(tab) == ["Paused", "0:00:00", "Shop"]
+}
+
+type Edit = naming | late_tap | new_entry | deletion | archiving | client | restore
+
+fn make(tab: BrowserTab, which: Edit) {
+  match which {
+    :naming => give_time_to_support(tab, :log)
+    :late_tap => give_time_to_support(tab, :late_tap)
+    :new_entry => give_time_to_support(tab, :new_entry)
+    :deletion => {
+      open_entry(tab, "Interruption")
+      tab.click("Delete")
+    }
+    :archiving => for button in ["Clients", "Archive Kiwi"] { tab.click(button) }
+    :client => for button in ["Clients", "Edit Kiwi", "rose", "Save"] { tab.click(button) }
+    :restore => {
+      tab.add_file("old.json", "application/json", json.encode(Saved.of(after_taps([]))))
+      tab.click("Backup")
+      tab.type(css("input[type=file]"), "old.json")
+      tab.click("Restore")
+    }
+  }
+}
+
+test "only a tap is made to a book that this tab hasn't shown, and a form stays open" {
+  set_time_limit(120s)
+  var newer = shown_book()
+  newer.tracker.tap(:start(1), at(10, 52))
+  (tab, which) = (open_behind(newer), each(Edit.all))
+  make(tab, which)
+  expect stored_book(tab) == newer
+  expect (tab.count(css("form")) == 1) == (which is :late_tap | :new_entry | :deletion | :client)
 }
