@@ -1,4 +1,4 @@
-// The page's state: the saved book and the time. Every change to the book goes through `change`.
+// The page's state: the saved book and the time. Every change to the book goes through `change_if`.
 import storage
 import extra/undo { History }
 import widgets/toasts
@@ -46,28 +46,31 @@ pub fn catch_up() {
   @slot.read_again()
 }
 
-// Changes the newest saved book, as of this second. If that fails, nothing is saved.
-pub fn change<E>(make_change: fn(edit Book, Second) fails E) fails E {
-  catch_up()
-  var changed = copy @book
-  make_change(edit changed, @now)
-  if changed == @book { return }
-  @history.record(@slot.value)
-  @slot.set(Saved.of(changed))
+// Changes the book as of this second, and saves nothing if that fails. The person chose the change
+// from what this tab showed, so this returns false if another tab has saved since.
+pub fn change<E>(make_change: fn(edit Book, Second) fails E) -> ignorable Bool fails E {
+  change_if((shown, newest) => newest == shown, make_change)
 }
 
-// The same for a change that gives time to some work. A tab that has missed another's save may show
-// a job that has gone, or whose id is now another job's.
-fn change_for<E>(picked: Work?, make_change: fn(edit Book, Second) fails E) fails E {
-  shown = copy @book.jobs
-  change((it, at) => if picked is some(:job(id)) and it.jobs.get(id) != shown.get(id) {
-    toasts.show(
-      "That job has been changed in another tab, so nothing was saved. Try again.",
-      kind: :error,
-    )
-  } else {
-    make_change(edit it, at)
-  })
+fn change_if<E>(
+  is_as_shown: fn(Book, Book) -> Bool,
+  make_change: fn(edit Book, Second) fails E,
+) -> ignorable Bool fails E {
+  shown = copy @book
+  catch_up()
+  if not is_as_shown(shown, @book) {
+    toasts.show("Another tab has made a change, so nothing was saved. Try again.", kind: :error)
+    return false
+  }
+
+  var changed = copy @book
+  make_change(edit changed, @now)
+  if changed != @book {
+    @history.record(@slot.value)
+    @slot.set(Saved.of(changed))
+  }
+
+  true
 }
 
 pub fn undo_change() {
@@ -82,17 +85,21 @@ pub fn redo_change() {
   if @history.redo(edit value) { @slot.set(value) }
 }
 
+// A tap changes no time that's been worked, so it only needs its job to be the one that was shown.
 pub fn tap(which: Tap) {
-  change_for(which.picked(), (it, at) => it.tracker.tap(which, at))
+  change_if(
+    (shown, newest) => if which is :start(id) {
+      newest.jobs.get(id) == shown.jobs.get(id)
+    } else {
+      true
+    },
+    (it, at) => it.tracker.tap(which, at),
+  )
 }
 
-pub fn correct(wanted: Correction) {
-  change_for(wanted.picked(), (it, at) => wanted.apply(edit it.tracker, at))
-}
+pub fn correct(wanted: Correction) -> Bool { change((it, at) => wanted.apply(edit it.tracker, at)) }
 
-pub fn name(interruption: Int, job: JobId) {
-  change_for(Work.job(job), (it, _) => it.tracker.name(interruption, job))
-}
+pub fn name(interruption: Int, job: JobId) { change((it, _) => it.tracker.name(interruption, job)) }
 
 // A tap on a job names the running interruption, if that has no name yet. But a job that's on hold
 // is resumed, so that going back to it can't bill it for someone else's call.

@@ -48,9 +48,7 @@ test "a job that has gone from the saved book gets no time, and the book stays r
   tab = open_behind(newer)
   give_time_to_support(tab, each(Way.all))
   expect stored_book(tab) == newer
-  expect tab.is_visible(
-    "That job has been changed in another tab, so nothing was saved. Try again."
-  )
+  expect tab.is_visible("Another tab has made a change, so nothing was saved. Try again.")
 }
 
 test "another client's job that has taken its place gets no time either" {

@@ -44,8 +44,7 @@ fn dismiss(absence: Span) {
 pub fn leave_out(worked: Span) { @record.change(it => it.leave_out(worked)) }
 
 fn remove(absence: Span) {
-  workday.correct(:erase(absence))
-  dismiss(absence)
+  if workday.correct(:erase(absence)) { dismiss(absence) }
 }
 
 pub view AbsenceNotice() {

@@ -27,7 +27,7 @@ view ClientForm(original: ClientDraft, on.close) {
 
   fn submit() {
     (edited, zone) = (copy @draft, zones.find(@draft.zone))
-    workday.change((book, _) => {
+    is_saved = workday.change((book, _) => {
       if original.id is some(id) and ClientDraft.of(book, id) != original {
         fail Mistake { message: "This client has been changed in another tab. Open it again." }
       }
@@ -38,7 +38,7 @@ view ClientForm(original: ClientDraft, on.close) {
       return
     }
 
-    on.close()
+    if is_saved { on.close() }
   }
 
   <dialog.AlertDialog aria-label={@title} on.close={on.close()}>

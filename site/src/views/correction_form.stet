@@ -40,7 +40,7 @@ pub view CorrectionForm(
     :ready(wanted) = proposal else return
 
     // The dialog stays open after a refusal, and its preview gives the reason.
-    workday.correct(wanted) catch _ { return }
+    if not (workday.correct(wanted) catch _ { false }) { return }
     if wanted.worked(workday.now) is some(span) { absence.leave_out(span) }
     on.close()
   }

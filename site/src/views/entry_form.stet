@@ -42,8 +42,7 @@ view EntryForm(subject: Subject, on.close) {
 
   fn delete(entry: Entry) {
     // The dialog stays open after a refusal, and its preview gives the reason.
-    workday.correct(:remove(entry)) catch _ { return }
-    on.close()
+    if (workday.correct(:remove(entry)) catch _ { false }) { on.close() }
   }
 
   <CorrectionForm
