@@ -1,5 +1,8 @@
+import json
 import test_tabs { BrowserTab, css, open_tab }
 import ../helpers { after_taps, at, log_of, open_entry, open_with, portal, shop, support, texts }
+import ../rules/saved { Saved }
+import ../rules/book { Book }
 
 with test_tabs
 
@@ -88,4 +91,13 @@ test "an entry in a repeated hour stays there when only its job is changed" {
   tab.type("Spent on", "Shop · Kiwi")
   tab.click("Save")
   expect log_of(tab) == ["Shop {length[0]}"]
+}
+
+test "the form outlasts another tab's restoring a book that hasn't got its job" {
+  tab = open_morning()
+  open_entry(tab, "Shop")
+  tab.store(:unsent, "workday", json.encode(Saved.of(Book {})))
+  expect tab.is_disabled("Save")
+  tab.click("Cancel")
+  expect tab.is_visible("Add a client")
 }
