@@ -32,6 +32,8 @@ fn Subject.work(self) -> Work? {
 
 // The entry's own work is always on offer, even if it's unnamed or archived.
 pub fn Subject.choices(self, book: Book) -> List<Work> {
+  claim every work in result { book.has(work) }
+
   var all = book.active_jobs().map(id => Work.job(id))
   if @work() is some(own) and not all.has(own) { all.insert(0, own) }
   all
@@ -72,6 +74,8 @@ fn Subject.second_for(self, shown: LocalTime, replaced: Second) -> Second? {
 const no_such_time: Str = "The clocks skipped that time, or it's before 1970."
 
 pub fn Subject.propose(self, fields: Fields, book: Book, now: Second) -> Proposal {
+  claim if result is :ready(wanted) and wanted.picked() is some(work) { book.has(work) }
+
   chosen = @choices(book).first_where(work => option_for(work) == fields.job)
   began = fields.start else return :wrong("Say when it began.")
   ended = fields.end else return :wrong("Say when it ended.")
