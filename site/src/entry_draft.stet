@@ -30,12 +30,12 @@ fn Subject.work(self) -> Work? {
   }
 }
 
-// The entry's own work is always on offer, even if it's unnamed or archived.
+// The entry's own work is on offer even if it's unnamed or archived, unless it has left the book.
 pub fn Subject.choices(self, book: Book) -> List<Work> {
   claim every work in result { book.has(work) }
 
   var all = book.active_jobs().map(id => Work.job(id))
-  if @work() is some(own) and not all.has(own) { all.insert(0, own) }
+  if @work() is some(own) and book.has(own) and not all.has(own) { all.insert(0, own) }
   all
 }
 
