@@ -116,6 +116,19 @@ test "when storage is full, the page says so and the clock goes on" {
   expect log_of(tab) == ["Portal 2s"]
 }
 
+test "work that couldn't be saved is warned of until it is, and the page asks before it's lost" {
+  tab = open_with(two_clients())
+  tab.set_storage_full(true)
+  tab.click("Portal")
+  if tab.is_visible("Dismiss") { tab.click("Dismiss") }
+  has_room = each(false, true)
+  tab.set_storage_full(not has_room)
+  tab.click("Shop")
+  expect tab.is_visible("Your changes couldn't be saved on this device.") == not has_room
+  tab.reload()
+  expect tab.browser_messages().has("Leave site?") == not has_room
+}
+
 test "the page works with 30,000 entries" {
   set_time_limit(3m)
   var book = two_clients()
