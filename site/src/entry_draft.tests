@@ -2,7 +2,7 @@
 import messages { Intl }
 import zone { Zone }
 import ./fake_zones { OneZone, changes_in, rules_of }
-import ./helpers { two_clients }
+import ./helpers { after_taps, two_clients }
 
 with Intl = messages.English {}
 
@@ -86,7 +86,8 @@ test "the running entry begins at the time that's typed" (drawn: Drawn, shift: S
     was = Running { work: :unnamed(1), since: span.start }
     (began, start) = drawn.retype(was.since, shift)
     fields = Fields { ..Subject.running(was).fields(span.end), start: began }
-    expect Subject.running(was).propose(fields, two_clients(), span.end) == match start {
+    book = after_taps([(was.since, :interrupt)])
+    expect Subject.running(was).propose(fields, book, span.end) == match start {
       some(since) => Proposal.ready(:replace_running(was, Running { ..was, since }))
       none => Proposal.wrong(no_such_time)
     }
