@@ -120,7 +120,7 @@ test "work that couldn't be saved is warned of until it is, and the page asks be
   tab = open_with(two_clients())
   tab.set_storage_full(true)
   tab.click("Portal")
-  if tab.is_visible("Dismiss") { tab.click("Dismiss") }
+  expect not tab.is_visible("Dismiss")
   has_room = each(false, true)
   tab.set_storage_full(not has_room)
   tab.click("Shop")

@@ -24,11 +24,13 @@ live slot = storage.slot(
   @first_visit,
   from_text: saved.parse,
   area: :unsent,
+  shows_notice: false,
   on.outside_change: @history.clear(),
 )
 
 pub live book = @slot.value.book() else panic("the slot only holds books that keep the rules")
 pub live is_unreadable = @slot.is_unreadable
+pub live is_unsaved = @slot.has_failed
 pub live can_undo = @history.can_undo()
 pub live can_redo = @history.can_redo()
 pub live today = calendar.date_at(@now, calendar.here)

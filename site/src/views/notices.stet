@@ -1,11 +1,26 @@
 // What the person should know before relying on the figures.
+import router
 import widgets/dialog
 import ../rules/book { Book }
 import ../workday
 import ../zones
 import ./client_form
 
+task guard_unsaved_work {
+  run while workday.is_unsaved
+
+  await router.ask_before_leaving("Leave, and lose the changes that couldn't be saved?")
+}
+
 pub view Notices() {
+  if workday.is_unsaved {
+    <p class="alert danger" role="alert">
+      <span>
+        <strong>"Your changes couldn't be saved on this device."</strong>
+        " Download a backup before you close this page."
+      </span>
+    </p>
+  }
   if workday.is_unreadable {
     <p class="alert danger" role="alert">
       "What was saved here can't be read, so this is the sample. If you have a backup, restore it."
