@@ -35,10 +35,18 @@ fn job_commands() -> List<Command<Action>> {
   })
 }
 
-pub fn press(key: KeyEvent) {
+fn action_for(
+  key: KeyEvent,
+  offered: [Command<Action>],
+  edit keyboard: shortcuts.Listener,
+) -> Action? {
   // A key that's held down would otherwise pile up interruptions.
-  if key.repeat { return }
-  chosen = @listener.press(key, @commands) else return
+  if key.repeat { return none }
+  keyboard.press(key, offered)
+}
+
+pub fn press(key: KeyEvent) {
+  chosen = action_for(key, @commands, edit @listener) else return
   match chosen {
     :tap(tap) => workday.tap(tap)
     :choose(job) => workday.choose(job)
