@@ -42,7 +42,14 @@ fn action_for(
 ) -> Action? {
   // A key that's held down would otherwise pile up interruptions.
   if key.repeat { return none }
-  keyboard.press(key, offered)
+  keyboard.press(as_latin(key), offered)
+}
+
+// A Ukrainian layout has no I, so a letter that isn't ASCII stands for the US one on its key.
+fn as_latin(typed: KeyEvent) -> KeyEvent {
+  if typed.key.is_ascii() { return typed }
+  letter = typed.code.strip_prefix("Key") else return typed
+  KeyEvent { ..typed, key: letter.lower_ascii() }
 }
 
 pub fn press(key: KeyEvent) {
