@@ -1,3 +1,4 @@
+import clock { FakeClock }
 import json
 import test_tabs { BrowserTab, css, open_tab }
 import ../helpers { after_taps, at, log_of, open_entry, open_with, portal, shop, support, texts }
@@ -100,4 +101,12 @@ test "the form outlasts another tab's restoring a book that hasn't got its job" 
   expect tab.is_disabled("Save")
   tab.click("Cancel")
   expect tab.is_visible("Add a client")
+}
+
+test "the form opens on a device whose clock has been reset to 1970" {
+  with Clock = FakeClock { ms: 90_000 } {
+    tab = open_with(after_taps([]))
+    tab.click("Add entry")
+    expect texts(tab, ".preview") == ["Choose a job."]
+  }
 }
