@@ -27,7 +27,9 @@ pub fn add_on(date: Date) {
     calendar.midnight(date, calendar.here) + 12 * 3600
   }
 
-  @open_subject = Subject.new(end - 1800, end)
+  // A device's clock may have been reset to the start of 1970.
+  start = max(end - 1800, 0)
+  @open_subject = Subject.new(start, start + 1800)
 }
 
 pub view EntryDialog() {
