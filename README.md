@@ -9,6 +9,14 @@ It's written in Stet, whose pages are experimental. This one has only been tried
     stet test           # runs the tests, and the page's need Chromium
     stet release        # writes the site to site/dist
 
+## Questions for the owner
+
+- **Should a new zone or rule apply to past days?** It does, so a sheet that has been invoiced can change. The alternative is terms that each have a starting date.
+- **Should a late tap rewind the pile?** It doesn't. Tap Interrupt, then record that an interruption began earlier, and Back first goes to an interruption with no time. Correcting the running entry avoids that. Rewinding needs each tap to be saved.
+- **What should happen to entries that were made while the device's clock was ahead?** They're on the sheets, and nothing new is counted until the clock catches up, or they're corrected by hand and Finish is tapped. The page could offer to cut them off at now.
+- **Should a typed city have to be picked from the list?** A whole name is taken without showing its region, so Victoria is Australia's and Cordoba is Argentina's. Only the time there gives that away.
+- **Should a CSV's decimal hours add up?** Its total is rounded from the exact time, so 22 days of 10 minutes are 0.17 each and 3.67 in all. Adding up the rows would bill 3.74.
+
 ## Using it
 
 A first visit shows a sample week to play with. **Start my own** clears it.
@@ -16,11 +24,12 @@ A first visit shows a sample week to play with. **Start my own** clears it.
 - **Tap a job** to start it.
 - **Interrupt** puts it on hold and starts timing at once. Tap the job that the call is for, or name it later in the log. **Back** resumes whatever was underneath, however deep the pile is.
 - **Power cut or missed tap** records something that began some minutes ago. Any entry can be corrected too. Both show who gains and loses time before you save.
-- If the page was off for five minutes or more while the clock ran, it offers to remove that time.
+- If the page was off for five minutes or more while the clock ran, it offers to remove that time, until you answer. Work that you record in part of that time is kept.
 - **Your day** draws the interruptions, and where each client's midnight falls. **Time sheets** has worked and billed time side by side, by week or month, with a CSV for each client.
 - In a window of 1280 pixels or more, a sheet has a row of six columns for each day, and the log has a row for each entry. From 1024, a sheet has at least each day's jobs, worked time and billed time. A phone has cards, with just worked and billed.
 - Type a city for a client's time zone. **Only the cities that name a zone are found,** so Los Angeles is, and San Francisco isn't. When nothing matches, the page says so, and lists well-known zones from west to east, each with its time now. It picks none for you.
-- The top bar has Undo, the keyboard shortcuts and backups.
+- The top bar has Undo, the keyboard shortcuts and backups. The shortcuts work on a Cyrillic layout too.
+- While a change can't be saved, the page says so, and the browser asks before the tab is closed.
 
 ## The rules that it keeps
 
@@ -32,7 +41,7 @@ The rules are in site/src/rules, which has no vars or views. Those that need the
 - **A client is billed for all of its own seconds, and for nobody else's.** Given its midnights, each line of its sheet has just the seconds that its jobs had on that day, counting the running one. No day is there twice, and no second is left out.
 - **Rounding is applied once, to a day's total,** by the client's own rule. So days with the same total get the same bill however they're fragmented, a bill is less than one increment from the work, and a day with no work is billed nothing.
 - **An entry that's split at midnights adds up exactly** to the original, whatever the lengths of the days. That needs the midnights to be in order, and a sheet's are, whatever the browser answers. They're asked for in the client's zone.
-- A tap of start, Interrupt, Pause, Back or Finish never changes who has the time already worked. What runs after each, and what it leaves on hold, are as described here. **Pause and Finish stop the clock,** so nobody gains a second afterward. Back undoes an Interrupt or a Pause of running work, and leaves the pile as it was.
+- A tap of start, Interrupt, Pause, Back or Finish never changes who has the time already worked, as the device's clock has it. If that was set back, the running job loses the difference. What runs after each, and what it leaves on hold, are as described here. **Pause and Finish stop the clock,** so nobody gains a second afterward. Back undoes an Interrupt or a Pause of running work, and leaves the pile as it was.
 - Naming an interruption gives the job all of its seconds and its place on the pile, and changes nobody else's time.
 - Adding, correcting or deleting a finished entry, or taking out a break, changes just the seconds that it covers or covered, and the same work goes on running. Correcting the running entry gives it all the time since its new start, and leaves any that it gives up to nobody.
 - A late tap gives the time since then to whatever it starts, and leaves all earlier time alone. So does one that's already over, after which the clock carries on as before.
@@ -40,6 +49,9 @@ The rules are in site/src/rules, which has no vars or views. Those that need the
 - **A book reads back as it was saved,** through its JSON too, if it's whole: that is, if every client, job and interruption that it refers to is there. Only a whole book is read. Taps, namings and corrections keep a book whole if the work that was picked is in it, and so does saving a client.
 - Saving a client changes no recorded time and no other client's terms, and a refusal changes nothing. If its form lists only its own jobs, as it does when it opens, no job moves to another client.
 - A typed time is only read as a second at which the device's clock shows it. A time that's left as it's shown reads back as the same second, even in an hour that comes twice. That supposes that the browser keeps to one offset for that second, of a day at most, and leaves out the last day of 9999.
+- The entry form offers and proposes only work that's in the book.
+- **A clock that jumps can't make earlier work look like a power cut.** Each time that the page checks in, a silence of five minutes becomes a question, no question covers that second, and none that's in the past is dropped. The next can't begin before the running work did, or before an earlier check-in since the clock last stopped.
+- Leaving some work out of a power cut takes just those seconds from it, unless the work spans the whole cut.
 
 **Checked on every save:** the book is whole. If a bug broke that, the change would panic and the saved book would stay as it was.
 
@@ -48,10 +60,10 @@ The rules are in site/src/rules, which has no vars or views. Those that need the
 - That a midnight or a shown time is the true one. They come from the browser's time zones, so they're as up to date as the browser. With Stet's own tzdata in the browser's place, tests try every clock change from 1971 to 2040 in every zone, for the log's split of an entry too. Six clock changes are tried on the sheets in Chromium.
 - Turning a form's fields into a correction. The entry form's is compared with tzdata on thousands of generated entries near clock changes, and on the same 20 each time in Chromium.
 - That each kind of correction makes the change of its own kind, which is compared with a list that has an owner for each second.
-- That each button makes the tap that it names, and that Save makes the correction that was previewed. Save uses the newest book at that second, so it can differ from the preview if the clock has ticked, or if the tab has missed another's save.
+- That each button makes the tap that it names, and that Save makes the correction that was previewed. It can differ by a tick of the clock.
 - That a valid client is accepted, and saved as it was typed.
 - Which days a week or a month has, a sheet's list of jobs and its totals, the CSV, and the warning about unnamed time.
-- The browser's storage and JSON parser, several tabs, backups, Undo, finding a zone, noticing a power cut, and all that the page draws.
+- The browser's storage and JSON parser, several tabs, backups, Undo, finding a zone, when the page checks in, which work a correction leaves out of a power cut, and all that the page draws.
 
 ## Where the brief was silent
 
@@ -64,7 +76,9 @@ The rules are in site/src/rules, which has no vars or views. Those that need the
 - An entry's form is in the device's zone, and refuses a time that the clocks skipped. In an hour that comes twice, a time stays on the side of the change that it was on. A new entry takes the first of the two, unless the time that its form offered was in the second.
 - Weeks begin on Monday. Decimal hours are rounded to two places, so a CSV's rows may not add up to the last digit of its total. Its h:mm:ss columns are exact.
 - Clients and jobs are archived and never deleted. One that's running or on hold stays so until you leave it.
-- A tab that was frozen may show a job that another tab has since changed or removed. Giving that job time saves nothing, and the page says so and catches up.
+- A tab that was frozen catches up with the others within a second of waking. If it has missed a save, it refuses an edit in that second, and says so. A tap goes through unless its job has changed.
+- A power cut is dated from the page's last check-in. Those are 15 seconds apart, or a minute in a hidden tab. A browser that's killed can lose a minute of them, so the offer can begin that much earlier, or be missed if the clock had only just started.
+- An entry that spans a whole power cut leaves its question open. Undo doesn't bring back a question, or a part of one, that was answered.
 - Where the clocks go back across a midnight, the new day begins at the first of the two.
 - Undo goes back 50 steps, until the page is reloaded or another tab saves. A backup is paused at the moment that it's made.
 
