@@ -41,7 +41,7 @@ pub fn time_at(second: Second, zone: Str = calendar.here) -> Text {
   locale.moment_time(calendar.moment_of(second), zone: zone)
 }
 
-// A time of day, with its weekday if it's on another date, or its date if that's a week or more off.
+// A time of day, with its weekday if that isn't the date's, and its date too if it's a week off.
 pub fn time_on(date: Date, second: Second) -> Text {
   actual = calendar.date_at(second, calendar.here)
   match time.days_between(actual, date).abs() {

@@ -28,8 +28,11 @@ pub fn Correction.picked(self) -> Work? {
 // The time that the person says they were working, if any.
 pub fn Correction.worked(self, now: Second) -> Span? {
   match self {
-    :tap_late(tap, at) | :tap_late_and_return(tap, at) =>
-      if tap is :pause | :finish { none } else { Span.between(at, now) }
+    :tap_late(tap, at) | :tap_late_and_return(tap, at) => if tap is :pause | :finish {
+      none
+    } else {
+      Span.between(at, now)
+    }
     :add(entry) | :replace(_, entry) => entry.span
     :replace_running(_, corrected) => Span.between(corrected.since, now)
     :erase(_) | :remove(_) => none

@@ -46,11 +46,10 @@ pub fn Presence.check_in(edit self, now: Second, running_since: Second?) {
 pub fn Presence.leave_out(edit self, worked: Span) {
   claim @last_seen == old @last_seen
   claim every second: Int {
-    (any absence in @absences { absence.has(second) })
-      == any absence in old @absences {
-        absence.has(second)
-          and (not worked.has(second) or (worked.has(absence.start) and worked.has(absence.end - 1)))
-      }
+    (any absence in @absences { absence.has(second) }) == any absence in old @absences {
+      absence.has(second)
+        and (not worked.has(second) or (worked.has(absence.start) and worked.has(absence.end - 1)))
+    }
   }
 
   var kept = List<Span>()
