@@ -78,6 +78,7 @@ The rules are in site/src/rules, which has no vars or views. Those that need the
 - Clients and jobs are archived and never deleted. One that's running or on hold stays so until you leave it.
 - A tab that was frozen catches up with the others within a second of waking. If it has missed a save, it refuses an edit in that second, and says so. A tap goes through unless its job has changed.
 - A power cut is dated from the page's last check-in. Those are 15 seconds apart, or a minute in a hidden tab. A browser that's killed can lose a minute of them, so the offer can begin that much earlier, or be missed if the clock had only just started.
+- After the device's clock is set back, no power cut is noticed until it catches up, or until Pause or Finish.
 - An entry that spans a whole power cut leaves its question open. Undo doesn't bring back a question, or a part of one, that was answered.
 - Where the clocks go back across a midnight, the new day begins at the first of the two.
 - Undo goes back 50 steps, until the page is reloaded or another tab saves. A backup is paused at the moment that it's made.
