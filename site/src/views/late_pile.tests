@@ -1,0 +1,89 @@
+// What a late interruption or break leaves on hold.
+import clock { FakeClock }
+import test_tabs { BrowserTab, wait }
+import ../helpers { after_taps, at, clock_of, log_of, open_in_lviv, open_with, portal, shop, texts }
+
+// It's 10:06 on the helpers' Monday.
+with test_tabs, Clock = FakeClock { ms: at(10, 6) * 1000 }
+
+const interruption: Str = "An interruption"
+const power_cut: Str = "A power cut or a break"
+
+fn save_late(tab: BrowserTab, what: Str, minutes_ago: Int, is_over: Bool = false) {
+  tab.click("Power cut or missed tap…")
+  tab.type("What happened?", what)
+  tab.type("Minutes ago", "{minutes_ago}")
+  if is_over { tab.click("It's over, so carry on as before") }
+  tab.click("Save")
+}
+
+// A page that's left open would be drawn again for each second of the wait.
+fn reopened_after(tab: BrowserTab, time: Duration) -> BrowserTab {
+  tab.close()
+  wait(time)
+  open_in_lviv()
+}
+
+fn open_during_a_call() -> BrowserTab {
+  open_with(after_taps([(at(9, 0), portal), (at(10, 5), :interrupt)]))
+}
+
+test "after a call that was tapped late, Back goes to the job that it interrupted" {
+  var tab = open_during_a_call()
+  tab.click("Shop")
+  save_late(tab, interruption, 6)
+  expect clock_of(tab) == ["Interruption", "0:06:00", "Portal"]
+  tab.click("Shop")
+  tab = reopened_after(tab, 14m)
+  tab.click("Back")
+  tab = reopened_after(tab, 40m)
+  tab.click("Finish")
+  expect log_of(tab) == ["Portal 40m", "Shop 20m", "Portal 1h 00m"]
+}
+
+test "a call that began during a late break isn't held" {
+  tab = open_during_a_call()
+  save_late(tab, power_cut, 6)
+  expect clock_of(tab) == ["Paused", "0:00:00", "Portal"] and log_of(tab) == ["Portal 1h 00m"]
+  tab.click("Back")
+  expect clock_of(tab) == ["Portal", "0:00:00"]
+}
+
+test "a call runs on after a late break that's over" {
+  tab = open_during_a_call()
+  save_late(tab, power_cut, 6, is_over: true)
+  expect clock_of(tab) == ["Interruption", "0:00:00", "Portal"]
+}
+
+test "a call is held if it began before the late tap's moment, and not if it began at it" {
+  tab = reopened_after(open_with(after_taps([(at(9, 0), portal), (at(10, 0), :interrupt)])), 4m)
+  save_late(tab, interruption, 9)
+  expect clock_of(tab) == ["Interruption", "0:09:00", "Interruption", "Portal"]
+  expect log_of(tab) == ["Interruption 9m", "Interruption 1m", "Portal 1h 00m"]
+  tab.click("Undo")
+  save_late(tab, interruption, 10)
+  expect clock_of(tab) == ["Interruption", "0:10:00", "Portal"]
+}
+
+test "later calls leave the pile after a reload too, and Undo brings them back" {
+  var book = after_taps([
+    (at(9, 0), portal),
+    (at(9, 30), :interrupt),
+    (at(10, 2), :interrupt),
+    (at(10, 4), :interrupt),
+  ])
+  book.tracker.name(1, 1)
+  tab = open_with(book)
+  tab.reload()
+  save_late(tab, interruption, 6)
+  expect clock_of(tab) == ["Interruption", "0:06:00", "Shop", "Portal"]
+  expect log_of(tab) == ["Interruption 6m", "Shop 30m", "Portal 30m"]
+  tab.click("Undo")
+  expect clock_of(tab) == ["Interruption", "0:02:00", "Interruption", "Shop", "Portal"]
+}
+
+test "a job that was started by its own button is held, though it has no time left" {
+  tab = open_with(after_taps([(at(9, 0), portal), (at(10, 5), shop)]))
+  save_late(tab, power_cut, 6)
+  expect clock_of(tab) == ["Paused", "0:00:00", "Shop"] and log_of(tab) == ["Portal 1h 00m"]
+}
