@@ -107,7 +107,7 @@ pub fn name(interruption: Int, job: JobId) { change((it, _) => it.tracker.name(i
 // is resumed, so that going back to it can't bill it for someone else's call.
 pub fn choose(job: JobId) {
   if @book.tracker.running?.work is some(:unnamed(number))
-      and not @book.tracker.on_hold.has(:job(job)) {
+      and not @book.tracker.pile().has(:job(job)) {
     name(number, job)
   } else {
     tap(:start(job))

@@ -86,6 +86,6 @@ test "a late interruption or break takes just the later interruptions off the pi
     }
 
     expect clock.running?.work == model.running?.work
-    expect clock.on_hold == model.pile.map(card => card.work)
+    expect clock.pile() == model.pile.map(card => card.work)
   }
 }

@@ -4,15 +4,18 @@ import json { Json }
 import ./book { Book, Client, Job }
 import ./span { Second, Span }
 import ./timeline { Entry, Timeline, Work }
-import ./tracker { Running, Tracker }
+import ./tracker { Held, Running, Tracker }
 
 // An entry is its work, start, end and depth. Without the names it takes half the room.
+// `held_began` has an item for each in `on_hold`, or is empty in a book from before it was saved.
 pub data Saved {
   clients: List<Client>,
   jobs: List<Job>,
   entries: List<(Work, Second, Second, Size)>,
   running: Running?,
+  began: Second? = none,
   on_hold: List<Work>,
+  held_began: List<Second?> = [],
   interruptions: Size,
   is_sample: Bool,
 }
@@ -32,7 +35,9 @@ pub fn Saved.of(book: Book) -> Saved {
       it => (it.work, it.span.start, it.span.end, it.depth)
     ),
     running: book.tracker.running,
-    on_hold: book.tracker.on_hold,
+    began: book.tracker.began,
+    on_hold: book.tracker.pile(),
+    held_began: book.tracker.on_hold.map(held => held.began),
     interruptions: book.tracker.interruptions,
     is_sample: book.is_sample,
   }
@@ -52,7 +57,13 @@ pub fn Saved.book(self) -> Book? {
     timeline.append(Entry { work, span: try Span.between(start, end), depth })
   }
 
-  tracker = try Tracker.resume(timeline, @running, @on_hold, @interruptions)
+  if not @held_began.is_empty() and @held_began.size != @on_hold.size { return none }
+  on_hold = List.filled_by(@on_hold.size, i => Held {
+    work: @on_hold[i],
+    began: if @held_began.is_empty() { none } else { @held_began[i] },
+  })
+
+  tracker = try Tracker.resume(timeline, @running, @began, on_hold, @interruptions)
   found = Book { clients: @clients, jobs: @jobs, tracker, is_sample: @is_sample }
   if found.is_whole() { found } else { none }
 }
@@ -62,7 +73,10 @@ spec fn Saved.stands_for(self, book: Book) -> Bool {
   @clients == book.clients
     and @jobs == book.jobs
     and @running == book.tracker.running
-    and @on_hold == book.tracker.on_hold
+    and @began == book.tracker.began
+    and @on_hold == book.tracker.pile()
+    and (@held_began == book.tracker.on_hold.map(held => held.began)
+      or (@held_began.is_empty() and book.tracker.on_hold.all(held => held.began is none)))
     and @interruptions == book.tracker.interruptions
     and @is_sample == book.is_sample
     and @entries.size == recorded.size

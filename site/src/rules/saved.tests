@@ -22,7 +22,10 @@ test "text that was saved by the first version still reads" {
     + `"entries":[[{"job":0},100,200,0],[{"unnamed":1},200,300,1]],`
     + `"running":{"work":{"unnamed":2},"since":300},"on_hold":[{"job":0},{"unnamed":1}],`
     + `"interruptions":2,"is_sample":false}`
-  expect parse(text)?.book() == small_book()
+
+  // That version didn't save when an interruption began.
+  expect parse(text)?.book().map(book => Saved.of(book))
+    == Saved { ..Saved.of(small_book()), began: none, held_began: [none, none] }
 }
 
 test "text that breaks a rule isn't accepted" {
@@ -30,13 +33,17 @@ test "text that breaks a rule isn't accepted" {
   (good, bad) = each(
     ("200,300", "199,300"),
     ("100,200", "200,100"),
-    (`"since":300`, `"since":299`),
+    (`"since":300},"began":300`, `"since":299},"began":299`),
     (`"client":0`, `"client":1`),
     (`{"job":0},100`, `{"job":1},100`),
     (`"on_hold":[{"job":0}`, `"on_hold":[{"job":1}`),
     (`"interruptions":2`, `"interruptions":1`),
     (`"running":{"work":{"unnamed":2}`, `"running":{"work":{"job":1}`),
     (`{"unnamed":1},200`, `{"unnamed":3},200`),
+    (`"began":300`, `"began":301`),
+    (`"running":{"work":{"unnamed":2},"since":300},`, ""),
+    ("[null,200]", "[200]"),
+    ("[null,200]", "[null,200,250]"),
     (`"minutes":15`, `"minutes":0`),
   )
   expect text.contains(good) and parse(text.replace(good, bad)) is none

@@ -6,6 +6,11 @@ import ./timeline { Entry, JobId, Timeline, Work }
 pub data Running { work: Work, since: Second }
 pub Running is Json
 
+// Some work on the pile. If it's an interruption, named or not, `began` is the earliest start that
+// it has been given. That's none for a job that was started or resumed by its own button, and for
+// an interruption from a book that didn't save it.
+pub data Held { work: Work, began: Second? = none }
+
 pub type Tap =
   | start(JobId)  // Switches to a job, and leaves the rest of what's on hold there.
   | interrupt     // Puts the running work on hold, and starts an unnamed interruption.
@@ -23,30 +28,41 @@ pub fn Tap.picked(self) -> Work? {
 pub type Refusal = in_the_future | clock_is_behind | entry_changed
 
 // The last item of `on_hold` is the top of the pile. `interruptions` is how many have been
-// numbered.
+// numbered. `began` is as in Held, for the running work, whose `since` moves each time it resumes.
 pub type Tracker {
   pub readonly timeline: Timeline,
   pub readonly running: Running?,
-  pub readonly on_hold: List<Work>,
+  pub readonly began: Second?,
+  pub readonly on_hold: List<Held>,
   pub readonly interruptions: Int,
 }
   // The running work shares no second with the recorded work.
   claim if @running is some(running) { @timeline.end() <= running.since }
+  claim if @began is some(began) { @running is some(running) and began <= running.since }
 
 pub fn Tracker.new() -> Tracker {
-  Tracker { timeline: Timeline(), running: none, on_hold: [], interruptions: 0 }
+  Tracker { timeline: Timeline(), running: none, began: none, on_hold: [], interruptions: 0 }
 }
 
-// Puts a saved tracker together again, unless its running work overlaps its timeline.
+// Puts a saved tracker together again, unless its running work overlaps its timeline, or has run
+// since before it began.
 pub fn Tracker.resume(
   take timeline: Timeline,
   running: Running?,
-  on_hold: [Work],
+  began: Second?,
+  on_hold: [Held],
   interruptions: Int,
 ) -> Tracker? {
   if running is some(open) and open.since < timeline.end() { return none }
-  Tracker { timeline, running, on_hold, interruptions }
+  if began is some(first) and (try running).since < first { return none }
+  Tracker { timeline, running, began, on_hold, interruptions }
 }
+
+// The work that's on hold, from the bottom up.
+pub fn Tracker.pile(self) -> List<Work> { @on_hold.map(held => held.work) }
+
+// The running work as it would be held.
+fn Tracker.to_hold(self) -> Held? { Held { work: (try @running).work, began: @began } }
 
 // The latest time that's on record.
 pub fn Tracker.latest(self) -> Second { @running?.since else @timeline.end() }
@@ -102,15 +118,27 @@ pub fn Tracker.tap(edit self, tap: Tap, now: Second) {
     }
   }
 
+  // An interruption begins when it first runs, and is still that interruption after Back.
+  claim match tap {
+    :start(job) => @began == if (old @running)?.work == Work.job(job) { old @began } else { none }
+    :interrupt => @began == @running?.since
+    :back => if (old @on_hold).last() is some(held) {
+      @began == held.began.map(began => min(began, @latest()))
+    } else {
+      @began == old @began
+    }
+    :pause | :finish => @began is none
+  }
+
   spec pile = old @on_hold
   claim match tap {
     :start(job) => if (old @running)?.work == Work.job(job) {
       @on_hold == pile
     } else {
-      @on_hold == pile.filter(work => work != :job(job))
+      @on_hold == pile.filter(held => held.work != :job(job))
     }
     :interrupt | :pause => if old @running is some(held) {
-      @on_hold == pile + [held.work]
+      @on_hold == pile + [Held { work: held.work, began: old @began }]
     } else {
       @on_hold == pile
     }
@@ -122,20 +150,21 @@ pub fn Tracker.tap(edit self, tap: Tap, now: Second) {
 
   // A device's clock can be set back, and the new work still mustn't start inside the old.
   since = max(now, @latest())
-  stopped = @running?.work
+  stopped = @to_hold()
   @stop(now)
-  if tap is :interrupt | :pause and stopped is some(work) { @on_hold.push(work) }
+  if tap is :interrupt | :pause and stopped is some(held) { @on_hold.push(held) }
 
   match tap {
     :start(job) => {
-      @on_hold.retain(work => work != :job(job))
+      @on_hold.retain(held => held.work != :job(job))
       @running = Running { work: :job(job), since }
     }
     :interrupt => {
       @interruptions += 1
       @running = Running { work: :unnamed(@interruptions), since }
+      @began = since
     }
-    :back => if @on_hold.pop() is some(work) { @running = Running { work, since } }
+    :back => if @on_hold.pop() is some(held) { @run(held, since) }
     :pause => {}
     :finish => @on_hold.clear()
   }
@@ -146,7 +175,11 @@ pub spec fn Tracker.runs_after(self, tap: Tap, work: Work) -> Bool {
   match tap {
     :start(job) => work == :job(job)
     :interrupt => work is :unnamed(number) and number == @interruptions + 1
-    :back => if @on_hold.is_empty() { @running?.work == work } else { @on_hold.last() == work }
+    :back => if @on_hold.is_empty() {
+      @running?.work == work
+    } else {
+      @on_hold.last()?.work == work
+    }
     :pause | :finish => false
   }
 }
@@ -165,7 +198,20 @@ pub fn Tracker.accepts(self, tap: Tap) -> Bool {
 fn Tracker.stop(edit self, now: Second) {
   ended = @open_entry(now)
   @running = none
+  @began = none
   if ended is some(entry) { @timeline.append(entry) }
+}
+
+// A late Back or a correction can start an interruption before the tap that began it.
+fn Tracker.run(edit self, held: Held, since: Second) {
+  proved require @timeline.end() <= since
+
+  @running = Running { work: held.work, since }
+  @began = held.begun_by(since).began
+}
+
+fn Held.begun_by(self, at: Second) -> Held {
+  Held { ..self, began: @began.map(began => min(began, at)) }
 }
 
 // Says which job an interruption was for. That covers every fragment of it, wherever it is.
@@ -184,12 +230,16 @@ pub fn Tracker.name(edit self, interruption: Int, job: JobId) {
     }
   }
 
-  claim @on_hold
-    == (old @on_hold).map(work => if work == :unnamed(interruption) { Work.job(job) } else { work })
+  claim @began == old @began
+  claim @on_hold == (old @on_hold).map(held => if held.work == :unnamed(interruption) {
+    Held { ..held, work: :job(job) }
+  } else {
+    held
+  })
 
   (from, to) = (Work.unnamed(interruption), Work.job(job))
   @timeline.reassign(from, to)
-  @on_hold = @on_hold.map(work => if work == from { to } else { work })
+  @on_hold = @on_hold.map(held => if held.work == from { Held { ..held, work: to } } else { held })
   if edit @running is some(running) and running.work == from { running.work = to }
 }
 
@@ -219,14 +269,20 @@ pub fn Tracker.tap_late(edit self, tap: Tap, at: Second, now: Second) {
   if at > now { fail Refusal.in_the_future }
   if @latest() > now { fail Refusal.clock_is_behind }
   if Span.between(at, now) is some(missed) { @timeline.erase(missed) }
-  if edit @running is some(running) { running.since = min(running.since, at) }
+  if at < @latest() and @to_hold() is some(held) {
+    @run(held, at)
+
+    // A job that wasn't running yet is started by this tap, even if it has had a call since.
+    if tap is :start(_) { @began = none }
+  }
+
   @tap(tap, at)
 }
 
 // The same for something that has both begun and ended unrecorded, such as a power cut that's over.
 // The clock then carries on with what it was doing.
 pub fn Tracker.tap_late_and_return(edit self, tap: Tap, at: Second, now: Second) {
-  claim @running?.work == old @running?.work and @on_hold == old @on_hold
+  claim @running?.work == old @running?.work and @began == old @began and @on_hold == old @on_hold
   claim succeeds == (at <= now and old @latest() <= now)
   claim if fails { identical(self, old self) } else { @latest() <= now }
   claim if succeeds {
@@ -242,12 +298,11 @@ pub fn Tracker.tap_late_and_return(edit self, tap: Tap, at: Second, now: Second)
     }
   }
 
-  (work, on_hold) = (@running?.work, copy @on_hold)
+  (stopped, on_hold) = (@to_hold(), copy @on_hold)
   @tap_late(tap, at, now)
   @stop(now)
   @on_hold = on_hold
-  since = max(now, @latest())
-  if work is some(resumed) { @running = Running { work: resumed, since } }
+  if stopped is some(held) { @run(held, max(now, @latest())) }
 }
 
 // Gives the entry its span, which is trimmed from its neighbors and from the running work.
@@ -270,12 +325,26 @@ pub fn Tracker.add_entry(edit self, entry: Entry, now: Second) {
 
   @erase(entry.span, now)
   @timeline.put(entry)
+  @backdate(entry, entry.span.start)
+}
+
+// Any interruption that the entry may be a part of is taken to have begun by `start`.
+fn Tracker.backdate(edit self, entry: Entry, start: Second) {
+  @began = @to_hold()?.backdated(entry, start).began
+  @on_hold = @on_hold.map(held => held.backdated(entry, start))
+}
+
+// An entry of the same job that ended before a named interruption began is some other work.
+fn Held.backdated(self, entry: Entry, start: Second) -> Held {
+  is_apart = @work is :job(_) and @began is some(began) and entry.span.end < began
+  if entry.work == @work and not is_apart { @begun_by(start) } else { self }
 }
 
 // Leaves the span to nobody.
 pub fn Tracker.erase(edit self, span: Span, now: Second) {
   claim succeeds == (span.end <= now)
   claim @carries_on_from(old self, now)
+  claim @began == old @began and @on_hold == old @on_hold
   claim if fails { identical(self, old self) }
   claim if succeeds {
     every second: Int {
@@ -299,7 +368,7 @@ pub fn Tracker.erase(edit self, span: Span, now: Second) {
 
 pub fn Tracker.remove_entry(edit self, entry: Entry) {
   claim succeeds == (old @timeline).entries.has(entry)
-  claim @running == old @running and @on_hold == old @on_hold
+  claim @running == old @running and @began == old @began and @on_hold == old @on_hold
   claim if fails { identical(self, old self) }
   claim if succeeds {
     every second: Int {
@@ -333,6 +402,7 @@ pub fn Tracker.replace_entry(edit self, entry: Entry, corrected: Entry, now: Sec
 
   if corrected.span.end > now { fail Refusal.in_the_future }
   @remove_entry(entry)
+  @backdate(entry, corrected.span.start)
   @add_entry(corrected, now)
 }
 
@@ -348,6 +418,9 @@ pub fn Tracker.replace_running(edit self, was: Running, corrected: Running, now:
   }
 
   claim @on_hold == old @on_hold
+  claim if succeeds {
+    @began == (old @began).map(began => min(began, corrected.since))
+  }
 
   // A later start leaves the seconds that it gives up to nobody.
   claim if succeeds {
@@ -367,7 +440,7 @@ pub fn Tracker.replace_running(edit self, was: Running, corrected: Running, now:
   if corrected.since > now { fail Refusal.in_the_future }
   if @timeline.end() > now { fail Refusal.clock_is_behind }
   if Span.between(corrected.since, now) is some(span) { @timeline.erase(span) }
-  @running = corrected
+  @run(Held { work: corrected.work, began: @began }, corrected.since)
 }
 
 // Whether, as of now, the second counts toward the work.
@@ -379,7 +452,7 @@ pub spec fn Tracker.counts(self, second: Int, work: Work, now: Second) -> Bool {
 // Whether the same work is on hold, and the same work gets each second from now on.
 spec fn Tracker.carries_on_from(self, before: Tracker, now: Second) -> Bool {
   @running?.work == before.running?.work
-    and @on_hold == before.on_hold
+    and @pile() == before.pile()
     and (@running is none or max(@latest(), now) == max(before.latest(), now))
 }
 

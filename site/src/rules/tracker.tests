@@ -23,7 +23,7 @@ test "naming an interruption covers its earlier fragments and its place on hold"
   var tracker = tapped([(0, :start(7)), (10, :interrupt), (15, :interrupt)])
   tracker.name(1, 3)
   expect log(tracker) == [(:job(7), 0, 10), (:job(3), 10, 15)]
-  expect tracker.on_hold == [:job(7), :job(3)] and tracker.running?.work == Work.unnamed(2)
+  expect tracker.pile() == [:job(7), :job(3)] and tracker.running?.work == Work.unnamed(2)
 }
 
 test "a pause belongs to nobody" {
@@ -33,7 +33,7 @@ test "a pause belongs to nobody" {
 
 test "starting a job that's on hold takes it off the pile, and leaves the rest" {
   tracker = tapped([(0, :start(7)), (10, :interrupt), (15, :interrupt), (20, :start(7))])
-  expect tracker.on_hold == [:unnamed(1)]
+  expect tracker.pile() == [:unnamed(1)]
 }
 
 test "a repeated start, or a Back with nothing on hold, changes nothing" {
@@ -49,7 +49,7 @@ test "a power cut that began before the last switch trims both jobs" {
   var tracker = tapped([(0, :start(1)), (50, :start(2))])
   tracker.tap_late(:pause, 40, 60)
   expect log(tracker) == [(:job(1), 0, 40)]
-  expect tracker.running is none and tracker.on_hold == [:job(2)]
+  expect tracker.running is none and tracker.pile() == [:job(2)]
 }
 
 test "after an interruption that's already over, the same job is running" {
@@ -83,4 +83,44 @@ test "a correction is refused if it reaches into the future, or its entry has go
   expect tracker.replace_entry(entry, longer, 60) fails Refusal.in_the_future
   tracker.remove_entry(entry)
   expect tracker.replace_entry(entry, longer, 70) fails Refusal.entry_changed
+}
+
+// Job 3 called at 20, and that call was interrupted at 30.
+fn two_calls() -> Tracker {
+  var tracker = tapped([(0, :start(7)), (20, :interrupt), (30, :interrupt)])
+  tracker.name(1, 3)
+  tracker
+}
+
+fn beginnings(tracker: Tracker) -> List<Second?> {
+  tracker.on_hold.map(held => held.began) + [tracker.began]
+}
+
+test "a named call is still a call after Back, but not once its own button resumes it" {
+  expect beginnings(two_calls()) == [none, 20, 30]
+  expect beginnings(after(two_calls(), :back, 40)) == [none, 20]
+  expect beginnings(after(two_calls(), :start(3), 40)) == [none, none]
+}
+
+test "a running call that's corrected counts from the earlier of its two starts" {
+  (since, began) = each((10, 10), (30, 30), (35, 30))
+  var tracker = two_calls()
+  work = each(Work.unnamed(2), Work.job(4))
+  tracker.replace_running(Running { work: :unnamed(2), since: 30 }, Running { work, since }, 40)
+  expect beginnings(tracker) == [none, 20, began]
+}
+
+test "so does a call on hold, wherever its entry is moved to" {
+  (start, end, began) = each((10, 30, 10), (5, 8, 5), (25, 30, 20))
+  var tracker = two_calls()
+  was = copy tracker.timeline.entries[1]
+  tracker.replace_entry(was, Entry { work: :job(each(3, 4)), span: Span { start, end } }, 40)
+  expect beginnings(tracker) == [none, began, 30]
+}
+
+test "a new entry moves a call's start only if it's for the same job, and reaches the call" {
+  (job, end, began) = each((3, 20, 10), (3, 19, 20), (4, 25, 20))
+  var tracker = two_calls()
+  tracker.add_entry(Entry { work: :job(job), span: Span { start: 10, end } }, 40)
+  expect beginnings(tracker) == [none, began, 30]
 }

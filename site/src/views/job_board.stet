@@ -50,7 +50,7 @@ view ClientJobs(id: ClientId, client: Client) {
 view JobTile(job: JobId) {
   live name = workday.book.jobs[job].name
   live is_running = workday.book.tracker.running?.work == Work.job(job)
-  live is_held = not @is_running and workday.book.tracker.on_hold.has(:job(job))
+  live is_held = not @is_running and workday.book.tracker.pile().has(:job(job))
 
   <button
     class="tile"

@@ -27,7 +27,7 @@ fn choices() -> List<Choice> {
     Choice { id: "interrupt", label: "An interruption", tap: :interrupt },
     Choice { id: "finish", label: "I finished work", tap: :finish },
   ]
-  if workday.book.tracker.on_hold.last() is some(work) {
+  if workday.book.tracker.pile().last() is some(work) {
     all.push(Choice {
       id: "back",
       label: "I went back to {words.label(workday.book, work).title}",
