@@ -12,7 +12,6 @@ It's written in Stet, whose pages are experimental. This one has only been tried
 ## Questions for the owner
 
 - **Should a new zone or rule apply to past days?** It does, so a sheet that has been invoiced can change. The alternative is terms that each have a starting date.
-- **Should a late tap rewind the pile?** It doesn't. Tap Interrupt, then record that an interruption began earlier, and Back first goes to an interruption with no time. Correcting the running entry avoids that. Rewinding needs each tap to be saved.
 - **What should happen to entries that were made while the device's clock was ahead?** They're on the sheets, and nothing new is counted until the clock catches up, or they're corrected by hand and Finish is tapped. The page could offer to cut them off at now.
 - **Should a typed city have to be picked from the list?** A whole name is taken without showing its region, so Victoria is Australia's and Cordoba is Argentina's. Only the time there gives that away.
 - **Should a CSV's decimal hours add up?** Its total is rounded from the exact time, so 22 days of 10 minutes are 0.17 each and 3.67 in all. Adding up the rows would bill 3.74.
@@ -24,6 +23,7 @@ A first visit shows a sample week to play with. **Start my own** clears it.
 - **Tap a job** to start it.
 - **Interrupt** puts it on hold and starts timing at once. Tap the job that the call is for, or name it later in the log. **Back** resumes whatever was underneath, however deep the pile is.
 - **Power cut or missed tap** records something that began some minutes ago. Any entry can be corrected too. Both show who gains and loses time before you save.
+- A late interruption or break that isn't over wipes out any interruption that began at or after its moment, so that isn't left on hold, even if it was named. A job that you started or resumed by its own button is still held.
 - If the page was off for five minutes or more while the clock ran, it offers to remove that time, until you answer. Work that you record in part of that time is kept.
 - **Your day** draws the interruptions, and where each client's midnight falls. **Time sheets** has worked and billed time side by side, by week or month, with a CSV for each client.
 - In a window of 1280 pixels or more, a sheet has a row of six columns for each day, and the log has a row for each entry. From 1024, a sheet has at least each day's jobs, worked time and billed time. A phone has cards, with just worked and billed.
@@ -45,6 +45,8 @@ The rules are in site/src/rules, which has no vars or views. Those that need the
 - Naming an interruption gives the job all of its seconds and its place on the pile, and changes nobody else's time.
 - Adding, correcting or deleting a finished entry, or taking out a break, changes just the seconds that it covers or covered, and the same work goes on running. Correcting the running entry gives it all the time since its new start, and leaves any that it gives up to nobody.
 - A late tap gives the time since then to whatever it starts, and leaves all earlier time alone. So does one that's already over, after which the clock carries on as before.
+- **A late interruption or break that isn't over holds what the same tap would hold now,** in the same order, less the interruptions that are known to have begun at or after its moment. That changes nobody's time, and Back still goes to work that has been running since before the moment. No other late tap drops them.
+- After any tap or naming, an interruption is known to have begun when it first ran, and a job that's started by its button isn't one. A correction by hand never makes that start later.
 - **A preview is what its correction does,** to the same book at the same second. It lists each job or interruption whose total changes, once and by just that much, and is refused just when the correction is.
 - **A book reads back as it was saved,** through its JSON too, if it's whole: that is, if every client, job and interruption that it refers to is there. Only a whole book is read. Taps, namings and corrections keep a book whole if the work that was picked is in it, and so does saving a client.
 - Saving a client changes no recorded time and no other client's terms, and a refusal changes nothing. If its form lists only its own jobs, as it does when it opens, no job moves to another client.
@@ -60,6 +62,7 @@ The rules are in site/src/rules, which has no vars or views. Those that need the
 - That a midnight or a shown time is the true one. They come from the browser's time zones, so they're as up to date as the browser. With Stet's own tzdata in the browser's place, tests try every clock change from 1971 to 2040 in every zone, for the log's split of an entry too. Six clock changes are tried on the sheets in Chromium.
 - Turning a form's fields into a correction. The entry form's is compared with tzdata on thousands of generated entries near clock changes, and on the same 20 each time in Chromium.
 - That each kind of correction makes the change of its own kind, which is compared with a list that has an owner for each second.
+- Which interruption's start is moved by a late Back, a late switch or a finished entry that's added or corrected, and how far. The pile is compared with a plain model on generated taps and late taps. After generated corrections, an unnamed interruption that leaves it must have no time.
 - That each button makes the tap that it names, and that Save makes the correction that was previewed. It can differ by a tick of the clock.
 - That a valid client is accepted, and saved as it was typed.
 - Which days a week or a month has, a sheet's list of jobs and its totals, the CSV, and the warning about unnamed time.
@@ -71,7 +74,8 @@ The rules are in site/src/rules, which has no vars or views. Those that need the
 - There are no rates or money.
 - A rule rounds up, down or to the nearest 1 to 1440 minutes, and a half goes up. Rounding up bills a whole increment for a day of one second, so undo a stray tap.
 - An interruption is billed to nobody until it's named, and the sheets warn of that. Tapping a job that's on hold resumes it, and doesn't give it the interruption.
-- Switching jobs leaves the rest of the pile on hold. Finish clears it. A late tap acts on the pile as it is now.
+- Switching jobs leaves the rest of the pile on hold. Finish clears it. A late tap acts on the pile as it is now, and doesn't bring back what has left it.
+- **Where it's unclear when an interruption began, a late tap keeps it on hold,** so Back can still resume one with no time. That's so for any from a book or a backup that an earlier version of the page saved. If a correction or a late Back has given it another start, the earliest counts, and that includes an entry of the same job that's made to reach it. A late switch to the running call's job, from before it was running, makes it an ordinary job.
 - Shortening an entry leaves a gap, and never stretches a neighbor. No correction reaches into the future, and the form won't lengthen an entry past a week, since that's likely a mistyped date.
 - An entry's form is in the device's zone, and refuses a time that the clocks skipped. In an hour that comes twice, a time stays on the side of the change that it was on. A new entry takes the first of the two, unless the time that its form offered was in the second.
 - Weeks begin on Monday. Decimal hours are rounded to two places, so a CSV's rows may not add up to the last digit of its total. Its h:mm:ss columns are exact.

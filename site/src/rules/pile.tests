@@ -1,7 +1,7 @@
 // The pile is compared with a plain model, after any taps, namings and late taps.
-import ./span { Second }
-import ./timeline { Work }
-import ./tracker { Tap, Tracker }
+import ./span { Span }
+import ./timeline { Entry, Work }
+import ./tracker { Running, Tap, Tracker }
 
 type FewJobs = Int where 0 <= it <= 2
 type Gap = Int where 0 <= it <= 3
@@ -34,7 +34,8 @@ fn Model.tap(edit self, tap: Tap, at: Int) {
       @interruptions += 1
       @running = Card { work: :unnamed(@interruptions), starts: [at] }
     }
-    :back => if @pile.pop() is some(card) {
+    // With nothing on hold, a late Back gives its time to the running work.
+    :back => if (@pile.pop() else @running.take()) is some(card) {
       @running = if card.starts.is_empty() {
         card
       } else {
@@ -87,5 +88,41 @@ test "a late interruption or break takes just the later interruptions off the pi
 
     expect clock.running?.work == model.running?.work
     expect clock.pile() == model.pile.map(card => card.work)
+  }
+}
+
+type Edit = tap(Button) | late(Button) | move_entry(Ago) | move_running
+
+// Nothing is named here, so an interruption's time can be told from all other work.
+test "whatever has been corrected by hand, only an interruption with no time leaves the pile" (
+  steps: List<(Gap, Edit, Ago)>,
+) {
+  var clock = Tracker(), now = 100
+  for (gap, step, ago) in steps {
+    now += gap
+    match step {
+      :tap(button) => clock.tap(tap_of(button), now)
+      :late(button) => clock.tap_late(tap_of(button), now - ago, now)
+      :move_entry(from) => {
+        was = copy (clock.timeline.entries.last_where(it => it.span.start <= now - from)
+          else continue)
+        span = Span { start: now - ago - 2, end: now - ago }
+        clock.replace_entry(was, Entry { ..was, span }, now)
+      }
+      :move_running => {
+        was = copy (clock.running else continue)
+        clock.replace_running(was, Running { ..was, since: now - ago }, now)
+      }
+    }
+
+    var on_time = copy clock
+    on_time.tap(:pause, now)
+    for at in now - 15..=now {
+      var late = copy clock
+      late.tap_late(:pause, at, now)
+      for work in on_time.pile().filter(it => not late.pile().has(it)) {
+        expect work is :unnamed(_) and late.timeline.entries.all(entry => entry.work != work)
+      }
+    }
   }
 }

@@ -244,7 +244,8 @@ pub fn Tracker.name(edit self, interruption: Int, job: JobId) {
 }
 
 // Makes a tap that should have been made at an earlier time. Whatever has been counted since then
-// is trimmed away.
+// is trimmed away. A late interruption or break leaves the interruptions since then with no time,
+// so it doesn't hold them.
 pub fn Tracker.tap_late(edit self, tap: Tap, at: Second, now: Second) {
   claim succeeds == (at <= now and old @latest() <= now)
   claim if fails { identical(self, old self) }
@@ -266,6 +267,33 @@ pub fn Tracker.tap_late(edit self, tap: Tap, at: Second, now: Second) {
 
   claim if succeeds { @latest() <= at }
 
+  // It holds what the same tap would hold now. But an interruption or a break leaves out the
+  // interruptions that are known to have begun at or after its time.
+  spec held_now = after(old self, tap, now).on_hold
+  claim if succeeds {
+    @on_hold
+      == if tap is :interrupt | :pause {
+        held_now.filter(held => not (held.began is some(began) and began >= at))
+      } else {
+        held_now
+      }
+  }
+
+  // Back still goes to any work that has been running since before the interruption or the break.
+  claim if succeeds
+      and tap is :interrupt | :pause
+      and old @running is some(was)
+      and was.since < at {
+    @on_hold.last()?.work == was.work
+  }
+
+  @trim_and_tap(tap, at, now)
+  if tap is :interrupt | :pause {
+    @on_hold.retain(held => held.began.map(began => began < at) else true)
+  }
+}
+
+fn Tracker.trim_and_tap(edit self, tap: Tap, at: Second, now: Second) {
   if at > now { fail Refusal.in_the_future }
   if @latest() > now { fail Refusal.clock_is_behind }
   if Span.between(at, now) is some(missed) { @timeline.erase(missed) }
@@ -299,7 +327,7 @@ pub fn Tracker.tap_late_and_return(edit self, tap: Tap, at: Second, now: Second)
   }
 
   (stopped, on_hold) = (@to_hold(), copy @on_hold)
-  @tap_late(tap, at, now)
+  @trim_and_tap(tap, at, now)
   @stop(now)
   @on_hold = on_hold
   if stopped is some(held) { @run(held, max(now, @latest())) }
@@ -449,11 +477,18 @@ pub spec fn Tracker.counts(self, second: Int, work: Work, now: Second) -> Bool {
     or (@running is some(running) and running.work == work and running.since <= second < now)
 }
 
-// Whether the same work is on hold, and the same work gets each second from now on.
+// Whether the same work is on hold, and the same work gets each second from now on. An
+// interruption may have been given an earlier start.
 spec fn Tracker.carries_on_from(self, before: Tracker, now: Second) -> Bool {
   @running?.work == before.running?.work
     and @pile() == before.pile()
+    and is_no_later(@began, before.began)
+    and (every i, held in @on_hold { is_no_later(held.began, before.on_hold[i].began) })
     and (@running is none or max(@latest(), now) == max(before.latest(), now))
+}
+
+spec fn is_no_later(began: Second?, before: Second?) -> Bool {
+  if before is some(was) { began is some(start) and start <= was } else { began is none }
 }
 
 pub proof fn no_second_belongs_to_two_jobs(

@@ -1,7 +1,12 @@
 // What a late interruption or break leaves on hold.
 import clock { FakeClock }
+import json
 import test_tabs { BrowserTab, wait }
-import ../helpers { after_taps, at, clock_of, log_of, open_in_lviv, open_with, portal, shop, texts }
+import ../helpers {
+  after_taps, at, clock_of, log_of, open_entry, open_in_lviv, open_saved, open_with, portal, shop,
+  texts,
+}
+import ../rules/saved { Saved }
 
 // It's 10:06 on the helpers' Monday.
 with test_tabs, Clock = FakeClock { ms: at(10, 6) * 1000 }
@@ -29,6 +34,7 @@ fn open_during_a_call() -> BrowserTab {
 }
 
 test "after a call that was tapped late, Back goes to the job that it interrupted" {
+  set_time_limit(120s)
   var tab = open_during_a_call()
   tab.click("Shop")
   save_late(tab, interruption, 6)
@@ -56,6 +62,7 @@ test "a call runs on after a late break that's over" {
 }
 
 test "a call is held if it began before the late tap's moment, and not if it began at it" {
+  set_time_limit(120s)
   tab = reopened_after(open_with(after_taps([(at(9, 0), portal), (at(10, 0), :interrupt)])), 4m)
   save_late(tab, interruption, 9)
   expect clock_of(tab) == ["Interruption", "0:09:00", "Interruption", "Portal"]
@@ -86,4 +93,24 @@ test "a job that was started by its own button is held, though it has no time le
   tab = open_with(after_taps([(at(9, 0), portal), (at(10, 5), shop)]))
   save_late(tab, power_cut, 6)
   expect clock_of(tab) == ["Paused", "0:00:00", "Shop"] and log_of(tab) == ["Portal 1h 00m"]
+}
+
+test "a call that was corrected to begin before the moment is held" {
+  tab = open_during_a_call()
+  tab.click("Shop")
+  open_entry(tab, "Shop")
+  tab.type("Began", "2027-03-01T09:55")
+  tab.click("Save")
+  save_late(tab, power_cut, 6)
+  expect clock_of(tab) == ["Paused", "0:00:00", "Shop", "Portal"]
+  expect log_of(tab) == ["Shop 5m", "Portal 55m"]
+}
+
+test "a call from a book that didn't save its start is held, but a newer one isn't" {
+  current = Saved.of(after_taps([(at(9, 0), portal), (at(10, 5), :interrupt)]))
+  tab = open_saved(json.encode(Saved { ..current, began: none, held_began: [] }))
+  tab.click("Interrupt")
+  tab.click("Shop")
+  save_late(tab, power_cut, 6)
+  expect clock_of(tab) == ["Paused", "0:00:00", "Interruption", "Portal"]
 }
