@@ -2,6 +2,7 @@ import test_tabs { BrowserTab, wait }
 import tzdata
 import ../helpers { after_taps, at, open_with, portal, shop, support, texts, two_clients }
 import ../rules/book { Book }
+import ../rules/rounding { Rounding }
 
 with test_tabs
 
@@ -85,6 +86,26 @@ test "a sheet's total is the sum of its rounded days, on the page and in its CSV
     "Hudson,2027-02-28,America/New_York,Portal (2m),0:02:00,0:15:00,0.25",
     "Hudson,Total,,,0:03:00,0:30:00,0.50",
   ]
+}
+
+test "a CSV's hours have four places, so that a month of short days adds up" {
+  set_time_limit(120s)
+  var book = two_clients()
+  book.clients[1].zone = "Europe/London"
+  book.clients[1].rounding = Rounding { direction: :up, minutes: 10 }
+  for day in 1..=22 {
+    midday = calendar.second_of(Date { year: 2026, month: 12, day }.start_of_day() + 12h)
+    book.tracker.tap(shop, midday)
+    book.tracker.tap(:finish, midday + 600)
+  }
+
+  tab = open_sheets(book)
+  tab.click("Month")
+  for _ in 0..3 { tab.click("Previous month") }
+  expect texts(tab, ".totals dd") == ["3h 40m", "3h 40m", "3.67"]
+  tab.click("Download CSV for Kiwi")
+  hours = tab.downloads()[0].text().lines()[1..].map(row => "{row.cut_last(',').1 else row}")
+  expect hours == List<Text>.filled_by(23, i => if i < 22 { "0.1667" } else { "3.6667" })
 }
 
 // Havana skips a midnight, the Azores repeat one, Santiago repeats the hour before one, and Lord
