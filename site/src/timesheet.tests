@@ -1,3 +1,5 @@
+import ./rules/rounding { Rounding }
+
 type DaysSince1970 = Int where 0 <= it <= 50_000
 
 test "periods follow one another, so a date is on just one week's sheet and one month's" (
@@ -11,4 +13,34 @@ test "periods follow one another, so a date is on just one week's sheet and one 
     and Period.around(period.last(), unit) == period
   next = calendar.days_after(period.first, period.days)
   expect Period.around(next, unit).first == next
+}
+
+type BilledMinutes = Int where 0 <= it <= 2 * 1440
+type DaysWorked = Int where 0 <= it <= 31
+
+// What the CSV has under "Billed hours" for each day, and then for the total.
+fn hours_column(minutes: [Int]) -> List<Text> {
+  rounding = Rounding { direction: :up, minutes: 1 }
+  client = Client { name: "Alder", zone: "Europe/London", rounding, color: :teal }
+  lines = List.filled_by(minutes.size, i => Line {
+    date: Date.from_day_number(i),
+    jobs: [],
+    fragments: 1,
+    worked: minutes[i] * 60,
+    billed: minutes[i] * 60,
+  })
+
+  sheet = Sheet { id: 0, client, lines, billed_by_fragment: 0 }
+  sheet.to_csv().lines()[1..].map(row => "{row.cut_last(',').1 else row}")
+}
+
+// The days repeat a pattern, since equal days are all rounded the same way.
+test "a CSV's hours add up to within 0.002 of its total" (
+  pattern: List<BilledMinutes>,
+  days: DaysWorked,
+) {
+  if pattern.is_empty() { return }
+  hours = hours_column(List.filled_by(days, i => Int(pattern[i % pattern.size])))
+    .map(text => text.to_float() else panic("that's a number"))
+  expect (hours[..days].sum() - hours[days]).abs() <= 0.002
 }
