@@ -14,7 +14,6 @@ It's written in Stet, whose pages are experimental. This one has only been tried
 - **Should a new zone or rule apply to past days?** It does, so a sheet that has been invoiced can change. The alternative is terms that each have a starting date.
 - **What should happen to entries that were made while the device's clock was ahead?** They're on the sheets, and nothing new is counted until the clock catches up, or they're corrected by hand and Finish is tapped. The page could offer to cut them off at now.
 - **Should a typed city have to be picked from the list?** A whole name is taken without showing its region, so Victoria is Australia's and Cordoba is Argentina's. Only the time there gives that away.
-- **Should a CSV's decimal hours add up?** Its total is rounded from the exact time, so 22 days of 10 minutes are 0.17 each and 3.67 in all. Adding up the rows would bill 3.74.
 
 ## Using it
 
@@ -40,6 +39,7 @@ The rules are in site/src/rules, which has no vars or views. Those that need the
 - **No second belongs to two jobs,** counting the running one, after any taps and corrections, and even if the device's clock is set back.
 - **A client is billed for all of its own seconds, and for nobody else's.** Given its midnights, each line of its sheet has just the seconds that its jobs had on that day, counting the running one. No day is there twice, and no second is left out.
 - **Rounding is applied once, to a day's total,** by the client's own rule. So days with the same total get the same bill however they're fragmented, a bill is less than one increment from the work, and a day with no work is billed nothing.
+- Up to 31 days of whole minutes, each put in hours as a CSV does it, add up to within 0.001 of their total in hours. Writing those figures into the CSV is only tested.
 - **An entry that's split at midnights adds up exactly** to the original, whatever the lengths of the days. That needs the midnights to be in order, and a sheet's are, whatever the browser answers. They're asked for in the client's zone.
 - A tap of start, Interrupt, Pause, Back or Finish never changes who has the time already worked, as the device's clock has it. If that was set back, the running job loses the difference. What runs after each, and what it leaves on hold, are as described here. **Pause and Finish stop the clock,** so nobody gains a second afterward. Back undoes an Interrupt or a Pause of running work, and leaves the pile as it was.
 - Naming an interruption gives the job all of its seconds and its place on the pile, and changes nobody else's time.
@@ -78,7 +78,8 @@ The rules are in site/src/rules, which has no vars or views. Those that need the
 - **Where it's unclear when an interruption began, a late tap keeps it on hold,** so Back can still resume one with no time. That's so for any from a book or a backup that an earlier version of the page saved. If a correction or a late Back has given it another start, the earliest counts, and that includes an entry of the same job that's made to reach it. A late switch to the running call's job, from before it was running, makes it an ordinary job.
 - Shortening an entry leaves a gap, and never stretches a neighbor. No correction reaches into the future, and the form won't lengthen an entry past a week, since that's likely a mistyped date.
 - An entry's form is in the device's zone, and refuses a time that the clocks skipped. In an hour that comes twice, a time stays on the side of the change that it was on. A new entry takes the first of the two, unless the time that its form offered was in the second.
-- Weeks begin on Monday. Decimal hours are rounded to two places, so a CSV's rows may not add up to the last digit of its total. Its h:mm:ss columns are exact.
+- Weeks begin on Monday.
+- A CSV's "Billed hours" has four decimal places, and the page's "In hours" has two. A half goes up. The total is worked out from the exact time, so **a CSV's rows can still add up to 0.001 hours more or less than its total,** which is 3.6 seconds. Its h:mm:ss columns are exact.
 - Clients and jobs are archived and never deleted. One that's running or on hold stays so until you leave it.
 - A tab that was frozen catches up with the others within a second of waking. If it has missed a save, it refuses an edit in that second, and says so. A tap goes through unless its job has changed.
 - A power cut is dated from the page's last check-in. Those are 15 seconds apart, or a minute in a hidden tab. A browser that's killed can lose a minute of them, so the offer can begin that much earlier, or be missed if the clock had only just started.

@@ -141,7 +141,33 @@ pub fn Sheet.to_csv(self) -> Text {
 }
 
 fn figures(worked: Int, billed: Int) -> List<Text> {
-  [words.stopwatch(worked), words.stopwatch(billed), words.decimal_hours(billed)]
+  [words.stopwatch(worked), words.stopwatch(billed), "{in_hours(billed)}"]
+}
+
+// A client may add up a CSV's rows, and with two places a month of them could be 0.1 hours out.
+type Hours = Decimal(4)
+
+// A half goes up.
+fn in_hours(seconds: Int) -> Hours { Hours.units((seconds * 10_000 + 1800) / 3600) }
+
+// A month's rows add up to within 0.001 of its total. Billed time is always in whole minutes.
+pub proof fn a_month_of_hours_adds_up(billed: [Second], total: Second) {
+  require billed.size <= 31 and total == billed.sum()
+  require every seconds in billed { seconds % 60 == 0 }
+  claim -10 <= billed.sum(seconds => in_hours(seconds).units) - in_hours(total).units <= 10
+
+  each_row_is_within_a_third_of_a_unit(billed)
+}
+
+proof fn each_row_is_within_a_third_of_a_unit(billed: [Second]) {
+  require every seconds in billed { seconds % 60 == 0 }
+
+  spec excess = billed.sum(seconds => in_hours(seconds).units) * 3600 - billed.sum() * 10_000
+  claim -1200 * billed.size <= excess <= 1200 * billed.size
+
+  if billed.size > 0 {
+    each_row_is_within_a_third_of_a_unit(billed[..billed.size - 1])
+  }
 }
 
 // The unnamed interruptions that could belong on some client's sheet for the period.

@@ -34,6 +34,11 @@ fn hours_column(minutes: [Int]) -> List<Text> {
   sheet.to_csv().lines()[1..].map(row => "{row.cut_last(',').1 else row}")
 }
 
+test "a CSV's hours always have four places, and its total is from the exact time" {
+  expect hours_column([90, 0, 2, 600]) == ["1.5000", "0.0000", "0.0333", "10.0000", "11.5333"]
+  expect hours_column(List.filled(31, 10))[30..] == ["0.1667", "5.1667"]
+}
+
 // The days repeat a pattern, since equal days are all rounded the same way.
 test "a CSV's hours add up to within 0.002 of its total" (
   pattern: List<BilledMinutes>,

@@ -84,7 +84,7 @@ test "a tab that has missed a save shows it within a second, and has it in its t
   wait(1s)
   tab.click("Time sheets")
   tab.click("Download CSV for Hudson")
-  expect tab.downloads()[0].text().contains("Total,,,2:30:00,2:30:00,2.50")
+  expect tab.downloads()[0].text().contains("Total,,,2:30:00,2:30:00,2.5000")
 }
 
 test "a backup has a save that this tab missed" {

@@ -82,9 +82,9 @@ test "a sheet's total is the sum of its rounded days, on the page and in its CSV
   file = tab.downloads()[0]
   expect file.name == "Hudson 2027-02-22 to 2027-02-28.csv"
   expect file.text().replace("\"", "").lines()[1..] == [
-    "Hudson,2027-02-27,America/New_York,Portal (1m),0:01:00,0:15:00,0.25",
-    "Hudson,2027-02-28,America/New_York,Portal (2m),0:02:00,0:15:00,0.25",
-    "Hudson,Total,,,0:03:00,0:30:00,0.50",
+    "Hudson,2027-02-27,America/New_York,Portal (1m),0:01:00,0:15:00,0.2500",
+    "Hudson,2027-02-28,America/New_York,Portal (2m),0:02:00,0:15:00,0.2500",
+    "Hudson,Total,,,0:03:00,0:30:00,0.5000",
   ]
 }
 
