@@ -84,3 +84,21 @@ test "the open list leaves Save in reach, and scrolls to its last zone" {
   tab.click(css("[role=option]", showing: "Auckland"))
   expect tab.value("Time zone") == "Pacific/Auckland"
 }
+
+fn line_under_zone(tab: BrowserTab) -> Text { texts(tab, ".field > small").join("") }
+
+test "a typed city's region is shown, before it's saved and after" {
+  set_time_limit(120s)
+  tab = open_new_client()
+  tab.type("Time zone", "Victoria")
+  tab.press("tab")
+  expect line_under_zone(tab) == "That's Australia/Victoria. It's 9:00 PM there now."
+  for button in ["Save", "Clients", "Edit Redwood"] { tab.click(button) }
+  expect line_under_zone(tab) == "That's Australia/Victoria. It's 9:00 PM there now."
+
+  tab.type("Time zone", "San Francisco")
+  tab.press("tab")
+  expect line_under_zone(tab) == "No time zone has that name. Tap the field for a list."
+  tab.click("Save")
+  expect tab.has_text(css("form [role=alert]"), "Choose a time zone")
+}
