@@ -2,6 +2,7 @@ import clock { FakeClock }
 import test_tabs { BrowserTab, css }
 import ../helpers { open_with, texts }
 import ../rules/book { Book }
+import ../rules/saved
 
 // It's noon in Lviv on Friday, January 8, 2027.
 with test_tabs, Clock = FakeClock { ms: 1_799_402_400_000 }
@@ -101,4 +102,23 @@ test "a typed city's region is shown, before it's saved and after" {
   expect line_under_zone(tab) == "No time zone has that name. Tap the field for a list."
   tab.click("Save")
   expect tab.has_text(css("form [role=alert]"), "Choose a time zone")
+}
+
+// Cordoba and Istanbul are each the city of two zones.
+test "however a zone is given, the line under the field names the one that's saved" {
+  set_time_limit(120s)
+  (typed, key) = each(
+    ("Córdoba", "tab"),
+    ("Istanbul", "tab"),
+    (" america/new york ", "tab"),
+    ("utc", "tab"),
+    ("vanc", "enter"),
+  )
+  tab = open_new_client()
+  tab.type("Time zone", typed)
+  tab.press(key)
+  shown = line_under_zone(tab)
+  tab.click("Save")
+  stored = saved.parse(tab.stored(:unsent, "workday") else "") else panic("a book was saved")
+  expect shown.contains(" {stored.clients[0].zone}.")
 }
