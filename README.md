@@ -13,7 +13,6 @@ It's written in Stet, whose pages are experimental. This one has only been tried
 
 - **Should a new zone or rule apply to past days?** It does, so a sheet that has been invoiced can change. The alternative is terms that each have a starting date.
 - **What should happen to entries that were made while the device's clock was ahead?** They're on the sheets, and nothing new is counted until the clock catches up, or they're corrected by hand and Finish is tapped. The page could offer to cut them off at now.
-- **Should a typed city have to be picked from the list?** A whole name is taken without showing its region, so Victoria is Australia's and Cordoba is Argentina's. Only the time there gives that away.
 
 ## Using it
 
@@ -26,7 +25,7 @@ A first visit shows a sample week to play with. **Start my own** clears it.
 - If the page was off for five minutes or more while the clock ran, it offers to remove that time, until you answer. Work that you record in part of that time is kept.
 - **Your day** draws the interruptions, and where each client's midnight falls. **Time sheets** has worked and billed time side by side, by week or month, with a CSV for each client.
 - In a window of 1280 pixels or more, a sheet has a row of six columns for each day, and the log has a row for each entry. From 1024, a sheet has at least each day's jobs, worked time and billed time. A phone has cards, with just worked and billed.
-- Type a city for a client's time zone. **Only the cities that name a zone are found,** so Los Angeles is, and San Francisco isn't. When nothing matches, the page says so, and lists well-known zones from west to east, each with its time now. It picks none for you.
+- Type a city for a client's time zone. **Only the cities that name a zone are found,** so Los Angeles is, and San Francisco isn't. When nothing matches, the page says so, and lists well-known zones from west to east, each with its time now. It picks none for you. A whole name is accepted as it's typed, and the line under the field gives its zone in full, with the time there. Check the region, since Victoria is Australia's and Cordoba is Argentina's.
 - The top bar has Undo, the keyboard shortcuts and backups. The shortcuts work on a Cyrillic layout too.
 - While a change can't be saved, the page says so, and the browser asks before the tab is closed.
 

@@ -113,7 +113,7 @@ view ZoneField(edit zone: Text, on.pick) {
     </combobox.Combobox>
     <small>
       if zones.find(@zone) is some(found) {
-        "It's {words.time_at(workday.now, zone: found)} there now."
+        "That's {found}. It's {words.time_at(workday.now, zone: found)} there now."
       } else if @is_unknown {
         "No time zone has that name. Tap the field for a list."
       } else {
