@@ -9,11 +9,6 @@ It's written in Stet, whose pages are experimental. This one has only been tried
     stet test           # runs the tests, and the page's need Chromium
     stet release        # writes the site to site/dist
 
-## Questions for the owner
-
-- **Should a new zone or rule apply to past days?** It does, so a sheet that has been invoiced can change. The alternative is terms that each have a starting date.
-- **What should happen to entries that were made while the device's clock was ahead?** They're on the sheets, and nothing new is counted until the clock catches up, or they're corrected by hand and Finish is tapped. The page could offer to cut them off at now.
-
 ## Using it
 
 A first visit shows a sample week to play with. **Start my own** clears it.
@@ -69,19 +64,21 @@ The rules are in site/src/rules, which has no vars or views. Those that need the
 
 ## Where the brief was silent
 
-- A client has one zone and one rule, so **changing either bills its past days again.** Download the old sheets first, or add the client again under a new name.
+- A client has one zone and one rule, so **changing either bills its past days again,** even those that have been invoiced. Download the old sheets first, or add the client again under a new name.
 - There are no rates or money.
 - A rule rounds up, down or to the nearest 1 to 1440 minutes, and a half goes up. Rounding up bills a whole increment for a day of one second, so undo a stray tap.
 - An interruption is billed to nobody until it's named, and the sheets warn of that. Tapping a job that's on hold resumes it, and doesn't give it the interruption.
 - Switching jobs leaves the rest of the pile on hold. Finish clears it. A late tap acts on the pile as it is now, and doesn't bring back what has left it.
 - **Where it's unclear when an interruption began, a late tap keeps it on hold,** so Back can still resume one with no time. That's so for any from a book or a backup that an earlier version of the page saved. If a correction or a late Back has given it another start, the earliest counts, and that includes an entry of the same job that's made to reach it. A late switch to the running call's job, from before it was running, makes it an ordinary job.
 - Shortening an entry leaves a gap, and never stretches a neighbor. No correction reaches into the future, and the form won't lengthen an entry past a week, since that's likely a mistyped date.
-- An entry's form is in the device's zone, and refuses a time that the clocks skipped. In an hour that comes twice, a time stays on the side of the change that it was on. A new entry takes the first of the two, unless the time that its form offered was in the second.
+- An entry's form is in the device's zone, and refuses a time that the clocks skipped. In an hour that comes twice, a time stays on the side of the change that it was on. A new entry takes the first of the two, unless the time that its form offered was in the second. The form doesn't show which of the two a time is in.
+- The log's times of day, and "Power cut or missed tap", are to the minute.
 - Weeks begin on Monday.
 - A CSV's "Billed hours" has four decimal places, and the page's "In hours" has two. A half goes up. The total is worked out from the exact time, so **a CSV's rows can still add up to 0.001 hours more or less than its total,** which is 3.6 seconds. Its h:mm:ss columns are exact.
 - Clients and jobs are archived and never deleted. One that's running or on hold stays so until you leave it.
 - A tab that was frozen catches up with the others within a second of waking. If it has missed a save, it refuses an edit in that second, and says so. A tap goes through unless its job has changed.
 - A power cut is dated from the page's last check-in. Those are 15 seconds apart, or a minute in a hidden tab. A browser that's killed can lose a minute of them, so the offer can begin that much earlier, or be missed if the clock had only just started.
+- Entries that were made while the device's clock was ahead stay on the sheets until they're corrected by hand, since the page can't know which clock was right. Nothing new is counted until the clock catches up, or they're corrected and Finish is tapped.
 - After the device's clock is set back, no power cut is noticed until it catches up, or until Pause or Finish.
 - An entry that spans a whole power cut leaves its question open. Undo doesn't bring back a question, or a part of one, that was answered.
 - Where the clocks go back across a midnight, the new day begins at the first of the two.
