@@ -39,8 +39,8 @@ The rules are in site/src/rules, which has no vars or views. Those that need the
 - Naming an interruption gives the job all of its seconds and its place on the pile, and changes nobody else's time.
 - Adding, correcting or deleting a finished entry, or taking out a break, changes just the seconds that it covers or covered, and the same work goes on running. Correcting the running entry gives it all the time since its new start, and leaves any that it gives up to nobody.
 - A late tap gives the time since then to whatever it starts, and leaves all earlier time alone. So does one that's already over, after which the clock carries on as before.
-- **A late interruption or break that isn't over holds what the same tap would hold now,** in the same order, less the interruptions that are known to have begun at or after its moment. That changes nobody's time, and Back still goes to work that has been running since before the moment. No other late tap drops them.
-- After any tap or naming, an interruption is known to have begun when it first ran, and a job that's started by its button isn't one. A correction by hand never makes that start later.
+- **A late interruption or break that isn't over holds what the same tap would hold now,** in the same order, less the interruptions that are known to have begun at or after its moment. That changes nobody's time, and Back still goes to work that has been running since before the moment. Any other late tap holds just what the same tap would, and one that's over leaves the pile alone.
+- A tap of Interrupt records when the interruption began, and holding it, naming it, Back and corrections by hand never lose that or make it later. A job that's started by a tap of its own button isn't an interruption.
 - **A preview is what its correction does,** to the same book at the same second. It lists each job or interruption whose total changes, once and by just that much, and is refused just when the correction is.
 - **A book reads back as it was saved,** through its JSON too, if it's whole: that is, if every client, job and interruption that it refers to is there. Only a whole book is read. Taps, namings and corrections keep a book whole if the work that was picked is in it, and so does saving a client.
 - Saving a client changes no recorded time and no other client's terms, and a refusal changes nothing. If its form lists only its own jobs, as it does when it opens, no job moves to another client.
@@ -56,7 +56,7 @@ The rules are in site/src/rules, which has no vars or views. Those that need the
 - That a midnight or a shown time is the true one. They come from the browser's time zones, so they're as up to date as the browser. With Stet's own tzdata in the browser's place, tests try every clock change from 1971 to 2040 in every zone, for the log's split of an entry too. Six clock changes are tried on the sheets in Chromium.
 - Turning a form's fields into a correction. The entry form's is compared with tzdata on thousands of generated entries near clock changes, and on the same 20 each time in Chromium.
 - That each kind of correction makes the change of its own kind, which is compared with a list that has an owner for each second.
-- Which interruption's start is moved by a late Back, a late switch or a finished entry that's added or corrected, and how far. The pile is compared with a plain model on generated taps and late taps. After generated corrections, an unnamed interruption that leaves it must have no time.
+- The start that a late interruption records. Which interruption's start is moved by a late Back, a late switch or a finished entry that's added or corrected, and how far. The pile is compared with a plain model on generated taps and late taps. After generated corrections, an unnamed interruption that leaves it must have no time.
 - That each button makes the tap that it names, and that Save makes the correction that was previewed. It can differ by a tick of the clock.
 - That a valid client is accepted, and saved as it was typed.
 - Which days a week or a month has, a sheet's list of jobs and its totals, the CSV, and the warning about unnamed time.
