@@ -24,6 +24,17 @@ A first visit shows a sample week to play with. **Start my own** clears it.
 - The top bar has Undo, the keyboard shortcuts and backups. The shortcuts work on a Cyrillic layout too.
 - While a change can't be saved, the page says so, and the browser asks before the tab is closed.
 
+## Statements
+
+A statement is what you sent a client. **Time sheets** lists each client's, with the adjustments that are waiting, whichever period is shown.
+
+- **Issuing.** You choose its last day, which must be over in the client's calendar and later than the previous statement's. It covers every day since that one, and the first covers all earlier time. You first see its rows and totals, and a warning of any unnamed time in its days. One with neither work nor adjustments is refused.
+- **While a statement stands, its CSV is the same byte for byte,** whatever is corrected, renamed or changed.
+- **Issued days can still be corrected and named.** A correction's preview names each statement on whose days it changes a client's time. A day's adjustment is its whole present total, rounded once by the rule it was issued under, less all that statements have billed for it. One that isn't zero waits for the next statement, where it follows the ordinary days. It counts toward the billed total, which may be negative, and not toward the worked one.
+- **A new zone or rule applies only to days that aren't issued.** Issued days keep their midnights. The next day begins where the last issued one ended, and no later day begins before that, so after a change of zone it may be long, short or empty. Each of a client's seconds is in exactly one of its days.
+- The sheets, their CSVs, Your day and the log show the record as it now stands, each day under its own terms. A sheet marks each issued day with its statement's number.
+- **Only a client's latest statement can be withdrawn.** Its days fall under the present terms, its adjustments wait again, and its number is reused. Undo covers issuing and withdrawing, and backups have the statements.
+
 ## The rules that it keeps
 
 The rules are in site/src/rules, which has no vars or views. Those that need the browser's time zones are beside it, in calendar.stet, timesheet.stet and entry_draft.stet. The state is in site/src/workday.stet, and the views are in site/src/views.
@@ -64,7 +75,7 @@ The rules are in site/src/rules, which has no vars or views. Those that need the
 
 ## Where the brief was silent
 
-- A client has one zone and one rule, so **changing either bills its past days again,** even those that have been invoiced. Download the old sheets first, or add the client again under a new name.
+- Changing a client's zone or rule bills again all of its past days that aren't on a statement.
 - There are no rates or money.
 - A rule rounds up, down or to the nearest 1 to 1440 minutes, and a half goes up. Rounding up bills a whole increment for a day of one second, so undo a stray tap.
 - An interruption is billed to nobody until it's named, and the sheets warn of that. Tapping a job that's on hold resumes it, and doesn't give it the interruption.
