@@ -11,10 +11,15 @@ small { color: var(--muted-foreground) }
 .pair { display: grid; grid-template-columns: repeat(2, minmax(0, 1fr)); align-items: end; gap: 0.375rem 0.75rem }
 .pair small { grid-column: 1 / -1 }
 
-.colors { display: flex; align-items: center; gap: 0.625rem }
+.colors { display: flex; flex-wrap: wrap; align-items: center; gap: 0.375rem 0.625rem }
 .colors > span { flex: 1 }
 .swatch { width: 1.75rem; height: 1.75rem; min-height: 0; padding: 0; border-radius: 50%; background: var(--tone) }
 .swatch[aria-pressed="true"] { box-shadow: 0 0 0 2px var(--popover), 0 0 0 4px var(--tone) }
+
+/* On a small phone the colors take a line of their own. */
+@media (max-width: 23rem) {
+  .colors > span { flex-basis: 100% }
+}
 
 .job { display: flex; align-items: center; gap: 0.75rem }
 .job > input { flex: 1; min-width: 0 }

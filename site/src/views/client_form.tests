@@ -122,3 +122,14 @@ test "however a zone is given, the line under the field names the one that's sav
   stored = saved.parse(tab.stored(:unsent, "workday") else "") else panic("a book was saved")
   expect shown.contains(" {stored.clients[0].zone}.")
 }
+
+test "a phone of 320 pixels has room for every color" {
+  tab = open_with(Book {})
+  tab.resize(320, 700)
+  tab.click("Add a client")
+  row = tab.bounding_box(css(".pair"))
+  swatches = tab.bounding_boxes(css(".swatch"))
+  expect swatches.size == 6
+  expect swatches.all(box => box.width == 28.0 and box.x + box.width <= row.x + row.width)
+  expect not tab.overflows_horizontally(css("dialog"))
+}
