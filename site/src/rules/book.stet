@@ -1,6 +1,7 @@
 // Everything that the page keeps: the clients, their jobs and the clock.
 import json { Json }
 import ./billing { BilledDay }
+import ./ledger { Ledger }
 import ./rounding { Rounding }
 import ./span { Second }
 import ./timeline { JobId, Work }
@@ -13,13 +14,15 @@ pub type ClientId = Size
 pub type Color = teal | violet | rose | blue | green | brown
 pub Color is Json
 
-// `zone` is an IANA name, such as "America/New_York".
+// `zone` is an IANA name, such as "America/New_York". It and `rounding` are for the days that
+// aren't issued.
 pub data Client {
   name: Text,
   zone: Text,
   rounding: Rounding,
   color: Color,
   is_archived: Bool = false,
+  ledger: Ledger = Ledger(),
 }
 
 pub Client is Json

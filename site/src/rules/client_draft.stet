@@ -57,6 +57,9 @@ pub fn ClientDraft.save(self, edit book: Book, found_zone: Text?) {
     other == @id or book.clients.get(other) == client
   }
 
+  // Statements stay as they were sent.
+  claim every id, client in (old book).clients { book.clients.get(id)?.ledger == client.ledger }
+
   claim if @has_only_its_own_jobs(old book) {
     every job_id, job in (old book).jobs { book.jobs.get(job_id)?.client == job.client }
   }
@@ -77,15 +80,10 @@ pub fn ClientDraft.save(self, edit book: Book, found_zone: Text?) {
   jobs = @jobs.filter(job => job.id is not none or not unicode.trim(job.name).is_empty())
   check_jobs(jobs)
 
-  client = Client {
-    name,
-    zone,
-    rounding: Rounding { direction: @direction, minutes },
-    color: @color,
-  }
-
-  id = @id else book.add_client(client)
-  book.clients[id] = Client { ..client, is_archived: book.clients[id].is_archived }
+  rounding = Rounding { direction: @direction, minutes }
+  id = @id else book.add_client(Client { name, zone, rounding, color: @color })
+  edit saved = book.clients[id]
+  (saved.name, saved.zone, saved.rounding, saved.color) = (name, zone, rounding, @color)
   for draft in jobs {
     job = Job { name: unicode.trim(draft.name), client: id, is_archived: draft.is_archived }
     if draft.id is some(job_id) { book.jobs[job_id] = job } else { book.jobs.push(job) }

@@ -1,3 +1,4 @@
+import ./ledger
 import ./rounding { Rounding }
 
 fn small_book() -> Book {
@@ -13,6 +14,12 @@ fn small_book() -> Book {
 
 test "a book reads back as it was saved" {
   expect parse(json.encode(Saved.of(small_book())))?.book() == small_book()
+}
+
+test "statements are saved with their client" {
+  var book = small_book()
+  book.clients[0].ledger = ledger.two_statements()
+  expect parse(json.encode(Saved.of(book)))?.book() == book
 }
 
 // The round trip would still hold if both sides changed, but people's saved books wouldn't open.
