@@ -3,7 +3,6 @@
 import locale
 import time { Date, TimeOfDay }
 import zone { LocalTime }
-import ./rules/billing
 import ./rules/span { Second }
 
 // The name that stands for the device's own zone.
@@ -27,11 +26,12 @@ pub fn midnight(date: Date, zone: Str) -> Second {
   second_of(locale.moment_at(date, start_of_day, zone: zone) else date.start_of_day())
 }
 
-// The midnight that begins each of some days in a row, and then the one that ends the last.
-pub fn midnights(first: Date, days: Size, zone: Str) -> List<Second> {
-  claim result.size == days + 1 and billing.is_ascending(result)
-
-  billing.ascending(List.filled_by(days + 1, i => midnight(days_after(first, i), zone)))
+// A day begins at its first midnight, even if the clocks then go back to the evening before, as
+// Newfoundland's did until 2010.
+pub fn billed_on(second: Second, zone: Str) -> Date {
+  shown = date_at(second, zone)
+  next = days_after(shown, 1)
+  if midnight(next, zone) <= second { next } else { shown }
 }
 
 pub fn days_after(date: Date, days: Int) -> Date {

@@ -1,6 +1,9 @@
 import messages { Intl }
 import tzdata
+import ./days
 import ./fake_zones { OneZone, changes_in, rules_of }
+import ./helpers { two_clients }
+import ./rules/book { Client }
 
 with Intl = messages.English {}
 
@@ -37,10 +40,11 @@ test "a typed time is the first that the clocks show, or none if they skip it" {
 test "around any clock change in any zone, the midnights are tzdata's" {
   name = each(tzdata.names())
   rules = rules_of(name)
+  client = Client { ..two_clients().clients[0], zone: name }
   with Intl = OneZone { rules } {
     for change in changes_in(rules, 1971, 2040) {
       first = days_after(date_at(change, name), -2)
-      expect midnights(first, 4, name)
+      expect days.midnights(client, first, 4)
         == List.filled_by(5, i => second_of(rules.start_of_day(days_after(first, i))))
     }
   }

@@ -1,6 +1,7 @@
 // Lays out one of the person's own days: the hours to show, and a lane for each client's calendar.
 import time { Date }
 import ./calendar
+import ./days
 import ./rules/billing
 import ./rules/book { Book, Client, ClientId }
 import ./rules/span { Second, Span }
@@ -54,8 +55,8 @@ pub fn lanes(book: Book, entries: [Entry], window: Span, now: Second) -> List<La
   for id, client in book.clients {
     parts = entries.filter(entry => book.client_of(entry.work) == id)
     if parts.is_empty() { continue }
-    period = Period.covering(window, client.zone)
-    midnights = calendar.midnights(period.first, period.days, client.zone)
+    period = Period.covering(window, client)
+    midnights = days.midnights(client, period.first, period.days)
     found.push(Lane {
       id,
       client,
@@ -71,11 +72,8 @@ pub fn lanes(book: Book, entries: [Entry], window: Span, now: Second) -> List<La
 // How many of the entry's seconds fall on each of its client's dates.
 pub fn split(book: Book, entry: Entry) -> List<(Date, Int)> {
   client = book.clients[book.client_of(entry.work) else return []]
-  period = Period.covering(entry.span, client.zone)
-  days = billing.bill_days(
-    [entry],
-    calendar.midnights(period.first, period.days, client.zone),
-    client.rounding,
-  )
-  List.filled_by(days.size, i => (calendar.days_after(period.first, i), days[i].worked))
+  period = Period.covering(entry.span, client)
+  midnights = days.midnights(client, period.first, period.days)
+  parts = billing.bill_days([entry], midnights, client.rounding)
+  List.filled_by(parts.size, i => (calendar.days_after(period.first, i), parts[i].worked))
 }

@@ -20,6 +20,20 @@ pub OneZone is Intl {
   forward language_prefix
 }
 
+// It answers for any zone by its name, and the device is in Lviv.
+pub data AllZones {}
+
+pub AllZones is Intl {
+  fn utc_offset_seconds(self, at: Moment, zone: messages.Zone) -> Int? {
+    name = if zone is :named(given) { given } else { "Europe/Kyiv" }
+    Int(rules_of(name).offset_at(at).seconds)
+  }
+
+  forward format, format_parts, translate, format_number, format_moment, format_relative_time
+  forward format_list, zone_name, first_weekday, decimal_mark, date_order, ranks, language_tag
+  forward language_prefix
+}
+
 pub fn rules_of(name: Str) -> Zone { tzdata.load(name) else panic("that's a zone") }
 
 // When the zone's clocks change, in these years and those between.

@@ -3,6 +3,7 @@ import csv
 import fields
 import time { Date }
 import ./calendar
+import ./days
 import ./rules/billing { BilledDay }
 import ./rules/book { Book, Client, ClientId }
 import ./rules/span { Second, Span }
@@ -23,18 +24,10 @@ pub fn Period.around(date: Date, unit: Unit) -> Period {
   }
 }
 
-// The dates in a zone that a span has seconds in.
-pub fn Period.covering(span: Span, zone: Str) -> Period {
-  (first, last) = (billed_on(span.start, zone), billed_on(span.end - 1, zone))
+// The client's dates, from the first that a span has seconds in to the last.
+pub fn Period.covering(span: Span, client: Client) -> Period {
+  (first, last) = (days.date_of(client, span.start), days.date_of(client, span.end - 1))
   Period { first, days: time.days_between(first, last) + 1 }
-}
-
-// A day begins at its first midnight, even if the clocks then go back to the evening before, as
-// Newfoundland's did until 2010.
-fn billed_on(second: Second, zone: Str) -> Date {
-  shown = calendar.date_at(second, zone)
-  next = calendar.days_after(shown, 1)
-  if calendar.midnight(next, zone) <= second { next } else { shown }
 }
 
 pub fn Period.last(self) -> Date { calendar.days_after(@first, @days - 1) }
@@ -48,11 +41,11 @@ pub data Sheet { key id: ClientId, client: Client, lines: List<Line>, billed_by_
 
 pub fn Sheet.of(book: Book, id: ClientId, period: Period, now: Second) -> Sheet {
   // The days are the client's own, and not the device's.
-  claim before calendar.midnights(first, days, zone) {
-    first == period.first and days == period.days and zone == book.clients[id].zone
+  claim before days.midnights(client, first, count) {
+    first == period.first and count == period.days and client == book.clients[id]
   }
 
-  midnights = calendar.midnights(period.first, period.days, book.clients[id].zone)
+  midnights = days.midnights(book.clients[id], period.first, period.days)
   Sheet.between(book, id, period.first, midnights, now)
 }
 
@@ -69,7 +62,7 @@ fn Sheet.between(book: Book, id: ClientId, first: Date, midnights: [Second], now
 
   client = book.clients[id]
   var sheet = Sheet { id, client, lines: [], billed_by_fragment: 0 }
-  for i, day in book.bill(id, midnights, now) {
+  for i, day in book.bill(id, first.day_number(), midnights, now) {
     invariant every line in sheet.lines {
       line.is_true_to(book, id, first, midnights, now)
         and line.date.day_number() < first.day_number() + i
@@ -82,7 +75,8 @@ fn Sheet.between(book: Book, id: ClientId, first: Date, midnights: [Second], now
     proof range_list_join(midnights[0], midnights[i], midnights[i + 1])
 
     if day.parts.is_empty() { continue }
-    sheet.billed_by_fragment += day.parts.sum(part => client.rounding.apply(part.span.length()))
+    rounding = client.terms_on(first.day_number() + i).rounding
+    sheet.billed_by_fragment += day.parts.sum(part => rounding.apply(part.span.length()))
     sheet.lines.push(Line {
       date: calendar.days_after(first, i),
       jobs: describe_jobs(book, day),
@@ -95,7 +89,8 @@ fn Sheet.between(book: Book, id: ClientId, first: Date, midnights: [Second], now
   sheet
 }
 
-// Whether the line has the client's seconds on its date, and those rounded once.
+// Whether the line has the client's seconds on its date, and those rounded once by that date's
+// rule.
 spec fn Line.is_true_to(
   self,
   book: Book,
@@ -107,7 +102,7 @@ spec fn Line.is_true_to(
   day = @date.day_number() - first.day_number()
   0 <= day < midnights.size - 1
     and @worked == book.seconds_for(id, midnights[day], midnights[day + 1], now)
-    and @billed == book.clients[id].rounding.apply(@worked)
+    and @billed == book.clients[id].terms_on(@date.day_number()).rounding.apply(@worked)
 }
 
 spec fn are_in_date_order(lines: [Line]) -> Bool {
@@ -128,9 +123,9 @@ pub fn Sheet.to_csv(self) -> Text {
   var writer = csv.Writer.for_people(',')
   writer.write_row(["Client", "Date", "Time zone", "Jobs", "Worked", "Billed", "Billed hours"])
   for line in @lines {
+    zone = @client.terms_on(line.date.day_number()).zone
     writer.write_row(
-      [@client.name, "{line.date}", @client.zone, line.jobs.join(", ")]
-        + figures(line.worked, line.billed)
+      [@client.name, "{line.date}", zone, line.jobs.join(", ")] + figures(line.worked, line.billed)
     )
   }
 
@@ -173,9 +168,8 @@ proof fn each_row_is_within_a_third_of_a_unit(billed: [Second]) {
 // The unnamed interruptions that could belong on some client's sheet for the period.
 pub fn unnamed_entries(book: Book, period: Period, now: Second) -> List<Entry> {
   after = calendar.days_after(period.first, period.days)
-  start =
-    book.clients.map(client => calendar.midnight(period.first, client.zone)).min() else return []
-  end = book.clients.map(client => calendar.midnight(after, client.zone)).max() else return []
+  start = book.clients.map(client => days.start_of(client, period.first)).min() else return []
+  end = book.clients.map(client => days.start_of(client, after)).max() else return []
   unnamed =
     book.tracker.entries_touching(start, end, now).filter(entry => entry.work is :unnamed(_))
   billing.parts_between(unnamed, start, end)

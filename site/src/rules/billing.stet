@@ -54,6 +54,12 @@ pub fn parts_between(entries: [Entry], start: Second, end: Second) -> List<Entry
   parts
 }
 
+pub fn bill_day(entries: [Entry], start: Second, end: Second, rounding: Rounding) -> BilledDay {
+  parts = parts_between(entries, start, end)
+  worked = total(parts)
+  BilledDay { parts, worked, billed: rounding.apply(worked) }
+}
+
 // Bills the day between each midnight and the next. Days may be of any length.
 pub fn bill_days(entries: [Entry], midnights: [Second], rounding: Rounding) -> List<BilledDay> {
   require midnights.size >= 1
@@ -74,9 +80,7 @@ pub fn bill_days(entries: [Entry], midnights: [Second], rounding: Rounding) -> L
 
   var days = List<BilledDay>()
   for i in 0..midnights.size - 1 {
-    parts = parts_between(entries, midnights[i], midnights[i + 1])
-    worked = total(parts)
-    days.push(BilledDay { parts, worked, billed: rounding.apply(worked) })
+    days.push(bill_day(entries, midnights[i], midnights[i + 1], rounding))
   }
 
   days

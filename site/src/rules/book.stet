@@ -1,7 +1,8 @@
 // Everything that the page keeps: the clients, their jobs and the clock.
 import json { Json }
+import time { DayNumber }
 import ./billing { BilledDay }
-import ./ledger { Ledger }
+import ./ledger { Ledger, Terms }
 import ./rounding { Rounding }
 import ./span { Second }
 import ./timeline { JobId, Work }
@@ -26,6 +27,14 @@ pub data Client {
 }
 
 pub Client is Json
+
+pub fn Client.terms(self) -> Terms { Terms { zone: @zone, rounding: @rounding } }
+
+// An issued day stays under its statement's terms.
+pub fn Client.terms_on(self, day: Int) -> Terms {
+  at = @ledger.covering(day) else return @terms()
+  @ledger.statements[at].terms
+}
 
 pub data Job { name: Text, client: ClientId, is_archived: Bool = false }
 pub Job is Json
@@ -88,8 +97,15 @@ spec fn Book.is_for(self, client: ClientId, second: Int, now: Second) -> Bool {
   }
 }
 
-// One client's days. All of its jobs are added together before a day is rounded.
-pub fn Book.bill(self, client: ClientId, midnights: [Second], now: Second) -> List<BilledDay> {
+// One client's days, from the day `first` on. All of its jobs are added together before a day is
+// rounded.
+pub fn Book.bill(
+  self,
+  client: ClientId,
+  first: DayNumber,
+  midnights: [Second],
+  now: Second,
+) -> List<BilledDay> {
   require midnights.size >= 1
   proved require billing.is_ascending(midnights)
   claim result.size == midnights.size - 1
@@ -97,7 +113,7 @@ pub fn Book.bill(self, client: ClientId, midnights: [Second], now: Second) -> Li
   // A client is billed for all of its own seconds, and for nobody else's.
   claim every i, day in result {
     day.worked == @seconds_for(client, midnights[i], midnights[i + 1], now)
-      and day.billed == @clients[client].rounding.apply(day.worked)
+      and day.billed == @clients[client].terms_on(first + i).rounding.apply(day.worked)
       and day.worked == billing.length_of(day.parts)
   }
 
@@ -115,7 +131,15 @@ pub fn Book.bill(self, client: ClientId, midnights: [Second], now: Second) -> Li
     )
   }
 
-  billing.bill_days(theirs, midnights, @clients[client].rounding)
+  List.filled_by(
+    midnights.size - 1,
+    i => billing.bill_day(
+      theirs,
+      midnights[i],
+      midnights[i + 1],
+      @clients[client].terms_on(first + i).rounding,
+    ),
+  )
 }
 
 // The jobs that can be started, client by client.

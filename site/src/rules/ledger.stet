@@ -89,6 +89,27 @@ pub fn Ledger.covering(self, day: Int) -> Size? {
 // The midnight that begins the day, if that's one of those that are kept.
 pub fn Ledger.kept(self, day: DayNumber) -> Second? { @midnights.get(day - @first) }
 
+// When the day begins, given when it does in the zone that it's billed under. No other day reaches
+// into those whose midnights are kept.
+pub fn Ledger.start_of(self, day: DayNumber, in_zone: Second) -> Second {
+  earliest = @midnights.first() else return in_zone
+  @kept(day) else if day < @first { min(in_zone, earliest) } else { max(in_zone, @end()) }
+}
+
+// So no second is in two days, however far apart the zones are. It only supposes that the browser
+// has each zone's own midnights in order.
+pub proof fn days_follow_one_another(
+  ledger: Ledger,
+  day: DayNumber,
+  later: DayNumber,
+  in_zone: Second,
+  later_in_zone: Second,
+) {
+  require day <= later
+  require if ledger.covering(day) == ledger.covering(later) { in_zone <= later_in_zone }
+  claim ledger.start_of(day, in_zone) <= ledger.start_of(later, later_in_zone)
+}
+
 // Whether these midnights, of which the first begins the day `first`, have all that are kept.
 pub spec fn Ledger.is_kept_in(self, first: Int, midnights: [Second]) -> Bool {
   every i, midnight in @midnights { midnights.get(@first - first + i) == midnight }

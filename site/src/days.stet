@@ -1,0 +1,51 @@
+// A client's own days. Those that are issued keep their midnights, and the rest are in its zone.
+import time { Date }
+import ./calendar
+import ./rules/billing
+import ./rules/book { Client }
+import ./rules/span { Second }
+
+// The first second of the client's date. After a change of zone, the next may have the same one.
+pub fn start_of(client: Client, date: Date) -> Second {
+  claim any in_zone: Second { result == client.ledger.start_of(date.day_number(), in_zone) }
+
+  // The browser is asked in the zone that the day is billed under, and not the device's.
+  claim before calendar.midnight(asked, zone) {
+    asked == date and zone == client.terms_on(date.day_number()).zone
+  }
+
+  day = date.day_number()
+  if client.ledger.kept(day) is some(kept) { return kept }
+  client.ledger.start_of(day, calendar.midnight(date, client.terms_on(day).zone))
+}
+
+// The midnight that begins each of some days in a row, and then the one that ends the last.
+pub fn midnights(client: Client, first: Date, days: Size) -> List<Second> {
+  claim result.size == days + 1 and billing.is_ascending(result)
+
+  // Issued days keep their midnights, whatever the zone is now and whatever the browser answers.
+  claim every i, midnight in result {
+    if client.ledger.kept(first.day_number() + i) is some(kept) { midnight == kept }
+  }
+
+  billing.ascending(List.filled_by(days + 1, i => start_of(client, calendar.days_after(first, i))))
+}
+
+// The client's date that has this second.
+pub fn date_of(client: Client, second: Second) -> Date {
+  ledger = client.ledger
+  last = ledger.last_day() else return calendar.billed_on(second, client.zone)
+  passed = ledger.midnights.partition_point(midnight => midnight <= second)
+  Date.from_day_number(
+    if passed == 0 {
+      min(
+        calendar.billed_on(second, ledger.statements[0].terms.zone).day_number(),
+        ledger.first - 1,
+      )
+    } else if passed < ledger.midnights.size {
+      ledger.first + passed - 1
+    } else {
+      max(calendar.billed_on(second, client.zone).day_number(), last + 1)
+    }
+  )
+}
