@@ -113,7 +113,7 @@ pub fn Sheet.worked(self) -> Int { @lines.sum(line => line.worked) }
 
 pub fn Sheet.billed(self) -> Int { @lines.sum(line => line.billed) }
 
-fn describe_jobs(book: Book, day: BilledDay) -> List<Text> {
+pub fn describe_jobs(book: Book, day: BilledDay) -> List<Text> {
   var seconds = Map<Work, Int>()
   for part in day.parts { seconds.get_or_insert(part.work, 0) += part.span.length() }
   seconds.map((work, total) => "{words.label(book, work).title} ({words.length(total)})")

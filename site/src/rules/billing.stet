@@ -54,6 +54,16 @@ pub fn parts_between(entries: [Entry], start: Second, end: Second) -> List<Entry
   parts
 }
 
+// The entries that have seconds between two times. They're found by halving, since a bill may have
+// hundreds of days and thousands of entries.
+pub fn near(entries: [Entry], start: Second, end: Second) -> [Entry] {
+  proved require timeline.are_in_order(entries)
+  claim worked_between(result, start, end) == worked_between(entries, start, end)
+
+  later = entries[entries.partition_point(entry => entry.span.end <= start)..]
+  later[..later.partition_point(entry => entry.span.start < end)]
+}
+
 pub fn bill_day(entries: [Entry], start: Second, end: Second, rounding: Rounding) -> BilledDay {
   parts = parts_between(entries, start, end)
   worked = total(parts)

@@ -2,7 +2,7 @@
 import json { Json }
 import time { DayNumber }
 import ./billing { BilledDay }
-import ./ledger { Ledger, Terms }
+import ./ledger { Adjustment, Ledger, Terms }
 import ./rounding { Rounding }
 import ./span { Second }
 import ./timeline { JobId, Work }
@@ -134,12 +134,75 @@ pub fn Book.bill(
   List.filled_by(
     midnights.size - 1,
     i => billing.bill_day(
-      theirs,
+      billing.near(theirs, midnights[i], midnights[i + 1]),
       midnights[i],
       midnights[i + 1],
       @clients[client].terms_on(first + i).rounding,
     ),
   )
+}
+
+// The whole present total of the day between two midnights, rounded once by that day's rule.
+pub spec fn Book.due_for(
+  self,
+  client: ClientId,
+  day: Int,
+  start: Int,
+  end: Int,
+  now: Second,
+) -> Int {
+  @clients[client].terms_on(day).rounding.apply(@seconds_for(client, start, end, now))
+}
+
+// What's still to be billed or credited for those of the days that are issued.
+pub fn Book.adjustments(
+  self,
+  client: ClientId,
+  first: DayNumber,
+  midnights: [Second],
+  now: Second,
+) -> List<Adjustment> {
+  proved require midnights.size >= 1 and billing.is_ascending(midnights)
+  spec issued = @clients[client].ledger
+  claim every i in 0..midnights.size - 1 {
+    if issued.covering(first + i) is not none {
+      issued.billed_for(first + i) + ledger.amount_for(result, first + i)
+        == @due_for(client, first + i, midnights[i], midnights[i + 1], now)
+    }
+  }
+
+  claim every it in result {
+    it.billed != 0
+      and first <= it.day < first + midnights.size - 1
+      and issued.covering(it.day) is not none
+      and it.zone == @clients[client].terms_on(it.day).zone
+  }
+
+  claim every i in 1..result.size { result[i - 1].day < result[i].day }
+
+  theirs = @clients[client]
+  sent = theirs.ledger.billed_by_day()
+  var found = List<Adjustment>()
+  for i, present in @bill(client, first, midnights, now) {
+    day = first + i
+    billed = present.billed - (sent.get(day) else 0)
+    if billed != 0 and theirs.ledger.covering(day) is not none {
+      found.push(Adjustment { day, zone: theirs.terms_on(day).zone, billed })
+    }
+  }
+
+  found
+}
+
+// When the client's earliest work began.
+pub fn Book.first_second_for(self, client: ClientId, now: Second) -> Second? {
+  claim every second: Int {
+    if @is_for(client, second, now) { result is some(first) and first <= second }
+  }
+
+  earliest = @tracker.timeline.entries.first_where(entry => @client_of(entry.work) == client)
+    else try @tracker.open_entry(now)
+  if @client_of(earliest.work) == client { earliest.span.start } else { none }
 }
 
 // The jobs that can be started, client by client.

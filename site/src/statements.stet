@@ -1,0 +1,89 @@
+// Issuing a client's next statement, and the adjustments that wait for it.
+import time { Date, DayNumber }
+import ./calendar
+import ./days
+import ./rules/billing
+import ./rules/book { Book, ClientId }
+import ./rules/ledger { Adjustment, Item, Ledger, Statement }
+import ./rules/span { Second }
+import ./timesheet
+
+pub type Refusal = not_over | already_issued | nothing_to_bill
+
+// The adjustments that the client's next statement will have.
+pub fn waiting(book: Book, id: ClientId, now: Second) -> List<Adjustment> {
+  spec issued = book.clients[id].ledger
+  claim every i in 0..issued.midnights.size - 1 {
+    issued.billed_for(issued.first + i) + ledger.amount_for(result, issued.first + i)
+      == book.due_for(id, issued.first + i, issued.midnights[i], issued.midnights[i + 1], now)
+  }
+
+  last = book.clients[id].ledger.last_day() else return []
+  (first, midnights) = days_through(book, id, last, now)
+  book.adjustments(id, first, midnights, now)
+}
+
+// The first day that could have something to bill, and the midnights from then to the end of
+// `last`.
+fn days_through(
+  book: Book,
+  id: ClientId,
+  last: DayNumber,
+  now: Second,
+) -> (DayNumber, List<Second>) {
+  client = book.clients[id]
+  var first = if client.ledger.statements.is_empty() { last } else { client.ledger.first }
+  if book.first_second_for(id, now) is some(second) {
+    first = min(first, days.date_of(client, second).day_number())
+  }
+
+  (first, days.midnights(client, Date.from_day_number(first), last - first + 1))
+}
+
+// The client's ledger as it would be with one more statement, through the date `last`.
+pub fn next(book: Book, id: ClientId, last: Date, now: Second) -> Ledger {
+  client = book.clients[id]
+  if last >= days.date_of(client, now) { fail Refusal.not_over }
+  if client.ledger.covering(last.day_number()) is not none { fail Refusal.already_issued }
+
+  (first, midnights) = days_through(book, id, last.day_number(), now)
+  statement = Statement {
+    client: client.name,
+    terms: client.terms(),
+    last: last.day_number(),
+    items: items(book, id, first, midnights, now),
+    adjustments: book.adjustments(id, first, midnights, now),
+  }
+
+  if statement.items.is_empty() and statement.adjustments.is_empty() {
+    fail Refusal.nothing_to_bill
+  }
+
+  var issued = copy client.ledger
+  issued.add(statement, first, midnights)
+  issued
+}
+
+// The days that have work and aren't issued yet.
+fn items(
+  book: Book,
+  id: ClientId,
+  first: DayNumber,
+  midnights: [Second],
+  now: Second,
+) -> List<Item> {
+  proved require midnights.size >= 1 and billing.is_ascending(midnights)
+
+  var found = List<Item>()
+  for i, day in book.bill(id, first, midnights, now) {
+    if day.worked == 0 or book.clients[id].ledger.covering(first + i) is not none { continue }
+    jobs = timesheet.describe_jobs(book, day).join(", ")
+    found.push(Item { day: first + i, jobs, worked: day.worked, billed: day.billed })
+  }
+
+  found
+}
+
+pub fn issue(edit book: Book, id: ClientId, last: Date, now: Second) {
+  book.clients[id].ledger = next(book, id, last, now)
+}

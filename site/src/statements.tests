@@ -1,0 +1,201 @@
+// Statements are compared with a plain model, which has an owner for each third of an hour.
+import messages { Intl }
+import zone { Zone }
+import ./fake_zones { AllZones, rules_of }
+import ./helpers { two_clients }
+import ./rules/correction { Correction }
+import ./rules/ledger { Terms }
+import ./rules/rounding { Direction, Rounding }
+import ./rules/span { Span }
+import ./rules/timeline { Entry }
+
+with Intl = AllZones {}
+
+// Los Angeles changes its clocks on March 8.
+const places: List<Text> = [
+  "America/Los_Angeles", "Australia/Sydney", "Pacific/Pago_Pago", "Pacific/Kiritimati",
+]
+
+const first_date = Date { year: 2026, month: 3, day: 3 }
+const day_count = 12
+
+// The slots begin two days after the first date, and the present is five days after that.
+const slot_seconds = 1200
+const slot_count = 5 * 72
+const origin = 1_772_668_800
+const present = origin + slot_count * slot_seconds
+
+type Slot = Int where 0 <= it <= 359
+type Length = Int where 1 <= it <= 40
+type Place = Int where 0 <= it <= 3
+type Job = Int where 0 <= it <= 2
+type Day = Int where 1 <= it <= 7
+type Minutes = Int where 1 <= it <= 90
+
+// Job 1 is the other client's.
+type Step =
+  | work(Job, Slot, Length)
+  | erase(Slot, Length)
+  | move(Place)
+  | round(Direction, Minutes)
+  | issue(Day)
+  | withdraw
+
+// `billed` has a figure for each day, whether that was an ordinary row or an adjustment.
+data Sent { last: Int, terms: Terms, ends: List<Int>, billed: List<Int> }
+
+data Model { is_theirs: List<Bool>, terms: Terms, sent: List<Sent> }
+
+fn Model.sent_with(self, day: Int) -> Sent? { @sent.first_where(sent => day <= sent.last) }
+
+fn Model.end_of(self, day: Int) -> Int {
+  if @sent_with(day) is some(sent) { return sent.ends[day] }
+  midnight = rules_of(@terms.zone).start_of_day(calendar.days_after(first_date, day + 1))
+  max(calendar.second_of(midnight), @sent.last().map(sent => sent.ends[sent.last]) else 0)
+}
+
+fn Model.worked(self, day: Int) -> Int {
+  (start, end) = (if day == 0 { 0 } else { @end_of(day - 1) }, @end_of(day))
+  var seconds = 0
+  for slot, is_theirs in @is_theirs {
+    if is_theirs and start <= origin + slot * slot_seconds < end { seconds += slot_seconds }
+  }
+
+  seconds
+}
+
+fn Model.unbilled(self, day: Int) -> Int {
+  rounding = @sent_with(day)?.terms.rounding else @terms.rounding
+  rounding.apply(@worked(day)) - @sent.sum(sent => sent.billed.get(day) else 0)
+}
+
+fn day_numbers(count: Int) -> List<Int> { List.filled_by(count, i => i) }
+
+fn Model.waiting(self) -> List<Adjustment> {
+  day_numbers(day_count)
+    .filter(day => @sent_with(day) is not none and @unbilled(day) != 0)
+    .map(day => Adjustment {
+      day: first_date.day_number() + day,
+      zone: @sent_with(day)?.terms.zone else "",
+      billed: @unbilled(day),
+    })
+}
+
+// Each day that isn't issued and has work, with its worked and billed time.
+fn Model.ordinary(self, last: Int) -> List<(Int, Int, Int)> {
+  day_numbers(last + 1)
+    .filter(day => @sent_with(day) is none and @worked(day) > 0)
+    .map(day => (first_date.day_number() + day, @worked(day), @unbilled(day)))
+}
+
+fn Model.refusal(self, last: Int) -> Refusal? {
+  if @end_of(last) > present { return Refusal.not_over }
+  if @sent_with(last) is not none { return Refusal.already_issued }
+  if @ordinary(last).is_empty() and @waiting().is_empty() { return Refusal.nothing_to_bill }
+  none
+}
+
+fn try_issuing(edit book: Book, edit model: Model, last: Int) {
+  issue(edit book, 0, calendar.days_after(first_date, last), present) catch refusal {
+    expect model.refusal(last) == refusal
+    return
+  }
+
+  expect model.refusal(last) is none
+  statement = book.clients[0].ledger.statements[model.sent.size]
+  expect statement.adjustments == model.waiting()
+  expect statement.items.map(it => (Int(it.day), Int(it.worked), Int(it.billed)))
+    == model.ordinary(last)
+  sent = Sent {
+    last,
+    terms: model.terms,
+    ends: day_numbers(last + 1).map(day => model.end_of(day)),
+    billed: day_numbers(last + 1).map(day => model.unbilled(day)),
+  }
+
+  model.sent.push(sent)
+}
+
+fn correct(edit book: Book, edit model: Model, job: Job?, slot: Slot, length: Length) {
+  end = min(slot + length, slot_count)
+  span = Span { start: origin + slot * slot_seconds, end: origin + end * slot_seconds }
+  wanted: Correction = if job is some(id) {
+    :add(Entry { work: :job(id), span })
+  } else {
+    :erase(span)
+  }
+
+  wanted.apply(edit book.tracker, present)
+  model.is_theirs[slot..end].fill(job is some(0 | 2))
+}
+
+fn play(step: Step, edit book: Book, edit model: Model) {
+  match step {
+    :work(job, slot, length) => correct(edit book, edit model, job, slot, length)
+    :erase(slot, length) => correct(edit book, edit model, none, slot, length)
+    :move(place) => model.terms.zone = places[place]
+    :round(direction, minutes) => model.terms.rounding = Rounding { direction, minutes }
+    :issue(last) => try_issuing(edit book, edit model, last)
+    :withdraw => {
+      book.clients[0].ledger.withdraw()
+      _ = model.sent.pop()
+    }
+  }
+
+  (book.clients[0].zone, book.clients[0].rounding) = (model.terms.zone, model.terms.rounding)
+}
+
+// Most steps are followed by a statement for the next day, or few runs would have several.
+test "statements, adjustments and sheets match the model, whatever is corrected or changed" (
+  steps: List<(Step, Step, Bool)>,
+) {
+  set_time_limit(120s)
+  var book = two_clients()
+  var model = Model {
+    is_theirs: List.filled(slot_count, false),
+    terms: book.clients[0].terms(),
+    sent: [],
+  }
+
+  for (one, other, issues) in steps {
+    for step in [one, other] { play(step, edit book, edit model) }
+    if issues {
+      try_issuing(edit book, edit model, (model.sent.last()?.last else 1) + 1)
+    }
+
+    expect waiting(book, 0, present) == model.waiting()
+    expect waiting(book, 1, present).is_empty()
+
+    sheet =
+      timesheet.Sheet.of(book, 0, timesheet.Period { first: first_date, days: day_count }, present)
+    expect sheet.lines.map(line => line.worked)
+      == day_numbers(day_count).map(day => model.worked(day)).filter(worked => worked > 0)
+    expect sheet.worked() == model.is_theirs.count(it => it) * slot_seconds
+    expect sheet.billed()
+      == book.clients[0].ledger.statements.sum(statement => statement.billed())
+        + day_numbers(day_count).sum(day => model.unbilled(day))
+  }
+}
+
+test "a last day that's far off is refused" {
+  book = helpers.after_taps([(origin, helpers.portal), (origin + 60, :finish)])
+  expect next(book, 0, Date { year: 9999, month: 12, day: 31 }, present) fails Refusal.not_over
+  expect next(book, 0, Date { year: 0, month: 1, day: 1 }, present) fails Refusal.nothing_to_bill
+}
+
+test "work that's rounded down to nothing can be issued, and so can adjustments that cancel out" {
+  var book = helpers.after_taps([(origin, helpers.portal), (origin + 60, :finish)])
+  book.clients[0].rounding.direction = :down
+  issue(edit book, 0, Date { year: 2026, month: 3, day: 5 }, present)
+  var was = book.tracker.timeline.entries[0]
+  for (day, start) in [(6, origin), (7, origin - 400 * 86_400)] {
+    moved = Entry { ..was, span: Span { start, end: start + 900 } }
+    book.tracker.replace_entry(was, moved, present)
+    issue(edit book, 0, Date { year: 2026, month: 3, day }, present)
+    was = moved
+  }
+
+  expect book.clients[0].ledger.statements.map(
+    it => (it.items.size, it.adjustments.size, it.billed())
+  ) == [(1, 0, 0), (0, 1, 900), (0, 2, 0)]
+}
