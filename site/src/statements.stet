@@ -6,7 +6,7 @@ import ./rules/billing
 import ./rules/book { Book, ClientId }
 import ./rules/ledger { Adjustment, Item, Ledger, Statement }
 import ./rules/span { Second }
-import ./timesheet
+import ./timesheet { Row }
 
 pub type Refusal = not_over | already_issued | nothing_to_bill
 
@@ -87,3 +87,25 @@ fn items(
 pub fn issue(edit book: Book, id: ClientId, last: Date, now: Second) {
   book.clients[id].ledger = next(book, id, last, now)
 }
+
+// The ordinary days, and then the adjustments.
+pub fn rows(statement: Statement) -> List<Row> {
+  ordinary = statement.items.map(item => Row {
+    date: Date.from_day_number(item.day),
+    zone: statement.terms.zone,
+    jobs: item.jobs,
+    worked: item.worked,
+    billed: item.billed,
+  })
+
+  ordinary + statement.adjustments.map(adjustment => Row {
+    date: Date.from_day_number(adjustment.day),
+    zone: adjustment.zone,
+    jobs: "Adjustment",
+    worked: none,
+    billed: adjustment.billed,
+  })
+}
+
+// It reads nothing but the statement, so it's the same for as long as that stands.
+pub fn to_csv(statement: Statement) -> Text { timesheet.csv_of(statement.client, rows(statement)) }

@@ -199,3 +199,26 @@ test "work that's rounded down to nothing can be issued, and so can adjustments 
     it => (it.items.size, it.adjustments.size, it.billed())
   ) == [(1, 0, 0), (0, 1, 900), (0, 2, 0)]
 }
+
+// If this fails, the CSVs of statements that people have sent would change too.
+test "a statement's CSV has its days and then its adjustments, byte for byte" {
+  statement = Statement {
+    client: "Сова",
+    terms: Terms { zone: "Australia/Sydney", rounding: Rounding { direction: :up, minutes: 10 } },
+    last: 20_821,
+    items: [Item { day: 20_819, jobs: "Portal (5m), Support (1s)", worked: 301, billed: 600 }],
+    adjustments: [
+      Adjustment { day: 20_816, zone: "America/Los_Angeles", billed: 900 },
+      Adjustment { day: 20_817, zone: "America/Los_Angeles", billed: -4200 },
+    ],
+  }
+
+  expect to_csv(statement).split_text("\r\n").list() == [
+    "\u{feff}Client,Date,Time zone,Jobs,Worked,Billed,Billed hours",
+    `Сова,2027-01-01,Australia/Sydney,"Portal (5m), Support (1s)",0:05:01,0:10:00,0.1667`,
+    "Сова,2026-12-29,America/Los_Angeles,Adjustment,,0:15:00,0.2500",
+    `"Сова","2026-12-30","America/Los_Angeles","Adjustment","","−1:10:00","-1.1667"`,
+    `"Сова","Total","","","0:05:01","−0:45:00","-0.7500"`,
+    "",
+  ]
+}

@@ -119,31 +119,45 @@ pub fn describe_jobs(book: Book, day: BilledDay) -> List<Text> {
   seconds.map((work, total) => "{words.label(book, work).title} ({words.length(total)})")
 }
 
+// One row of a CSV. An adjustment has no time worked.
+pub data Row { date: Date, zone: Text, jobs: Text, worked: Int?, billed: Int }
+pub Row is fields.Fields
+
 pub fn Sheet.to_csv(self) -> Text {
+  csv_of(@client.name, @lines.map(line => Row {
+    date: line.date,
+    zone: @client.terms_on(line.date.day_number()).zone,
+    jobs: line.jobs.join(", "),
+    worked: line.worked,
+    billed: line.billed,
+  }))
+}
+
+pub fn csv_of(client: Str, rows: [Row]) -> Text {
   var writer = csv.Writer.for_people(',')
   writer.write_row(["Client", "Date", "Time zone", "Jobs", "Worked", "Billed", "Billed hours"])
-  for line in @lines {
-    zone = @client.terms_on(line.date.day_number()).zone
-    writer.write_row(
-      [@client.name, "{line.date}", zone, line.jobs.join(", ")] + figures(line.worked, line.billed)
-    )
+  for row in rows {
+    writer.write_row([client, "{row.date}", row.zone, row.jobs] + figures(row.worked, row.billed))
   }
 
-  writer.write_row([@client.name, "Total", "", ""] + figures(@worked(), @billed()))
+  (worked, billed) = (rows.sum(row => row.worked else 0), rows.sum(row => row.billed))
+  writer.write_row([client, "Total", "", ""] + figures(worked, billed))
 
   // Without this mark, Excel misreads names that aren't ASCII.
   "\u{feff}{writer.take_text()}"
 }
 
-fn figures(worked: Int, billed: Int) -> List<Text> {
-  [words.stopwatch(worked), words.stopwatch(billed), "{in_hours(billed)}"]
+// A credit's h:mm:ss has a true minus sign, since a spreadsheet may take a hyphen before anything
+// but a number for a formula.
+fn figures(worked: Int?, billed: Int) -> List<Text> {
+  [worked.map(words.stopwatch) else "", words.stopwatch(billed), "{in_hours(billed)}"]
 }
 
 // A client may add up a CSV's rows, and with two places a month of them could be 0.1 hours out.
 type Hours = Decimal(4)
 
-// A half goes up.
-fn in_hours(seconds: Int) -> Hours { Hours.units((seconds * 10_000 + 1800) / 3600) }
+// A half goes up. No whole number of minutes has one, so a credit cancels the same charge exactly.
+fn in_hours(seconds: Int) -> Hours { Hours.units((seconds * 10_000 + 1800).floor_div(3600)) }
 
 // A month's rows add up to within 0.001 of its total. Billed time is always in whole minutes.
 pub proof fn a_month_of_hours_adds_up(billed: [Second], total: Second) {
@@ -154,7 +168,18 @@ pub proof fn a_month_of_hours_adds_up(billed: [Second], total: Second) {
   each_row_is_within_a_third_of_a_unit(billed)
 }
 
-proof fn each_row_is_within_a_third_of_a_unit(billed: [Second]) {
+// Each row of a statement, and its total, is within a third of 0.0001 of the exact hours.
+pub proof fn a_statement_of_hours_adds_up(billed: [Int], total: Int) {
+  require total == billed.sum()
+  require every seconds in billed { seconds % 60 == 0 }
+
+  spec excess = billed.sum(seconds => in_hours(seconds).units) - in_hours(total).units
+  claim -(billed.size + 1) <= 3 * excess <= billed.size + 1
+
+  each_row_is_within_a_third_of_a_unit(billed)
+}
+
+proof fn each_row_is_within_a_third_of_a_unit(billed: [Int]) {
   require every seconds in billed { seconds % 60 == 0 }
 
   spec excess = billed.sum(seconds => in_hours(seconds).units) * 3600 - billed.sum() * 10_000

@@ -49,3 +49,7 @@ test "a CSV's hours add up to within 0.002 of its total" (
     .map(text => text.to_float() else panic("that's a number"))
   expect (hours[..days].sum() - hours[days]).abs() <= 0.002
 }
+
+test "a credit's hours cancel those of the same charge" (minutes: BilledMinutes) {
+  expect in_hours(minutes * 60).units + in_hours(minutes * -60).units == 0
+}

@@ -9,6 +9,7 @@ import ./rules/timeline { Work }
 
 // Seconds are shown whenever there are any, since a single one can tip a day's rounding.
 pub fn length(seconds: Int) -> Text {
+  if seconds < 0 { return "−{length(-seconds)}" }
   (hours, minutes, rest) = (seconds / 3600, seconds / 60 % 60, seconds % 60)
   if 0 < seconds < 60 { return "{rest}s" }
   whole = if hours > 0 { "{hours}h {minutes.zero_pad(2)}m" } else { "{minutes}m" }
@@ -19,11 +20,12 @@ expect [0, 59, 60, 3600, 93_605].map(length) == ["0m", "59s", "1m", "1h 00m", "2
 
 pub fn difference(seconds: Int) -> Text {
   if seconds == 0 { return "none" }
-  if seconds < 0 { "−{length(-seconds)}" } else { "+{length(seconds)}" }
+  if seconds < 0 { length(seconds) } else { "+{length(seconds)}" }
 }
 
 // Hours as an invoice has them, to the nearest hundredth.
 pub fn decimal_hours(seconds: Int) -> Text {
+  if seconds < 0 { return "−{decimal_hours(-seconds)}" }
   hundredths = (seconds + 18) / 36
   "{hundredths / 100}.{(hundredths % 100).zero_pad(2)}"
 }
@@ -32,10 +34,12 @@ expect [360, 600, 4500].map(decimal_hours) == ["0.10", "0.17", "1.25"]
 expect [17, 18, 3581, 3582].map(decimal_hours) == ["0.00", "0.01", "0.99", "1.00"]
 
 pub fn stopwatch(seconds: Int) -> Text {
+  if seconds < 0 { return "−{stopwatch(-seconds)}" }
   "{seconds / 3600}:{(seconds / 60 % 60).zero_pad(2)}:{(seconds % 60).zero_pad(2)}"
 }
 
 expect stopwatch(3725) == "1:02:05"
+expect [length(-4500), decimal_hours(-4500), stopwatch(-4500)] == ["−1h 15m", "−1.25", "−1:15:00"]
 
 pub fn time_at(second: Second, zone: Str = calendar.here) -> Text {
   locale.moment_time(calendar.moment_of(second), zone: zone)
