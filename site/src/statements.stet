@@ -8,7 +8,7 @@ import ./rules/ledger { Adjustment, Item, Ledger, Statement }
 import ./rules/span { Second }
 import ./timesheet { Row }
 
-pub type Refusal = not_over | already_issued | nothing_to_bill
+pub type Refusal = not_over | already_issued(through: DayNumber) | nothing_to_bill
 
 // The adjustments that the client's next statement will have.
 pub fn waiting(book: Book, id: ClientId, now: Second) -> List<Adjustment> {
@@ -44,7 +44,9 @@ fn days_through(
 pub fn next(book: Book, id: ClientId, last: Date, now: Second) -> Ledger {
   client = book.clients[id]
   if last >= days.date_of(client, now) { fail Refusal.not_over }
-  if client.ledger.covering(last.day_number()) is not none { fail Refusal.already_issued }
+  if client.ledger.last_day() is some(through) and last.day_number() <= through {
+    fail Refusal.already_issued(through)
+  }
 
   (first, midnights) = days_through(book, id, last.day_number(), now)
   statement = Statement {

@@ -1,6 +1,5 @@
 // Statements are compared with a plain model, which has an owner for each third of an hour.
 import messages { Intl }
-import zone { Zone }
 import ./fake_zones { AllZones, rules_of }
 import ./helpers { two_clients }
 import ./rules/correction { Correction }
@@ -90,7 +89,10 @@ fn Model.ordinary(self, last: Int) -> List<(Int, Int, Int)> {
 
 fn Model.refusal(self, last: Int) -> Refusal? {
   if @end_of(last) > present { return Refusal.not_over }
-  if @sent_with(last) is not none { return Refusal.already_issued }
+  if @sent.last() is some(latest) and last <= latest.last {
+    return Refusal.already_issued(first_date.day_number() + latest.last)
+  }
+
   if @ordinary(last).is_empty() and @waiting().is_empty() { return Refusal.nothing_to_bill }
   none
 }

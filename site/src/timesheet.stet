@@ -195,6 +195,10 @@ pub fn unnamed_entries(book: Book, period: Period, now: Second) -> List<Entry> {
   after = calendar.days_after(period.first, period.days)
   start = book.clients.map(client => days.start_of(client, period.first)).min() else return []
   end = book.clients.map(client => days.start_of(client, after)).max() else return []
+  unnamed_between(book, start, end, now)
+}
+
+pub fn unnamed_between(book: Book, start: Second, end: Second, now: Second) -> List<Entry> {
   unnamed =
     book.tracker.entries_touching(start, end, now).filter(entry => entry.work is :unnamed(_))
   billing.parts_between(unnamed, start, end)

@@ -1,8 +1,9 @@
 // How the page writes lengths of time, times of day and the names of things.
 import locale
-import time { Date }
+import time { Date, DayNumber }
 import ./calendar
-import ./rules/book { Book, Client }
+import ./rules/book { Book }
+import ./rules/ledger { Terms }
 import ./rules/rounding { Rounding }
 import ./rules/span { Second }
 import ./rules/timeline { Work }
@@ -61,8 +62,10 @@ pub fn day(date: Date) -> Text {
   "{weekday(date)}, {locale.date(date, style: :month_and_day)}"
 }
 
-pub fn terms(client: Client) -> Text {
-  "Days in {city(client.zone)}, each rounded {rule(client.rounding)}"
+pub fn dated(number: DayNumber) -> Text { locale.date(Date.from_day_number(number)) }
+
+pub fn terms(agreed: Terms) -> Text {
+  "Days in {city(agreed.zone)}, each rounded {rule(agreed.rounding)}"
 }
 
 fn rule(rounding: Rounding) -> Text {

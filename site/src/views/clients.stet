@@ -33,7 +33,7 @@ view ClientCard(id: ClientId, client: Client) {
         <span class="dot"></span>{client.name}
         if client.is_archived { " " <span class="badge">"Archived"</span> }
       </h3>
-      <p>{words.terms(client)}</p>
+      <p>{words.terms(client.terms())}</p>
       <p>{@jobs.map(job => job.name).join(" · ")}</p>
     </hgroup>
     <button

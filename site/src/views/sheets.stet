@@ -11,6 +11,7 @@ import ../timesheet { Line, Period, Sheet, Unit }
 import ../words
 import ../workday
 import ./pager { Pager }
+import ./statement_list { Statements }
 
 var unit = Unit.week
 
@@ -45,6 +46,7 @@ pub view Sheets(on.show_day: Date) {
     <p class="empty panel">"No client has any time in this {@unit.name}."</p>
   }
   for sheet in @shown { <ClientSheet sheet={sheet}/> }
+  <Statements period_end={@period.last()}/>
 }
 
 view PeriodBar() {
@@ -84,7 +86,7 @@ view ClientSheet(sheet: Sheet) {
     <header class="bar">
       <hgroup>
         <h3><span class="dot"></span>{sheet.client.name}</h3>
-        <p>{words.terms(sheet.client)}</p>
+        <p>{words.terms(sheet.client.terms())}</p>
       </hgroup>
       <dl class="totals">
         <div><dt>"Worked"</dt><dd>{words.length(sheet.worked())}</dd></div>

@@ -1,0 +1,78 @@
+// What the tests of statements share. Redwood is in Los Angeles, whose midnight is at 10:00 in
+// Lviv, and rounds up to 15 minutes. Its job is Portal, and Shop is Kiwi's.
+import clock { FakeClock }
+import test_tabs { BrowserTab }
+import time { Date }
+import ./calendar
+import ./helpers { open_with, texts, two_clients }
+import ./rules/book { Book }
+import ./rules/span { Second, Span }
+import ./rules/timeline { Entry, Work }
+
+// A winter's time in Lviv, such as "2027-01-04T12:00".
+pub fn lviv(text: Str) -> Second {
+  calendar.second_of(time.parse("{text}:00+02:00") else panic("that's a time"))
+}
+
+pub fn clock_at(text: Str, seconds: Int = 0) -> FakeClock {
+  FakeClock { ms: (lviv(text) + seconds) * 1000 }
+}
+
+pub fn record(edit book: Book, work: Work, from: Str, to: Str) {
+  span = Span { start: lviv(from), end: lviv(to) }
+  book.tracker.add_entry(Entry { work, span }, span.end) catch _ { panic("it has ended") }
+}
+
+// Portal has its entries of December 29 and 30.
+pub fn in_december() -> Book {
+  var book = two_clients()
+  (book.clients[0].name, book.clients[0].zone) = ("Redwood", "America/Los_Angeles")
+  record(edit book, :job(0), "2026-12-29T12:00", "2026-12-29T12:20")
+  record(edit book, :job(0), "2026-12-30T12:00", "2026-12-30T13:05")
+  book
+}
+
+pub fn over_new_year() -> Book {
+  var book = in_december()
+  record(edit book, :job(0), "2027-01-01T09:40", "2027-01-01T10:25")
+  book
+}
+
+pub fn issue(tab: BrowserTab, number: Int, last: Str) {
+  tab.click("Time sheets")
+  tab.click("Issue statement {number} for Redwood")
+  tab.type("Last day", last)
+  tab.click("Issue")
+}
+
+// Statement 1 is issued, through December 31.
+pub fn open_issued(book: Book) -> BrowserTab {
+  tab = open_with(book)
+  issue(tab, 1, "2026-12-31")
+  tab
+}
+
+pub fn download(tab: BrowserTab, number: Int, client: Str = "Redwood") -> Text {
+  tab.click("Time sheets")
+  tab.click("View statement {number} for {client}")
+  tab.click("Download CSV")
+  tab.click("Close")
+  tab.downloads().last()?.text() else panic("it was downloaded")
+}
+
+// A CSV's rows, without the heading or any quotes.
+pub fn rows_of(csv: Str) -> List<Text> { csv.replace("\"", "").lines()[1..].map(row => "{row}") }
+
+pub const first_rows: List<Text> = [
+  "Redwood,2026-12-29,America/Los_Angeles,Portal (20m),0:20:00,0:30:00,0.5000",
+  "Redwood,2026-12-30,America/Los_Angeles,Portal (1h 05m),1:05:00,1:15:00,1.2500",
+  "Redwood,2026-12-31,America/Los_Angeles,Portal (20m),0:20:00,0:30:00,0.5000",
+  "Redwood,Total,,,1:45:00,2:15:00,2.2500",
+]
+
+// The rows of the statement that's open, and then its totals.
+pub fn shown_rows(tab: BrowserTab) -> List<Text> {
+  cells = texts(tab, ".statement td")
+  List.filled_by(cells.size / 5, row => cells[row * 5..row * 5 + 5].join(" | "))
+    + [texts(tab, ".sums dd").join(" | ")]
+}

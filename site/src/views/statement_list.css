@@ -1,0 +1,14 @@
+.statements, .ledger { display: grid; grid-template-columns: minmax(0, 1fr); gap: 0.5rem }
+.statements { gap: 0.875rem; margin-top: 0.75rem }
+h2 { margin: 0; font-size: 1.25rem }
+.ledger > * { margin: 0 }
+.ledger h3 { flex-basis: 8rem }
+
+li { flex-wrap: wrap; gap: 0.25rem 0.75rem }
+.what { flex: 1 1 11rem }
+.billed { color: var(--tone-text); white-space: nowrap }
+
+/* A printout of the time sheets is of the period alone. A statement is printed from its dialog. */
+@media print {
+  .statements:not(:has(:global(dialog))) { display: none }
+}
