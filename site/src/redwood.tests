@@ -76,3 +76,36 @@ pub fn shown_rows(tab: BrowserTab) -> List<Text> {
   List.filled_by(cells.size / 5, row => cells[row * 5..row * 5 + 5].join(" | "))
     + [texts(tab, ".sums dd").join(" | ")]
 }
+
+// `from` and `to` are times of day on the date. This leaves the form open, with its preview.
+pub fn draft_entry(tab: BrowserTab, job: Str, date: Str, from: Str, to: Str) {
+  tab.click("Your day")
+  tab.click("Add entry")
+  tab.type("Spent on", job)
+  tab.type("Began", "{date}T{from}")
+  tab.type("Ended", "{date}T{to}")
+}
+
+pub fn add_entry(tab: BrowserTab, job: Str, date: Str, from: Str, to: Str) {
+  draft_entry(tab, job, date, from, to)
+  tab.click("Save")
+}
+
+pub fn go_back_days(tab: BrowserTab, days: Int) {
+  tab.click("Your day")
+  tab.click("Today")
+  for _ in 0..days { tab.click("Previous day") }
+}
+
+// Each of these is a field's label, and what to type in it.
+pub fn change_redwood(tab: BrowserTab, changes: [(Str, Str)]) {
+  tab.click("Clients")
+  tab.click("Edit Redwood")
+  for (field, typed) in changes { tab.type(field, typed) }
+  tab.press_in("Name", "enter")
+}
+
+pub fn waiting(tab: BrowserTab) -> List<Text> {
+  tab.click("Time sheets")
+  texts(tab, ".waiting li")
+}

@@ -1,7 +1,10 @@
 // Each client's statements, whichever period the sheets show.
 import time { Date }
+import widgets/dialog
+import widgets/toasts
 import ../rules/book { Client, ClientId }
-import ../rules/ledger { Statement }
+import ../rules/ledger { Adjustment, Statement }
+import ../statements
 import ../words
 import ../workday
 import ./statement_dialogs { IssueDialog, IssuedDialog }
@@ -22,6 +25,10 @@ view ClientStatements(id: ClientId, client: Client, period_end: Date) {
   var is_issuing = false
   live count = client.ledger.statements.size
 
+  // Issued days don't change as the clock ticks, so they aren't added up again every second.
+  live as_of = min(workday.now, client.ledger.end())
+  live waiting = statements.waiting(workday.book, id, @as_of)
+
   <section class="ledger panel tone-{client.color.name}" aria-label="Statements for {client.name}">
     <header class="bar">
       <h3>
@@ -36,12 +43,13 @@ view ClientStatements(id: ClientId, client: Client, period_end: Date) {
         "Issue statement {@count + 1}…"
       </button>
     </header>
+    if not @waiting.is_empty() { <Waiting adjustments={@waiting} number={@count + 1}/> }
     if @count == 0 {
       <p class="muted">"None has been issued."</p>
     } else {
       <ul class="list issued">
         for at, statement in reverse client.ledger.statements key at {
-          <Issued client={client} number={at + 1} statement={statement}/>
+          <Issued id={id} client={client} number={at + 1} statement={statement}/>
         }
       </ul>
     }
@@ -51,13 +59,35 @@ view ClientStatements(id: ClientId, client: Client, period_end: Date) {
   }
 }
 
-view Issued(client: Client, number: Int, statement: Statement) {
+view Waiting(adjustments: List<Adjustment>, number: Int) {
+  <div class="waiting">
+    <h4>"Adjustments waiting for statement {number}"</h4>
+    <ul>
+      for adjustment in adjustments key adjustment.day {
+        <li>
+          "{words.dated(adjustment.day)} "<strong>{words.difference(adjustment.billed)}</strong>
+        </li>
+      }
+    </ul>
+  </div>
+}
+
+view Issued(id: ClientId, client: Client, number: Int, statement: Statement) {
   var is_open = false
   live dates = statement_dialogs.dates_of(client.ledger, number - 1, statement)
 
   <li>
     <div class="what">"Statement {number}"<small>{@dates}</small></div>
     <strong class="billed">{words.length(statement.billed())}</strong>
+    if number == client.ledger.statements.size {
+      <button
+        class="ghost danger small"
+        aria-label="Withdraw statement {number} for {client.name}"
+        on.click={withdraw(id, client)}
+      >
+        "Withdraw…"
+      </button>
+    }
     <button
       class="small"
       aria-label="View statement {number} for {client.name}"
@@ -74,4 +104,25 @@ view Issued(client: Client, number: Int, statement: Statement) {
       />
     }
   </li>
+}
+
+action withdraw(id: ClientId, client: Client) {
+  skip if running
+
+  if not await dialog.confirm(
+    "Withdraw statement {client.ledger.statements.size} for {client.name}?",
+    detail: "Its days fall under the present terms, its adjustments wait again, and its number is reused.",
+    accept: "Withdraw",
+    is_destructive: true,
+  ) {
+    return
+  }
+
+  // Another tab may have issued or withdrawn one while the question was open.
+  if workday.book.clients.get(id)?.ledger != client.ledger {
+    toasts.show("The statements have changed, so nothing was withdrawn.", kind: :error)
+    return
+  }
+
+  workday.change((book, _) => book.clients[id].ledger.withdraw())
 }

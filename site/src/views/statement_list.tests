@@ -1,0 +1,157 @@
+import json
+import test_tabs { BrowserTab, css, open_tab, wait }
+import ../helpers { open_entry, open_saved, open_with, portal, texts }
+import ../redwood {
+  add_entry, change_redwood, clock_at, download, first_rows, go_back_days, issue, lviv, open_issued,
+  over_new_year, rows_of, waiting,
+}
+import ../rules/book { Book }
+import ../rules/saved { Saved }
+
+with test_tabs, Clock = clock_at("2027-01-04T12:00")
+
+fn listed(tab: BrowserTab) -> List<Text> { texts(tab, ".issued small, .issued .billed") }
+
+// What the first sheet bills in December.
+fn december(tab: BrowserTab) -> Text {
+  for button in ["Time sheets", "Month", "This month", "Previous month"] { tab.click(button) }
+  texts(tab, ".totals dd")[1]
+}
+
+fn confirm_withdrawal(tab: BrowserTab, number: Int, client: Str = "Redwood") {
+  tab.click("Withdraw statement {number} for {client}")
+  tab.click("Withdraw")
+}
+
+// Returns what's saved once statement 2 is issued.
+fn correct_december() -> Text? {
+  tab = open_issued(over_new_year())
+  sent = download(tab, 1)
+  add_entry(tab, "Portal · Redwood", "2026-12-29", "15:00", "15:09")
+  expect waiting(tab).is_empty()
+  add_entry(tab, "Portal · Redwood", "2026-12-29", "17:00", "17:02")
+  expect waiting(tab) == ["Dec 29, 2026 +15m"]
+  add_entry(tab, "Shop · Kiwi", "2026-12-30", "12:40", "13:05")
+  expect waiting(tab) == ["Dec 29, 2026 +15m", "Dec 30, 2026 −30m"]
+
+  issue(tab, 2, "2027-01-03")
+  expect rows_of(download(tab, 2)) == [
+    "Redwood,2027-01-01,America/Los_Angeles,Portal (25m),0:25:00,0:30:00,0.5000",
+    "Redwood,2026-12-29,America/Los_Angeles,Adjustment,,0:15:00,0.2500",
+    "Redwood,2026-12-30,America/Los_Angeles,Adjustment,,−0:30:00,-0.5000",
+    "Redwood,Total,,,0:25:00,0:15:00,0.2500",
+  ]
+  tab.click("View statement 2 for Redwood")
+  expect redwood.shown_rows(tab) == [
+    "Jan 1, 2027 | Los Angeles | Portal (25m) | 25m | 30m",
+    "Dec 29, 2026 | Los Angeles | Adjustment |  | 15m",
+    "Dec 30, 2026 | Los Angeles | Adjustment |  | −30m",
+    "25m | 15m | 0.25",
+  ]
+  tab.click("Close")
+  expect waiting(tab).is_empty() and december(tab) == "2h 00m" and download(tab, 1) == sent
+  text = tab.stored(:unsent, "workday")
+  tab.close()
+  text
+}
+
+test "corrections wait for the next statement, and a credit waits again if that's withdrawn" {
+  set_time_limit(3m)
+  text = correct_december()
+  wait(48h)
+  tab = open_saved(text)
+  go_back_days(tab, 8)
+  open_entry(tab, "Portal from 5:00")
+  tab.click("Delete")
+  issue(tab, 3, "2027-01-05")
+  expect rows_of(download(tab, 3)) == [
+    "Redwood,2026-12-29,America/Los_Angeles,Adjustment,,−0:15:00,-0.2500",
+    "Redwood,Total,,,0:00:00,−0:15:00,-0.2500",
+  ]
+  expect listed(tab) == [
+    "Jan 4, 2027 – Jan 5, 2027",
+    "−15m",
+    "Jan 1, 2027 – Jan 3, 2027",
+    "15m",
+    "Through Dec 31, 2026",
+    "2h 15m",
+  ]
+  expect tab.count(css("[aria-label^=Withdraw]")) == 1
+
+  tab.click("Withdraw statement 3 for Redwood")
+  tab.click("Cancel")
+  expect waiting(tab).is_empty()
+  confirm_withdrawal(tab, 3)
+  expect waiting(tab) == ["Dec 29, 2026 −15m"] and tab.is_visible("Issue statement 3 for Redwood")
+}
+
+test "new names and a new rule leave a statement alone, through Undo, a reload and a backup" {
+  set_time_limit(3m)
+  tab = open_issued(over_new_year())
+  sent = download(tab, 1)
+  change_redwood(tab, [("Name", "Sequoia"), ("Job 1", "Website"), ("Increment in minutes", "60")])
+  expect download(tab, 1, client: "Sequoia") == sent and waiting(tab).is_empty()
+  tab.click("Previous week")
+  expect texts(tab, ".sheet td .billed, .totals dd")
+    == ["2h 10m", "3h 15m", "3.25", "30m", "1h 15m", "30m", "1h 00m"]
+
+  add_entry(tab, "Website · Sequoia", "2026-12-10", "12:00", "12:05")
+  expect waiting(tab) == ["Dec 10, 2026 +15m"]
+  confirm_withdrawal(tab, 1, client: "Sequoia")
+  expect waiting(tab).is_empty() and listed(tab).is_empty() and december(tab) == "5h 00m"
+  tab.click("Undo")
+  expect waiting(tab) == ["Dec 10, 2026 +15m"] and download(tab, 1, client: "Sequoia") == sent
+  tab.reload()
+  expect waiting(tab) == ["Dec 10, 2026 +15m"] and download(tab, 1, client: "Sequoia") == sent
+
+  tab.click("Backup")
+  tab.click("Download a backup")
+  other = open_tab("/", browser: "phone")
+  other.add_file("backup.json", "application/json", tab.downloads().last()?.body else [])
+  other.click("Backup")
+  other.type(css("input[type=file]"), "backup.json")
+  other.click("Restore")
+  expect waiting(other) == ["Dec 10, 2026 +15m"] and download(other, 1, client: "Sequoia") == sent
+}
+
+test "Undo takes back a statement, and Redo brings back the same one" {
+  tab = open_issued(over_new_year())
+  tab.click("Undo")
+  expect listed(tab).is_empty() and tab.is_visible("Issue statement 1 for Redwood")
+  tab.click("Redo")
+  expect rows_of(download(tab, 1)) == first_rows
+}
+
+test "naming an interruption on an issued day makes an adjustment, which archiving doesn't hide" {
+  set_time_limit(120s)
+  var book = redwood.in_december()
+  book.tracker.tap(:interrupt, lviv("2026-12-30T14:00"))
+  book.tracker.tap(:finish, lviv("2026-12-30T14:20"))
+  book.tracker.tap(portal, lviv("2027-01-01T09:40"))
+  with Clock = clock_at("2027-01-01T10:00") {
+    tab = open_issued(book)
+    go_back_days(tab, 2)
+    tab.click("Who was it for?")
+    tab.click("Portal · Redwood")
+    expect waiting(tab) == ["Dec 30, 2026 +15m"]
+    for button in ["Clients", "Archive Redwood", "Time sheets", "Next week"] { tab.click(button) }
+    expect waiting(tab) == ["Dec 30, 2026 +15m"]
+      and listed(tab) == ["Through Dec 31, 2026", "2h 15m"]
+  }
+}
+
+test "a statement that another tab issues while the question is open isn't withdrawn" {
+  tab = open_issued(over_new_year())
+  tab.click("Withdraw statement 1 for Redwood")
+  issue(open_tab("/"), 2, "2027-01-03")
+  tab.click("Withdraw")
+  expect tab.is_visible("The statements have changed, so nothing was withdrawn.")
+  expect tab.count(css(".issued li")) == 2
+}
+
+test "the list and its dialogs go with a client that another tab has taken away" {
+  tab = open_issued(over_new_year())
+  tab.click(each("View statement 1 for Redwood", "Issue statement 2 for Redwood"))
+  tab.store(:unsent, "workday", json.encode(Saved.of(Book {})))
+  expect tab.count(css("dialog, .ledger")) == 0
+}
