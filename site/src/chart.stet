@@ -10,13 +10,16 @@ import ./timesheet { Line, Period, Sheet }
 
 const hour = 3600
 
+// `zone` is that of the day that ends there.
+pub data Midnight { key at: Second, zone: Text }
+
 // `midnights` are the client's that fall in the window. `days` are the client's days that reach
 // into it, with all their work, even what's outside the window.
 pub data Lane {
   key id: ClientId,
   client: Client,
   parts: List<Entry>,
-  midnights: List<Second>,
+  midnights: List<Midnight>,
   days: List<Line>,
 }
 
@@ -56,14 +59,25 @@ pub fn lanes(book: Book, entries: [Entry], window: Span, now: Second) -> List<La
     parts = entries.filter(entry => book.client_of(entry.work) == id)
     if parts.is_empty() { continue }
     period = Period.covering(window, client)
-    midnights = days.midnights(client, period.first, period.days)
     found.push(Lane {
       id,
       client,
       parts,
-      midnights: midnights.filter(midnight => window.has(midnight)),
+      midnights: midnights_in(window, client, period),
       days: Sheet.of(book, id, period, now).lines,
     })
+  }
+
+  found
+}
+
+// A day that a change of zone has left empty begins and ends at the same one.
+fn midnights_in(window: Span, client: Client, period: Period) -> List<Midnight> {
+  var found = List<Midnight>()
+  for at in days.midnights(client, period.first, period.days) {
+    if not window.has(at) or found.last()?.at == at { continue }
+    ended = days.date_of(client, max(at - 1, 0))
+    found.push(Midnight { at, zone: client.terms_on(ended.day_number()).zone })
   }
 
   found
@@ -75,5 +89,7 @@ pub fn split(book: Book, entry: Entry) -> List<(Date, Int)> {
   period = Period.covering(entry.span, client)
   midnights = days.midnights(client, period.first, period.days)
   parts = billing.bill_days([entry], midnights, client.rounding)
-  List.filled_by(parts.size, i => (calendar.days_after(period.first, i), parts[i].worked))
+  List
+    .filled_by(parts.size, i => (calendar.days_after(period.first, i), parts[i].worked))
+    .filter(part => part.1 > 0)
 }

@@ -6,6 +6,7 @@ import ./calendar
 import ./days
 import ./rules/billing { BilledDay }
 import ./rules/book { Book, Client, ClientId }
+import ./rules/ledger { Terms }
 import ./rules/span { Second, Span }
 import ./rules/timeline { Entry, Work }
 import ./words
@@ -112,6 +113,23 @@ spec fn are_in_date_order(lines: [Line]) -> Bool {
 pub fn Sheet.worked(self) -> Int { @lines.sum(line => line.worked) }
 
 pub fn Sheet.billed(self) -> Int { @lines.sum(line => line.billed) }
+
+// Some of a sheet's lines in a row, which have the same terms.
+pub data Run { key first: Date, last: Date, terms: Terms }
+
+pub fn Sheet.runs(self) -> List<Run> {
+  var found = List<Run>()
+  for line in @lines {
+    terms = @client.terms_on(line.date.day_number())
+    if found.last()?.terms == terms {
+      found[found.size - 1].last = line.date
+    } else {
+      found.push(Run { first: line.date, last: line.date, terms })
+    }
+  }
+
+  found
+}
 
 pub fn describe_jobs(book: Book, day: BilledDay) -> List<Text> {
   var seconds = Map<Work, Int>()

@@ -24,6 +24,11 @@ view ClientForm(original: ClientDraft, on.close) {
   var draft = original
   var problem: Text? = none
   live title = if original.id is none { "New client" } else { "Edit client" }
+  live last_issued = if original.id is some(id) {
+    workday.book.clients.get(id)?.ledger.last_day()
+  } else {
+    none
+  }
 
   fn submit() {
     (edited, zone) = (copy @draft, zones.find(@draft.zone))
@@ -58,7 +63,11 @@ view ClientForm(original: ClientDraft, on.close) {
         <label>
           "Increment in minutes" <input inputmode="numeric" value={edit @draft.minutes}/>
         </label>
-        if original.id is not none {
+        if @last_issued is some(last) {
+          <small>
+            "A new zone or rule applies from {words.dated(last + 1)}. Earlier days are issued."
+          </small>
+        } else if original.id is not none {
           <small>"A new zone or rule applies to past time sheets too."</small>
         }
       </div>

@@ -68,6 +68,10 @@ figcaption { margin: 0 0 0.625rem; color: var(--muted-foreground); font-size: 0.
 .midnight span { position: absolute; bottom: -2px; left: 6px; font-size: 0.6875rem; white-space: nowrap }
 .midnight.late span { right: 6px; left: auto }
 
+/* A short day after a change of zone has both its midnights here, so the second is named lower. */
+.lane:has(.midnight + .midnight) { padding-bottom: 1.875rem }
+.midnight + .midnight { bottom: -2.1rem }
+
 @media (max-width: 40rem) {
   .axis span:nth-child(even) { display: none }
   .lane strong { flex-basis: 100% }

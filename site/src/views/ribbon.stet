@@ -74,9 +74,9 @@ view ClientLane(lane: Lane, window: Span) {
         <Stretch span={part.span} window={window} class="part"/>
       }
       for midnight in lane.midnights {
-        left = chart.across(window, midnight)
+        left = chart.across(window, midnight.at)
         <div class="midnight" class.late={left > 50.0} style.left="{left}%">
-          <span>"Midnight in {words.city(lane.client.zone)}"</span>
+          <span>"Midnight in {words.city(midnight.zone)}"</span>
         </div>
       }
     </div>

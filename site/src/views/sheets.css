@@ -6,6 +6,7 @@ dd { margin: 0; font-size: 1.2rem; font-weight: 600; white-space: nowrap }
 .billed { color: var(--tone-text) }
 
 .job { display: inline-block; font-size: 0.8125rem; overflow-wrap: anywhere }
+.issued-on { display: block; color: var(--muted-foreground); font-size: 0.75rem; font-weight: 400 }
 .comparison { flex: 1; color: var(--muted-foreground) }
 
 /* A sheet with no room for six columns leaves out Fragments and Rounding, and keeps its jobs. */

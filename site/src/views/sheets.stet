@@ -7,7 +7,8 @@ import extra/data_table
 import ../calendar
 import ../layout
 import ../rules/billing
-import ../timesheet { Line, Period, Sheet, Unit }
+import ../rules/ledger { Ledger }
+import ../timesheet { Line, Period, Run, Sheet, Unit }
 import ../words
 import ../workday
 import ./pager { Pager }
@@ -73,7 +74,15 @@ view PeriodBar() {
   </header>
 }
 
+fn dates_of(run: Run) -> Text {
+  (first, last) =
+    (locale.date(run.first, style: :month_and_day), locale.date(run.last, style: :month_and_day))
+  if run.first == run.last { first } else { "{first} – {last}" }
+}
+
 view ClientSheet(sheet: Sheet) {
+  live runs = sheet.runs()
+
   fn download() {
     name = "{sheet.client.name} {@period.first} to {@period.last()}.csv"
     Files.download(File([sheet.to_csv()], name))
@@ -86,7 +95,12 @@ view ClientSheet(sheet: Sheet) {
     <header class="bar">
       <hgroup>
         <h3><span class="dot"></span>{sheet.client.name}</h3>
-        <p>{words.terms(sheet.client.terms())}</p>
+        for run in @runs {
+          <p>
+            if @runs.size > 1 { "{dates_of(run)}: " }
+            {words.terms(run.terms)}
+          </p>
+        }
       </hgroup>
       <dl class="totals">
         <div><dt>"Worked"</dt><dd>{words.length(sheet.worked())}</dd></div>
@@ -94,7 +108,7 @@ view ClientSheet(sheet: Sheet) {
         <div class="billed"><dt>"In hours"</dt><dd>{words.decimal_hours(sheet.billed())}</dd></div>
       </dl>
     </header>
-    <Days lines={sheet.lines} label="Days of {sheet.client.name}"/>
+    <Days lines={sheet.lines} issued={sheet.client.ledger} label="Days of {sheet.client.name}"/>
     <footer class="bar">
       <small class="comparison">
         if sheet.billed_by_fragment != sheet.billed() {
@@ -108,7 +122,7 @@ view ClientSheet(sheet: Sheet) {
   </section>
 }
 
-view Days(lines: List<Line>, label: Str) {
+view Days(lines: List<Line>, issued: Ledger, label: Str) {
   // A narrow screen keeps just the day, so that worked and billed can still be side by side.
   live columns = [
     data_table.column("date", "Their day", width: 120),
@@ -137,7 +151,12 @@ view Days(lines: List<Line>, label: Str) {
   >
     view cell(line, field) {
       match field {
-        "date" => "{words.day(line.date)}"
+        "date" => {
+          "{words.day(line.date)}"
+          if issued.covering(line.date.day_number()) is some(at) {
+            " " <small class="issued-on">"Statement {at + 1}"</small>
+          }
+        }
         "jobs" => <span class="muted">
           for i, job in line.jobs key i {
             if i > 0 { ", " }
