@@ -4,9 +4,10 @@ import ./calendar
 import ./days
 import ./rules/billing
 import ./rules/book { Book, ClientId }
+import ./rules/correction { Correction }
 import ./rules/ledger { Adjustment, Item, Ledger, Statement }
-import ./rules/span { Second }
-import ./timesheet { Row }
+import ./rules/span { Second, Span }
+import ./timesheet { Period, Row }
 
 pub type Refusal = not_over | already_issued(through: DayNumber) | nothing_to_bill
 
@@ -88,6 +89,33 @@ fn items(
 
 pub fn issue(edit book: Book, id: ClientId, last: Date, now: Second) {
   book.clients[id].ledger = next(book, id, last, now)
+}
+
+// Each client, and number of a statement, with a day whose total the correction would change.
+pub fn changed_by(wanted: Correction, book: Book, now: Second) -> List<(ClientId, Int)> {
+  spans = wanted.reach(now).filter(span => book.clients.any(it => span.start < it.ledger.end()))
+  if spans.is_empty() { return [] }
+  var corrected = copy book
+  wanted.apply(edit corrected.tracker, now)
+
+  var found = List<(ClientId, Int)>()
+  for id, client in book.clients {
+    for span in spans {
+      issued = Span.between(span.start, min(span.end, client.ledger.end())) else continue
+      period = Period.covering(issued, client)
+      (first, midnights) =
+        (period.first.day_number(), days.midnights(client, period.first, period.days))
+      after = corrected.bill(id, first, midnights, now)
+      for i, before in book.bill(id, first, midnights, now) {
+        at = client.ledger.covering(first + i) else continue
+        if before.worked != after[i].worked and not found.has((id, at + 1)) {
+          found.push((id, at + 1))
+        }
+      }
+    }
+  }
+
+  found.sorted()
 }
 
 // The ordinary days, and then the adjustments.

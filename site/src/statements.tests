@@ -127,8 +127,21 @@ fn correct(edit book: Book, edit model: Model, job: Job?, slot: Slot, length: Le
     :erase(span)
   }
 
+  named = changed_by(wanted, book, present)
+  before = day_numbers(day_count).map(day => model.worked(day))
   wanted.apply(edit book.tracker, present)
   model.is_theirs[slot..end].fill(job is some(0 | 2))
+
+  var changed = List<(ClientId, Int)>(), from = 0
+  for at, sent in model.sent {
+    if day_numbers(sent.last + 1)[from..].any(day => model.worked(day) != before[day]) {
+      changed.push((0, at + 1))
+    }
+
+    from = sent.last + 1
+  }
+
+  expect named == changed
 }
 
 fn play(step: Step, edit book: Book, edit model: Model) {
@@ -148,7 +161,7 @@ fn play(step: Step, edit book: Book, edit model: Model) {
 }
 
 // Most steps are followed by a statement for the next day, or few runs would have several.
-test "statements, adjustments and sheets match the model, whatever is corrected or changed" (
+test "statements, adjustments, previews and sheets match the model, whatever is corrected or changed" (
   steps: List<(Step, Step, Bool)>,
 ) {
   set_time_limit(120s)

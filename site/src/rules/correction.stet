@@ -39,6 +39,33 @@ pub fn Correction.worked(self, now: Second) -> Span? {
   }
 }
 
+// The stretches of time that it can change.
+pub fn Correction.reach(self, now: Second) -> List<Span> {
+  match self {
+    :tap_late(_, at) | :tap_late_and_return(_, at) => from_then_on(at, now)
+    :add(entry) | :remove(entry) => [entry.span]
+    :erase(span) => [span]
+    :replace(was, corrected) => [was.span, corrected.span]
+    :replace_running(was, corrected) => from_then_on(min(was.since, corrected.since), now)
+  }
+}
+
+fn from_then_on(start: Second, now: Second) -> List<Span> {
+  [Span.between(start, now) else return []]
+}
+
+// Nothing calls this: it's here to be proved.
+pub fn a_correction_stays_in_its_reach(edit clock: Tracker, wanted: Correction, now: Second) {
+  claim every second: Second {
+    every work: Work {
+      clock.counts(second, work, now) == (old clock).counts(second, work, now)
+        or any span in wanted.reach(now) { span.has(second) }
+    }
+  }
+
+  wanted.apply(edit clock, now)
+}
+
 pub fn Correction.apply(self, edit clock: Tracker, now: Second) {
   match self {
     :tap_late(tap, at) => clock.tap_late(tap, at, now)

@@ -2,3 +2,4 @@
 .preview p { margin: 0 }
 .effect { display: flex; justify-content: space-between; gap: 1rem }
 .effect strong { white-space: nowrap }
+.issued-day { overflow-wrap: anywhere }

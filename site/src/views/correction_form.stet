@@ -1,13 +1,16 @@
 // The dialog that every correction is made in. It shows who would gain and lose time first.
 import widgets/dialog
+import ../rules/book { ClientId }
 import ../rules/correction { Proposal }
 import ../rules/timeline { Work }
 import ../rules/tracker { Refusal }
+import ../statements
 import ../words
 import ../workday
 import ./absence
 
-type Preview = effects(List<(Work, Int)>) | problem(Text)
+// `issued` has each client, and number of a statement, whose days would change.
+type Preview = effects(gains: List<(Work, Int)>, issued: List<(ClientId, Int)>) | problem(Text)
 
 pub table explain(refusal: Refusal) -> Str {
   :in_the_future   => "That time hasn't come yet."
@@ -19,7 +22,8 @@ fn preview_of(proposal: Proposal) -> Preview {
   match proposal {
     :wrong(reason) => :problem(reason)
     :ready(wanted) => Preview.effects(
-      wanted.effects(workday.book.tracker, workday.now)
+      wanted.effects(workday.book.tracker, workday.now),
+      statements.changed_by(wanted, workday.book, workday.now),
     ) catch refusal {
       :problem(explain(refusal))
     }
@@ -52,7 +56,7 @@ pub view CorrectionForm(
       <div class="preview">
         match @preview {
           :problem(reason) => <p class="danger" role="alert">{reason}</p>
-          :effects(effects) => <Effects effects={effects}/>
+          :effects(effects, issued) => <Effects effects={effects} issued={issued}/>
         }
       </div>
       <footer>
@@ -64,7 +68,7 @@ pub view CorrectionForm(
   </dialog.AlertDialog>
 }
 
-view Effects(effects: List<(Work, Int)>) {
+view Effects(effects: List<(Work, Int)>, issued: List<(ClientId, Int)>) {
   <p class="muted">
     if effects.is_empty() { "No job's total changes." } else { "What this changes" }
   </p>
@@ -73,6 +77,11 @@ view Effects(effects: List<(Work, Int)>) {
     <p class="effect {label.tone}">
       <span><span class="dot"></span>"{label.in_full()} "</span>
       <strong>{words.difference(gain)}</strong>
+    </p>
+  }
+  for i, (id, number) in issued key i {
+    <p class="warning issued-day">
+      "This changes {workday.book.clients[id].name}'s time on a day of statement {number}, which stays as it was sent."
     </p>
   }
 }
