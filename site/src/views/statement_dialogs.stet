@@ -102,7 +102,8 @@ pub view IssuedDialog(statement: Statement, number: Int, dates: Str, on.close) {
   }
 
   <dialog.Dialog class="statement" aria-label={@title} on.close={on.close()}>
-    <h2>{@title}</h2>
+    // With the focus on a button, a long statement would open at its end.
+    <h2 tabindex="-1" autofocus>{@title}</h2>
     <Contents statement={statement} dates={dates}/>
     <footer>
       <button on.click={on.close()}>"Close"</button>
@@ -115,6 +116,8 @@ pub view IssuedDialog(statement: Statement, number: Int, dates: Str, on.close) {
 
 view Contents(statement: Statement, dates: Str) {
   live rows = statements.rows(statement)
+  live days_worked = statement.items.size.with_noun("day", "days")
+  live adjusted = statement.adjustments.size.with_noun("adjustment", "adjustments")
 
   // The order is part of what was sent, so it can't be changed.
   live columns = [
@@ -126,26 +129,30 @@ view Contents(statement: Statement, dates: Str) {
   ]
   live table = data_table.table(@rows, row => "{row.date}", @columns, is_paged: false)
 
-  <p class="muted about">"{dates}. {words.terms(statement.terms)}."</p>
-  <dl class="sums">
-    <div><dt>"Worked"</dt><dd>{words.length(statement.worked())}</dd></div>
-    <div><dt>"Billed"</dt><dd>{words.length(statement.billed())}</dd></div>
-    <div><dt>"In hours"</dt><dd>{words.decimal_hours(statement.billed())}</dd></div>
-  </dl>
-  <data_table.Table
-    table={@table}
-    label="Rows"
-    class="in-pane rows"
-    cards={not layout.is_at_least(800)}
-  >
-    view cell(row, field) {
-      match field {
-        "date" => "{locale.date(row.date)}"
-        "zone" => <span class="muted">{words.city(row.zone)}</span>
-        "jobs" => <span class="jobs">{row.jobs}</span>
-        "worked" => "{row.worked.map(words.length) else ""}"
-        else => <strong>{words.length(row.billed)}</strong>
+  <div class="contents">
+    <p class="muted about">
+      "{dates}: {@days_worked} of work and {@adjusted}. {words.terms(statement.terms)}."
+    </p>
+    <dl class="sums">
+      <div><dt>"Worked"</dt><dd>{words.length(statement.worked())}</dd></div>
+      <div><dt>"Billed"</dt><dd>{words.length(statement.billed())}</dd></div>
+      <div><dt>"In hours"</dt><dd>{words.decimal_hours(statement.billed())}</dd></div>
+    </dl>
+    <data_table.Table
+      table={@table}
+      label="Rows"
+      class="in-pane"
+      cards={not layout.is_at_least(800)}
+    >
+      view cell(row, field) {
+        match field {
+          "date" => "{locale.date(row.date)}"
+          "zone" => <span class="muted">{words.city(row.zone)}</span>
+          "jobs" => <span class="jobs">{row.jobs}</span>
+          "worked" => "{row.worked.map(words.length) else ""}"
+          else => <strong>{words.length(row.billed)}</strong>
+        }
       }
-    }
-  </data_table.Table>
+    </data_table.Table>
+  </div>
 }

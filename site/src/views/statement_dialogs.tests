@@ -3,6 +3,8 @@ import ../helpers { clock_of, open_with, portal, texts }
 import ../redwood {
   clock_at, download, first_rows, lviv, open_issued, over_new_year, rows_of, shown_rows,
 }
+import ../rules/span { Span }
+import ../rules/timeline { Entry }
 
 with test_tabs, Clock = clock_at("2027-01-04T12:00")
 
@@ -99,4 +101,37 @@ test "two tabs can't issue the same days" {
   redwood.issue(other, 1, "2027-01-03")
   expect tab.is_visible("Days through Jan 3, 2027 are already issued. Choose a later one.")
   expect tab.is_disabled("Issue")
+}
+
+test "a long statement fits a small phone, even with long names, and scrolls to its last row" {
+  set_time_limit(120s)
+  var book = over_new_year()
+  book.jobs[0].name = "Portal".repeat(12)
+  for day in 1..=200 {
+    start = lviv("2026-12-01T12:00") - day * 86_400
+    book.tracker.add_entry(
+      Entry { work: :job(0), span: Span { start, end: start + 3661 } },
+      start + 3661,
+    )
+  }
+
+  tab = open_issued(book)
+  tab.resize(320, 640)
+  redwood.change_redwood(tab, [("Name", "Redwood".repeat(9))])
+  redwood.add_entry(tab, "Shop · Kiwi", "2026-12-30", "12:40", "13:05")
+  tab.click("Time sheets")
+  expect not tab.overflows_horizontally(css("html, .ledger"))
+  for (button, last_row, close) in [
+    ("View statement 1", "Dec 31, 2026", "Close"),
+    ("Issue statement 2", "Adjustment", "Cancel"),
+  ] {
+    tab.click("{button} for {"Redwood".repeat(9)}")
+    (frame, footer) = (tab.bounding_box(css("dialog")), tab.bounding_box(css("dialog footer")))
+    expect frame.x >= 0.0 and frame.x + frame.width <= 320.0 and footer.y + footer.height <= 640.0
+    expect tab.bounding_box(css("dialog h2")).y > frame.y
+    expect not tab.overflows_horizontally(css("dialog, dialog .in-pane"))
+    for _ in 0..3 { tab.scroll_by(css("dialog"), 0.0, 100_000.0) }
+    expect texts(tab, "dialog td").has(last_row)
+    tab.click(close)
+  }
 }

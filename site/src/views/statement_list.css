@@ -9,8 +9,9 @@ h2 { margin: 0; font-size: 1.25rem }
 .waiting ul { margin: 0; padding: 0; list-style: none }
 .waiting li { display: flex; justify-content: space-between }
 
-li { flex-wrap: wrap; gap: 0.25rem 0.75rem }
+.issued li { flex-wrap: wrap; justify-content: end; gap: 0.25rem 0.75rem }
 .what { flex: 1 1 11rem }
+@media (max-width: 30rem) { .what { flex-basis: 100% } }
 .billed { color: var(--tone-text); white-space: nowrap }
 
 /* A printout of the time sheets is of the period alone. A statement is printed from its dialog. */

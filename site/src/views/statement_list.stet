@@ -78,7 +78,6 @@ view Issued(id: ClientId, client: Client, number: Int, statement: Statement) {
 
   <li>
     <div class="what">"Statement {number}"<small>{@dates}</small></div>
-    <strong class="billed">{words.length(statement.billed())}</strong>
     if number == client.ledger.statements.size {
       <button
         class="ghost danger small"
@@ -88,6 +87,7 @@ view Issued(id: ClientId, client: Client, number: Int, statement: Statement) {
         "Withdraw…"
       </button>
     }
+    <strong class="billed">{words.length(statement.billed())}</strong>
     <button
       class="small"
       aria-label="View statement {number} for {client.name}"
