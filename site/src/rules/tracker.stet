@@ -88,7 +88,7 @@ pub fn Tracker.entries_touching(self, start: Second, end: Second, now: Second) -
     }
   }
 
-  var found = @timeline.entries.filter(entry => entry.part(start, end) is not none)
+  var found = @timeline.entries.filter(it => max(it.span.start, start) < min(it.span.end, end))
   if @open_entry(now) is some(open) and open.part(start, end) is not none { found.push(open) }
   found
 }

@@ -1,5 +1,6 @@
 import json
 import test_tabs { BrowserTab, css, open_tab, wait }
+import time { Date }
 import ../helpers { open_entry, open_saved, open_with, portal, texts }
 import ../redwood {
   add_entry, change_redwood, clock_at, download, first_rows, go_back_days, issue, lviv, open_issued,
@@ -154,4 +155,24 @@ test "the list and its dialogs go with a client that another tab has taken away"
   tab.click(each("View statement 1 for Redwood", "Issue statement 2 for Redwood"))
   tab.store(:unsent, "workday", json.encode(Saved.of(Book {})))
   expect tab.count(css("dialog, .ledger")) == 0
+}
+
+test "the page works with 30,000 entries and two years of monthly statements" {
+  set_time_limit(5m)
+  var book = helpers.two_clients()
+  book.clients[0].name = "Redwood"
+  now = lviv("2027-01-04T12:00")
+  for i in reverse 1..=30_000 { book.tracker.tap(:start(i % 3), now - i * 2100) }
+  tab = open_with(book)
+  for month in 0..24 {
+    first = Date { year: 2025 + month / 12, month: month % 12 + 1, day: 1 }
+    issue(tab, month + 1, "{first.year_month().last_day()}")
+  }
+
+  expect waiting(tab).is_empty() and tab.count(css(".issued li")) == 24
+  tab.click("Interrupt")
+  wait(5s)
+  tab.click("Back")
+  add_entry(tab, "Portal · Redwood", "2024-06-03", "12:00", "12:05")
+  expect waiting(tab) == ["Jun 3, 2024 +15m"]
 }
