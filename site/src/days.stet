@@ -7,7 +7,7 @@ import ./rules/span { Second }
 
 // The first second of the client's date. After a change of zone, the next may have the same one.
 pub fn start_of(client: Client, date: Date) -> Second {
-  claim any in_zone: Second { result == client.ledger.start_of(date.day_number(), in_zone) }
+  claim client.ledger.allows(date.day_number(), result)
 
   // The browser is asked in the zone that the day is billed under, and not the device's.
   claim before calendar.midnight(asked, zone) {
@@ -28,7 +28,14 @@ pub fn midnights(client: Client, first: Date, days: Size) -> List<Second> {
     if client.ledger.kept(first.day_number() + i) is some(kept) { midnight == kept }
   }
 
-  billing.ascending(List.filled_by(days + 1, i => start_of(client, calendar.days_after(first, i))))
+  var starts = List<Second>()
+  for i in 0..=days {
+    invariant every done, start in starts { client.ledger.allows(first.day_number() + done, start) }
+
+    starts.push(start_of(client, calendar.days_after(first, i)))
+  }
+
+  billing.ascending(starts)
 }
 
 // The client's date that has this second.

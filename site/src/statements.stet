@@ -1,9 +1,8 @@
 // Issuing a client's next statement, and the adjustments that wait for it.
 import time { Date, DayNumber }
-import ./calendar
 import ./days
 import ./rules/billing
-import ./rules/book { Book, ClientId }
+import ./rules/book { Book, Client, ClientId }
 import ./rules/correction { Correction }
 import ./rules/ledger { Adjustment, Item, Ledger, Statement }
 import ./rules/span { Second, Span }
@@ -32,6 +31,12 @@ fn days_through(
   last: DayNumber,
   now: Second,
 ) -> (DayNumber, List<Second>) {
+  spec issued = book.clients[id].ledger
+  proved require if issued.last_day() is some(through) { through <= last }
+  claim result.0 <= last and result.1.size == last - result.0 + 2 and billing.is_ascending(result.1)
+  claim issued.statements.is_empty() or result.0 <= issued.first
+  claim issued.is_kept_in(result.0, result.1)
+
   client = book.clients[id]
   var first = if client.ledger.statements.is_empty() { last } else { client.ledger.first }
   if book.first_second_for(id, now) is some(second) {
@@ -43,6 +48,25 @@ fn days_through(
 
 // The client's ledger as it would be with one more statement, through the date `last`.
 pub fn next(book: Book, id: ClientId, last: Date, now: Second) -> Ledger {
+  spec before = book.clients[id].ledger
+
+  // The earlier statements stay as they were sent, and their days keep their midnights.
+  claim if succeeds {
+    result.statements.last() is some(added)
+      and result.statements == before.statements + [added]
+      and added.last == last.day_number()
+      and added.terms == book.clients[id].terms()
+      and before.is_kept_in(result.first, result.midnights)
+  }
+
+  // No day is then billed twice or left unbilled, so nothing waits.
+  claim if succeeds {
+    every i in 0..result.midnights.size - 1 {
+      result.billed_for(result.first + i)
+        == book.due_for(id, result.first + i, result.midnights[i], result.midnights[i + 1], now)
+    }
+  }
+
   client = book.clients[id]
   if last >= days.date_of(client, now) { fail Refusal.not_over }
   if client.ledger.last_day() is some(through) and last.day_number() <= through {
@@ -62,6 +86,14 @@ pub fn next(book: Book, id: ClientId, last: Date, now: Second) -> Ledger {
     fail Refusal.nothing_to_bill
   }
 
+  prove every day: Int {
+    if before.covering(day) is none { before.billed_for(day) == 0 }
+  }
+
+  prove every day: Int {
+    if before.covering(day) is none { ledger.amount_for(statement.adjustments, day) == 0 }
+  }
+
   var issued = copy client.ledger
   issued.add(statement, first, midnights)
   issued
@@ -76,9 +108,35 @@ fn items(
   now: Second,
 ) -> List<Item> {
   proved require midnights.size >= 1 and billing.is_ascending(midnights)
+  spec issued = book.clients[id].ledger
+  claim every item in result {
+    first <= item.day < first + midnights.size - 1
+      and issued.covering(item.day) is none
+      and item.worked
+        == book.seconds_for(id, midnights[item.day - first], midnights[item.day - first + 1], now)
+  }
+
+  claim every i in 0..midnights.size - 1 {
+    ledger.items_for(result, first + i)
+      == if issued.covering(first + i) is none {
+        book.due_for(id, first + i, midnights[i], midnights[i + 1], now)
+      } else {
+        0
+      }
+  }
 
   var found = List<Item>()
   for i, day in book.bill(id, first, midnights, now) {
+    invariant every item in found { first <= item.day < first + i }
+    invariant every done in 0..i {
+      ledger.items_for(found, first + done)
+        == if issued.covering(first + done) is none {
+          book.due_for(id, first + done, midnights[done], midnights[done + 1], now)
+        } else {
+          0
+        }
+    }
+
     if day.worked == 0 or book.clients[id].ledger.covering(first + i) is not none { continue }
     jobs = timesheet.describe_jobs(book, day).join(", ")
     found.push(Item { day: first + i, jobs, worked: day.worked, billed: day.billed })
@@ -88,6 +146,14 @@ fn items(
 }
 
 pub fn issue(edit book: Book, id: ClientId, last: Date, now: Second) {
+  claim if fails { identical(book, old book) }
+  claim identical(book, Book { ..old book, clients: book.clients })
+  claim book.clients.size == (old book).clients.size
+  claim every other, client in (old book).clients {
+    book.clients[other]
+      == if other == id { Client { ..client, ledger: book.clients[id].ledger } } else { client }
+  }
+
   book.clients[id].ledger = next(book, id, last, now)
 }
 

@@ -1,5 +1,6 @@
 // Statements are compared with a plain model, which has an owner for each third of an hour.
 import messages { Intl }
+import ./calendar
 import ./fake_zones { AllZones, rules_of }
 import ./helpers { two_clients }
 import ./rules/correction { Correction }

@@ -186,8 +186,11 @@ pub proof fn a_month_of_hours_adds_up(billed: [Second], total: Second) {
   each_row_is_within_a_third_of_a_unit(billed)
 }
 
+// Time that's billed, or if it's negative, credited.
+type Signed = Int where -253_402_300_799 <= it <= 253_402_300_799
+
 // Each row of a statement, and its total, is within a third of 0.0001 of the exact hours.
-pub proof fn a_statement_of_hours_adds_up(billed: [Int], total: Int) {
+pub proof fn a_statement_of_hours_adds_up(billed: [Signed], total: Signed) {
   require total == billed.sum()
   require every seconds in billed { seconds % 60 == 0 }
 
@@ -197,7 +200,7 @@ pub proof fn a_statement_of_hours_adds_up(billed: [Int], total: Int) {
   each_row_is_within_a_third_of_a_unit(billed)
 }
 
-proof fn each_row_is_within_a_third_of_a_unit(billed: [Int]) {
+proof fn each_row_is_within_a_third_of_a_unit(billed: [Signed]) {
   require every seconds in billed { seconds % 60 == 0 }
 
   spec excess = billed.sum(seconds => in_hours(seconds).units) * 3600 - billed.sum() * 10_000

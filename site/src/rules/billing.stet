@@ -37,8 +37,21 @@ pub fn ascending(times: [Second]) -> List<Second> {
   claim result.size == times.size and is_ascending(result)
   claim if is_ascending(times) { result == times }
 
+  // A time that's after all those before it stays as it is.
+  claim every i, time in times {
+    if (every earlier in 0..i { times[earlier] <= time }) { result[i] == time }
+  }
+
   var raised = List<Second>()
-  for time in times { raised.push(max(raised.last() else 0, time)) }
+  for at, time in times {
+    invariant if raised.last() is some(highest) { times[..at].has(highest) }
+    invariant every i in 0..at {
+      if (every earlier in 0..i { times[earlier] <= times[i] }) { raised[i] == times[i] }
+    }
+
+    raised.push(max(raised.last() else 0, time))
+  }
+
   raised
 }
 

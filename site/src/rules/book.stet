@@ -32,6 +32,17 @@ pub fn Client.terms(self) -> Terms { Terms { zone: @zone, rounding: @rounding } 
 
 // An issued day stays under its statement's terms.
 pub fn Client.terms_on(self, day: Int) -> Terms {
+  spec issued = @ledger.statements
+  claim if issued.all(statement => statement.last < day) {
+    result.zone == @zone and result.rounding == @rounding
+  }
+
+  claim every at, statement in issued {
+    if day <= statement.last and (at == 0 or issued[at - 1].last < day) {
+      result == statement.terms
+    }
+  }
+
   at = @ledger.covering(day) else return @terms()
   @ledger.statements[at].terms
 }
@@ -184,6 +195,14 @@ pub fn Book.adjustments(
   sent = theirs.ledger.billed_by_day()
   var found = List<Adjustment>()
   for i, present in @bill(client, first, midnights, now) {
+    invariant every it in found { it.day < first + i }
+    invariant every done in 0..i {
+      if issued.covering(first + done) is not none {
+        issued.billed_for(first + done) + ledger.amount_for(found, first + done)
+          == @due_for(client, first + done, midnights[done], midnights[done + 1], now)
+      }
+    }
+
     day = first + i
     billed = present.billed - (sent.get(day) else 0)
     if billed != 0 and theirs.ledger.covering(day) is not none {

@@ -34,7 +34,11 @@ pub fn Statement.billed(self) -> Int {
 }
 
 pub spec fn Statement.billed_for(self, day: Int) -> Int {
-  @items.sum(item => if item.day == day { item.billed } else { 0 }) + amount_for(@adjustments, day)
+  items_for(@items, day) + amount_for(@adjustments, day)
+}
+
+pub spec fn items_for(items: [Item], day: Int) -> Int {
+  items.sum(item => if item.day == day { item.billed } else { 0 })
 }
 
 pub spec fn amount_for(adjustments: [Adjustment], day: Int) -> Int {
@@ -94,6 +98,20 @@ pub fn Ledger.kept(self, day: DayNumber) -> Second? { @midnights.get(day - @firs
 pub fn Ledger.start_of(self, day: DayNumber, in_zone: Second) -> Second {
   earliest = @midnights.first() else return in_zone
   @kept(day) else if day < @first { min(in_zone, earliest) } else { max(in_zone, @end()) }
+}
+
+// Whether the day can begin then: at its own midnight if that's kept, and else outside those days.
+pub spec fn Ledger.allows(self, day: Int, start: Second) -> Bool {
+  at = day - @first
+  if @midnights.is_empty() {
+    true
+  } else if at < 0 {
+    start <= @midnights[0]
+  } else if at < @midnights.size {
+    start == @midnights[at]
+  } else {
+    start >= @end()
+  }
 }
 
 // So no second is in two days, however far apart the zones are. It only supposes that the browser
