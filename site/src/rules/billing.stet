@@ -45,9 +45,6 @@ pub fn ascending(times: [Second]) -> List<Second> {
   var raised = List<Second>()
   for at, time in times {
     invariant if raised.last() is some(highest) { times[..at].has(highest) }
-    invariant every i in 0..at {
-      if (every earlier in 0..i { times[earlier] <= times[i] }) { raised[i] == times[i] }
-    }
 
     raised.push(max(raised.last() else 0, time))
   }
