@@ -176,3 +176,21 @@ test "the page works with 30,000 entries and two years of monthly statements" {
   add_entry(tab, "Portal · Redwood", "2024-06-03", "12:00", "12:05")
   expect waiting(tab) == ["Jun 3, 2024 +15m"]
 }
+
+test "a printout has the sheets alone, or else the statement that's open" {
+  tab = open_issued(over_new_year())
+  tab.set_printing(true)
+  expect listed(tab).is_empty()
+  tab.set_printing(false)
+  tab.click("View statement 1 for Redwood")
+  tab.set_printing(true)
+  expect texts(tab, ".sums dd") == ["1h 45m", "2h 15m", "2.25"]
+}
+
+test "random use never breaks a page that has statements" {
+  set_time_limit(3m)
+  tab = open_issued(over_new_year())
+  add_entry(tab, "Shop · Kiwi", "2026-12-30", "12:40", "13:05")
+  tab.click("Time sheets")
+  tab.run_random_steps(100)
+}
