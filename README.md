@@ -18,7 +18,7 @@ A first visit shows a sample week to play with. **Start my own** clears it.
 - **Power cut or missed tap** records something that began some minutes ago. Any entry can be corrected too. Both show who gains and loses time before you save.
 - A late interruption or break that isn't over wipes out any interruption that began at or after its moment, so that isn't left on hold, even if it was named. A job that you started or resumed by its own button is still held.
 - If the page was off for five minutes or more while the clock ran, it offers to remove that time, until you answer. Work that you record in part of that time is kept.
-- **Your day** draws the interruptions, and where each client's midnight falls. **Time sheets** has worked and billed time side by side, by week or month, with a CSV for each client.
+- **Your day** draws the interruptions, and where each client's midnight falls. **Time sheets** has worked and billed time side by side, by week or month, with a CSV for each client, and below those the statements.
 - In a window of 1280 pixels or more, a sheet has a row of six columns for each day, and the log has a row for each entry. From 1024, a sheet has at least each day's jobs, worked time and billed time. A phone has cards, with just worked and billed.
 - Type a city for a client's time zone. **Only the cities that name a zone are found,** so Los Angeles is, and San Francisco isn't. When nothing matches, the page says so, and lists well-known zones from west to east, each with its time now. It picks none for you. A whole name is accepted as it's typed, and the line under the field gives its zone in full, with the time there. Check the region, since Victoria is Australia's and Cordoba is Argentina's.
 - The top bar has Undo, the keyboard shortcuts and backups. The shortcuts work on a Cyrillic layout too.
@@ -37,15 +37,19 @@ A statement is what you sent a client. **Time sheets** lists each client's, with
 
 ## The rules that it keeps
 
-The rules are in site/src/rules, which has no vars or views. Those that need the browser's time zones are beside it, in calendar.stet, timesheet.stet and entry_draft.stet. The state is in site/src/workday.stet, and the views are in site/src/views.
+The rules are in site/src/rules, which has no vars or views. Those that need the browser's time zones are beside it, in calendar.stet, days.stet, timesheet.stet, statements.stet and entry_draft.stet. The state is in site/src/workday.stet, and the views are in site/src/views.
 
 **Proved,** for every call that returns:
 
 - **No second belongs to two jobs,** counting the running one, after any taps and corrections, and even if the device's clock is set back.
 - **A client is billed for all of its own seconds, and for nobody else's.** Given its midnights, each line of its sheet has just the seconds that its jobs had on that day, counting the running one. No day is there twice, and no second is left out.
-- **Rounding is applied once, to a day's total,** by the client's own rule. So days with the same total get the same bill however they're fragmented, a bill is less than one increment from the work, and a day with no work is billed nothing.
-- Up to 31 days of whole minutes, each put in hours as a CSV does it, add up to within 0.001 of their total in hours. Writing those figures into the CSV is only tested.
-- **An entry that's split at midnights adds up exactly** to the original, whatever the lengths of the days. That needs the midnights to be in order, and a sheet's are, whatever the browser answers. They're asked for in the client's zone.
+- **Rounding is applied once, to a day's total,** by the rule that the day was issued under, or else the client's present one. So days with the same rule and total get the same bill however they're fragmented, a bill is less than one increment from the work, and a day with no work is billed nothing.
+- Up to 31 days of whole minutes, each put in hours as a CSV does it, add up to within 0.001 of their total in hours. Any n rows, credits included, are within (n + 1) / 30,000 of theirs. Writing those figures into the CSV is only tested.
+- **An entry that's split at midnights adds up exactly** to the original, whatever the lengths of the days. That needs the midnights to be in order, and a sheet's are, whatever the browser answers. They're asked for in the zone that each day is billed under.
+- **What statements have billed for an issued day, plus its waiting adjustment, is that day's present total, rounded once by its own rule.** That covers each day whose midnights are kept, which is every one since the client's earliest work when the latest statement was issued. For an earlier day it holds given its midnights. Adjustments are in date order, none is zero, and each has its day's zone.
+- **Issuing adds one statement, and leaves the earlier ones as they were sent.** Afterward each kept day has been billed just its present total, rounded once. No recorded time changes, nor any other client. Withdrawing removes just the latest statement, and saving a client changes none.
+- **Kept midnights stay as they are,** through issuing, withdrawing a later statement and any change of zone, and whatever the browser answers. No other day reaches into those days. So **a client's days never overlap,** if the browser has each zone's own midnights in order.
+- A correction changes no second outside the stretches in which its preview looks for statements.
 - A tap of start, Interrupt, Pause, Back or Finish never changes who has the time already worked, as the device's clock has it. If that was set back, the running job loses the difference. What runs after each, and what it leaves on hold, are as described here. **Pause and Finish stop the clock,** so nobody gains a second afterward. Back undoes an Interrupt or a Pause of running work, and leaves the pile as it was.
 - Naming an interruption gives the job all of its seconds and its place on the pile, and changes nobody else's time.
 - Adding, correcting or deleting a finished entry, or taking out a break, changes just the seconds that it covers or covered, and the same work goes on running. Correcting the running entry gives it all the time since its new start, and leaves any that it gives up to nobody.
@@ -70,12 +74,19 @@ The rules are in site/src/rules, which has no vars or views. Those that need the
 - The start that a late interruption records. Which interruption's start is moved by a late Back, a late switch or a finished entry that's added or corrected, and how far. The pile is compared with a plain model on generated taps and late taps. After generated corrections, an unnamed interruption that leaves it must have no time.
 - That each button makes the tap that it names, and that Save makes the correction that was previewed. It can differ by a tick of the clock.
 - That a valid client is accepted, and saved as it was typed.
-- Which days a week or a month has, a sheet's list of jobs and its totals, the CSV, and the warning about unnamed time.
+- Which last days are accepted, which day a second is in, finding work from before the kept days, and which statements a preview names. Those, and each statement's rows and adjustments, are compared with a plain model after generated corrections, changes of terms, statements and withdrawals.
+- A statement's totals and its CSV, which is written from the saved statement alone.
+- Which days a week or a month has, a sheet's list of jobs and its totals, the CSV, and the warnings about unnamed time.
 - The browser's storage and JSON parser, several tabs, backups, Undo, finding a zone, when the page checks in, which work a correction leaves out of a power cut, and all that the page draws.
 
 ## Where the brief was silent
 
 - Changing a client's zone or rule bills again all of its past days that aren't on a statement.
+- A statement keeps the names that its client and jobs had, in its file's name too. One whose work is all rounded down to nothing, or whose adjustments cancel out, can still be issued.
+- A statement keeps the midnights of its days, in case the browser's zones are updated. Days from before the client's earliest work are asked for in the first statement's zone, until a later one bills them.
+- A preview names a statement if a client's total changes on one of its days, even where the bill doesn't. Moving time within a day, or between one client's jobs, changes no total. Delete, naming an interruption and removing a power cut still have no preview, and their adjustments show on Time sheets.
+- In a CSV, a credit's "Billed" has a true minus sign, as in −0:30:00, since a spreadsheet may run a hyphen there as a formula. So add up "Billed hours", which is a plain -0.5000.
+- A printout of Time sheets leaves out the statements. To print one, view it first.
 - There are no rates or money.
 - A rule rounds up, down or to the nearest 1 to 1440 minutes, and a half goes up. Rounding up bills a whole increment for a day of one second, so undo a stray tap.
 - An interruption is billed to nobody until it's named, and the sheets warn of that. Tapping a job that's on hold resumes it, and doesn't give it the interruption.
@@ -85,7 +96,7 @@ The rules are in site/src/rules, which has no vars or views. Those that need the
 - An entry's form is in the device's zone, and refuses a time that the clocks skipped. In an hour that comes twice, a time stays on the side of the change that it was on. A new entry takes the first of the two, unless the time that its form offered was in the second. The form doesn't show which of the two a time is in.
 - The log's times of day, and "Power cut or missed tap", are to the minute.
 - Weeks begin on Monday.
-- A CSV's "Billed hours" has four decimal places, and the page's "In hours" has two. A half goes up. The total is worked out from the exact time, so **a CSV's rows can still add up to 0.001 hours more or less than its total,** which is 3.6 seconds. Its h:mm:ss columns are exact.
+- A CSV's "Billed hours" has four decimal places, and the page's "In hours" has two. A half goes up. The total is worked out from the exact time, so **a month's rows can still add up to 0.001 hours more or less than its total,** which is 3.6 seconds. **A long statement's can be further off: up to (n + 1) / 30,000 hours for n rows,** counting its adjustments. For 365 rows that's 0.0122 hours, or 44 seconds. The h:mm:ss columns are exact.
 - Clients and jobs are archived and never deleted. One that's running or on hold stays so until you leave it.
 - A tab that was frozen catches up with the others within a second of waking. If it has missed a save, it refuses an edit in that second, and says so. A tap goes through unless its job has changed.
 - A power cut is dated from the page's last check-in. Those are 15 seconds apart, or a minute in a hidden tab. A browser that's killed can lose a minute of them, so the offer can begin that much earlier, or be missed if the clock had only just started.
