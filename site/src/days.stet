@@ -8,6 +8,10 @@ import ./rules/span { Second }
 // The first second of the client's date. After a change of zone, the next may have the same one.
 pub fn start_of(client: Client, date: Date) -> Second {
   claim client.ledger.allows(date.day_number(), result)
+  claim client.ledger.kept(date.day_number()) == result
+    or any calendar.midnight(_, _) returned in_zone {
+      result == client.ledger.start_of(date.day_number(), in_zone)
+    }
 
   // The browser is asked in the zone that the day is billed under, and not the device's.
   claim before calendar.midnight(asked, zone) {

@@ -147,6 +147,10 @@ fn items(
 
 pub fn issue(edit book: Book, id: ClientId, last: Date, now: Second) {
   claim if fails { identical(book, old book) }
+  claim if succeeds {
+    any next(_, whose, _, _) returned issued { whose == id and book.clients[id].ledger == issued }
+  }
+
   claim identical(book, Book { ..old book, clients: book.clients })
   claim book.clients.size == (old book).clients.size
   claim every other, client in (old book).clients {
