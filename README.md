@@ -24,9 +24,19 @@ A first visit shows a sample week to play with. **Start my own** clears it.
 - The top bar has Undo, the keyboard shortcuts and backups. The shortcuts work on a Cyrillic layout too.
 - While a change can't be saved, the page says so, and the browser asks before the tab is closed.
 
+## By job
+
+Under its days, a sheet has a row for each job with time in the period, even one that's archived or billed nothing. It's in the printout, and in no CSV or statement.
+
+- **Each second worked on a sheet is in exactly one job's row.** The running job counts up to now, and unnamed time is on nobody's list.
+- **The jobs' Billed adds up to the sheet's.** A day is still rounded once, under its own terms. Jobs that share a day share its bill, in proportion to the time that each worked that day. So 20m and 5m, rounded up to 30m, come to 24m and 6m.
+- The job with the most time worked comes first, and a tie goes by the order in the client's form.
+- It shows the record as it now stands, so an issued day counts with its adjustment, whether that's waiting or billed.
+- **Renaming or archiving a job changes none of the figures.**
+
 ## Statements
 
-A statement is what you sent a client. **Time sheets** lists each client's, with the adjustments that are waiting, whichever period is shown.
+A statement is what you sent a client. **Time sheets** lists each client's latest three, whichever period is shown, with a button that shows them all if there are more. The adjustments that are waiting always show.
 
 - **Issuing.** You choose its last day, which must be over in the client's calendar and later than the previous statement's. It covers every day since that one, and the first covers all earlier time. You first see its rows and totals, and a warning of any unnamed time in its days. One with neither work nor adjustments is refused.
 - **While a statement stands, its CSV is the same byte for byte,** whatever is corrected, renamed or changed.
@@ -87,6 +97,9 @@ The rules are in site/src/rules, which has no vars or views. Those that need the
 - A preview names a statement if a client's total changes on one of its days, even where the bill doesn't. Moving time within a day, or between one client's jobs, changes no total. Delete, naming an interruption and removing a power cut still have no preview, and their adjustments show on Time sheets.
 - In a CSV, a credit's "Billed" has a true minus sign, as in −0:30:00, since a spreadsheet may run a hyphen there as a formula. So add up "Billed hours", which is a plain -0.5000.
 - A printout of Time sheets leaves out the statements. To print one, view it first.
+- **The ticket for "By job" doesn't say who gets the rounding of a day that jobs share.** It goes by time worked, since rounding each job by itself would come to more or less than the client is billed. A share is in whole seconds, so a job's Billed needn't be a whole increment or minute. Odd seconds fall by the order in the client's form.
+- A job's "In hours" is its own Billed to two places, so the rows can add up to a little more or less than the sheet's: up to 0.005 for each row, and for the total. Three jobs of 5m are 0.08 each, and 0.25 together.
+- A client's whole list of statements folds back to three by the same button, or on leaving Time sheets.
 - There are no rates or money.
 - A rule rounds up, down or to the nearest 1 to 1440 minutes, and a half goes up. Rounding up bills a whole increment for a day of one second, so undo a stray tap.
 - An interruption is billed to nobody until it's named, and the sheets warn of that. Tapping a job that's on hold resumes it, and doesn't give it the interruption.
