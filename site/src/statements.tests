@@ -3,6 +3,7 @@ import messages { Intl }
 import ./calendar
 import ./fake_zones { AllZones, rules_of }
 import ./helpers { two_clients }
+import ./rules/by_job { JobTotal }
 import ./rules/correction { Correction }
 import ./rules/ledger { Terms }
 import ./rules/rounding { Direction, Rounding }
@@ -44,7 +45,8 @@ type Step =
 // `billed` has a figure for each day, whether that was an ordinary row or an adjustment.
 data Sent { last: Int, terms: Terms, ends: List<Int>, billed: List<Int> }
 
-data Model { is_theirs: List<Bool>, terms: Terms, sent: List<Sent> }
+// `owners` has the client's job for each slot that went to one.
+data Model { owners: List<Job?>, terms: Terms, sent: List<Sent> }
 
 fn Model.sent_with(self, day: Int) -> Sent? { @sent.first_where(sent => day <= sent.last) }
 
@@ -54,19 +56,42 @@ fn Model.end_of(self, day: Int) -> Int {
   max(calendar.second_of(midnight), @sent.last().map(sent => sent.ends[sent.last]) else 0)
 }
 
-fn Model.worked(self, day: Int) -> Int {
+fn Model.worked(self, day: Int, jobs: [Job] = [0, 2]) -> Int {
   (start, end) = (if day == 0 { 0 } else { @end_of(day - 1) }, @end_of(day))
   var seconds = 0
-  for slot, is_theirs in @is_theirs {
-    if is_theirs and start <= origin + slot * slot_seconds < end { seconds += slot_seconds }
+  for slot, owner in @owners {
+    if owner is some(job) and jobs.has(job) and start <= origin + slot * slot_seconds < end {
+      seconds += slot_seconds
+    }
   }
 
   seconds
 }
 
+fn Model.due(self, day: Int) -> Int {
+  (@sent_with(day)?.terms.rounding else @terms.rounding).apply(@worked(day))
+}
+
 fn Model.unbilled(self, day: Int) -> Int {
-  rounding = @sent_with(day)?.terms.rounding else @terms.rounding
-  rounding.apply(@worked(day)) - @sent.sum(sent => sent.billed.get(day) else 0)
+  @due(day) - @sent.sum(sent => sent.billed.get(day) else 0)
+}
+
+// Each job's worked and billed time. Of the client's two, the later in its form has any odd second.
+fn Model.by_job(self) -> List<JobTotal> {
+  var first = JobTotal { job: 0, worked: 0, billed: 0 }
+  var second = JobTotal { job: 2, worked: 0, billed: 0 }
+  for day in 0..day_count {
+    (one, other) = (@worked(day, jobs: [0]), @worked(day, jobs: [2]))
+    if one + other == 0 { continue }
+    due = @due(day)
+    first.worked += one
+    first.billed += (due * one).floor_div(one + other)
+    second.worked += other
+    second.billed += (due * other).ceil_div(one + other)
+  }
+
+  both = if second.worked > first.worked { [second, first] } else { [first, second] }
+  both.filter(total => total.worked > 0)
 }
 
 fn day_numbers(count: Int) -> List<Int> { List.filled_by(count, i => i) }
@@ -131,7 +156,7 @@ fn correct(edit book: Book, edit model: Model, job: Job?, slot: Slot, length: Le
   named = changed_by(wanted, book, present)
   before = day_numbers(day_count).map(day => model.worked(day))
   wanted.apply(edit book.tracker, present)
-  model.is_theirs[slot..end].fill(job is some(0 | 2))
+  model.owners[slot..end].fill(if job is some(0 | 2) { job } else { none })
 
   var changed = List<(ClientId, Int)>(), from = 0
   for at, sent in model.sent {
@@ -168,7 +193,7 @@ test "statements, adjustments, previews and sheets match the model, whatever is 
   set_time_limit(120s)
   var book = two_clients()
   var model = Model {
-    is_theirs: List.filled(slot_count, false),
+    owners: List<Job?>.filled(slot_count, none),
     terms: book.clients[0].terms(),
     sent: [],
   }
@@ -186,7 +211,8 @@ test "statements, adjustments, previews and sheets match the model, whatever is 
       timesheet.Sheet.of(book, 0, timesheet.Period { first: first_date, days: day_count }, present)
     expect sheet.lines.map(line => line.worked)
       == day_numbers(day_count).map(day => model.worked(day)).filter(worked => worked > 0)
-    expect sheet.worked() == model.is_theirs.count(it => it) * slot_seconds
+    expect sheet.worked() == model.owners.count(it => it is not none) * slot_seconds
+    expect sheet.by_job == model.by_job()
     expect sheet.billed()
       == book.clients[0].ledger.statements.sum(statement => statement.billed())
         + day_numbers(day_count).sum(day => model.unbilled(day))

@@ -6,6 +6,7 @@ import ./calendar
 import ./days
 import ./rules/billing { BilledDay }
 import ./rules/book { Book, Client, ClientId }
+import ./rules/by_job { JobTotal }
 import ./rules/ledger { Terms }
 import ./rules/span { Second, Span }
 import ./rules/timeline { Entry, Work }
@@ -38,7 +39,13 @@ pub data Line { date: Date, jobs: List<Text>, fragments: Int, worked: Int, bille
 pub Line is fields.Fields
 
 // `billed_by_fragment` is what a timer that rounds each entry would have billed.
-pub data Sheet { key id: ClientId, client: Client, lines: List<Line>, billed_by_fragment: Int }
+pub data Sheet {
+  key id: ClientId,
+  client: Client,
+  lines: List<Line>,
+  by_job: List<JobTotal>,
+  billed_by_fragment: Int,
+}
 
 pub fn Sheet.of(book: Book, id: ClientId, period: Period, now: Second) -> Sheet {
   // The days are the client's own, and not the device's.
@@ -62,8 +69,10 @@ fn Sheet.between(book: Book, id: ClientId, first: Date, midnights: [Second], now
     == book.seconds_for(id, midnights[0], midnights[midnights.size - 1], now)
 
   client = book.clients[id]
-  var sheet = Sheet { id, client, lines: [], billed_by_fragment: 0 }
-  for i, day in book.bill(id, first.day_number(), midnights, now) {
+  billed_days = book.bill(id, first.day_number(), midnights, now)
+  totals = by_job.totals(billed_days, book.jobs.size)
+  var sheet = Sheet { id, client, lines: [], by_job: totals, billed_by_fragment: 0 }
+  for i, day in billed_days {
     invariant every line in sheet.lines {
       line.is_true_to(book, id, first, midnights, now)
         and line.date.day_number() < first.day_number() + i

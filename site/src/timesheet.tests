@@ -30,7 +30,7 @@ fn hours_column(minutes: [Int]) -> List<Text> {
     billed: minutes[i] * 60,
   })
 
-  sheet = Sheet { id: 0, client, lines, billed_by_fragment: 0 }
+  sheet = Sheet { id: 0, client, lines, by_job: [], billed_by_fragment: 0 }
   sheet.to_csv().lines()[1..].map(row => "{row.cut_last(',').1 else row}")
 }
 
