@@ -24,8 +24,8 @@ test "a laptop has a row for each entry, and all six columns for each day" {
   tab.resize(1265, 900)
   expect is_in_rows(tab, ".log") and not scrolls_sideways(tab)
   tab.click("Time sheets")
-  expect texts(tab, ".sheet th") == all_columns + all_columns + all_columns
-  expect is_in_rows(tab, ".sheet") and not scrolls_sideways(tab)
+  expect texts(tab, ".days th") == all_columns + all_columns + all_columns
+  expect is_in_rows(tab, ".days") and not scrolls_sideways(tab)
 }
 
 test "a small laptop shows each day's jobs" {
@@ -40,6 +40,22 @@ test "a small laptop shows each day's jobs" {
     "Code review (18m)",
   ]
   expect not scrolls_sideways(tab)
+}
+
+const job_columns: List<Text> = ["Job", "Worked", "Billed", "In hours"]
+
+// The crowded day's list by job.
+fn job_cells() -> List<Text> {
+  [
+    "Portal".repeat(12),
+    "10h 29m 09s",
+    "10h 38m 38s",
+    "10.64",
+    "Support",
+    "21m 02s",
+    "21m 22s",
+    "0.36",
+  ]
 }
 
 // This has long names, long figures and a deep pile of interruptions.
@@ -63,7 +79,7 @@ test "no window from 1024 pixels up loses a day's jobs, and none from 1280 loses
     if window >= 1280 { expect is_in_rows(tab, ".log") }
 
     tab.click("Time sheets")
-    cells = texts(tab, ".sheet td")
+    cells = texts(tab, ".days td")
     for wanted in [
       "{"Portal".repeat(12)} (10h 29m 09s), Support (21m 02s)",
       "10h 50m 11s",
@@ -73,10 +89,11 @@ test "no window from 1024 pixels up loses a day's jobs, and none from 1280 loses
     }
 
     expect not scrolls_sideways(tab) and not tab.overflows_horizontally(css(".sheet td"))
-    expect is_in_rows(tab, ".sheet")
-    headings = texts(tab, ".sheet th")
+    expect is_in_rows(tab, ".days")
+    headings = texts(tab, ".days th")
     expect headings == all_columns
       or (window < 1280 and headings == ["Their day", "Jobs", "Worked", "Billed"])
+    expect is_in_rows(tab, ".by-job") and texts(tab, ".by-job th") == job_columns
   }
 }
 
@@ -85,8 +102,8 @@ test "a phone has cards, upright or on its side" {
   tab.resize(each(390, 812), 700)
   expect not is_in_rows(tab, ".log")
   tab.click("Time sheets")
-  expect not is_in_rows(tab, ".sheet")
-  expect texts(tab, ".sheet td") == ["Mon, Mar 1", "10h 50m 11s", "11h 00m"]
+  expect not is_in_rows(tab, ".days")
+  expect texts(tab, ".days td") == ["Mon, Mar 1", "10h 50m 11s", "11h 00m"]
 }
 
 test "paper has all six columns" {
@@ -94,5 +111,15 @@ test "paper has all six columns" {
   tab.click("Time sheets")
   tab.resize(718, 900)
   tab.set_printing(true)
-  expect texts(tab, ".sheet th") == all_columns
+  expect texts(tab, ".days th") == all_columns
+}
+
+test "the list by job is whole on a small phone, and on paper" {
+  (width, is_printing) = each((320, false), (718, true))
+  tab = open_crowded_day()
+  tab.click("Time sheets")
+  tab.resize(width, 700)
+  tab.set_printing(is_printing)
+  expect texts(tab, ".by-job h4") == ["By job"] and texts(tab, ".by-job td") == job_cells()
+  expect not scrolls_sideways(tab) and not tab.overflows_horizontally(css(".by-job td"))
 }

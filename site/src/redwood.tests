@@ -38,6 +38,20 @@ pub fn over_new_year() -> Book {
   book
 }
 
+// Its other jobs are Calls and then Audit, which has no time.
+pub fn with_three_jobs() -> Book {
+  var book = two_clients()
+  (book.clients[0].name, book.clients[0].zone) = ("Redwood", "America/Los_Angeles")
+  book.jobs[2].name = "Calls"
+  book.add_job(0, "Audit")
+  record(edit book, :job(0), "2026-12-28T12:00", "2026-12-28T12:20")
+  record(edit book, :job(0), "2026-12-28T14:00", "2026-12-28T14:20")
+  record(edit book, :job(2), "2026-12-29T18:00", "2026-12-29T18:10")
+  record(edit book, :job(0), "2026-12-30T12:00", "2026-12-30T13:05")
+  record(edit book, :job(2), "2027-01-01T09:40", "2027-01-01T10:25")
+  book
+}
+
 pub fn issue(tab: BrowserTab, number: Int, last: Str) {
   tab.click("Time sheets")
   tab.click("Issue statement {number} for Redwood")

@@ -1,9 +1,11 @@
 // What each job comes to on a client's bill. A day is rounded once, and its jobs then share that.
+import fields
 import ./billing { BilledDay }
 import ./timeline { Entry, JobId }
 
 // `worked` and `billed` are in seconds.
 pub data JobTotal { job: JobId, worked: Int, billed: Int }
+pub JobTotal is fields.Fields
 
 // The jobs that have time in the days, with the most worked first. A tie goes by id, which is the
 // order in the client's form. Every id is less than `job_count`.

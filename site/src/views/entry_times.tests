@@ -84,7 +84,7 @@ test "a wrong tap that's covered up to its shown end is billed nothing" {
   tab.click("Save")
   tab.click("Time sheets")
   expect texts(tab, ".sheet h3") == ["Redwood"]
-  expect texts(tab, ".sheet td")
+  expect texts(tab, ".days td")
     == ["Fri, Jan 8", "Portal (40m 35s)", "1", "40m 35s", "45m", "+4m 25s"]
 }
 

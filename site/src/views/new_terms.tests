@@ -12,7 +12,7 @@ with test_tabs, Clock = clock_at("2027-01-04T12:00")
 // Each day of the week of December 28, with its worked and billed time.
 fn week_of(tab: BrowserTab) -> List<Text> {
   for button in ["Time sheets", "This week", "Previous week"] { tab.click(button) }
-  cells = texts(tab, ".sheet td")
+  cells = texts(tab, ".days td")
   cells.chunks(6).map(row => "{row[0]} | {row[3]} | {row[4]}")
 }
 

@@ -9,12 +9,18 @@ dd { margin: 0; font-size: 1.2rem; font-weight: 600; white-space: nowrap }
 .issued-on { display: block; color: var(--muted-foreground); font-size: 0.75rem; font-weight: 400 }
 .comparison { flex: 1; color: var(--muted-foreground) }
 
+.by-job h4 { margin: 0.25rem 0; padding: 0.375rem 0.75rem; border-radius: 8px; background: var(--tone-soft); font-size: 0.875rem }
+.name { overflow-wrap: anywhere }
+
+/* A month's times need more of a small phone's card than its hours do. */
+.by-job :global(td:last-child) { flex: 0 0 3rem }
+
 /* A sheet with no room for six columns leaves out Fragments and Rounding, and keeps its jobs. */
 @media screen {
   .sheet { container: sheet / inline-size }
 
   @container sheet (width < 720px) {
-    .sheet :global(:is(th, td):is(:nth-child(3), :nth-child(6))) { display: none }
+    .sheet :global(.days :is(th, td):is(:nth-child(3), :nth-child(6))) { display: none }
     .sheet :global(table) { min-width: 0 }
   }
 }

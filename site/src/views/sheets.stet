@@ -7,6 +7,7 @@ import extra/data_table
 import ../calendar
 import ../layout
 import ../rules/billing
+import ../rules/by_job { JobTotal }
 import ../rules/ledger { Ledger }
 import ../timesheet { Line, Period, Run, Sheet, Unit }
 import ../words
@@ -109,6 +110,7 @@ view ClientSheet(sheet: Sheet) {
       </dl>
     </header>
     <Days lines={sheet.lines} issued={sheet.client.ledger} label="Days of {sheet.client.name}"/>
+    <ByJob totals={sheet.by_job} label="By job for {sheet.client.name}"/>
     <footer class="bar">
       <small class="comparison">
         if sheet.billed_by_fragment != sheet.billed() {
@@ -146,7 +148,7 @@ view Days(lines: List<Line>, issued: Ledger, label: Str) {
   <data_table.Table
     table={@days}
     label={label}
-    class="in-pane"
+    class="days in-pane"
     cards={not layout.is_at_least(1024)}
   >
     view cell(line, field) {
@@ -170,4 +172,36 @@ view Days(lines: List<Line>, issued: Ledger, label: Str) {
       }
     }
   </data_table.Table>
+}
+
+view ByJob(totals: List<JobTotal>, label: Str) {
+  live columns = [
+    data_table.column("name", "Job", cell_class: "wrap", has_data: false),
+    data_table.column("worked", "Worked", sortable: false, width: 124),
+    data_table.column("billed", "Billed", sortable: false, width: 124),
+    data_table.column("hours", "In hours", width: 92, numeric: true, has_data: false),
+  ]
+
+  // All the rows are one page. A table that has no pages would leave out those that aren't in view.
+  live whole = data_table.Query { page_size: totals.size }
+  live jobs = data_table.table(totals, total => "{total.job}", @columns, query: @whole)
+
+  <div class="by-job">
+    <h4>"By job"</h4>
+    <data_table.Table
+      table={@jobs}
+      label={label}
+      class="in-pane"
+      cards={not layout.is_at_least(1024)}
+    >
+      view cell(total, field) {
+        match field {
+          "name" => <span class="name">{workday.book.jobs[total.job].name}</span>
+          "worked" => "{words.length(total.worked)}"
+          "billed" => <strong class="billed">{words.length(total.billed)}</strong>
+          else => <span class="billed">{words.decimal_hours(total.billed)}</span>
+        }
+      }
+    </data_table.Table>
+  </div>
 }

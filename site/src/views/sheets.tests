@@ -13,7 +13,7 @@ fn open_sheets(book: Book) -> BrowserTab {
 }
 
 fn rows(tab: BrowserTab) -> List<Text> {
-  cells = texts(tab, ".sheet td")
+  cells = texts(tab, ".days td")
   List.filled_by(cells.size / 6, row => cells[row * 6..row * 6 + 6].join(" | "))
 }
 
@@ -130,5 +130,5 @@ test "a day on which the clocks change has its true length" {
   tab = open_sheets(book)
   tab.click("Month")
   for _ in month..15 { tab.click("Previous month") }
-  expect texts(tab, ".sheet td:nth-child(4)") == ["1s", length, "2s"]
+  expect texts(tab, ".days td:nth-child(4)") == ["1s", length, "2s"]
 }

@@ -93,7 +93,7 @@ test "new names and a new rule leave a statement alone, through Undo, a reload a
   change_redwood(tab, [("Name", "Sequoia"), ("Job 1", "Website"), ("Increment in minutes", "60")])
   expect download(tab, 1, client: "Sequoia") == sent and waiting(tab).is_empty()
   tab.click("Previous week")
-  expect texts(tab, ".sheet td .billed, .totals dd")
+  expect texts(tab, ".days td .billed, .totals dd")
     == ["2h 10m", "3h 15m", "3.25", "30m", "1h 15m", "30m", "1h 00m"]
 
   add_entry(tab, "Website · Sequoia", "2026-12-10", "12:00", "12:05")
