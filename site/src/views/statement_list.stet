@@ -9,6 +9,9 @@ import ../words
 import ../workday
 import ./statement_dialogs { IssueDialog, IssuedDialog }
 
+// How many of a client's statements are listed, until all of them are asked for.
+const latest_count = 3
+
 // `period_end` is the last day of the period that's shown.
 pub view Statements(period_end: Date) {
   if workday.book.clients.is_empty() { return }
@@ -23,6 +26,7 @@ pub view Statements(period_end: Date) {
 
 view ClientStatements(id: ClientId, client: Client, period_end: Date) {
   var is_issuing = false
+  var shows_all = false
   live count = client.ledger.statements.size
 
   // Issued days don't change as the clock ticks, so they aren't added up again every second.
@@ -49,9 +53,21 @@ view ClientStatements(id: ClientId, client: Client, period_end: Date) {
     } else {
       <ul class="list issued">
         for at, statement in reverse client.ledger.statements key at {
-          <Issued id={id} client={client} number={at + 1} statement={statement}/>
+          if @shows_all or at >= @count - latest_count {
+            <Issued id={id} client={client} number={at + 1} statement={statement}/>
+          }
         }
       </ul>
+    }
+    if @count > latest_count {
+      offer = if @shows_all { "Show the latest {latest_count}" } else { "Show all {@count}" }
+      <button
+        class="small more"
+        aria-label="{offer} statements for {client.name}"
+        on.click={@shows_all = not @shows_all}
+      >
+        "{offer} statements"
+      </button>
     }
   </section>
   if @is_issuing {

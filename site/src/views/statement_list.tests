@@ -13,6 +13,11 @@ with test_tabs, Clock = clock_at("2027-01-04T12:00")
 
 fn listed(tab: BrowserTab) -> List<Text> { texts(tab, ".issued small, .issued .billed") }
 
+fn numbers(tab: BrowserTab) -> List<Int> {
+  texts(tab, ".issued .what")
+    .map(text => text.words().list()[1].to_int() else panic("that's a number"))
+}
+
 // What the first sheet bills in December.
 fn december(tab: BrowserTab) -> Text {
   for button in ["Time sheets", "Month", "This month", "Previous month"] { tab.click(button) }
@@ -141,6 +146,33 @@ test "naming an interruption on an issued day makes an adjustment, which archivi
   }
 }
 
+test "a client lists its latest three statements, and a button brings the rest" {
+  set_time_limit(3m)
+  tab = open_with(redwood.with_three_jobs())
+  for i, last in ["2026-12-28", "2026-12-29", "2026-12-30"] { issue(tab, i + 1, last) }
+  expect numbers(tab) == [3, 2, 1] and tab.count(css(".ledger .more")) == 0
+  issue(tab, 4, "2026-12-31")
+  issue(tab, 5, "2027-01-01")
+  expect numbers(tab) == [5, 4, 3] and texts(tab, ".ledger .more") == ["Show all 5 statements"]
+
+  // This day is on a statement that isn't listed.
+  add_entry(tab, "Portal · Redwood", "2026-12-28", "16:00", "16:20")
+  expect waiting(tab) == ["Dec 28, 2026 +15m"] and numbers(tab) == [5, 4, 3]
+
+  tab.click("Show all 5 statements for Redwood")
+  expect numbers(tab) == [5, 4, 3, 2, 1] and waiting(tab) == ["Dec 28, 2026 +15m"]
+  expect rows_of(download(tab, 2))[0]
+    == "Redwood,2026-12-29,America/Los_Angeles,Calls (10m),0:10:00,0:15:00,0.2500"
+  expect rows_of(download(tab, 1))[0]
+    == "Redwood,2026-12-28,America/Los_Angeles,Portal (40m),0:40:00,0:45:00,0.7500"
+
+  tab.click("Show the latest 3 statements for Redwood")
+  confirm_withdrawal(tab, 5)
+  expect numbers(tab) == [4, 3, 2]
+  confirm_withdrawal(tab, 4)
+  expect numbers(tab) == [3, 2, 1] and tab.count(css(".ledger .more")) == 0
+}
+
 test "a statement that another tab issues while the question is open isn't withdrawn" {
   tab = open_issued(over_new_year())
   tab.click("Withdraw statement 1 for Redwood")
@@ -169,7 +201,9 @@ test "the page works with 30,000 entries and two years of monthly statements" {
     issue(tab, month + 1, "{first.year_month().last_day()}")
   }
 
-  expect waiting(tab).is_empty() and tab.count(css(".issued li")) == 24
+  expect waiting(tab).is_empty() and numbers(tab) == [24, 23, 22]
+  tab.click("Show all 24 statements for Redwood")
+  expect tab.count(css(".issued li")) == 24
   tab.click("Interrupt")
   wait(5s)
   tab.click("Back")
