@@ -198,7 +198,11 @@ test "statements, adjustments, previews and sheets match the model, whatever is 
     sent: [],
   }
 
-  for (one, other, issues) in steps {
+  for i, (one, other, issues) in steps {
+    // The model knows no names, and archives nothing, since neither may change a figure.
+    edit job = book.jobs[i % 3]
+    (job.name, job.is_archived) = ("Job {steps.size - i}", not job.is_archived)
+
     for step in [one, other] { play(step, edit book, edit model) }
     if issues {
       try_issuing(edit book, edit model, (model.sent.last()?.last else 1) + 1)

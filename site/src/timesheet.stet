@@ -68,6 +68,25 @@ fn Sheet.between(book: Book, id: ClientId, first: Date, midnights: [Second], now
   claim result.lines.sum(line => line.worked)
     == book.seconds_for(id, midnights[0], midnights[midnights.size - 1], now)
 
+  // Each of those seconds is in just one job's row, and the rows come to the same bill.
+  claim by_job.are_ranked(result.by_job)
+  claim every total in result.by_job {
+    total.job < book.jobs.size
+      and book.jobs[total.job].client == id
+      and total.worked > 0
+      and total.worked
+        == book.seconds_on(total.job, midnights[0], midnights[midnights.size - 1], now)
+  }
+
+  claim result.by_job.sum(total => total.worked) == result.lines.sum(line => line.worked)
+  claim result.by_job.sum(total => total.billed) == result.lines.sum(line => line.billed)
+
+  // A job is billed its share of each of the days that the lines are from.
+  claim every total in result.by_job {
+    total.billed == book.bill(id, first.day_number(), midnights, now)
+      .sum(day => by_job.share_of(day, total.job))
+  }
+
   client = book.clients[id]
   billed_days = book.bill(id, first.day_number(), midnights, now)
   totals = by_job.totals(billed_days, book.jobs.size)
@@ -81,6 +100,15 @@ fn Sheet.between(book: Book, id: ClientId, first: Date, midnights: [Second], now
     invariant are_in_date_order(sheet.lines)
     invariant sheet.lines.sum(line => line.worked)
       == book.seconds_for(id, midnights[0], midnights[i], now)
+
+    invariant sheet.lines.sum(line => line.worked) == billed_days[..i].sum(done => done.worked)
+    invariant sheet.lines.sum(line => line.billed) == billed_days[..i].sum(done => done.billed)
+    invariant every job_id, job in book.jobs {
+      if job.client == id {
+        billed_days[..i].sum(done => billing.time_on(done.parts, job_id))
+          == book.seconds_on(job_id, midnights[0], midnights[i], now)
+      }
+    }
 
     proof range_list_join(midnights[0], midnights[i], midnights[i + 1])
 

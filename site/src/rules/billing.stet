@@ -1,7 +1,7 @@
 // Gathers one client's entries into that client's days, and rounds each day once.
 import ./rounding { Rounding }
 import ./span { Second }
-import ./timeline { Entry }
+import ./timeline { Entry, JobId }
 
 // `parts` are the entries, cut at the day's two midnights. The totals are in seconds.
 pub data BilledDay { parts: List<Entry>, worked: Int, billed: Int }
@@ -23,6 +23,15 @@ spec fn overlap(entry: Entry, start: Int, end: Int) -> Int {
 
 pub spec fn worked_between(entries: [Entry], start: Int, end: Int) -> Int {
   entries.sum(entry => overlap(entry, start, end))
+}
+
+// How much of the entries' time is the job's.
+pub spec fn time_on(entries: [Entry], job: Int) -> Int {
+  entries.sum(it => if it.work is :job(id) and id == job { it.span.end - it.span.start } else { 0 })
+}
+
+pub spec fn time_on_between(entries: [Entry], job: Int, start: Int, end: Int) -> Int {
+  entries.sum(it => if it.work is :job(id) and id == job { overlap(it, start, end) } else { 0 })
 }
 
 pub spec fn is_ascending(times: [Second]) -> Bool {
@@ -55,6 +64,9 @@ pub fn ascending(times: [Second]) -> List<Second> {
 // The parts of the entries that lie between two times.
 pub fn parts_between(entries: [Entry], start: Second, end: Second) -> List<Entry> {
   claim length_of(result) == worked_between(entries, start, end)
+  claim every job: JobId {
+    time_on(result, job) == time_on_between(entries, job, start, end)
+  }
 
   var parts = List<Entry>()
   for entry in entries {
@@ -69,12 +81,27 @@ pub fn parts_between(entries: [Entry], start: Second, end: Second) -> List<Entry
 pub fn near(entries: [Entry], start: Second, end: Second) -> [Entry] {
   proved require timeline.are_in_order(entries)
   claim worked_between(result, start, end) == worked_between(entries, start, end)
+  claim every job: JobId {
+    time_on_between(result, job, start, end) == time_on_between(entries, job, start, end)
+  }
+
+  claim every entry in result { entries.has(entry) }
 
   later = entries[entries.partition_point(entry => entry.span.end <= start)..]
   later[..later.partition_point(entry => entry.span.start < end)]
 }
 
 pub fn bill_day(entries: [Entry], start: Second, end: Second, rounding: Rounding) -> BilledDay {
+  claim result.worked == worked_between(entries, start, end)
+  claim result.worked == length_of(result.parts) and result.billed == rounding.apply(result.worked)
+  claim every job: JobId {
+    time_on(result.parts, job) == time_on_between(entries, job, start, end)
+  }
+
+  claim every part in result.parts {
+    any entry in entries { entry.work == part.work }
+  }
+
   parts = parts_between(entries, start, end)
   worked = total(parts)
   BilledDay { parts, worked, billed: rounding.apply(worked) }

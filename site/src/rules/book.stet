@@ -5,7 +5,7 @@ import ./billing { BilledDay }
 import ./ledger { Adjustment, Ledger, Terms }
 import ./rounding { Rounding }
 import ./span { Second }
-import ./timeline { JobId, Work }
+import ./timeline { Entry, JobId, Work }
 import ./tracker { Tracker }
 
 // An id is a position in the book's list. Clients and jobs are archived and never removed, so an id
@@ -108,6 +108,11 @@ spec fn Book.is_for(self, client: ClientId, second: Int, now: Second) -> Bool {
   }
 }
 
+// How many of the seconds between two times went to the job, counted one by one.
+pub spec fn Book.seconds_on(self, job: JobId, start: Int, end: Int, now: Second) -> Int {
+  range_list(start, end).count(second => @tracker.counts(second, :job(job), now))
+}
+
 // One client's days, from the day `first` on. All of its jobs are added together before a day is
 // rounded.
 pub fn Book.bill(
@@ -128,6 +133,21 @@ pub fn Book.bill(
       and day.worked == billing.length_of(day.parts)
   }
 
+  // A day's parts are all the client's, and give each of its jobs just that job's seconds.
+  claim every day in result {
+    every part in day.parts {
+      part.work is :job(id) and id < @jobs.size and @jobs[id].client == client
+    }
+  }
+
+  claim every i, day in result {
+    every id, job in @jobs {
+      if job.client == client {
+        billing.time_on(day.parts, id) == @seconds_on(id, midnights[i], midnights[i + 1], now)
+      }
+    }
+  }
+
   entries = @tracker.entries_touching(midnights[0], midnights[midnights.size - 1], now)
   theirs = entries.filter(entry => @client_of(entry.work) == client)
   prove every i in 0..midnights.size - 1 {
@@ -142,14 +162,77 @@ pub fn Book.bill(
     )
   }
 
+  prove every i in 0..midnights.size - 1 {
+    every id, job in @jobs {
+      if job.client == client {
+        billing.time_on_between(theirs, id, midnights[i], midnights[i + 1])
+          == @seconds_on(id, midnights[i], midnights[i + 1], now)
+      }
+    }
+  } by {
+    if job.client == client {
+      lengths_count_a_jobs_seconds(self, theirs, id, midnights[i], midnights[i + 1], now)
+    }
+  }
+
+  @clients[client].bill(theirs, first, midnights)
+}
+
+// `entries` are the client's own.
+fn Client.bill(self, entries: [Entry], first: DayNumber, midnights: [Second]) -> List<BilledDay> {
+  proved require midnights.size >= 1 and timeline.are_in_order(entries)
+  claim result.size == midnights.size - 1
+  claim every i, day in result {
+    day.worked == billing.worked_between(entries, midnights[i], midnights[i + 1])
+      and day.billed == @terms_on(first + i).rounding.apply(day.worked)
+      and day.worked == billing.length_of(day.parts)
+  }
+
+  claim every day in result {
+    every part in day.parts {
+      any entry in entries { entry.work == part.work }
+    }
+  }
+
+  claim every i, day in result {
+    every job: JobId {
+      billing.time_on(day.parts, job)
+        == billing.time_on_between(entries, job, midnights[i], midnights[i + 1])
+    }
+  }
+
   List.filled_by(
     midnights.size - 1,
     i => billing.bill_day(
-      billing.near(theirs, midnights[i], midnights[i + 1]),
+      billing.near(entries, midnights[i], midnights[i + 1]),
       midnights[i],
       midnights[i + 1],
-      @clients[client].terms_on(first + i).rounding,
+      @terms_on(first + i).rounding,
     ),
+  )
+}
+
+proof fn lengths_count_a_jobs_seconds(
+  book: Book,
+  entries: [Entry],
+  job: JobId,
+  start: Int,
+  end: Int,
+  now: Second,
+) {
+  require timeline.are_in_order(entries)
+  require every second in start..end {
+    timeline.gives(entries, second, :job(job)) == book.tracker.counts(second, :job(job), now)
+  }
+
+  claim billing.time_on_between(entries, job, start, end) == book.seconds_on(job, start, end, now)
+
+  work = Work.job(job)
+  billing.lengths_count_seconds(
+    entries.filter(entry => entry.work == work),
+    start,
+    end,
+    second => book.tracker.counts(second, work, now),
   )
 }
 
