@@ -92,11 +92,13 @@ fn Sheet.between(book: Book, id: ClientId, first: Date, midnights: [Second], now
   totals = by_job.totals(billed_days, book.jobs.size)
   var sheet = Sheet { id, client, lines: [], by_job: totals, billed_by_fragment: 0 }
   for i, day in billed_days {
+    // Each line so far is true, and is for an earlier day.
     invariant every line in sheet.lines {
       line.is_true_to(book, id, first, midnights, now)
         and line.date.day_number() < first.day_number() + i
     }
 
+    // So the next line keeps them in order.
     invariant are_in_date_order(sheet.lines)
     invariant sheet.lines.sum(line => line.worked)
       == book.seconds_for(id, midnights[0], midnights[i], now)

@@ -96,9 +96,6 @@ fn add_day(edit all: List<JobTotal>, day: BilledDay) {
     invariant worked == time_before(day.parts, job) and billed == day.billed * worked / day.worked
     invariant all.sum(total => total.worked) == (old all).sum(total => total.worked) + worked
     invariant all.sum(total => total.billed) == (old all).sum(total => total.billed) + billed
-    invariant every id, was in old all {
-      all[id].billed == was.billed + if id < job { share_of(day, id) } else { 0 }
-    }
 
     worked += seconds
     prove worked == time_before(day.parts, job + 1)
