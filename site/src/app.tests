@@ -138,4 +138,7 @@ test "the page works with 30,000 entries" {
   wait(5s)
   tab.click("Back")
   expect texts(tab, ".summary") == ["11h 00m 05s worked, in 67 fragments"]
+  tab.click("Time sheets")
+  expect texts(tab, ".by-job .name, .by-job strong")
+    == ["Portal", "1h 22m 30s", "Support", "1h 22m 30s", "Shop", "7h 18m"]
 }
