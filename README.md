@@ -19,7 +19,7 @@ A first visit shows a sample week to play with. **Start my own** clears it.
 - A late interruption or break that isn't over wipes out any interruption that began at or after its moment, so that isn't left on hold, even if it was named. A job that you started or resumed by its own button is still held.
 - If the page was off for five minutes or more while the clock ran, it offers to remove that time, until you answer. Work that you record in part of that time is kept.
 - **Your day** draws the interruptions, and where each client's midnight falls. **Time sheets** has worked and billed time side by side, by week or month, with a CSV for each client, and below those the statements.
-- In a window of 1280 pixels or more, a sheet has a row of six columns for each day, and the log has a row for each entry. From 1024, a sheet has at least each day's jobs, worked time and billed time. A phone has cards, with just worked and billed.
+- In a window of 1280 pixels or more, a sheet has a row of six columns for each day, and the log has a row for each entry. From 1024, a sheet has at least each day's jobs, worked time and billed time. A phone has cards, and a day's has just worked and billed.
 - Type a city for a client's time zone. **Only the cities that name a zone are found,** so Los Angeles is, and San Francisco isn't. When nothing matches, the page says so, and lists well-known zones from west to east, each with its time now. It picks none for you. A whole name is accepted as it's typed, and the line under the field gives its zone in full, with the time there. Check the region, since Victoria is Australia's and Cordoba is Argentina's.
 - The top bar has Undo, the keyboard shortcuts and backups. The shortcuts work on a Cyrillic layout too.
 - While a change can't be saved, the page says so, and the browser asks before the tab is closed.
@@ -54,6 +54,8 @@ The rules are in site/src/rules, which has no vars or views. Those that need the
 - **No second belongs to two jobs,** counting the running one, after any taps and corrections, and even if the device's clock is set back.
 - **A client is billed for all of its own seconds, and for nobody else's.** Given its midnights, each line of its sheet has just the seconds that its jobs had on that day, counting the running one. No day is there twice, and no second is left out.
 - **Rounding is applied once, to a day's total,** by the rule that the day was issued under, or else the client's present one. So days with the same rule and total get the same bill however they're fragmented, a bill is less than one increment from the work, and a day with no work is billed nothing.
+- **Each second on a sheet is in exactly one job's row, and the rows' Billed adds up to the sheet's.** A row has just its own job's seconds, counting the running one. It's there only if the job is that client's and has time, and the most worked comes first, with a tie going to the job that was added first.
+- **A job is billed its share of each day,** which is less than a second from its exact proportion of that day's bill. So it gets nothing for a day that it didn't work, no less than its time on a day that's rounded up, and no more on one that's rounded down.
 - Up to 31 days of whole minutes, each put in hours as a CSV does it, add up to within 0.001 of their total in hours. Any n rows, credits included, are within (n + 1) / 30,000 of theirs. Writing those figures into the CSV is only tested.
 - **An entry that's split at midnights adds up exactly** to the original, whatever the lengths of the days. That needs the midnights to be in order, and a sheet's are, whatever the browser answers. They're asked for in the zone that each day is billed under.
 - **What statements have billed for an issued day, plus its waiting adjustment, is that day's present total, rounded once by its own rule.** That covers each day whose midnights are kept, which is every one since the client's earliest work when the latest statement was issued. For an earlier day it holds given its midnights. Adjustments are in date order, none is zero, and each has its day's zone.
@@ -86,7 +88,8 @@ The rules are in site/src/rules, which has no vars or views. Those that need the
 - That a valid client is accepted, and saved as it was typed.
 - Which last days are accepted, which day a second is in, finding work from before the kept days, and which statements a preview names. Those, and each statement's rows and adjustments, are compared with a plain model after generated corrections, changes of terms, statements and withdrawals.
 - A statement's totals and its CSV, which is written from the saved statement alone.
-- Which days a week or a month has, a sheet's list of jobs and its totals, the CSV, and the warnings about unnamed time.
+- That renaming or archiving a job changes no figure in "By job". The code that works them out is given no names, and a plain model checks them while jobs are renamed and archived. That the client's form has its jobs in the order they were added, and each row's name and "In hours".
+- Which days a week or a month has, a sheet's Jobs column and its totals, the CSV, and the warnings about unnamed time.
 - The browser's storage and JSON parser, several tabs, backups, Undo, finding a zone, when the page checks in, which work a correction leaves out of a power cut, and all that the page draws.
 
 ## Where the brief was silent
@@ -97,9 +100,9 @@ The rules are in site/src/rules, which has no vars or views. Those that need the
 - A preview names a statement if a client's total changes on one of its days, even where the bill doesn't. Moving time within a day, or between one client's jobs, changes no total. Delete, naming an interruption and removing a power cut still have no preview, and their adjustments show on Time sheets.
 - In a CSV, a credit's "Billed" has a true minus sign, as in −0:30:00, since a spreadsheet may run a hyphen there as a formula. So add up "Billed hours", which is a plain -0.5000.
 - A printout of Time sheets leaves out the statements. To print one, view it first.
-- **The ticket for "By job" doesn't say who gets the rounding of a day that jobs share.** It goes by time worked, since rounding each job by itself would come to more or less than the client is billed. A share is in whole seconds, so a job's Billed needn't be a whole increment or minute. Odd seconds fall by the order in the client's form.
+- **Nothing says who gets the rounding of a day that jobs share.** In "By job" it goes by time worked, since rounding each job by itself would come to more or less than the client is billed. A share is in whole seconds, so a job's Billed needn't be a whole increment or minute. Odd seconds fall by the order in the client's form.
 - A job's "In hours" is its own Billed to two places, so the rows can add up to a little more or less than the sheet's: up to 0.005 for each row, and for the total. Three jobs of 5m are 0.08 each, and 0.25 together.
-- A client's whole list of statements folds back to three by the same button, or on leaving Time sheets.
+- The button that shows all of a client's statements also goes back to the latest three, and so does leaving Time sheets.
 - There are no rates or money.
 - A rule rounds up, down or to the nearest 1 to 1440 minutes, and a half goes up. Rounding up bills a whole increment for a day of one second, so undo a stray tap.
 - An interruption is billed to nobody until it's named, and the sheets warn of that. Tapping a job that's on hold resumes it, and doesn't give it the interruption.
