@@ -49,48 +49,82 @@ A statement is what you sent a client. **Time sheets** lists each client's lates
 
 The rules are in site/src/rules, which has no vars or views. Those that need the browser's time zones are beside it, in calendar.stet, days.stet, timesheet.stet, statements.stet and entry_draft.stet. The state is in site/src/workday.stet, and the views are in site/src/views.
 
-**Proved,** for every call that returns:
+### Proved
+
+These are about what the page works out, and not how it draws or prints that. They hold for every step that finishes. Those about days take the midnights as given: the browser is asked for them in the zone that each day is billed under.
+
+**Time sheets**
 
 - **No second belongs to two jobs,** counting the running one, after any taps and corrections, and even if the device's clock is set back.
-- **A client is billed for all of its own seconds, and for nobody else's.** Given its midnights, each line of its sheet has just the seconds that its jobs had on that day, counting the running one. No day is there twice, and no second is left out.
-- **Rounding is applied once, to a day's total,** by the rule that the day was issued under, or else the client's present one. So days with the same rule and total get the same bill however they're fragmented, a bill is less than one increment from the work, and a day with no work is billed nothing.
-- **Each second on a sheet is in exactly one job's row, and the rows' Billed adds up to the sheet's.** A row has just its own job's seconds, counting the running one. It's there only if the job is that client's and has time, and the most worked comes first, with a tie going to the job that was added first.
-- **A job is billed its share of each day,** which is less than a second from its exact proportion of that day's bill. So it gets nothing for a day that it didn't work, no less than its time on a day that's rounded up, and no more on one that's rounded down.
-- Up to 31 days of whole minutes, each put in hours as a CSV does it, add up to within 0.001 of their total in hours. Any n rows, credits included, are within (n + 1) / 30,000 of theirs. Writing those figures into the CSV is only tested.
-- **An entry that's split at midnights adds up exactly** to the original, whatever the lengths of the days. That needs the midnights to be in order, and a sheet's are, whatever the browser answers. They're asked for in the zone that each day is billed under.
-- **What statements have billed for an issued day, plus its waiting adjustment, is that day's present total, rounded once by its own rule.** That covers each day whose midnights are kept, which is every one since the client's earliest work when the latest statement was issued. For an earlier day it holds given its midnights. Adjustments are in date order, none is zero, and each has its day's zone.
-- **Issuing adds one statement, and leaves the earlier ones as they were sent.** Afterward each kept day has been billed just its present total, rounded once. No recorded time changes, nor any other client. Withdrawing removes just the latest statement, and saving a client changes none.
-- **Kept midnights stay as they are,** through issuing, withdrawing a later statement and any change of zone, and whatever the browser answers. No other day reaches into those days. So **a client's days never overlap,** if the browser has each zone's own midnights in order.
-- A correction changes no second outside the stretches in which its preview looks for statements.
-- A tap of start, Interrupt, Pause, Back or Finish never changes who has the time already worked, as the device's clock has it. If that was set back, the running job loses the difference. What runs after each, and what it leaves on hold, are as described here. **Pause and Finish stop the clock,** so nobody gains a second afterward. Back undoes an Interrupt or a Pause of running work, and leaves the pile as it was.
+- **A client is billed for all of its own seconds, and for nobody else's.** Each line of its sheet has just the seconds that its jobs had on that day, counting the running one. No day is there twice, and no second is left out.
+- **Rounding is applied once, to a day's total,** by the rule that the day was issued under, or else the client's present one. So the number of fragments never changes a bill, a day's bill is less than one increment from its work, and a day with no work is billed nothing.
+- **An entry that's split at midnights adds up exactly** to the original, however long or short the days are.
+- **Each second on a sheet is in exactly one job's row, and the rows' Billed adds up to the sheet's.** A row has just its own job's seconds, and only that client's jobs with time have one. The most worked comes first, and a tie goes to the job that was added first.
+- **A job is billed its share of each day's bill,** in proportion to its time, to within a second. It gets nothing for a day that it didn't work, no less than its time on a day that's rounded up, and no more on one that's rounded down.
+- Billed hours, to a CSV's four places, add up to within 0.001 of their total for a month. For a statement of n rows, credits included, it's within (n + 1) / 30,000.
+
+**Statements**
+
+Issuing saves the midnights of a client's days, from its earliest work to the statement's last day. These rules cover the days that are saved so. That they do reach back to the earliest work is only tested, and so is noticing work that's later added before them.
+
+- **What statements have billed for an issued day, plus its waiting adjustment, is that day's present total, rounded once by its own rule.** Adjustments are in date order, none is zero, and each has its day's zone.
+- **Issuing adds one statement, and leaves the earlier ones as they were sent.** Afterward each of those days has been billed just its present total, rounded once. No recorded time changes, nor any other client.
+- Withdrawing removes just the latest statement, and saving a client changes none.
+- **Issued days keep their midnights,** through later statements, their withdrawal, any change of zone and any update of the browser. No other day reaches into them. So **a client's days never overlap,** if the browser has each zone's own midnights in order.
+
+**Taps**
+
+- **Starting a job, Interrupt, Pause, Back and Finish never change who has the time already worked.** That's by the device's clock, so if it's set back, the running job loses the difference.
+- After each of those, the right work is running and on hold, as the rest of this README describes. Pause and Finish stop the clock, so nobody gains a second afterward. Back undoes an Interrupt or a Pause of running work, and leaves the pile as it was.
 - Naming an interruption gives the job all of its seconds and its place on the pile, and changes nobody else's time.
-- Adding, correcting or deleting a finished entry, or taking out a break, changes just the seconds that it covers or covered, and the same work goes on running. Correcting the running entry gives it all the time since its new start, and leaves any that it gives up to nobody.
-- A late tap gives the time since then to whatever it starts, and leaves all earlier time alone. So does one that's already over, after which the clock carries on as before.
-- **A late interruption or break that isn't over holds what the same tap would hold now,** in the same order, less the interruptions that are known to have begun at or after its moment. That changes nobody's time, and Back still goes to work that has been running since before the moment. Any other late tap holds just what the same tap would, and one that's over leaves the pile alone.
-- A tap of Interrupt records when the interruption began, and holding it, naming it, Back and corrections by hand never lose that or make it later. A job that's started by a tap of its own button isn't an interruption.
-- **A preview is what its correction does,** to the same book at the same second. It lists each job or interruption whose total changes, once and by just that much, and is refused just when the correction is.
-- **A book reads back as it was saved,** through its JSON too, if it's whole: that is, if every client, job and interruption that it refers to is there. Only a whole book is read. Taps, namings and corrections keep a book whole if the work that was picked is in it, and so does saving a client.
-- Saving a client changes no recorded time and no other client's terms, and a refusal changes nothing. If its form lists only its own jobs, as it does when it opens, no job moves to another client.
-- A typed time is only read as a second at which the device's clock shows it. A time that's left as it's shown reads back as the same second, even in an hour that comes twice. That supposes that the browser keeps to one offset for that second, of a day at most, and leaves out the last day of 9999.
-- The entry form offers and proposes only work that's in the book.
-- **A clock that jumps can't make earlier work look like a power cut.** Each time that the page checks in, a silence of five minutes becomes a question, no question covers that second, and none that's in the past is dropped. The next can't begin before the running work did, or before an earlier check-in since the clock last stopped.
-- Leaving some work out of a power cut takes just those seconds from it, unless the work spans the whole cut.
+- Interrupt records when the interruption began. Holding it, naming it, Back and corrections by hand never lose that or make it later. A job that's started by its own button isn't an interruption.
 
-**Checked on every save:** the book is whole. If a bug broke that, the change would panic and the saved book would stay as it was.
+**Corrections**
 
-**Only tested,** which is where those proofs stop:
+- Adding, correcting or deleting a finished entry, or taking out a break, changes just the seconds that it covers or covered, and the same work goes on running.
+- Correcting the running entry gives it all the time since its new start. Any time that it gives up goes to nobody.
+- A late tap gives the time since its moment to whatever it starts, and leaves all earlier time alone. If it's marked as over, the clock and the pile then carry on as before.
+- **A late tap that isn't over leaves on hold what the same tap would now,** in the same order. But a late interruption or break drops the interruptions that are known to have begun at or after its moment. Dropping them changes nobody's time, and Back still goes to work that has been running since before that moment.
+- **A preview's gains and losses are what its correction does,** if it's saved in that same second. Each job or interruption whose total changes is listed once, by just that much. A preview is refused just when its correction would be.
+- When a preview looks for statements to name, it looks at all the time that the correction can change.
+- A typed time is only read as a moment at which the device's clock shows it. One that's left as it's shown stays the same second, even in an hour that comes twice. That supposes that the browser is consistent about the device's zone, and leaves out the last day of 9999.
+- The entry form offers only jobs and interruptions that exist.
+
+**Power cuts**
+
+The page checks in while the clock runs, and notes the time. These rules are about the stretch of time that it then asks about, and say nothing of whose work is in it. Questions are kept apart from the recorded time, so Undo and backups leave them alone.
+
+- Five minutes or more since the noted time become a question. Checking in never drops a question about the past, and leaves none that covers the present second.
+- **While work is running, a clock that jumps can't make the time before the last check-in look like a power cut.** The noted time is never before that check-in, or before the running work began.
+- Leaving some work out of a question takes just those seconds from it. Work that spans the whole cut takes none.
+
+**Saving**
+
+The *book* is all that's saved of the clients, jobs, time and statements. It's *whole* if every client, job and interruption that it refers to is there.
+
+- **A whole book reads back as it was saved,** and no other is read.
+- Saving a client keeps a book whole. So do taps, namings and corrections, if the work that was picked is in it.
+- Saving a client changes no recorded time and no other client's terms, and a refusal changes nothing. No job moves to another client, so long as the form lists only that client's jobs, as it does when it opens.
+
+### Checked on every save
+
+The book is whole. If a bug broke that, the change would fail with an error, and the saved book would stay as it was.
+
+### Only tested
 
 - That a midnight or a shown time is the true one. They come from the browser's time zones, so they're as up to date as the browser. With Stet's own tzdata in the browser's place, tests try every clock change from 1971 to 2040 in every zone, for the log's split of an entry too. Six clock changes are tried on the sheets in Chromium.
-- Turning a form's fields into a correction. The entry form's is compared with tzdata on thousands of generated entries near clock changes, and on the same 20 each time in Chromium.
-- That each kind of correction makes the change of its own kind, which is compared with a list that has an owner for each second.
-- The start that a late interruption records. Which interruption's start is moved by a late Back, a late switch or a finished entry that's added or corrected, and how far. The pile is compared with a plain model on generated taps and late taps. After generated corrections, an unnamed interruption that leaves it must have no time.
-- That each button makes the tap that it names, and that Save makes the correction that was previewed. It can differ by a tick of the clock.
-- That a valid client is accepted, and saved as it was typed.
-- Which last days are accepted, which day a second is in, finding work from before the kept days, and which statements a preview names. Those, and each statement's rows and adjustments, are compared with a plain model after generated corrections, changes of terms, statements and withdrawals.
-- A statement's totals and its CSV, which is written from the saved statement alone.
-- That renaming or archiving a job changes no figure in "By job". The code that works them out is given no names, and a plain model checks them while jobs are renamed and archived. That the client's form has its jobs in the order they were added, and each row's name and "In hours".
 - Which days a week or a month has, a sheet's Jobs column and its totals, the CSV, and the warnings about unnamed time.
-- The browser's storage and JSON parser, several tabs, backups, Undo, finding a zone, when the page checks in, which work a correction leaves out of a power cut, and all that the page draws.
+- That renaming or archiving a job changes no figure in "By job". The code that works them out is given no names, and a plain model checks them while jobs are renamed and archived. Also each row's name and "In hours", and that the client's form has its jobs in the order they were added.
+- Which last days a statement accepts, which day a second is in, how far back its days reach, and which statements a preview names. Those, and each statement's rows and adjustments, are compared with a plain model after generated corrections, changes of terms, statements and withdrawals.
+- A statement's totals, and that its CSV stays the same. It's written from the saved statement alone.
+- That each button makes the tap that it names, and whether a tap on a job starts it or names the running interruption.
+- Turning a form's fields into a correction. The entry form's is compared with tzdata on thousands of generated entries near clock changes, and on the same 20 each time in Chromium.
+- That Save makes the correction that was previewed, give or take a tick of the clock. That it then follows the rule for its own kind of correction, which is compared with a list that has an owner for each second.
+- When an interruption counts as having begun, if it was tapped late, or after a late Back, a late switch, or a finished entry that's added or corrected. The pile is compared with a plain model on generated taps and late taps. After generated corrections, an unnamed interruption that leaves it must have no time.
+- That a power cut is noticed at all: when the page checks in, and that it notes no later time than it should. Also that starting the clock raises no question, and which work a correction leaves out of one.
+- That a valid client is accepted, and saved as it was typed.
+- The browser's storage and JSON parser, several tabs, backups, Undo, finding a zone, and all that the page draws.
+- Printing, though only its styles are tested, and not how it falls onto pages. REVIEWS.md has two bugs there.
 
 ## Where the brief was silent
 
