@@ -59,3 +59,58 @@ Each of these was seen, and could cost her or a client time. README.md already g
 - **Should the line under a typed zone give the date there?** "Samoa" is taken as Pacific/Samoa, which is American Samoa's, a whole day behind Samoa. The line gives that name and the time of day, which is the same in both, so nothing shows the mistake.
 - **Should a backup carry an unanswered power cut?** Download one while "Remove 2h 00m" is on offer, and restore it in another browser. The two hours are billed there, and nothing asks.
 - **Should undoing Finish the next morning count the night?** Finish at 17:04, let the device sleep with the page open, and press Undo at 9:00. Portal has run for 16 hours, and no power cut is offered.
+
+## January 8, 2027, a second look
+
+Two more bugs were found, both in what the page asks after the browser is killed. No kill lost an entry or a statement by itself. The program hasn't changed since the review above, so its three bugs are still open, and the numbers go on from them.
+
+### What was tried
+
+The built site was driven in Chromium 156, with the device in Kyiv. A power cut was a SIGKILL of the whole browser, which was then started again on the same profile with its clock set forward. The minutes just before each kill passed in real time.
+
+- Kills with books of up to 30,000 entries, several kills in a row, and one just after issuing or correcting. That's where the bugs are.
+- Ten random sessions of 32 steps: taps by key, late taps, sleeps, reloads, answers to power cuts, Undo and Redo, near clock changes and the new year. Every minute's owner agreed with a separate model.
+- Double clicks and double taps on a job that moves under the pointer, shortcuts after a button loses the focus, times typed key by key, a menu of 45 jobs, and 26 typed zones. Nothing went wrong.
+- The device's zone changing while the page is open, four other browser languages, storage that's denied or damaged, and the browser's Back button. Nothing went wrong, though unreadable data is only set aside, and the page has no way to get it out.
+- Printing a statement of 261 days, in dark mode and from a phone, where no row was missing. Nine widths from 320 to 1920 pixels, where no figure was cut off.
+- 40 clients and 300 jobs with 30,000 entries, and a statement that reaches back to 1977. Turning to a full month took a second, and the other steps under half of one.
+
+### Bugs
+
+The clients and the date are as above. Portal is Redwood's, and Booking is Alder's.
+
+#### 4. With a large book, a power cut goes unnoticed, or its offer takes real work
+
+**Input.** The book has 30,000 entries of eight minutes each, over two years.
+
+1. Start the browser at 11:00 and open the page, with nothing running. Add an entry for Booking from 10:30 to 11:00.
+2. Twenty seconds later, tap Portal, and leave the page open for five real minutes.
+3. Kill the browser at 11:05:23, and open the page again at 13:00.
+
+**Right answer.** An offer to remove about 1h 55m, from 11:05, which leaves Redwood billed 15m. That's what a book of 100 entries gives. README.md says that a killed browser can lose a minute of check-ins, so an offer is missed only "if the clock had only just started". The ticket expects 30,000 entries.
+
+**What it did.** There's no offer and no warning. Portal has run for two hours, and **Redwood is billed 2h 00m for five minutes' work.**
+
+If the first change is a tap, the offer comes, but begins too early. Tap Portal at 11:00 and Booking ten seconds later, and kill the browser at 11:05:12. The page says that it was off "from 11:00 AM", and Remove deletes all five minutes that she worked, on both jobs. With 10,000 entries and a kill after two minutes, the offer covered both of those. It's milder on a page that has been open for longer: after ten idle minutes and then four taps, two minutes apart, the offer began 1m 43s early.
+
+#### 5. If the power goes again, the page offers to remove the work that she has just entered
+
+**Input.** The book is new.
+
+1. Start Portal at 11:00, and close the browser at 11:05. Open the page at 13:00, and it offers to remove 1h 55m.
+2. Fifteen seconds later, add Booking from 11:30 to 12:30, for a call that she took during the cut. The offer rightly shrinks to 30m, from 12:30.
+3. Thirty seconds after Save, kill the browser, as when the power comes back and fails again. Open the page at 13:03.
+
+**Right answer.** Offers of 30m and 25m, on either side of Booking, which is what a kill after 90 seconds gives. The entry was saved, and README.md says that work which you record in part of a power cut is kept.
+
+**What it did.** Booking's hour is in the log, but the offer is again "from 11:05 AM to 1:00 PM", with "Remove 1h 55m". Pressing that deletes Alder's hour, with no preview. The harm is bug 3's, but this needs no backup and no second device.
+
+### For the owner to decide
+
+Each of these was seen.
+
+- **Should shortening an entry answer a power cut's question?** Portal starts at 11:00, and the page is off from 11:05 to 13:00:20, when she taps Booking. She tidies Portal's end to 13:00:00, and the preview says just "−20s". The offer to remove 1h 55m then disappears, and that time stays billed. Undo brings back an offer of only 20s. README.md counts the entry as work recorded in part of the cut.
+- **Should Issue warn of an unanswered power cut?** Leave Portal running at 17:00 on December 31, and open the page on January 4. The statement's preview bills 90 hours, and doesn't say that nearly all of them are in question. It does warn of unnamed time. The offer is at the top of the page, behind the dialog.
+- **Should a restore say which statements it drops?** Download a backup, issue statement 1, and restore. The question counts only clients and entries, and gives no date. Afterward Redwood has no statement, so the next one has the same number and bills the same days again.
+- **Should Undo say what it undid?** Ctrl+Z takes back an issued statement with no message, though Withdraw asks first. So one press too many, after a wrong tap, can remove a statement that has been sent.
+- **Should a client that's added to the sample be treated as real?** "Add client" works there, and its time is saved, but two hours with the page off raise no question. The only way out of the sample, "Start my own", deletes that client and its time, as it warns.
