@@ -166,13 +166,16 @@ class Browser:
                 self.call("Input.dispatchMouseEvent", type=step, x=x, y=y, button="left", clickCount=1)
             self.run("new Promise(done => requestAnimationFrame(() => requestAnimationFrame(done)))")
 
-    def restore(self, book):
+    def choose_backup(self, book):
         path = f"{self.folder}/backup.json"
         with open(path, "w") as file:
             json.dump(book, file)
         self.click("Backup")
         field = self.call("Runtime.evaluate", expression="document.querySelector('[type=file]')")
         self.call("DOM.setFileInputFiles", files=[path], objectId=field["result"]["objectId"])
+
+    def restore(self, book):
+        self.choose_backup(book)
         self.click("Restore")
 
     def print(self, paper=A4, **options):

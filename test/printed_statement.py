@@ -1,6 +1,9 @@
 #!/usr/bin/env python3
 """What's in the PDF of a statement."""
-from chromium import book_of, device, expect, kyiv
+import random
+import re
+from chromium import A4, LETTER, book_of, device, expect, kyiv
+from december import WINDOWS, Month, billed, length
 from pdf import pages_of, squeezed, text_of
 
 
@@ -23,6 +26,58 @@ def another_client_is_left_out(browser):
     for wanted in ["Redwood", "Portal (20m)", "Alder", "Booking (1h 05m)"]:
         assert squeezed(wanted) in text, text
 
+
+def text_of_statement(client, city, increment, days):
+    worked = sum(50 * len(jobs) for jobs in days.values())
+    total = sum(billed(jobs, increment) for jobs in days.values())
+    return f"""
+        Statement 1 for {client}
+        Through Dec 31, 2026: {len(days)} day{"s" * (len(days) > 1)} of work and 0 adjustments.
+        Days in {city}, each rounded up in steps of {increment} min.
+        Worked {length(worked)} Billed {length(total)} In hours {total / 60:.2f}
+    """ + "".join(
+        f"""Dec {day}, 2026 {city} {", ".join(f"{job} (50m)" for job in jobs)}
+            {length(50 * len(jobs))} {length(billed(jobs, increment))}"""
+        for day, jobs in days.items()
+    )
+
+
+def without_headings(text):
+    """A table has its headings on each page, and a card has its own."""
+    return re.sub("Theirday|Timezone|Jobs|Worked|Billed", "", squeezed(text))
+
+
+def expect_just_the_statement(pdf, wanted):
+    pages = pages_of(pdf)
+    expect(without_headings(text_of(sum(pages, []))), without_headings(wanted), "the PDF's text")
+    expect([run.text for page in pages for run in page if not run.shows], [], "hidden")
+    assert all(without_headings(text_of(page)) for page in pages), "a page is blank"
+
+
+def a_statement_is_all_that_prints(browser, month, window, papers, **options):
+    browser.resize(*window)
+    browser.restore(month.book())
+    browser.click("Time sheets", "Month", "This month", "Previous month")
+    for terms in [("Redwood", "Los Angeles", 15, month.redwood), ("Alder", "London", 30, month.alder)]:
+        browser.click(f"Issue statement 1 for {terms[0]}", "Issue")
+
+        # A toast is no part of the statement either.
+        browser.choose_backup("damaged")
+        browser.click(f"View statement 1 for {terms[0]}")
+        for paper in papers:
+            expect_just_the_statement(browser.print(paper, **options), text_of_statement(*terms))
+        browser.click("Close")
+
+
+with device() as browser:
+    browser.start("2027-01-04T12:00")
+    a_statement_is_all_that_prints(browser, Month.full(), WINDOWS[0], [A4, LETTER])
+    for seed, window in enumerate(WINDOWS[2:]):
+        print("seed", seed)
+        a_statement_is_all_that_prints(
+            browser, Month.drawn(random.Random(seed)), window, [A4, LETTER],
+            printBackground=seed % 2 == 0, landscape=seed == 1,
+        )
 
 with device() as browser:
     browser.start("2027-01-04T12:00")
