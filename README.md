@@ -40,6 +40,7 @@ A statement is what you sent a client. **Time sheets** lists each client's lates
 
 - **Issuing.** You choose its last day, which must be over in the client's calendar and later than the previous statement's. It covers every day since that one, and the first covers all earlier time. You first see its rows and totals, and a warning of any unnamed time in its days. One with neither work nor adjustments is refused.
 - **While a statement stands, its CSV is the same byte for byte,** whatever is corrected, renamed or changed.
+- To print one, view it first. **A printed statement has nothing in it but that statement,** whether it shows or not. Any other dialog that's open is printed by itself too.
 - **Issued days can still be corrected and named.** A correction's preview names each statement on whose days it changes a client's time. A day's adjustment is its whole present total, rounded once by the rule it was issued under, less all that statements have billed for it. One that isn't zero waits for the next statement, where it follows the ordinary days. It counts toward the billed total, which may be negative, and not toward the worked one.
 - **A new zone or rule applies only to days that aren't issued.** Issued days keep their midnights. The next day begins where the last issued one ended, and no later day begins before that, so after a change of zone it may be long, short or empty. Each of a client's seconds is in exactly one of its days.
 - The sheets, their CSVs, Your day and the log show the record as it now stands, each day under its own terms. A sheet marks each issued day with its statement's number.
@@ -133,7 +134,7 @@ The book is whole. If a bug broke that, the change would fail with an error, and
 - A statement keeps the midnights of its days, in case the browser's zones are updated. Days from before the client's earliest work are asked for in the first statement's zone, until a later one bills them.
 - A preview names a statement if a client's total changes on one of its days, even where the bill doesn't. Moving time within a day, or between one client's jobs, changes no total. Delete, naming an interruption and removing a power cut still have no preview, and their adjustments show on Time sheets.
 - In a CSV, a credit's "Billed" has a true minus sign, as in −0:30:00, since a spreadsheet may run a hyphen there as a formula. So add up "Billed hours", which is a plain -0.5000.
-- A printout of Time sheets leaves out the statements. To print one, view it first.
+- A printout of Time sheets leaves out the statements.
 - **Nothing says who gets the rounding of a day that jobs share.** In "By job" it goes by time worked, since rounding each job by itself would come to more or less than the client is billed. A share is in whole seconds, so a job's Billed needn't be a whole increment or minute. Odd seconds fall by the order in the client's form.
 - A job's "In hours" is its own Billed to two places, so the rows can add up to a little more or less than the sheet's: up to 0.005 for each row, and for the total. Three jobs of 5m are 0.08 each, and 0.25 together.
 - The button that shows all of a client's statements also goes back to the latest three, and so does leaving Time sheets.

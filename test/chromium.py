@@ -152,18 +152,11 @@ class Browser:
         return found
 
     def click(self, *labels):
+        """Presses each button from the keyboard, since a toast may be over it."""
         for label in labels:
-            found = self.find("button", label)
-
-            # The page ignores a press that comes just after another in the same place.
-            time.sleep(0.6)
-            x, y = self.run(f"""(it => {{
-                it.scrollIntoView({{ block: "nearest" }});
-                const box = it.getBoundingClientRect();
-                return [box.x + box.width / 2, box.y + box.height / 2];
-            }})({found})""")
-            for step in ["mousePressed", "mouseReleased"]:
-                self.call("Input.dispatchMouseEvent", type=step, x=x, y=y, button="left", clickCount=1)
+            self.run(self.find("button:enabled", label) + ".focus()")
+            for step in ["keyDown", "keyUp"]:
+                self.call("Input.dispatchKeyEvent", type=step, key="Enter", text="\r", windowsVirtualKeyCode=13)
             self.run("new Promise(done => requestAnimationFrame(() => requestAnimationFrame(done)))")
 
     def choose_backup(self, book):
