@@ -1,5 +1,6 @@
 """Books of December 2026 to print. Each job has 50 minutes on each day that it's worked."""
 import datetime
+import re
 from chromium import book_of, kyiv
 
 WEEKDAYS = [day for day in range(1, 32) if datetime.date(2026, 12, day).weekday() < 5]
@@ -43,3 +44,12 @@ class Month:
 def billed(jobs, increment):
     """A day's minutes, rounded up."""
     return -(-50 * len(jobs) // increment) * increment
+
+
+def listed(jobs):
+    return ", ".join(f"{job} (50m)" for job in jobs)
+
+
+def without_headings(text):
+    """Or spaces. A table has its headings on each page, and a card has its own."""
+    return re.sub("Theirday|Timezone|Jobs|Fragments|Worked|Billed|Rounding", "", re.sub(r"\s", "", text))

@@ -1,8 +1,10 @@
 #!/usr/bin/env python3
 """How Time sheets falls onto paper."""
+import collections
+import random
 import re
 from chromium import A4, LETTER, device, expect
-from december import WEEKDAYS, Month
+from december import FIVE_JOBS, WEEKDAYS, WINDOWS, Month, billed, length, listed, without_headings
 from pdf import pages_of
 
 
@@ -30,8 +32,53 @@ def a_full_month_keeps_its_last_day(browser, paper):
     assert "Redwood" in pages[0], "the first sheet isn't on the first page"
 
 
+def parts_of(client, increment, days):
+    """What a sheet has, from the top down."""
+    yield f"{client} Days in"
+    for day, jobs in days.items():
+        yield f"Dec {day} {listed(jobs)} {len(jobs)} {length(50 * len(jobs))} {length(billed(jobs, increment))}"
+    yield "By job"
+    worked = collections.Counter(job for jobs in days.values() for job in jobs)
+    for job in sorted(worked, key=lambda job: (-worked[job], [*FIVE_JOBS, "Booking"].index(job))):
+        yield f"{job} {length(50 * worked[job])}"
+
+
+def places_of(part, pages):
+    """The page, the top and the bottom of each place that has the whole part."""
+    for number, page in enumerate(pages):
+        letters = [(letter, run) for run in page for letter in without_headings(run.text)]
+        for found in re.finditer(re.escape(without_headings(part)), "".join(it for it, _ in letters)):
+            runs = [run for _, run in letters[found.start():found.end()]]
+            yield number, min(run.top for run in runs), max(run.bottom for run in runs)
+
+
+def every_part_shows_whole_and_in_order(pdf, month):
+    pages = pages_of(pdf)
+    expect([run.text for page in pages for run in page if not run.shows], [], "covered or cut off")
+    reached, used = (0, 0), []
+    for part in [*parts_of("Redwood", 15, month.redwood), *parts_of("Alder", 30, month.alder)]:
+        places = [place for place in places_of(part, pages) if place[:2] >= reached]
+        assert places, f"{part!r} isn't whole on one page, under what comes before it"
+        number, _, bottom = min(places)
+        reached = (number, bottom)
+        used.append(number)
+
+    expect(used[:2], [0, 0], "the pages of the first sheet's heading and first day")
+    expect(sorted(set(used)), list(range(len(pages))), "the pages that have any of a sheet")
+
+
 with device() as browser:
     browser.start("2027-01-04T12:00")
     show(browser, Month.full())
     for paper in [A4, LETTER]:
         a_full_month_keeps_its_last_day(browser, paper)
+        every_part_shows_whole_and_in_order(browser.print(paper), Month.full())
+
+    for seed in range(15):
+        print("seed", seed)
+        month = Month.drawn(random.Random(seed))
+        browser.resize(*WINDOWS[seed % len(WINDOWS)])
+        show(browser, month)
+        for paper in [A4, LETTER]:
+            pdf = browser.print(paper, printBackground=seed % 2 == 0, landscape=seed % 3 == 0)
+            every_part_shows_whole_and_in_order(pdf, month)

@@ -1,9 +1,8 @@
 #!/usr/bin/env python3
 """What's in the PDF of a statement."""
 import random
-import re
 from chromium import A4, LETTER, book_of, device, expect, kyiv
-from december import WINDOWS, Month, billed, length
+from december import WINDOWS, Month, billed, length, listed, without_headings
 from pdf import pages_of, squeezed, text_of
 
 
@@ -36,15 +35,9 @@ def text_of_statement(client, city, increment, days):
         Days in {city}, each rounded up in steps of {increment} min.
         Worked {length(worked)} Billed {length(total)} In hours {total / 60:.2f}
     """ + "".join(
-        f"""Dec {day}, 2026 {city} {", ".join(f"{job} (50m)" for job in jobs)}
-            {length(50 * len(jobs))} {length(billed(jobs, increment))}"""
+        f"Dec {day}, 2026 {city} {listed(jobs)} {length(50 * len(jobs))} {length(billed(jobs, increment))}"
         for day, jobs in days.items()
     )
-
-
-def without_headings(text):
-    """A table has its headings on each page, and a card has its own."""
-    return re.sub("Theirday|Timezone|Jobs|Worked|Billed", "", squeezed(text))
 
 
 def expect_just_the_statement(pdf, wanted):
