@@ -20,6 +20,7 @@ A first visit shows a sample week to play with. **Start my own** clears it.
 - If the page was off for five minutes or more while the clock ran, it offers to remove that time, until you answer. Work that you record in part of that time is kept.
 - **Your day** draws the interruptions, and where each client's midnight falls. **Time sheets** has worked and billed time side by side, by week or month, with a CSV for each client, and below those the statements.
 - In a window of 1280 pixels or more, a sheet has a row of six columns for each day, and the log has a row for each entry. From 1024, a sheet has at least each day's jobs, worked time and billed time. A phone has cards, and a day's has just worked and billed.
+- **A printed sheet shows every one of its days and jobs, and nothing covers them.** The first begins on the first page, and a later one on a new page unless it fits. A day is only split if it's taller than a page.
 - Type a city for a client's time zone. **Only the cities that name a zone are found,** so Los Angeles is, and San Francisco isn't. When nothing matches, the page says so, and lists well-known zones from west to east, each with its time now. It picks none for you. A whole name is accepted as it's typed, and the line under the field gives its zone in full, with the time there. Check the region, since Victoria is Australia's and Cordoba is Argentina's.
 - The top bar has Undo, the keyboard shortcuts and backups. The shortcuts work on a Cyrillic layout too.
 - While a change can't be saved, the page says so, and the browser asks before the tab is closed.
@@ -125,7 +126,7 @@ The book is whole. If a bug broke that, the change would fail with an error, and
 - That a power cut is noticed at all: when the page checks in, and that it notes no later time than it should. Also that starting the clock raises no question, and which work a correction leaves out of one.
 - That a valid client is accepted, and saved as it was typed.
 - The browser's storage and JSON parser, several tabs, backups, Undo, finding a zone, and all that the page draws.
-- Printing, though only its styles are tested, and not how it falls onto pages. REVIEWS.md has two bugs there.
+- Printing. Scripts have Chromium print generated months and statements to PDF, on A4 and Letter, and read back all the text, where it is and whether it shows.
 
 ## Where the brief was silent
 

@@ -173,6 +173,7 @@ class Browser:
 
     def print(self, paper=A4, **options):
         """The page as a PDF file."""
+        self.wait_for("!document.querySelector('dialog[open]')?.getAnimations().length")
         width, height = paper
         reply = self.call("Page.printToPDF", paperWidth=width, paperHeight=height, **options)
         return base64.b64decode(reply["data"])

@@ -5,7 +5,7 @@ import random
 import re
 from chromium import A4, LETTER, device, expect
 from december import FIVE_JOBS, WEEKDAYS, WINDOWS, Month, billed, length, listed, without_headings
-from pdf import pages_of
+from pdf import pages_of, text_of
 
 
 def show(browser, month):
@@ -55,6 +55,7 @@ def places_of(part, pages):
 def every_part_shows_whole_and_in_order(pdf, month):
     pages = pages_of(pdf)
     expect([run.text for page in pages for run in page if not run.shows], [], "covered or cut off")
+    assert "backup" not in text_of(sum(pages, [])), "a toast is printed over the sheets"
     reached, used = (0, 0), []
     for part in [*parts_of("Redwood", 15, month.redwood), *parts_of("Alder", 30, month.alder)]:
         places = [place for place in places_of(part, pages) if place[:2] >= reached]
@@ -79,6 +80,10 @@ with device() as browser:
         month = Month.drawn(random.Random(seed))
         browser.resize(*WINDOWS[seed % len(WINDOWS)])
         show(browser, month)
+
+        # Neither a toast nor how far the page is scrolled makes a difference.
+        browser.choose_backup("damaged")
+        browser.run(f"scrollTo(0, {seed * 200})")
         for paper in [A4, LETTER]:
             pdf = browser.print(paper, printBackground=seed % 2 == 0, landscape=seed % 3 == 0)
             every_part_shows_whole_and_in_order(pdf, month)

@@ -1,4 +1,4 @@
-.sheet { display: grid; grid-template-columns: minmax(0, 1fr); gap: 0.75rem; break-inside: avoid }
+.sheet { display: grid; grid-template-columns: minmax(0, 1fr); gap: 0.75rem }
 
 .totals { display: flex; flex-wrap: wrap; gap: 0.25rem 1.5rem; margin: 0; padding: 0.5rem 1rem; border-radius: 12px; background: var(--tone-soft) }
 dt { color: var(--muted-foreground); font-size: 0.75rem; font-weight: 400 }
@@ -23,4 +23,16 @@ dd { margin: 0; font-size: 1.2rem; font-weight: 600; white-space: nowrap }
     .sheet :global(.days :is(th, td):is(:nth-child(3), :nth-child(6))) { display: none }
     .sheet :global(table) { min-width: 0 }
   }
+}
+
+/* On paper, a grid leaves no room for the headings that a table repeats on each page, so whatever
+   comes next is printed over its last rows. */
+@media print {
+  .sheet { display: block }
+  .sheet > * + * { margin-top: 0.75rem }
+
+  /* The first sheet begins under the period, however long it is. */
+  .sheet + .sheet { break-inside: avoid }
+  .by-job h4 { break-after: avoid }
+  .sheet > footer { break-before: avoid }
 }
