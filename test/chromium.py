@@ -83,15 +83,15 @@ class Browser:
         target = self.call("Target.createTarget", url="about:blank")
         self.session = self.call("Target.attachToTarget", flatten=True, **target)["sessionId"]
         self.resize(1366, 768)
-        self.lead = kyiv(at) - time.time()
         self.call("Page.enable")
         self.call("Page.addScriptToEvaluateOnNewDocument", source="""{
-            const Real = Date, now = () => Real.now() + %d;
+            window.clockLead = %d;
+            const Real = Date, now = () => Real.now() + clockLead;
             Date = new Proxy(Real, {
                 construct: (_, given) => given.length ? new Real(...given) : new Real(now()),
                 get: (_, name) => name == "now" ? now : Real[name],
             });
-        }""" % round(self.lead * 1000))
+        }""" % round((kyiv(at) - time.time()) * 1000))
         self.call("Page.navigate", url=address())
         self.wait_for("document.querySelector('main')")
 
@@ -137,6 +137,17 @@ class Browser:
             assert time.monotonic() < deadline, f"never came true: {script}"
             time.sleep(0.05)
 
+    def wait_until(self, at):
+        """Unless REAL_TIME is set, a long wait skips ahead, by less than would look like a power cut."""
+        while (left := kyiv(at) - self.run("Date.now()") / 1000) > 0:
+            if left > 30 and not os.environ.get("REAL_TIME"):
+                self.run(f"clockLead += {round(min(left - 3, 200) * 1000)}")
+            time.sleep(min(left, 1.5))
+
+    def texts(self, selector):
+        found = self.run(f"[...document.querySelectorAll({json.dumps(selector)})].map(it => it.innerText)")
+        return [" ".join(text.split()) for text in found]
+
     def resize(self, width, height):
         self.call(
             "Emulation.setDeviceMetricsOverride",
@@ -158,6 +169,13 @@ class Browser:
             for step in ["keyDown", "keyUp"]:
                 self.call("Input.dispatchKeyEvent", type=step, key="Enter", text="\r", windowsVirtualKeyCode=13)
             self.run("new Promise(done => requestAnimationFrame(() => requestAnimationFrame(done)))")
+
+    def type(self, label, text):
+        self.run(f"""(field => {{
+            const text = {json.dumps(text)};
+            field.value = [...field.options ?? []].find(it => it.text == text)?.value ?? text;
+            for (const name of ["input", "change"]) field.dispatchEvent(new Event(name, {{ bubbles: true }}));
+        }})({self.find("label", label)}.control)""")
 
     def choose_backup(self, book):
         path = f"{self.folder}/backup.json"

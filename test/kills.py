@@ -1,0 +1,90 @@
+#!/usr/bin/env python3
+"""What the page asks after the whole browser is killed. slow/kills.sh runs this in real time."""
+import concurrent.futures
+import re
+import time
+from chromium import address, book_of, device, expect, kyiv
+
+DAY = "2027-01-04T"
+
+
+def start_with(browser, entries):
+    """Starts at 11:00, with a book that was saved earlier. It's spread over 2025 and 2026."""
+    first = kyiv("2025-01-01T12:00")
+    browser.start(DAY + "09:00")
+    browser.restore(book_of([(["Portal", "Booking"][i % 2], first + i * 2100, 480) for i in range(entries)]))
+    time.sleep(2)
+    browser.quit()
+    browser.start(DAY + "11:00")
+
+
+def add_booking(browser, start, end):
+    browser.click("Add entry")
+    browser.type("Spent on", "Booking · Alder")
+    browser.type("Began", DAY + start)
+    browser.type("Ended", DAY + end)
+    browser.click("Save")
+
+
+def cut_power(browser, start, end):
+    browser.wait_until(DAY + start)
+    browser.kill()
+    browser.start(DAY + end)
+
+    # What a kill took comes back a moment after the page opens.
+    time.sleep(4)
+
+
+def offer(browser):
+    """The two times that the page asks about."""
+    return re.findall(r"\d+:\d+ [AP]M", str(browser.texts(".absence p")))
+
+
+def log_of(browser):
+    return list(zip(browser.texts(".log .job strong"), browser.texts(".log .length")))
+
+
+def remove(browser):
+    browser.click(browser.texts(".absence .primary")[0])
+
+
+def billed_today(browser):
+    browser.click("Time sheets")
+    return dict(zip(browser.texts(".sheet h3"), browser.texts(".days .billed")))
+
+
+def a_large_book_notices_a_cut(browser):
+    start_with(browser, 30_000)
+    add_booking(browser, "10:30", "11:00")
+    browser.wait_until(DAY + "11:00:20")
+    browser.click("Portal")
+    cut_power(browser, "11:05:23", "13:00")
+    assert offer(browser) in (["11:04 AM", "1:00 PM"], ["11:05 AM", "1:00 PM"]), offer(browser)
+    remove(browser)
+    expect(log_of(browser)[-1], ("Booking", "30m"), "the entry that was added")
+    expect(billed_today(browser), {"Redwood": "15m", "Alder": "30m"}, "billed")
+
+
+def a_large_book_keeps_the_work_before_a_cut(browser):
+    start_with(browser, 30_000)
+    browser.click("Portal")
+    browser.wait_until(DAY + "11:00:10")
+    browser.click("Booking")
+    portal = log_of(browser)[-1]
+    cut_power(browser, "11:05:12", "13:00")
+    assert offer(browser) in (["11:04 AM", "1:00 PM"], ["11:05 AM", "1:00 PM"]), offer(browser)
+    remove(browser)
+    expect(log_of(browser)[-1], portal, "Portal's seconds")
+    expect(billed_today(browser), {"Redwood": "15m", "Alder": "30m"}, "billed")
+
+
+def run(case):
+    with device() as browser:
+        case(browser)
+
+
+CASES = [a_large_book_notices_a_cut, a_large_book_keeps_the_work_before_a_cut]
+
+address()
+with concurrent.futures.ThreadPoolExecutor(2) as pool:
+    list(pool.map(run, CASES))
