@@ -140,7 +140,7 @@ class Browser:
     def wait_until(self, at):
         """Unless REAL_TIME is set, a long wait skips ahead, by less than would look like a power cut."""
         while (left := kyiv(at) - self.run("Date.now()") / 1000) > 0:
-            if left > 30 and not os.environ.get("REAL_TIME"):
+            if left > 20 and not os.environ.get("REAL_TIME"):
                 self.run(f"clockLead += {round(min(left - 3, 200) * 1000)}")
             time.sleep(min(left, 1.5))
 

@@ -78,13 +78,49 @@ def a_large_book_keeps_the_work_before_a_cut(browser):
     expect(billed_today(browser), {"Redwood": "15m", "Alder": "30m"}, "billed")
 
 
+def back_from_a_cut(browser):
+    start_with(browser, 0)
+    browser.click("Portal")
+    browser.wait_until(DAY + "11:05:02")
+    browser.quit()
+    browser.start(DAY + "13:00")
+    browser.wait_until(DAY + "13:00:15")
+
+
+def work_that_was_entered_outlasts_another_cut(browser):
+    back_from_a_cut(browser)
+    add_booking(browser, "11:30", "12:30")
+    cut_power(browser, "13:00:45", "13:03")
+    for wanted in [["12:30 PM", "1:00 PM"], ["11:05 AM", "11:30 AM"]]:
+        expect(offer(browser), wanted, "the offer")
+        remove(browser)
+    expect(offer(browser), [], "the offer")
+    expect(
+        browser.texts(".log .times"),
+        ["1:00 PM – now", "11:30 AM – 12:30 PM", "11:00 AM – 11:05 AM"],
+        "the log",
+    )
+
+
+def an_answer_outlasts_another_cut(browser):
+    back_from_a_cut(browser)
+    browser.click("I was working")
+    cut_power(browser, "13:00:45", "13:03")
+    expect(offer(browser), [], "the offer")
+
+
 def run(case):
     with device() as browser:
         case(browser)
 
 
-CASES = [a_large_book_notices_a_cut, a_large_book_keeps_the_work_before_a_cut]
+CASES = [
+    a_large_book_notices_a_cut,
+    a_large_book_keeps_the_work_before_a_cut,
+    work_that_was_entered_outlasts_another_cut,
+    an_answer_outlasts_another_cut,
+]
 
 address()
-with concurrent.futures.ThreadPoolExecutor(2) as pool:
+with concurrent.futures.ThreadPoolExecutor(len(CASES)) as pool:
     list(pool.map(run, CASES))
