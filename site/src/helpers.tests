@@ -33,10 +33,10 @@ pub fn two_clients() -> Book {
 
 const lviv: Str = "Europe/Kyiv"
 
-pub fn open_in_lviv() -> BrowserTab { open_in(lviv) }
+pub fn open_in_lviv(browser: Str = "tab") -> BrowserTab { open_in(lviv, browser: browser) }
 
-fn open_in(zone: Str) -> BrowserTab {
-  tab = open_blank_tab()
+fn open_in(zone: Str, browser: Str = "tab") -> BrowserTab {
+  tab = open_blank_tab(browser: browser)
   tab.set_time_zone(zone)
   tab.visit("/")
   tab
