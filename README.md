@@ -7,6 +7,8 @@ It's written in Stet, whose pages are experimental. This one has only been tried
     stet run --watch    # serves it at http://127.0.0.1:8080, and needs Node 22.15 or later
     stet prove          # proves the claims
     stet test           # runs the tests, and the page's need Chromium
+    stet test --scripts # also prints PDFs and kills the browser, and needs Python 3.10 or later
+    slow/kills.sh       # kills it after real minutes, and takes six
     stet release        # writes the site to site/dist
 
 ## Using it
@@ -18,6 +20,7 @@ A first visit shows a sample week to play with. **Start my own** clears it.
 - **Power cut or missed tap** records something that began some minutes ago. Any entry can be corrected too. Both show who gains and loses time before you save.
 - A late interruption or break that isn't over wipes out any interruption that began at or after its moment, so that isn't left on hold, even if it was named. A job that you started or resumed by its own button is still held.
 - If the page was off for five minutes or more while the clock ran, it offers to remove that time, until you answer. Work that you record in part of that time is kept.
+- **Whatever the book's size, a killed browser loses no more of what it knew about power cuts than a minute of check-ins.** Your answers outlast it, and so does what a correction took out of a question.
 - **Your day** draws the interruptions, and where each client's midnight falls. **Time sheets** has worked and billed time side by side, by week or month, with a CSV for each client, and below those the statements.
 - In a window of 1280 pixels or more, a sheet has a row of six columns for each day, and the log has a row for each entry. From 1024, a sheet has at least each day's jobs, worked time and billed time. A phone has cards, and a day's has just worked and billed.
 - **A printed sheet shows every one of its days and jobs, and nothing covers them.** The first begins on the first page, and a later one on a new page unless it fits. A day is only split if it's taller than a page.
@@ -49,7 +52,7 @@ A statement is what you sent a client. **Time sheets** lists each client's lates
 
 ## The rules that it keeps
 
-The rules are in site/src/rules, which has no vars or views. Those that need the browser's time zones are beside it, in calendar.stet, days.stet, timesheet.stet, statements.stet and entry_draft.stet. The state is in site/src/workday.stet, and the views are in site/src/views.
+The rules are in site/src/rules, which has no vars or views. Those that need the browser's time zones are beside it, in calendar.stet, days.stet, timesheet.stet, statements.stet and entry_draft.stet. The state is in site/src/workday.stet, with the power cuts' in absences.stet, and the views are in site/src/views.
 
 ### Proved
 
@@ -124,6 +127,7 @@ The book is whole. If a bug broke that, the change would fail with an error, and
 - That Save makes the correction that was previewed, give or take a tick of the clock. That it then follows the rule for its own kind of correction, which is compared with a list that has an owner for each second.
 - When an interruption counts as having begun, if it was tapped late, or after a late Back, a late switch, or a finished entry that's added or corrected. The pile is compared with a plain model on generated taps and late taps. After generated corrections, an unnamed interruption that leaves it must have no time.
 - That a power cut is noticed at all: when the page checks in, and that it notes no later time than it should. Also that starting the clock raises no question, and which work a correction leaves out of one.
+- What a killed browser still knows of power cuts. A script kills Chromium with books of up to 30,000 entries, and generated sessions that lose their latest stored text are compared with ones that don't. A real loss of power hasn't been tried.
 - That a valid client is accepted, and saved as it was typed.
 - The browser's storage and JSON parser, several tabs, backups, Undo, finding a zone, and all that the page draws.
 - Printing. Scripts have Chromium print generated months and statements to PDF, on A4 and Letter, and read back all the text, where it is and whether it shows.
@@ -151,7 +155,7 @@ The book is whole. If a bug broke that, the change would fail with an error, and
 - A CSV's "Billed hours" has four decimal places, and the page's "In hours" has two. A half goes up. The total is worked out from the exact time, so **a month's rows can still add up to 0.001 hours more or less than its total,** which is 3.6 seconds. **A long statement's can be further off: up to (n + 1) / 30,000 hours for n rows,** counting its adjustments. For 365 rows that's 0.0122 hours, or 44 seconds. The h:mm:ss columns are exact.
 - Clients and jobs are archived and never deleted. One that's running or on hold stays so until you leave it.
 - A tab that was frozen catches up with the others within a second of waking. If it has missed a save, it refuses an edit in that second, and says so. A tap goes through unless its job has changed.
-- A power cut is dated from the page's last check-in. Those are 15 seconds apart, or a minute in a hidden tab. A browser that's killed can lose a minute of them, so the offer can begin that much earlier, or be missed if the clock had only just started.
+- A power cut is dated from the page's last check-in. Those are 15 seconds apart, or a minute in a hidden tab. A browser that's killed can lose a minute of them, so the offer can begin that much earlier, or be missed if the clock had only just started. Check-ins and questions are copied to IndexedDB, so in a browser that refuses that, a kill can lose more.
 - Entries that were made while the device's clock was ahead stay on the sheets until they're corrected by hand, since the page can't know which clock was right. Nothing new is counted until the clock catches up, or they're corrected and Finish is tapped.
 - After the device's clock is set back, no power cut is noticed until it catches up, or until Pause or Finish.
 - An entry that spans a whole power cut leaves its question open. Undo doesn't bring back a question, or a part of one, that was answered.

@@ -2,6 +2,7 @@
 import storage
 import extra/undo { History }
 import widgets/toasts
+import ./absences
 import ./calendar
 import ./rules/book { Book }
 import ./rules/correction { Correction }
@@ -37,8 +38,10 @@ pub live today = calendar.date_at(@now, calendar.here)
 
 task keep_time {
   loop {
+    date = @today
     await sleep(Duration.from_ms(1000 - Clock.now().ms().floor_mod(1000)))
     catch_up()
+    if @today != date { absences.forget_settled() }
   }
 }
 
@@ -64,6 +67,9 @@ fn change_if<E>(
     toasts.show("Another tab has made a change, so nothing was saved. Try again.", kind: :error)
     return false
   }
+
+  // With no history, neither Undo nor Redo can bring back the time that a question was about.
+  if not @can_undo and not @can_redo { absences.forget_settled() }
 
   var changed = copy @book
   make_change(edit changed, @now)

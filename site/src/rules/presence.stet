@@ -6,7 +6,8 @@ import ./span { Second, Span }
 const shortest_absence = 5 * 60
 
 // `last_seen` is none while nothing is running. `absences` are those that haven't been answered.
-pub data Presence { last_seen: Second? = none, absences: List<Span> = [] }
+// Of two copies, the later has had more `changes`.
+pub data Presence { last_seen: Second? = none, absences: List<Span> = [], changes: Int = 0 }
 pub Presence is Json
 
 // `running_since` is when the running work began, if there is any.

@@ -3,6 +3,8 @@ import test_tabs { BrowserTab, css, wait }
 import ../helpers {
   after_taps, at, log_of, open_entry, open_in_lviv, open_with, portal, support, texts,
 }
+import ../redwood { clock_at }
+import ../rules/presence { Presence }
 
 with test_tabs
 
@@ -52,14 +54,69 @@ test "an absence that began a week ago gives its date" {
   expect texts(tab, ".absence p")[0].contains("from Mon, Mar 1, 11:00 AM to 11:00 AM")
 }
 
-test "an absence is forgotten once its time has been taken out in another way" {
+test "an absence is forgotten once its time has been taken out in another way"
+    with Clock = clock_at("2027-03-01T23:36") {
+  set_time_limit(120s)
   tab = back_after(23m)
   tab.click("Power cut or missed tap…")
   tab.click("30 minutes ago")
   tab.click("Save")
   expect tab.count(css(".absence")) == 0
   tab.reload()
-  expect tab.stored(:local, "presence") == json.encode(Presence {})
+
+  // That's at midnight, or at the next change.
+  if each(false, true) { wait(61s) } else { tab.click("Finish") }
+  presence = json.decode<Presence>(tab.stored(:local, "presence") else "")
+  expect presence.last_seen is none and presence.absences.is_empty()
+}
+
+test "after a reload, work for all of a cut that was taken out isn't asked about" {
+  tab = back_after(23m)
+  tab.click("Power cut or missed tap…")
+  tab.click("30 minutes ago")
+  tab.click("Save")
+  tab.reload()
+  tab.click("Add entry")
+  tab.type("Spent on", "Shop · Kiwi")
+  tab.click("Save")
+  expect log_of(tab) == ["Shop 30m", "Portal 53m"] and tab.count(css(".absence")) == 0
+}
+
+test "what an earlier version of the page knew is still asked about" {
+  tab = open_with(after_taps([(at(8, 0), portal)]))
+  earlier = `"absences":[{"start":` + "{at(9, 0)}" + `,"end":` + "{at(9, 20)}" + `}]}`
+  tab.store(:local, "presence", "\{\"last_seen\":{at(10, 30)},{earlier}", is_heard: false)
+  tab.store_file("presence.json", none)
+  tab.reload()
+  tab.click("Remove 30m")
+  tab.click("Remove 20m")
+  expect log_of(tab) == ["Portal 1h 10m", "Portal 1h 00m"]
+}
+
+test "a copy that's out of date or damaged doesn't bring back a question" {
+  set_time_limit(120s)
+  tab = back_after(23m)
+  copied = tab.stored_file("presence.json") else panic("the page has checked in")
+  tab.click("I was working")
+  tab.store_file("presence.json", each(copied.text(), "damaged").bytes)
+  tab.reload()
+  wait(1s)
+  expect log_of(tab) == ["Portal 1h 23m 01s"] and tab.count(css(".absence")) == 0
+}
+
+test "an answer in one tab holds while both go on checking in" {
+  set_time_limit(120s)
+  (tab, other) = (back_after(23m), open_in_lviv())
+  expect texts(other, ".absence .primary") == ["Remove 23m"]
+  tab.click("I was working")
+  wait(40s)
+  tab.close()
+  other.store(:local, "presence", none, is_heard: false)
+  other.close()
+  wait(10m)
+  reopened = open_in_lviv()
+  reopened.click("Remove 10m 10s")
+  expect reopened.count(css(".absence")) == 0
 }
 
 test "a call that was taken during a power cut isn't removed along with it" {
@@ -130,6 +187,7 @@ test "correcting an entry that runs right through a power cut leaves the questio
 }
 
 test "a double click answers just the question that was showing" {
+  set_time_limit(120s)
   back_after(2h).close()
   wait(23m)
   tab = open_in_lviv()

@@ -1,5 +1,6 @@
 // The dialog that every correction is made in. It shows who would gain and lose time first.
 import widgets/dialog
+import ../absences
 import ../rules/book { ClientId }
 import ../rules/correction { Proposal }
 import ../rules/timeline { Work }
@@ -7,7 +8,6 @@ import ../rules/tracker { Refusal }
 import ../statements
 import ../words
 import ../workday
-import ./absence
 
 // `issued` has each client, and number of a statement, whose days would change.
 type Preview = effects(gains: List<(Work, Int)>, issued: List<(ClientId, Int)>) | problem(Text)
@@ -45,7 +45,7 @@ pub view CorrectionForm(
 
     // The dialog stays open after a refusal, and its preview gives the reason.
     if not (workday.correct(wanted) catch _ { false }) { return }
-    if wanted.worked(workday.now) is some(span) { absence.leave_out(span) }
+    if wanted.worked(workday.now) is some(span) { absences.leave_out(span) }
     on.close()
   }
 

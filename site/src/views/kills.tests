@@ -68,7 +68,7 @@ test "a browser that's killed asks what one that was closed would" {
       if rng.below(4) == 0 { on_disk = stored_in(killed) }
       step = Step.all[rng.below(Step.all.size)]
       for tab in [closed, killed] { take_step(tab, step) }
-      wait([5s, 70s][rng.below(2)])
+      wait([2s, 20s][rng.below(2)])
     }
 
     book = killed.stored(:unsent, "workday")

@@ -1,0 +1,85 @@
+// What the page knows about power cuts: when it was last awake, and the questions that are open.
+import browser
+import json
+import storage
+import ./calendar
+import ./rules/billing
+import ./rules/presence { Presence }
+import ./rules/span { Span }
+import ./workday
+
+// Tabs share this slot, but a killed browser can lose minutes of it, and more the larger the book
+// is. So it's copied to a file, which waits for the disk. In the book's area, each check-in would
+// copy the whole book too.
+live record = storage.slot("presence", Presence {}, shows_notice: false)
+const copy_key: Str = "presence.json"
+
+// Until the copy has been read, the slot may be out of date.
+var is_recovered = false
+
+live running_since = if workday.book.is_sample { none } else { workday.book.tracker.running?.since }
+live quarter_minute = workday.now / 15
+
+// The one to ask about next.
+pub live question = if @is_recovered {
+  @record.value.absences.last_where(it => it.end <= workday.now and counted_in(it) > 0)
+} else {
+  none
+}
+
+task recover {
+  if await Storage.get_file(copy_key) is :found(file)
+      and await Files.read_text(file) is some(text)
+      and json.try_decode<Presence>(text) is some(copied) {
+    @record.change(it => if copied.changes > it.changes { it = copy copied })
+  }
+
+  @is_recovered = true
+}
+
+task keep_copy {
+  run while @is_recovered
+  restart on @record.value
+
+  // If this fails, the slot still has it all, and the next change tries again.
+  _ = await Storage.set_file(copy_key, File([json.encode(@record.value)], copy_key))
+}
+
+task keep_checking_in {
+  run while @is_recovered
+  restart on @quarter_minute, @running_since
+
+  // workday.now can be hours old in a tab that has just woken.
+  (now, since) = (calendar.second_of(Clock.now()), @running_since)
+  change(it => it.check_in(now, since))
+}
+
+fn change(make_change: pure fn(edit Presence)) {
+  @record.change(it => {
+    before = copy it
+    make_change(edit it)
+    if it != before { it.changes += 1 }
+  })
+}
+
+// An absence whose time was taken out in some other way is never asked about. If those piled up,
+// the notice would search the whole book for each of them every second. This isn't for when the
+// page opens, since after a kill the book is an older one at first.
+pub fn forget_settled() {
+  if not @is_recovered { return }
+
+  absences = copy @record.value.absences
+  for absence in reverse absences {
+    if absence.end > workday.now or counted_in(absence) > 0 { return }
+    dismiss(absence)
+  }
+}
+
+pub fn counted_in(absence: Span) -> Int {
+  entries = workday.book.tracker.entries_touching(absence.start, absence.end, workday.now)
+  billing.total(billing.parts_between(entries, absence.start, absence.end))
+}
+
+pub fn dismiss(absence: Span) { change(it => it.absences.retain(other => other != absence)) }
+
+pub fn leave_out(worked: Span) { change(it => it.leave_out(worked)) }
