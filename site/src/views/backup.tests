@@ -1,5 +1,5 @@
 import test_tabs { BrowserTab, css, wait }
-import ../helpers { after_taps, at, clock_of, log_of, open_with, portal }
+import ../helpers { after_taps, at, clock_of, log_of, open_in_lviv, open_with, portal, texts }
 
 with test_tabs
 
@@ -33,4 +33,62 @@ test "a file that isn't a backup changes nothing" {
   choose_file(tab, "\{}")
   expect tab.is_visible("That isn't a backup from this page, or it's damaged.")
   expect log_of(tab) == ["Portal 1h 00m"]
+}
+
+fn offer(tab: BrowserTab) -> List<Text> { texts(tab, ".absence .primary") }
+
+fn backup_of(tab: BrowserTab) -> Text {
+  tab.click("Backup")
+  tab.click("Download a backup")
+  tab.downloads().last()?.text() else panic("it was downloaded")
+}
+
+// Lets time pass with the page closed, which is quicker.
+fn reopen_after(tab: BrowserTab, time: Duration, browser: Str = "tab") -> BrowserTab {
+  tab.close()
+  wait(time)
+  open_in_lviv(browser: browser)
+}
+
+// The desktop was off from 11:05 to 13:00 with Portal running, and the laptop timed Shop from 11:30
+// to 12:30. This gives the desktop's tab, and the laptop's backup.
+fn after_an_hour_at_the_laptop() -> (BrowserTab, Text) {
+  desktop = reopen_after(open_with(after_taps([(at(11, 0), portal)])), 4m)
+  first = backup_of(desktop)
+  var laptop = reopen_after(reopen_after(desktop, 1m), 25m, browser: "laptop")
+  choose_file(laptop, first)
+  laptop.click("Restore")
+  laptop.click("Shop")
+  laptop = reopen_after(laptop, 1h, browser: "laptop")
+  laptop.click("Finish")
+  second = backup_of(laptop)
+  (reopen_after(laptop, 30m), second)
+}
+
+const warning: Str = "The open question about a power cut will be dropped."
+
+test "a restore drops the question about a power cut, and says so first" {
+  set_time_limit(120s)
+  (tab, backup) = after_an_hour_at_the_laptop()
+  expect offer(tab) == ["Remove 1h 55m"]
+  choose_file(tab, backup)
+  was_warned = tab.has_text(css("dialog"), warning)
+  tab.click("Cancel")
+  expect offer(tab) == ["Remove 1h 55m"]
+  choose_file(tab, backup)
+  tab.click("Restore")
+  expect offer(tab).is_empty() and was_warned
+  tab.reload()
+  expect offer(tab).is_empty() and log_of(tab) == ["Shop 1h 00m", "Portal 4m"]
+}
+
+test "undoing a restore brings the question back, and Redo drops it again" {
+  set_time_limit(120s)
+  (tab, backup) = after_an_hour_at_the_laptop()
+  choose_file(tab, backup)
+  tab.click("Restore")
+  tab.click("Undo")
+  expect clock_of(tab) == ["Portal", "2:00:00"] and offer(tab) == ["Remove 1h 55m"]
+  tab.click("Redo")
+  expect offer(tab).is_empty() and log_of(tab) == ["Shop 1h 00m", "Portal 4m"]
 }
