@@ -82,3 +82,15 @@ pub fn log_of(tab: BrowserTab) -> List<Text> {
   (jobs, lengths) = (texts(tab, ".log .job strong"), texts(tab, ".log .length"))
   List.filled_by(jobs.size, i => "{jobs[i]} {lengths[i]}")
 }
+
+// Answers each question about a power cut, and returns them all.
+pub fn questions_of(tab: BrowserTab) -> List<Text> {
+  var asked = List<Text>()
+  while tab.count(css(".absence")) > 0 {
+    asked += texts(tab, ".absence p, .absence .primary")
+    tab.click("I was working")
+    wait(1s)
+  }
+
+  asked
+}

@@ -1,5 +1,7 @@
 import test_tabs { BrowserTab, css, wait }
-import ../helpers { after_taps, at, clock_of, log_of, open_in_lviv, open_with, portal, texts }
+import ../helpers {
+  after_taps, at, clock_of, log_of, open_in_lviv, open_with, portal, questions_of, shop, texts,
+}
 
 with test_tabs
 
@@ -91,4 +93,60 @@ test "undoing a restore brings the question back, and Redo drops it again" {
   expect clock_of(tab) == ["Portal", "2:00:00"] and offer(tab) == ["Remove 1h 55m"]
   tab.click("Redo")
   expect offer(tab).is_empty() and log_of(tab) == ["Shop 1h 00m", "Portal 4m"]
+}
+
+// What's known of power cuts. `cut_count` is how many questions that makes.
+table Doubt | cut_count: Int {
+  no_cut    | 0
+  one_cut   | 1
+  two_cuts  | 2
+  split_cut | 2
+  taken_out | 0
+}
+
+// Portal runs from 10:00 until Finish is tapped at noon.
+fn open_at_noon(doubt: Doubt) -> BrowserTab {
+  var tab = open_with(after_taps([(at(10, 0), portal)]))
+  if doubt == :two_cuts { tab = reopen_after(tab, 20m) }
+  tab = reopen_after(tab, if doubt == :two_cuts { 40m } else { 1h })
+  tab.click("Finish")
+  if doubt == :no_cut { tab.click("I was working") }
+  if doubt is :split_cut | :taken_out {
+    is_split = doubt == :split_cut
+    tab.click("Add entry")
+    tab.type("Spent on", if is_split { "Shop · Kiwi" } else { "Nothing: a power cut or a break" })
+    tab.type("Began", if is_split { "2027-03-01T11:10" } else { "2027-03-01T11:00" })
+    tab.type("Ended", if is_split { "2027-03-01T11:30" } else { "2027-03-01T12:00" })
+    tab.click("Save")
+  }
+
+  tab
+}
+
+type Backup = finished | running | same_book
+
+test "no question outlasts a restore, whatever is restored, and Undo brings back just the open ones" {
+  set_time_limit(3m)
+  doubt = each(Doubt.all)
+  tab = open_at_noon(doubt)
+  (log, asked) = (log_of(tab), offer(tab))
+  choose_file(tab, match each(Backup.all) {
+    :finished => json.encode(Saved.of(after_taps([(at(9, 0), shop), (at(12, 0), :finish)])))
+    :running => json.encode(Saved.of(after_taps([(at(9, 0), shop)])))
+    :same_book => backup_of(tab)
+  })
+
+  was_warned = tab.has_text(css("dialog"), "power cut")
+  tab.click("Restore")
+  expect offer(tab).is_empty() and was_warned == (doubt.cut_count > 0)
+  if doubt.cut_count == 0 { return }
+
+  tab.click("Undo")
+  expect log_of(tab) == log and offer(tab) == asked
+  tab.click("I was working")
+  tab.click("Redo")
+  expect offer(tab).is_empty()
+  tab.click("Undo")
+  expect texts(tab, ".summary")[0].starts_with("2h 00m worked")
+  expect questions_of(tab).count(text => text.starts_with("Remove")) == doubt.cut_count - 1
 }

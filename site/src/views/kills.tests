@@ -3,7 +3,7 @@
 import json
 import random
 import test_tabs { BrowserTab, TabStorageArea, css, wait }
-import ../helpers { after_taps, at, log_of, open_in_lviv, portal, texts }
+import ../helpers { after_taps, at, log_of, open_in_lviv, questions_of, texts }
 import ../rules/saved { Saved }
 
 with test_tabs
@@ -39,18 +39,6 @@ fn take_step(tab: BrowserTab, step: Step) {
     :keep => if tab.count(css(".absence")) > 0 { tab.click("I was working") }
     :remove => if tab.count(css(".absence")) > 0 { tab.click(css(".absence .primary")) }
   }
-}
-
-// Answers each question that the page asks, and returns them all.
-fn questions_of(tab: BrowserTab) -> List<Text> {
-  var asked = List<Text>()
-  while tab.count(css(".absence")) > 0 {
-    asked += texts(tab, ".absence p, .absence .primary")
-    tab.click("I was working")
-    wait(1s)
-  }
-
-  asked
 }
 
 test "a browser that's killed asks what one that was closed would" {
