@@ -21,6 +21,7 @@ A first visit shows a sample week to play with. **Start my own** clears it.
 - A late interruption or break that isn't over wipes out any interruption that began at or after its moment, so that isn't left on hold, even if it was named. A job that you started or resumed by its own button is still held.
 - If the page was off for five minutes or more while the clock ran, it offers to remove that time, until you answer. Work that you record in part of that time is kept.
 - **Whatever the book's size, a killed browser loses no more of what it knew about power cuts than a minute of check-ins.** Your answers outlast it, and so does what a correction took out of a question.
+- **Restoring a backup drops all open questions about power cuts,** since the page can't know where its time was measured. If one is open, the confirmation says so. Cancel keeps them, undoing the restore brings them back, and Redo drops them again.
 - **Your day** draws the interruptions, and where each client's midnight falls. **Time sheets** has worked and billed time side by side, by week or month, with a CSV for each client, and below those the statements.
 - In a window of 1280 pixels or more, a sheet has a row of six columns for each day, and the log has a row for each entry. From 1024, a sheet has at least each day's jobs, worked time and billed time. A phone has cards, and a day's has just worked and billed.
 - **A printed sheet shows every one of its days and jobs, and nothing covers them.** The first begins on the first page, and a later one on a new page unless it fits. A day is only split if it's taller than a page.
@@ -97,7 +98,7 @@ Issuing saves the midnights of a client's days, from its earliest work to the st
 
 **Power cuts**
 
-The page checks in while the clock runs, and notes the time. These rules are about the stretch of time that it then asks about, and say nothing of whose work is in it. Questions are kept apart from the recorded time, so Undo and backups leave them alone.
+The page checks in while the clock runs, and notes the time. These rules are about the stretch of time that it then asks about, and say nothing of whose work is in it. Questions are kept apart from the recorded time.
 
 - Five minutes or more since the noted time become a question. Checking in never drops a question about the past, and leaves none that covers the present second.
 - **While work is running, a clock that jumps can't make the time before the last check-in look like a power cut.** The noted time is never before that check-in, or before the running work began.
@@ -127,6 +128,7 @@ The book is whole. If a bug broke that, the change would fail with an error, and
 - That Save makes the correction that was previewed, give or take a tick of the clock. That it then follows the rule for its own kind of correction, which is compared with a list that has an owner for each second.
 - When an interruption counts as having begun, if it was tapped late, or after a late Back, a late switch, or a finished entry that's added or corrected. The pile is compared with a plain model on generated taps and late taps. After generated corrections, an unnamed interruption that leaves it must have no time.
 - That a power cut is noticed at all: when the page checks in, and that it notes no later time than it should. Also that starting the clock raises no question, and which work a correction leaves out of one.
+- That a restore drops the questions, and that undoing it brings them back.
 - What a killed browser still knows of power cuts. A script kills Chromium with books of up to 30,000 entries, and generated sessions that lose their latest stored text are compared with ones that don't. A real loss of power hasn't been tried.
 - That a valid client is accepted, and saved as it was typed.
 - The browser's storage and JSON parser, several tabs, backups, Undo, finding a zone, and all that the page draws.

@@ -20,9 +20,12 @@ var is_recovered = false
 live running_since = if workday.book.is_sample { none } else { workday.book.tracker.running?.since }
 live quarter_minute = workday.now / 15
 
+// Some of these may have no time left in them.
+pub live unanswered = @record.value.absences
+
 // The one to ask about next.
 pub live question = if @is_recovered {
-  @record.value.absences.last_where(it => it.end <= workday.now and counted_in(it) > 0)
+  @unanswered.last_where(it => it.end <= workday.now and counted_in(it) > 0)
 } else {
   none
 }
@@ -49,10 +52,16 @@ task keep_checking_in {
   run while @is_recovered
   restart on @quarter_minute, @running_since
 
+  check_in()
+}
+
+pub fn check_in() {
   // workday.now can be hours old in a tab that has just woken.
   (now, since) = (calendar.second_of(Clock.now()), @running_since)
   change(it => it.check_in(now, since))
 }
+
+pub fn read_again() { @record.read_again() }
 
 fn change(make_change: pure fn(edit Presence)) {
   @record.change(it => {
@@ -68,7 +77,7 @@ fn change(make_change: pure fn(edit Presence)) {
 pub fn forget_settled() {
   if not @is_recovered { return }
 
-  absences = copy @record.value.absences
+  absences = copy @unanswered
   for absence in reverse absences {
     if absence.end > workday.now or counted_in(absence) > 0 { return }
     dismiss(absence)
@@ -83,3 +92,7 @@ pub fn counted_in(absence: Span) -> Int {
 pub fn dismiss(absence: Span) { change(it => it.absences.retain(other => other != absence)) }
 
 pub fn leave_out(worked: Span) { change(it => it.leave_out(worked)) }
+
+pub fn drop_all() { change(it => it.absences.clear()) }
+
+pub fn bring_back(dropped: List<Span>) { change(it => it.absences = dropped + it.absences) }

@@ -1,4 +1,4 @@
-// The page's state: the saved book and the time. Every change to the book goes through `change_if`.
+// The page's state: the saved book and the time. Every change to the book goes through `save`.
 import storage
 import extra/undo { History }
 import widgets/toasts
@@ -7,7 +7,7 @@ import ./calendar
 import ./rules/book { Book }
 import ./rules/correction { Correction }
 import ./rules/saved { Saved }
-import ./rules/span { Second }
+import ./rules/span { Second, Span }
 import ./rules/timeline { JobId, Work }
 import ./rules/tracker { Tap }
 import ./sample
@@ -16,7 +16,12 @@ pub var now = calendar.second_of(Clock.now())
 
 var first_visit = Saved.of(sample.book_at(calendar.second_of(Clock.now())))
 
-var history = History<Saved>.new(max_steps: 50)
+// What Undo or Redo goes to. `restores` counts those that led to it, so it shows which steps are
+// restores. Only undoing one of those brings `unanswered` back.
+data Version { saved: Saved, restores: Int, unanswered: List<Span> }
+
+var history = History<Version>.new(max_steps: 50)
+var restores = 0
 
 // This area is the one that keeps the latest save when the power goes. The history is dropped when
 // another tab saves, or Undo would erase that tab's work.
@@ -45,10 +50,11 @@ task keep_time {
   }
 }
 
-// A tab that's frozen doesn't hear what other tabs save, so the book is read along with the time.
+// A tab that's frozen doesn't hear what other tabs save, so that's read along with the time.
 pub fn catch_up() {
   @now = calendar.second_of(Clock.now())
   @slot.read_again()
+  absences.read_again()
 }
 
 // Changes the book as of this second, and saves nothing if that fails. The person chose the change
@@ -61,6 +67,29 @@ fn change_if<E>(
   is_as_shown: fn(Book, Book) -> Bool,
   make_change: fn(edit Book, Second) fails E,
 ) -> ignorable Bool fails E {
+  if not prepare_change(is_as_shown) { return false }
+
+  var changed = copy @book
+  make_change(edit changed, @now)
+  if changed != @book { save(changed) }
+  true
+}
+
+// The page can't know where a backup's time was measured, so no question about a power cut applies
+// to it. That's so even if it's the same as the book.
+pub fn restore(backup: Book) {
+  if not prepare_change((shown, newest) => newest == shown) { return }
+
+  // If the device has only just woken, that cut is dropped too.
+  absences.check_in()
+  if backup == @book and absences.unanswered.is_empty() { return }
+  save(backup)
+  @restores += 1
+  absences.drop_all()
+}
+
+// Returns false, and says why, if the book is no longer as it was shown.
+fn prepare_change(is_as_shown: fn(Book, Book) -> Bool) -> Bool {
   shown = copy @book
   catch_up()
   if not is_as_shown(shown, @book) {
@@ -70,27 +99,35 @@ fn change_if<E>(
 
   // With no history, neither Undo nor Redo can bring back the time that a question was about.
   if not @can_undo and not @can_redo { absences.forget_settled() }
-
-  var changed = copy @book
-  make_change(edit changed, @now)
-  if changed != @book {
-    @history.record(@slot.value)
-    @slot.set(Saved.of(changed))
-  }
-
   true
 }
 
+fn save(changed: Book) {
+  @history.record(present_version())
+  @slot.set(Saved.of(changed))
+}
+
+fn present_version() -> Version {
+  Version { saved: @slot.value, restores: @restores, unanswered: absences.unanswered }
+}
+
 pub fn undo_change() {
-  @slot.read_again()
-  var value = copy @slot.value
-  if @history.undo(edit value) { @slot.set(value) }
+  catch_up()
+  var version = present_version()
+  if @history.undo(edit version) { go_to(version) }
 }
 
 pub fn redo_change() {
-  @slot.read_again()
-  var value = copy @slot.value
-  if @history.redo(edit value) { @slot.set(value) }
+  catch_up()
+  var version = present_version()
+  if @history.redo(edit version) { go_to(version) }
+}
+
+fn go_to(version: Version) {
+  @slot.set(version.saved)
+  if version.restores < @restores { absences.bring_back(version.unanswered) }
+  if version.restores > @restores { absences.drop_all() }
+  @restores = version.restores
 }
 
 // A tap changes no time that's been worked, so it only needs its job to be the one that was shown.

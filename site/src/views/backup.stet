@@ -6,8 +6,13 @@ import uploads
 import widgets/dialog
 import widgets/menus
 import widgets/toasts
+import ../absences
+import ../rules/book { Book }
 import ../rules/saved { Saved }
 import ../workday
+
+// The backup that's waiting to be confirmed.
+var chosen: Book? = none
 
 pub view BackupMenu() {
   <menus.Popover class="ghost icon" aria-label="Backup" popup_label="Backup">
@@ -20,7 +25,7 @@ pub view BackupMenu() {
       <uploads.FileButton
         accept=".json"
         multiple={false}
-        on.files={for file in value { restore(file) }}
+        on.files={for file in value { choose(file) }}
       >
         "Restore a backup…"
       </uploads.FileButton>
@@ -38,7 +43,7 @@ fn download() {
   menus.close_popover()
 }
 
-action restore(file: File) {
+action choose(file: File) {
   skip if running
 
   text = await Files.read_text(file)
@@ -48,15 +53,29 @@ action restore(file: File) {
     return
   }
 
+  @chosen = restored
+}
+
+// A power cut may come into question while this is open, as when the device sleeps.
+task confirm_restore {
+  run while @chosen is not none
+  restart on absences.question is none
+
+  restored = copy @chosen else return
   clients = restored.clients.size.with_noun("client", "clients")
   entries = restored.tracker.timeline.entries.size.with_noun("entry", "entries")
-  detail = "Its {clients} and {entries} will replace everything that's here."
-  if await dialog.confirm(
+  var detail = "Its {clients} and {entries} will replace everything that's here."
+  if absences.question is not none {
+    detail += " The open question about a power cut will be dropped."
+  }
+
+  is_confirmed = await dialog.confirm(
     "Restore this backup?",
     detail: detail,
     accept: "Restore",
     is_destructive: true,
-  ) {
-    workday.change((book, _) => book = restored)
-  }
+  )
+
+  @chosen = none
+  if is_confirmed { workday.restore(restored) }
 }

@@ -2,6 +2,8 @@ import test_tabs { BrowserTab, css, wait }
 import ../helpers {
   after_taps, at, clock_of, log_of, open_in_lviv, open_with, portal, questions_of, shop, texts,
 }
+import ../rules/presence { Presence }
+import ../rules/span { Span }
 
 with test_tabs
 
@@ -149,4 +151,36 @@ test "no question outlasts a restore, whatever is restored, and Undo brings back
   tab.click("Undo")
   expect texts(tab, ".summary")[0].starts_with("2h 00m worked")
   expect questions_of(tab).count(text => text.starts_with("Remove")) == doubt.cut_count - 1
+}
+
+test "a cut that's noticed while the confirmation is open is warned of, and dropped" {
+  set_time_limit(120s)
+  tab = open_with(after_taps([(at(10, 0), portal)]))
+  choose_file(tab, json.encode(Saved.of(after_taps([(at(9, 0), shop), (at(11, 0), :finish)]))))
+  expect not tab.has_text(css("dialog"), warning)
+
+  // To the page, this is as if it had slept since 10:30.
+  tab.store(:local, "presence", json.encode(Presence { last_seen: at(10, 30) }))
+  if each(false, true) {
+    wait(15s)
+    expect tab.has_text(css("dialog"), warning)
+  }
+
+  tab.click("Restore")
+  wait(15s)
+  expect offer(tab).is_empty() and log_of(tab) == ["Shop 2h 00m"]
+  tab.click("Undo")
+  expect texts(tab, ".absence p")[0].contains("from 10:30 AM to 11:00 AM")
+}
+
+test "a tab that has missed a restore drops its question as it takes the book" {
+  tab = open_with(after_taps([(at(10, 0), portal), (at(11, 0), :finish)]))
+  cut = Span { start: at(10, 30), end: at(11, 0) }
+  tab.store(:local, "presence", json.encode(Presence { absences: [cut] }))
+  expect offer(tab) == ["Remove 30m"]
+  restored = after_taps([(at(9, 0), shop), (at(11, 0), :finish)])
+  tab.store(:unsent, "workday", json.encode(Saved.of(restored)), is_heard: false)
+  tab.store(:local, "presence", json.encode(Presence {}), is_heard: false)
+  wait(1s)
+  expect offer(tab).is_empty() and log_of(tab) == ["Shop 2h 00m"]
 }
