@@ -25,7 +25,7 @@ A first visit shows a sample week to play with. **Start my own** clears it.
 - **Your day** draws the interruptions, and where each client's midnight falls. **Time sheets** has worked and billed time side by side, by week or month, with a CSV for each client, and below those the statements.
 - In a window of 1280 pixels or more, a sheet has a row of six columns for each day, and the log has a row for each entry. From 1024, a sheet has at least each day's jobs, worked time and billed time. A phone has cards, and a day's has just worked and billed.
 - **A printed sheet shows every one of its days and jobs, and nothing covers them.** The first begins on the first page, and a later one on a new page unless it fits. A day is only split if it's taller than a page.
-- Type a city for a client's time zone. **Only the cities that name a zone are found,** so Los Angeles is, and San Francisco isn't. When nothing matches, the page says so, and lists well-known zones from west to east, each with its time now. It picks none for you. A whole name is accepted as it's typed, and the line under the field gives its zone in full, with the time there. Check the region, since Victoria is Australia's and Cordoba is Argentina's.
+- Type a city for a client's time zone. **Only the cities that name a zone are found,** so Los Angeles is, and San Francisco isn't. When nothing matches, the page says so, and lists well-known zones from west to east, each with its time now. It picks none for you. A whole name is accepted as it's typed, and the line under the field gives its zone in full, with the time there. Check the region, since Victoria is Australia's and Cordoba is Argentina's. The line has no date, so it doesn't show that "Samoa" is taken as American Samoa, a whole day behind Samoa.
 - The top bar has Undo, the keyboard shortcuts and backups. The shortcuts work on a Cyrillic layout too.
 - While a change can't be saved, the page says so, and the browser asks before the tab is closed.
 
@@ -139,7 +139,7 @@ The book is whole. If a bug broke that, the change would fail with an error, and
 - Changing a client's zone or rule bills again all of its past days that aren't on a statement.
 - A statement keeps the names that its client and jobs had, in its file's name too. One whose work is all rounded down to nothing, or whose adjustments cancel out, can still be issued.
 - A statement keeps the midnights of its days, in case the browser's zones are updated. Days from before the client's earliest work are asked for in the first statement's zone, until a later one bills them.
-- A preview names a statement if a client's total changes on one of its days, even where the bill doesn't. Moving time within a day, or between one client's jobs, changes no total. Delete, naming an interruption and removing a power cut still have no preview, and their adjustments show on Time sheets.
+- A preview names a statement if a client's total changes on one of its days, even where the bill doesn't. Moving time within a day, or between one client's jobs, changes no total. Delete, naming an interruption and removing a power cut still have no preview, and their adjustments show on Time sheets. What an entry's form previews is its Save, and not its Delete.
 - In a CSV, a credit's "Billed" has a true minus sign, as in −0:30:00, since a spreadsheet may run a hyphen there as a formula. So add up "Billed hours", which is a plain -0.5000.
 - A printout of Time sheets leaves out the statements.
 - **Nothing says who gets the rounding of a day that jobs share.** In "By job" it goes by time worked, since rounding each job by itself would come to more or less than the client is billed. A share is in whole seconds, so a job's Billed needn't be a whole increment or minute. Odd seconds fall by the order in the client's form.
@@ -159,8 +159,17 @@ The book is whole. If a bug broke that, the change would fail with an error, and
 - A tab that was frozen catches up with the others within a second of waking. If it has missed a save, it refuses an edit in that second, and says so. A tap goes through unless its job has changed.
 - A power cut is dated from the page's last check-in. Those are 15 seconds apart, or a minute in a hidden tab. A browser that's killed can lose a minute of them, so the offer can begin that much earlier, or be missed if the clock had only just started. Check-ins and questions are copied to IndexedDB, so in a browser that refuses that, a kill can lose more.
 - Entries that were made while the device's clock was ahead stay on the sheets until they're corrected by hand, since the page can't know which clock was right. Nothing new is counted until the clock catches up, or they're corrected and Finish is tapped.
+- If the device's clock is set back, the running job loses that much time at the next tap, and nothing says so.
 - After the device's clock is set back, no power cut is noticed until it catches up, or until Pause or Finish.
-- An entry that spans a whole power cut leaves its question open. Undo doesn't bring back a question, or a part of one, that was answered.
+- An entry that spans a whole power cut leaves its question open, so Remove would delete that entry's time in the cut.
+- **A corrected entry that covers only part of a power cut counts as work there,** even if it was only shortened. So taking 20 seconds off the end of the entry that ran through a cut can answer nearly all of its question, and that time stays billed. The preview doesn't say so.
+- Undo doesn't bring back a question, or a part of one, that was answered. After Remove and Undo, the time is billed again and nothing asks.
+- **Issue doesn't warn of a power cut that's unanswered,** and bills its time. Answer the question first.
+- **A backup doesn't carry questions about power cuts.** The time of one that's unanswered is billed wherever the backup is restored, and nothing asks.
+- Undoing Finish, Pause or a restore gives the work that was running all the time since, even a night that the device slept through, and no power cut is offered for that.
+- **A restore doesn't say which statements it drops.** Its confirmation counts only clients and entries, and gives no date. A statement that was issued since the backup is gone, so the next has its number and bills its days again.
+- **Undo doesn't say what it undid.** One press too many can take back a statement that has been sent, though Withdraw asks first.
+- A client that's added to the sample is part of the sample. Its time is saved, but no power cut is noticed, and **Start my own** deletes it, as it warns.
 - Where the clocks go back across a midnight, the new day begins at the first of the two.
 - Undo goes back 50 steps, until the page is reloaded or another tab saves. A backup is paused at the moment that it's made.
 

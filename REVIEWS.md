@@ -1,5 +1,7 @@
 # Reviews
 
+All five bugs below have since been fixed. The owner settled the thirteen questions by leaving the page as it is, and README.md gives each as a limit.
+
 ## January 8, 2027
 
 Three bugs were found. None is in the billing arithmetic.
