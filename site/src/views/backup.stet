@@ -66,7 +66,7 @@ task confirm_restore {
   entries = restored.tracker.timeline.entries.size.with_noun("entry", "entries")
   var detail = "Its {clients} and {entries} will replace everything that's here."
   if absences.question is not none {
-    detail += " The open question about a power cut will be dropped."
+    detail += " Any open question about a power cut will be dropped."
   }
 
   is_confirmed = await dialog.confirm(

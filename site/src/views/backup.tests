@@ -69,7 +69,7 @@ fn after_an_hour_at_the_laptop() -> (BrowserTab, Text) {
   (reopen_after(laptop, 30m), second)
 }
 
-const warning: Str = "The open question about a power cut will be dropped."
+const warning: Str = "Any open question about a power cut will be dropped."
 
 test "a restore drops the question about a power cut, and says so first" {
   set_time_limit(120s)
