@@ -141,7 +141,7 @@ class Browser:
         """Unless REAL_TIME is set, a long wait skips ahead, by less than would look like a power cut."""
         while (left := kyiv(at) - self.run("Date.now()") / 1000) > 0:
             if left > 20 and not os.environ.get("REAL_TIME"):
-                self.run(f"clockLead += {round(min(left - 3, 200) * 1000)}")
+                self.run(f"clockLead += {round(min(left - 8, 200) * 1000)}")
             time.sleep(min(left, 1.5))
 
     def texts(self, selector):

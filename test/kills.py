@@ -27,6 +27,8 @@ def add_booking(browser, start, end):
 
 
 def cut_power(browser, start, end):
+    # Even on a machine that's too slow to keep to the times, the last step isn't killed halfway.
+    time.sleep(3)
     browser.wait_until(DAY + start)
     browser.kill()
     browser.start(DAY + end)
@@ -36,7 +38,8 @@ def cut_power(browser, start, end):
 
 
 def offer(browser):
-    """The two times that the page asks about."""
+    """Waits for a question, and returns the two times that it's about."""
+    browser.wait_for("document.querySelector('.absence')")
     return re.findall(r"\d+:\d+ [AP]M", str(browser.texts(".absence p")))
 
 
@@ -81,7 +84,7 @@ def a_large_book_keeps_the_work_before_a_cut(browser):
 def back_from_a_cut(browser):
     start_with(browser, 0)
     browser.click("Portal")
-    browser.wait_until(DAY + "11:05:02")
+    browser.wait_until(DAY + "11:05:10")
     browser.quit()
     browser.start(DAY + "13:00")
     browser.wait_until(DAY + "13:00:15")
@@ -94,7 +97,7 @@ def work_that_was_entered_outlasts_another_cut(browser):
     for wanted in [["12:30 PM", "1:00 PM"], ["11:05 AM", "11:30 AM"]]:
         expect(offer(browser), wanted, "the offer")
         remove(browser)
-    expect(offer(browser), [], "the offer")
+    expect(browser.texts(".absence"), [], "the offer")
     expect(
         browser.texts(".log .times"),
         ["1:00 PM – now", "11:30 AM – 12:30 PM", "11:00 AM – 11:05 AM"],
@@ -106,7 +109,21 @@ def an_answer_outlasts_another_cut(browser):
     back_from_a_cut(browser)
     browser.click("I was working")
     cut_power(browser, "13:00:45", "13:03")
-    expect(offer(browser), [], "the offer")
+    expect(browser.texts(".absence"), [], "the offer")
+
+
+def a_large_book_outlasts_two_kills_in_a_row(browser):
+    start_with(browser, 30_000)
+    add_booking(browser, "10:30", "11:00")
+    browser.wait_until(DAY + "11:00:20")
+    browser.click("Portal")
+    cut_power(browser, "11:05:23", "13:00")
+    add_booking(browser, "11:30", "12:30")
+    cut_power(browser, "13:00:45", "13:03")
+    for wanted in [["12:30 PM", "1:00 PM"], ["11:05 AM", "11:30 AM"]]:
+        expect(offer(browser), wanted, "the offer")
+        remove(browser)
+    expect(billed_today(browser), {"Redwood": "15m", "Alder": "1h 30m"}, "billed")
 
 
 def run(case):
@@ -119,6 +136,7 @@ CASES = [
     a_large_book_keeps_the_work_before_a_cut,
     work_that_was_entered_outlasts_another_cut,
     an_answer_outlasts_another_cut,
+    a_large_book_outlasts_two_kills_in_a_row,
 ]
 
 address()
