@@ -8,7 +8,7 @@ It's written in Stet, whose pages are experimental. This one has only been tried
     stet prove          # proves the claims
     stet test           # runs the tests, and the page's need Chromium
     stet test --scripts # also prints PDFs and kills the browser, and needs Python 3.10 or later
-    slow/kills.sh       # kills it after real minutes, and takes six
+    slow/kills.sh       # kills it after real minutes, and takes about seven
     stet release        # writes the site to site/dist
 
 ## Using it

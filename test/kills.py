@@ -1,6 +1,7 @@
 #!/usr/bin/env python3
 """What the page asks after the whole browser is killed. slow/kills.sh runs this in real time."""
 import concurrent.futures
+import os
 import re
 import time
 from chromium import address, book_of, device, expect, kyiv
@@ -136,8 +137,11 @@ CASES = [
     a_large_book_keeps_the_work_before_a_cut,
     work_that_was_entered_outlasts_another_cut,
     an_answer_outlasts_another_cut,
-    a_large_book_outlasts_two_kills_in_a_row,
 ]
+
+# Even with its minutes skipped, this one takes over a minute, so it's left to slow/kills.sh.
+if os.environ.get("REAL_TIME"):
+    CASES.append(a_large_book_outlasts_two_kills_in_a_row)
 
 address()
 with concurrent.futures.ThreadPoolExecutor(len(CASES)) as pool:
