@@ -1,7 +1,10 @@
 // What the page tests share. Their clock starts on Monday, March 1, 2027, at 11:00 in Lviv. That's
 // 04:00 in New York, and 22:00 in Auckland, whose midnight comes two hours later.
+import clock { FakeClock }
 import json
 import test_tabs { BrowserTab, css, open_blank_tab, wait }
+import time
+import ./calendar
 import ./rules/book { Book, Client }
 import ./rules/rounding { Rounding }
 import ./rules/saved { Saved }
@@ -31,9 +34,9 @@ pub fn two_clients() -> Book {
   book
 }
 
-const lviv: Str = "Europe/Kyiv"
+const lviv_zone: Str = "Europe/Kyiv"
 
-pub fn open_in_lviv(browser: Str = "tab") -> BrowserTab { open_in(lviv, browser: browser) }
+pub fn open_in_lviv(browser: Str = "tab") -> BrowserTab { open_in(lviv_zone, browser: browser) }
 
 fn open_in(zone: Str, browser: Str = "tab") -> BrowserTab {
   tab = open_blank_tab(browser: browser)
@@ -42,20 +45,47 @@ fn open_in(zone: Str, browser: Str = "tab") -> BrowserTab {
   tab
 }
 
-pub fn open_saved(text: Str?, zone: Str = lviv) -> BrowserTab {
+pub fn open_saved(text: Str?, zone: Str = lviv_zone) -> BrowserTab {
   tab = open_in(zone)
   tab.store(:unsent, "workday", text)
   tab
 }
 
-pub fn open_with(book: Book, zone: Str = lviv) -> BrowserTab {
+pub fn open_with(book: Book, zone: Str = lviv_zone) -> BrowserTab {
   open_saved(json.encode(Saved.of(book)), zone: zone)
+}
+
+// Lets time pass with the page closed, as in a power cut. That's also quicker than a plain wait, in
+// which the page is drawn again for each second.
+pub fn reopen_after(tab: BrowserTab, time_off: Duration, browser: Str = "tab") -> BrowserTab {
+  tab.close()
+  wait(time_off)
+  open_in_lviv(browser: browser)
+}
+
+pub fn saved_in(tab: BrowserTab) -> Saved {
+  saved.parse(tab.stored(:unsent, "workday") else "") else panic("the page has a saved book")
+}
+
+// Saves the book as another tab would. A tab that's frozen doesn't hear of that.
+pub fn save_elsewhere(tab: BrowserTab, book: Book, is_heard: Bool = true) {
+  tab.store(:unsent, "workday", json.encode(Saved.of(book)), is_heard: is_heard)
 }
 
 // A time on that Monday in Lviv. Hours below 0 reach into the days before it.
 pub fn at(hour: Int, minute: Int, second: Int = 0) -> Second {
   1_803_891_600 + (hour - 11) * 3600 + minute * 60 + second
 }
+
+// A time with its offset, such as "2026-10-25T01:00:00Z".
+pub fn instant(text: Str) -> Second {
+  calendar.second_of(time.parse(text) else panic("that's a time"))
+}
+
+// A winter's time in Lviv, such as "2027-01-04T12:00".
+pub fn lviv_time(text: Str) -> Second { instant("{text}:00+02:00") }
+
+pub fn clock_at(second: Second) -> FakeClock { FakeClock { ms: second * 1000 } }
 
 pub const portal = Tap.start(0)
 pub const shop = Tap.start(1)

@@ -1,25 +1,13 @@
 // What the tests of statements share. Redwood is in Los Angeles, whose midnight is at 10:00 in
 // Lviv, and rounds up to 15 minutes. Its job is Portal, and Shop is Kiwi's.
-import clock { FakeClock }
 import test_tabs { BrowserTab }
-import time { Date }
-import ./calendar
-import ./helpers { open_with, texts, two_clients }
+import ./helpers { lviv_time, open_with, texts, two_clients }
 import ./rules/book { Book }
-import ./rules/span { Second, Span }
+import ./rules/span { Span }
 import ./rules/timeline { Entry, Work }
 
-// A winter's time in Lviv, such as "2027-01-04T12:00".
-pub fn lviv(text: Str) -> Second {
-  calendar.second_of(time.parse("{text}:00+02:00") else panic("that's a time"))
-}
-
-pub fn clock_at(text: Str, seconds: Int = 0) -> FakeClock {
-  FakeClock { ms: (lviv(text) + seconds) * 1000 }
-}
-
 pub fn record(edit book: Book, work: Work, from: Str, to: Str) {
-  span = Span { start: lviv(from), end: lviv(to) }
+  span = Span { start: lviv_time(from), end: lviv_time(to) }
   book.tracker.add_entry(Entry { work, span }, span.end) catch _ { panic("it has ended") }
 }
 

@@ -1,7 +1,9 @@
 // A tab that was frozen misses what other tabs save, and still shows the book as it was.
 import json
 import test_tabs { BrowserTab, css, wait }
-import ./helpers { after_taps, at, clock_of, open_entry, open_with, portal, texts }
+import ./helpers {
+  after_taps, at, clock_of, open_entry, open_with, portal, save_elsewhere, saved_in, texts,
+}
 import ./rules/book { Job }
 
 with test_tabs
@@ -15,11 +17,9 @@ fn shown_book() -> Book {
 
 fn open_behind(newer: Book) -> BrowserTab {
   tab = open_with(shown_book())
-  tab.store(:unsent, "workday", json.encode(Saved.of(newer)), is_heard: false)
+  save_elsewhere(tab, newer, is_heard: false)
   tab
 }
-
-fn stored_book(tab: BrowserTab) -> Book? { saved.parse(try tab.stored(:unsent, "workday"))?.book() }
 
 fn give_time_to_support(tab: BrowserTab, way: Way) {
   match way {
@@ -47,7 +47,7 @@ test "a job that has gone from the saved book gets no time, and the book stays r
   newer.jobs.truncate(2)
   tab = open_behind(newer)
   give_time_to_support(tab, each(Way.all))
-  expect stored_book(tab) == newer
+  expect saved_in(tab).book() == newer
   expect tab.is_visible("Another tab has made a change, so nothing was saved. Try again.")
 }
 
@@ -56,7 +56,7 @@ test "another client's job that has taken its place gets no time either" {
   newer.jobs[2] = Job { name: "Stock", client: 1 }
   tab = open_behind(newer)
   tab.click("Support")
-  expect stored_book(tab) == newer and tab.is_visible("Stock")
+  expect saved_in(tab).book() == newer and tab.is_visible("Stock")
 }
 
 test "a job that's still there starts, and what the other tab saved is kept" {
@@ -67,16 +67,16 @@ test "a job that's still there starts, and what the other tab saved is kept" {
   tab.click("Support")
   expect clock_of(tab) == ["Support", "0:00:00", "Portal"]
   newer.tracker.tap(:start(2), at(11, 0))
-  expect stored_book(tab) == newer
+  expect saved_in(tab).book() == newer
 }
 
 test "Undo can't erase a save that this tab missed" {
   tab = open_with(shown_book())
   tab.click("Support")
   newer = after_taps([(at(9, 0), portal)])
-  tab.store(:unsent, "workday", json.encode(Saved.of(newer)), is_heard: false)
+  save_elsewhere(tab, newer, is_heard: false)
   tab.click("Undo")
-  expect stored_book(tab) == newer
+  expect saved_in(tab).book() == newer
 }
 
 test "a tab that has missed a save shows it within a second, and has it in its time sheets" {
@@ -102,7 +102,7 @@ test "a late tap doesn't erase a call that its preview didn't show" {
   tab.click("Power cut or missed tap…")
   expect texts(tab, ".effect") == ["Portal · Hudson −10m"]
   tab.click("Save")
-  expect stored_book(tab) == newer
+  expect saved_in(tab).book() == newer
   expect texts(tab, ".effect") == ["Shop · Kiwi −8m", "Portal · Hudson −2m"]
   tab.click("Save")
   expect clock_of(tab) == ["Paused", "0:00:00", "Shop"]
@@ -136,6 +136,6 @@ test "only a tap is made to a book that this tab hasn't shown, and a form stays 
   newer.tracker.tap(:start(1), at(10, 52))
   (tab, which) = (open_behind(newer), each(Edit.all))
   make(tab, which)
-  expect stored_book(tab) == newer
+  expect saved_in(tab).book() == newer
   expect (tab.count(css("form")) == 1) == (which is :late_tap | :new_entry | :deletion | :client)
 }

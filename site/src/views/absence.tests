@@ -1,21 +1,17 @@
 import json
 import test_tabs { BrowserTab, css, wait }
 import ../helpers {
-  after_taps, at, log_of, open_entry, open_in_lviv, open_with, portal, support, texts,
+  after_taps, at, clock_at, log_of, lviv_time, open_entry, open_in_lviv, open_with, portal,
+  reopen_after, support, texts,
 }
-import ../redwood { clock_at }
 import ../rules/presence { Presence }
 
 with test_tabs
 
-fn back_after(time: Duration) -> BrowserTab {
-  open_with(after_taps([(at(10, 0), portal)])).close()
-  wait(time)
-  open_in_lviv()
-}
+fn open_on_portal() -> BrowserTab { open_with(after_taps([(at(10, 0), portal)])) }
 
 test "the time that the page was off can be removed with one tap" {
-  tab = back_after(23m)
+  tab = reopen_after(open_on_portal(), 23m)
   expect texts(tab, ".absence p") == [
     "A power cut? This page was closed or asleep from 11:00 AM to 11:23 AM, and the clock kept counting.",
   ]
@@ -25,24 +21,21 @@ test "the time that the page was off can be removed with one tap" {
 }
 
 test "the question outlasts a reload, and the time can be kept" {
-  tab = back_after(23m)
+  tab = reopen_after(open_on_portal(), 23m)
   tab.reload()
   tab.click("I was working")
   expect log_of(tab) == ["Portal 1h 23m"] and tab.count(css(".absence")) == 0
 }
 
 test "work from before the clock fell behind isn't taken for a power cut when it catches up" {
-  open_with(after_taps([(at(10, 0), portal), (at(12, 0), :pause), (at(11, 0), :back)])).close()
-  wait(90m)
-  tab = open_in_lviv()
+  book = after_taps([(at(10, 0), portal), (at(12, 0), :pause), (at(11, 0), :back)])
+  tab = reopen_after(open_with(book), 90m)
   tab.click(css(".absence .primary"))
   expect log_of(tab) == ["Portal 2h 00m"]
 }
 
 test "a night that the clock ran through is still asked about after the next one" {
-  back_after(16h).close()
-  wait(30h)
-  tab = open_in_lviv()
+  tab = reopen_after(reopen_after(open_on_portal(), 16h), 30h)
   tab.click("Remove 30h 00m")
   tab.click("Remove 16h 00m")
   tab.click("Time sheets")
@@ -50,14 +43,14 @@ test "a night that the clock ran through is still asked about after the next one
 }
 
 test "an absence that began a week ago gives its date" {
-  tab = back_after(24h * 7)
+  tab = reopen_after(open_on_portal(), 24h * 7)
   expect texts(tab, ".absence p")[0].contains("from Mon, Mar 1, 11:00 AM to 11:00 AM")
 }
 
 test "an absence is forgotten once its time has been taken out in another way"
-    with Clock = clock_at("2027-03-01T23:36") {
+    with Clock = clock_at(lviv_time("2027-03-01T23:36")) {
   set_time_limit(120s)
-  tab = back_after(23m)
+  tab = reopen_after(open_on_portal(), 23m)
   tab.click("Power cut or missed tap…")
   tab.click("30 minutes ago")
   tab.click("Save")
@@ -71,7 +64,7 @@ test "an absence is forgotten once its time has been taken out in another way"
 }
 
 test "after a reload, work for all of a cut that was taken out isn't asked about" {
-  tab = back_after(23m)
+  tab = reopen_after(open_on_portal(), 23m)
   tab.click("Power cut or missed tap…")
   tab.click("30 minutes ago")
   tab.click("Save")
@@ -95,7 +88,7 @@ test "what an earlier version of the page knew is still asked about" {
 
 test "a copy that's out of date or damaged doesn't bring back a question" {
   set_time_limit(120s)
-  tab = back_after(23m)
+  tab = reopen_after(open_on_portal(), 23m)
   copied = tab.stored_file("presence.json") else panic("the page has checked in")
   tab.click("I was working")
   tab.store_file("presence.json", each(copied.text(), "damaged").bytes)
@@ -106,21 +99,19 @@ test "a copy that's out of date or damaged doesn't bring back a question" {
 
 test "an answer in one tab holds while both go on checking in" {
   set_time_limit(120s)
-  (tab, other) = (back_after(23m), open_in_lviv())
+  (tab, other) = (reopen_after(open_on_portal(), 23m), open_in_lviv())
   expect texts(other, ".absence .primary") == ["Remove 23m"]
   tab.click("I was working")
   wait(40s)
   tab.close()
   other.store(:local, "presence", none, is_heard: false)
-  other.close()
-  wait(10m)
-  reopened = open_in_lviv()
+  reopened = reopen_after(other, 10m)
   reopened.click("Remove 10m 10s")
   expect reopened.count(css(".absence")) == 0
 }
 
 test "a call that was taken during a power cut isn't removed along with it" {
-  tab = back_after(23m)
+  tab = reopen_after(open_on_portal(), 23m)
   tab.click("Power cut or missed tap…")
   tab.type("What happened?", "I switched to Shop · Kiwi")
   tab.click("Save")
@@ -166,9 +157,8 @@ fn record_ten_minutes(tab: BrowserTab, way: ByHand) {
 
 test "however work in a power cut is recorded, removing the cut takes all the rest and no more" {
   set_time_limit(120s)
-  open_with(after_taps([(at(9, 50), support), (at(10, 0), portal)])).close()
-  wait(23m)
-  (tab, way) = (open_in_lviv(), each(ByHand.all))
+  tab = reopen_after(open_with(after_taps([(at(9, 50), support), (at(10, 0), portal)])), 23m)
+  way = each(ByHand.all)
   record_ten_minutes(tab, way)
   while tab.count(css(".absence")) > 0 { tab.click(css(".absence .primary")) }
 
@@ -178,7 +168,7 @@ test "however work in a power cut is recorded, removing the cut takes all the re
 }
 
 test "correcting an entry that runs right through a power cut leaves the question open" {
-  tab = back_after(23m)
+  tab = reopen_after(open_on_portal(), 23m)
   open_entry(tab, "Portal")
   tab.type("Spent on", "Shop · Kiwi")
   tab.click("Save")
@@ -188,9 +178,7 @@ test "correcting an entry that runs right through a power cut leaves the questio
 
 test "a double click answers just the question that was showing" {
   set_time_limit(120s)
-  back_after(2h).close()
-  wait(23m)
-  tab = open_in_lviv()
+  tab = reopen_after(reopen_after(open_on_portal(), 2h), 23m)
   tab.double_click(each("Remove 23m", "I was working"))
   expect texts(tab, ".absence .primary") == ["Remove 2h 00m"]
 }

@@ -1,6 +1,7 @@
 import test_tabs { BrowserTab, css, wait }
 import ../helpers {
-  after_taps, at, clock_of, log_of, open_in_lviv, open_with, portal, questions_of, shop, texts,
+  after_taps, at, clock_of, log_of, open_with, portal, questions_of, reopen_after, save_elsewhere,
+  shop, texts,
 }
 import ../rules/presence { Presence }
 import ../rules/span { Span }
@@ -45,13 +46,6 @@ fn backup_of(tab: BrowserTab) -> Text {
   tab.click("Backup")
   tab.click("Download a backup")
   tab.downloads().last()?.text() else panic("it was downloaded")
-}
-
-// Lets time pass with the page closed, which is quicker.
-fn reopen_after(tab: BrowserTab, time: Duration, browser: Str = "tab") -> BrowserTab {
-  tab.close()
-  wait(time)
-  open_in_lviv(browser: browser)
 }
 
 // The desktop was off from 11:05 to 13:00 with Portal running, and the laptop timed Shop from 11:30
@@ -179,7 +173,7 @@ test "a tab that has missed a restore drops its question as it takes the book" {
   tab.store(:local, "presence", json.encode(Presence { absences: [cut] }))
   expect offer(tab) == ["Remove 30m"]
   restored = after_taps([(at(9, 0), shop), (at(11, 0), :finish)])
-  tab.store(:unsent, "workday", json.encode(Saved.of(restored)), is_heard: false)
+  save_elsewhere(tab, restored, is_heard: false)
   tab.store(:local, "presence", json.encode(Presence {}), is_heard: false)
   wait(1s)
   expect offer(tab).is_empty() and log_of(tab) == ["Shop 2h 00m"]

@@ -1,11 +1,8 @@
-import clock { FakeClock }
 import test_tabs { BrowserTab, css }
-import ../helpers { open_with, texts }
+import ../helpers { clock_at, lviv_time, open_with, saved_in, texts }
 import ../rules/book { Book }
-import ../rules/saved
 
-// It's noon in Lviv on Friday, January 8, 2027.
-with test_tabs, Clock = FakeClock { ms: 1_799_402_400_000 }
+with test_tabs, Clock = clock_at(lviv_time("2027-01-08T12:00"))
 
 // This form lacks only its zone.
 fn open_new_client() -> BrowserTab {
@@ -119,8 +116,7 @@ test "however a zone is given, the line under the field names the one that's sav
   tab.press(key)
   shown = line_under_zone(tab)
   tab.click("Save")
-  stored = saved.parse(tab.stored(:unsent, "workday") else "") else panic("a book was saved")
-  expect shown.contains(" {stored.clients[0].zone}.")
+  expect shown.contains(" {saved_in(tab).clients[0].zone}.")
 }
 
 test "a phone of 320 pixels has room for every color" {

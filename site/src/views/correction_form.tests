@@ -1,9 +1,9 @@
 // A preview names the statements whose days it changes.
 import test_tabs { BrowserTab }
-import ../helpers { open_entry, portal, texts }
-import ../redwood { clock_at, draft_entry, go_back_days, lviv, open_issued, over_new_year }
+import ../helpers { clock_at, lviv_time, open_entry, portal, texts }
+import ../redwood { draft_entry, go_back_days, open_issued, over_new_year }
 
-with test_tabs, Clock = clock_at("2027-01-04T12:00")
+with test_tabs, Clock = clock_at(lviv_time("2027-01-04T12:00"))
 
 fn warning(number: Int) -> Text {
   "This changes Redwood's time on a day of statement {number}, which stays as it was sent."
@@ -44,8 +44,8 @@ test "an entry that's moved from one statement to another names both, though no 
 
 test "a late tap names the statement once it reaches back past the client's midnight" {
   var book = redwood.in_december()
-  book.tracker.tap(portal, lviv("2027-01-01T09:40"))
-  with Clock = clock_at("2027-01-01T10:10") {
+  book.tracker.tap(portal, lviv_time("2027-01-01T09:40"))
+  with Clock = clock_at(lviv_time("2027-01-01T10:10")) {
     tab = open_issued(book)
     tab.click("Power cut or missed tap…")
     expect warnings(tab).is_empty()

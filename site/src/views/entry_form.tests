@@ -1,8 +1,8 @@
-import clock { FakeClock }
-import json
 import test_tabs { BrowserTab, css, open_tab }
-import ../helpers { after_taps, at, log_of, open_entry, open_with, portal, shop, support, texts }
-import ../rules/saved { Saved }
+import ../helpers {
+  after_taps, at, clock_at, log_of, open_entry, open_with, portal, save_elsewhere, shop, support,
+  texts,
+}
 import ../rules/book { Book }
 
 with test_tabs
@@ -97,14 +97,14 @@ test "an entry in a repeated hour stays there when only its job is changed" {
 test "the form outlasts another tab's restoring a book that hasn't got its job" {
   tab = open_morning()
   open_entry(tab, "Shop")
-  tab.store(:unsent, "workday", json.encode(Saved.of(Book {})))
+  save_elsewhere(tab, Book {})
   expect tab.is_disabled("Save")
   tab.click("Cancel")
   expect tab.is_visible("Add a client")
 }
 
 test "the form opens on a device whose clock has been reset to 1970" {
-  with Clock = FakeClock { ms: 90_000 } {
+  with Clock = clock_at(90) {
     tab = open_with(after_taps([]))
     tab.click("Add entry")
     expect texts(tab, ".preview") == ["Choose a job."]

@@ -1,26 +1,20 @@
 // The times that the entry form shows are the times that it records, to the second.
-import clock { FakeClock }
 import random
 import test_tabs { BrowserTab }
-import time
 import tzdata
 import zone { LocalTime, Zone }
 import ../calendar
-import ../helpers { after_taps, log_of, open_entry, open_with, portal, shop, texts }
+import ../helpers {
+  after_taps, clock_at, instant, log_of, lviv_time, open_entry, open_with, portal, saved_in, shop,
+  texts,
+}
 import ../rules/book { Client }
 import ../rules/rounding { Rounding }
 import ../rules/saved { Saved }
 import ../rules/span { Second }
 import ../rules/tracker { Tap }
 
-// It's noon in Lviv on Friday, January 8, 2027.
-with test_tabs, Clock = clock_at("2027-01-08T10:00:00Z")
-
-fn instant(text: Str) -> Second {
-  calendar.second_of(time.parse(text) else panic("that's a time"))
-}
-
-fn clock_at(text: Str) -> FakeClock { FakeClock { ms: instant(text) * 1000 } }
+with test_tabs, Clock = clock_at(lviv_time("2027-01-08T12:00"))
 
 const three_taps: List<(Second, Tap)> = [
   (instant("2027-01-08T11:00:10+02:00"), portal),
@@ -40,10 +34,6 @@ fn open_after(taps: [(Second, Tap)]) -> BrowserTab {
     }
   )
   open_with(book)
-}
-
-fn saved_in(tab: BrowserTab) -> Saved {
-  saved.parse(tab.stored(:unsent, "workday") else "") else panic("the page has a saved book")
 }
 
 fn shown_times(tab: BrowserTab) -> List<Text> { [tab.value("Began"), tab.value("Ended")] }
@@ -124,7 +114,7 @@ test "seconds that are typed in a new entry stay, and are saved" {
 }
 
 test "an entry in the second of two hours from 03:00 shows its times, and keeps them"
-    with Clock = clock_at("2026-10-25T10:00:00Z") {
+    with Clock = clock_at(instant("2026-10-25T10:00:00Z")) {
   (start, end) = (instant("2026-10-25T01:10:20Z"), instant("2026-10-25T01:30:40Z"))
   tab = open_after([(start, shop), (end, :finish)])
   open_entry(tab, "Shop")
@@ -139,7 +129,7 @@ test "a new entry is in the first of two repeated hours, unless its form opened 
     ("2026-10-25T10:00:00Z", "2026-10-25T00:20:05Z"),
     ("2026-10-25T01:45:00Z", "2026-10-25T01:20:05Z"),
   )
-  with Clock = clock_at(now) {
+  with Clock = clock_at(instant(now)) {
     tab = open_after([])
     tab.click("Add entry")
     tab.type("Began", "2026-10-25T03:20:05")
@@ -198,7 +188,7 @@ fn check_form(place: Place, drawn: Drawn) {
   times = taps[1..].map(tap => tap.0)
   fields = ["Began", "Ended"][..times.size]
 
-  with Clock = FakeClock { ms: (change + 8 * 3600) * 1000 } {
+  with Clock = clock_at(change + 8 * 3600) {
     tab = open_with(after_taps(taps), zone: place.zone_name)
     before = saved_in(tab)
     open_entry(tab, "Shop")

@@ -1,11 +1,9 @@
 // The list by job, on each client's sheet.
 import test_tabs { BrowserTab, css, wait }
-import ../helpers { open_with, texts }
-import ../redwood {
-  add_entry, change_redwood, clock_at, issue, lviv, record, waiting, with_three_jobs,
-}
+import ../helpers { clock_at, lviv_time, open_with, texts }
+import ../redwood { add_entry, change_redwood, issue, record, waiting, with_three_jobs }
 
-with test_tabs, Clock = clock_at("2027-01-04T12:00")
+with test_tabs, Clock = clock_at(lviv_time("2027-01-04T12:00"))
 
 fn rows(tab: BrowserTab) -> List<Text> {
   texts(tab, ".by-job td").chunks(4).map(row => row.join(" | "))
@@ -92,7 +90,7 @@ test "jobs that share a day add up to the sheet's totals, and each client has it
 test "a long list has every job" {
   var book = with_three_jobs()
   for i in 0..60 {
-    book.tracker.tap(:start(book.add_job(0, "Task {i}")), lviv("2027-01-04T11:00") + i * 60)
+    book.tracker.tap(:start(book.add_job(0, "Task {i}")), lviv_time("2027-01-04T11:00") + i * 60)
   }
 
   tab = open_with(book)

@@ -1,10 +1,8 @@
 // A killed browser can lose any amount of the text that it stored, though not a file. What was in
 // `:unsent` comes back, but only after the page has opened. test/kills.py kills a real one.
-import json
 import random
 import test_tabs { BrowserTab, TabStorageArea, css, wait }
-import ../helpers { after_taps, at, log_of, open_in_lviv, questions_of, texts }
-import ../rules/saved { Saved }
+import ../helpers { after_taps, at, log_of, open_in_lviv, questions_of, save_elsewhere, texts }
 
 with test_tabs
 
@@ -45,9 +43,7 @@ test "a browser that's killed asks what one that was closed would" {
   set_time_limit(5m)
   var rng = random.new(each(0..8))
   var closed = open_in_lviv(), killed = open_in_lviv(browser: "killed")
-  for tab in [closed, killed] {
-    tab.store(:unsent, "workday", json.encode(Saved.of(after_taps([(at(10, 0), :finish)]))))
-  }
+  for tab in [closed, killed] { save_elsewhere(tab, after_taps([(at(10, 0), :finish)])) }
 
   var on_disk = stored_in(killed)
   for tab in [closed, killed] { take_step(tab, :start) }

@@ -1,15 +1,14 @@
 // What a late interruption or break leaves on hold.
-import clock { FakeClock }
 import json
-import test_tabs { BrowserTab, wait }
+import test_tabs { BrowserTab }
 import ../helpers {
-  after_taps, at, clock_of, log_of, open_entry, open_in_lviv, open_saved, open_with, portal, shop,
-  texts,
+  after_taps, at, clock_at, clock_of, log_of, open_entry, open_saved, open_with, portal,
+  reopen_after, shop,
 }
 import ../rules/saved { Saved }
 
 // It's 10:06 on the helpers' Monday.
-with test_tabs, Clock = FakeClock { ms: at(10, 6) * 1000 }
+with test_tabs, Clock = clock_at(at(10, 6))
 
 const interruption: Str = "An interruption"
 const power_cut: Str = "A power cut or a break"
@@ -20,13 +19,6 @@ fn save_late(tab: BrowserTab, what: Str, minutes_ago: Int, is_over: Bool = false
   tab.type("Minutes ago", "{minutes_ago}")
   if is_over { tab.click("It's over, so carry on as before") }
   tab.click("Save")
-}
-
-// A page that's left open would be drawn again for each second of the wait.
-fn reopened_after(tab: BrowserTab, time: Duration) -> BrowserTab {
-  tab.close()
-  wait(time)
-  open_in_lviv()
 }
 
 fn open_during_a_call() -> BrowserTab {
@@ -40,9 +32,9 @@ test "after a call that was tapped late, Back goes to the job that it interrupte
   save_late(tab, interruption, 6)
   expect clock_of(tab) == ["Interruption", "0:06:00", "Portal"]
   tab.click("Shop")
-  tab = reopened_after(tab, 14m)
+  tab = reopen_after(tab, 14m)
   tab.click("Back")
-  tab = reopened_after(tab, 40m)
+  tab = reopen_after(tab, 40m)
   tab.click("Finish")
   expect log_of(tab) == ["Portal 40m", "Shop 20m", "Portal 1h 00m"]
 }
@@ -63,7 +55,7 @@ test "a call runs on after a late break that's over" {
 
 test "a call is held if it began before the late tap's moment, and not if it began at it" {
   set_time_limit(120s)
-  tab = reopened_after(open_with(after_taps([(at(9, 0), portal), (at(10, 0), :interrupt)])), 4m)
+  tab = reopen_after(open_with(after_taps([(at(9, 0), portal), (at(10, 0), :interrupt)])), 4m)
   save_late(tab, interruption, 9)
   expect clock_of(tab) == ["Interruption", "0:09:00", "Interruption", "Portal"]
   expect log_of(tab) == ["Interruption 9m", "Interruption 1m", "Portal 1h 00m"]

@@ -1,13 +1,12 @@
 // What each screen shows once a client's zone or rule has changed, after a statement.
 import test_tabs { BrowserTab, css }
-import ../helpers { open_with, texts, two_clients }
+import ../helpers { clock_at, lviv_time, texts, two_clients }
 import ../redwood {
-  add_entry, change_redwood, clock_at, go_back_days, open_issued, over_new_year, record, rows_of,
-  waiting,
+  add_entry, change_redwood, go_back_days, open_issued, over_new_year, record, rows_of, waiting,
 }
 import ../rules/book { Book }
 
-with test_tabs, Clock = clock_at("2027-01-04T12:00")
+with test_tabs, Clock = clock_at(lviv_time("2027-01-04T12:00"))
 
 // Each day of the week of December 28, with its worked and billed time.
 fn week_of(tab: BrowserTab) -> List<Text> {

@@ -1,12 +1,10 @@
 import test_tabs { BrowserTab, css, open_tab, wait }
-import ../helpers { clock_of, open_with, portal, texts }
-import ../redwood {
-  clock_at, download, first_rows, lviv, open_issued, over_new_year, rows_of, shown_rows,
-}
+import ../helpers { clock_at, clock_of, lviv_time, open_with, portal, texts }
+import ../redwood { download, first_rows, open_issued, over_new_year, rows_of, shown_rows }
 import ../rules/span { Span }
 import ../rules/timeline { Entry }
 
-with test_tabs, Clock = clock_at("2027-01-04T12:00")
+with test_tabs, Clock = clock_at(lviv_time("2027-01-04T12:00"))
 
 const first_shown: List<Text> = [
   "Dec 29, 2026 | Los Angeles | Portal (20m) | 20m | 30m",
@@ -49,7 +47,7 @@ test "December's statement is shown, issued and downloaded, and other last days 
 }
 
 test "a period that isn't over offers the client's own latest finished day" {
-  with Clock = clock_at("2027-01-04T09:00") {
+  with Clock = clock_at(lviv_time("2027-01-04T09:00")) {
     tab = open_with(over_new_year())
     tab.click("Time sheets")
     for (client, offered) in [("Redwood", "2027-01-02"), ("Kiwi", "2027-01-03")] {
@@ -62,10 +60,10 @@ test "a period that isn't over offers the client's own latest finished day" {
 
 test "a day can be issued from the second that it's over, while its last entry runs on" {
   var book = redwood.in_december()
-  book.tracker.tap(:interrupt, lviv("2026-12-30T14:00"))
-  book.tracker.tap(:finish, lviv("2026-12-30T14:20"))
-  book.tracker.tap(portal, lviv("2027-01-01T09:40"))
-  with Clock = clock_at("2027-01-01T09:59", seconds: 59) {
+  book.tracker.tap(:interrupt, lviv_time("2026-12-30T14:00"))
+  book.tracker.tap(:finish, lviv_time("2026-12-30T14:20"))
+  book.tracker.tap(portal, lviv_time("2027-01-01T09:40"))
+  with Clock = clock_at(lviv_time("2027-01-01T09:59") + 59) {
     tab = open_with(book)
     tab.click("Time sheets")
     tab.click("Issue statement 1 for Redwood")
@@ -84,7 +82,7 @@ test "the warning counts just the unnamed time that's in the statement's own day
   for (from, to) in [
     ("2027-01-01T09:30", "2027-01-01T10:03"), ("2027-01-04T09:56", "2027-01-04T10:30"),
   ] {
-    book.tracker.tap(:interrupt, lviv("2027-01-04T11:00"))
+    book.tracker.tap(:interrupt, lviv_time("2027-01-04T11:00"))
     redwood.record(edit book, :unnamed(book.tracker.interruptions), from, to)
   }
 
@@ -108,7 +106,7 @@ test "a long statement fits a small phone, even with long names, and scrolls to 
   var book = over_new_year()
   book.jobs[0].name = "Portal".repeat(12)
   for day in 1..=200 {
-    start = lviv("2026-12-01T12:00") - day * 86_400
+    start = lviv_time("2026-12-01T12:00") - day * 86_400
     book.tracker.add_entry(
       Entry { work: :job(0), span: Span { start, end: start + 3661 } },
       start + 3661,

@@ -1,15 +1,15 @@
-import json
 import test_tabs { BrowserTab, css, open_tab, wait }
 import time { Date }
-import ../helpers { open_entry, open_saved, open_with, portal, texts }
+import ../helpers {
+  clock_at, lviv_time, open_entry, open_saved, open_with, portal, save_elsewhere, texts,
+}
 import ../redwood {
-  add_entry, change_redwood, clock_at, download, first_rows, go_back_days, issue, lviv, open_issued,
-  over_new_year, rows_of, waiting,
+  add_entry, change_redwood, download, first_rows, go_back_days, issue, open_issued, over_new_year,
+  rows_of, waiting,
 }
 import ../rules/book { Book }
-import ../rules/saved { Saved }
 
-with test_tabs, Clock = clock_at("2027-01-04T12:00")
+with test_tabs, Clock = clock_at(lviv_time("2027-01-04T12:00"))
 
 fn listed(tab: BrowserTab) -> List<Text> { texts(tab, ".issued small, .issued .billed") }
 
@@ -131,10 +131,10 @@ test "Undo takes back a statement, and Redo brings back the same one" {
 test "naming an interruption on an issued day makes an adjustment, which archiving doesn't hide" {
   set_time_limit(120s)
   var book = redwood.in_december()
-  book.tracker.tap(:interrupt, lviv("2026-12-30T14:00"))
-  book.tracker.tap(:finish, lviv("2026-12-30T14:20"))
-  book.tracker.tap(portal, lviv("2027-01-01T09:40"))
-  with Clock = clock_at("2027-01-01T10:00") {
+  book.tracker.tap(:interrupt, lviv_time("2026-12-30T14:00"))
+  book.tracker.tap(:finish, lviv_time("2026-12-30T14:20"))
+  book.tracker.tap(portal, lviv_time("2027-01-01T09:40"))
+  with Clock = clock_at(lviv_time("2027-01-01T10:00")) {
     tab = open_issued(book)
     go_back_days(tab, 2)
     tab.click("Who was it for?")
@@ -185,7 +185,7 @@ test "a statement that another tab issues while the question is open isn't withd
 test "the list and its dialogs go with a client that another tab has taken away" {
   tab = open_issued(over_new_year())
   tab.click(each("View statement 1 for Redwood", "Issue statement 2 for Redwood"))
-  tab.store(:unsent, "workday", json.encode(Saved.of(Book {})))
+  save_elsewhere(tab, Book {})
   expect tab.count(css("dialog, .ledger")) == 0
 }
 
@@ -193,7 +193,7 @@ test "the page works with 30,000 entries and two years of monthly statements" {
   set_time_limit(5m)
   var book = helpers.two_clients()
   book.clients[0].name = "Redwood"
-  now = lviv("2027-01-04T12:00")
+  now = lviv_time("2027-01-04T12:00")
   for i in reverse 1..=30_000 { book.tracker.tap(:start(i % 3), now - i * 2100) }
   tab = open_with(book)
   for month in 0..24 {
