@@ -51,8 +51,11 @@ pub fn open_saved(text: Str?, zone: Str = lviv_zone) -> BrowserTab {
   tab
 }
 
+// The book's text, in the browser's storage or in a backup.
+pub fn as_saved(book: Book) -> Text { json.encode(Saved.of(book)) }
+
 pub fn open_with(book: Book, zone: Str = lviv_zone) -> BrowserTab {
-  open_saved(json.encode(Saved.of(book)), zone: zone)
+  open_saved(as_saved(book), zone: zone)
 }
 
 // Lets time pass with the page closed, as in a power cut. That's also quicker than a plain wait, in
@@ -69,7 +72,7 @@ pub fn saved_in(tab: BrowserTab) -> Saved {
 
 // Saves the book as another tab would. A tab that's frozen doesn't hear of that.
 pub fn save_elsewhere(tab: BrowserTab, book: Book, is_heard: Bool = true) {
-  tab.store(:unsent, "workday", json.encode(Saved.of(book)), is_heard: is_heard)
+  tab.store(:unsent, "workday", as_saved(book), is_heard: is_heard)
 }
 
 // A time on that Monday in Lviv. Hours below 0 reach into the days before it.
@@ -98,6 +101,46 @@ pub fn after_taps(taps: [(Second, Tap)]) -> Book {
 }
 
 pub fn open_entry(tab: BrowserTab, job: Str) { tab.click(css("[aria-label^='Correct {job}']")) }
+
+// A late tap's choices.
+pub const power_cut: Str = "A power cut or a break"
+pub const interruption: Str = "An interruption"
+
+// This leaves the form open, with its preview. A field that isn't given stays as the form has it.
+pub fn draft_late_tap(
+  tab: BrowserTab,
+  what: Str? = none,
+  minutes_ago: Int? = none,
+  is_over: Bool = false,
+) {
+  tab.click("Power cut or missed tap…")
+  if what is some(choice) { tab.type("What happened?", choice) }
+  if minutes_ago is some(minutes) { tab.type("Minutes ago", "{minutes}") }
+  if is_over { tab.click("It's over, so carry on as before") }
+}
+
+pub fn save_late_tap(tab: BrowserTab, what: Str, minutes_ago: Int? = none, is_over: Bool = false) {
+  draft_late_tap(tab, what: what, minutes_ago: minutes_ago, is_over: is_over)
+  tab.click("Save")
+}
+
+pub fn download_backup(tab: BrowserTab) -> Text {
+  tab.click("Backup")
+  tab.click("Download a backup")
+  tab.downloads().last()?.text() else panic("it was downloaded")
+}
+
+// This leaves the confirmation open.
+pub fn choose_backup(tab: BrowserTab, contents: Str) {
+  tab.add_file("chosen.json", "application/json", contents)
+  tab.click("Backup")
+  tab.type(css("input[type=file]"), "chosen.json")
+}
+
+pub fn restore_backup(tab: BrowserTab, contents: Str) {
+  choose_backup(tab, contents)
+  tab.click("Restore")
+}
 
 // Browsers differ in which space they put before AM and PM.
 pub fn texts(tab: BrowserTab, selector: Str) -> List<Text> {

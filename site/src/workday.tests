@@ -1,8 +1,8 @@
 // A tab that was frozen misses what other tabs save, and still shows the book as it was.
-import json
 import test_tabs { BrowserTab, css, wait }
 import ./helpers {
-  after_taps, at, clock_of, open_entry, open_with, portal, save_elsewhere, saved_in, texts,
+  after_taps, as_saved, at, clock_of, download_backup, draft_late_tap, open_entry, open_with,
+  portal, restore_backup, save_elsewhere, save_late_tap, saved_in, texts,
 }
 import ./rules/book { Job }
 
@@ -28,11 +28,7 @@ fn give_time_to_support(tab: BrowserTab, way: Way) {
       tab.click("Who was it for?")
       tab.click("Support · Hudson")
     }
-    :late_tap => {
-      tab.click("Power cut or missed tap…")
-      tab.type("What happened?", "I switched to Support · Hudson")
-      tab.click("Save")
-    }
+    :late_tap => save_late_tap(tab, "I switched to Support · Hudson")
     :new_entry => {
       tab.click("Add entry")
       tab.type("Spent on", "Support · Hudson")
@@ -90,16 +86,14 @@ test "a tab that has missed a save shows it within a second, and has it in its t
 test "a backup has a save that this tab missed" {
   newer = after_taps([(at(8, 0), portal), (at(10, 30), :finish)])
   tab = open_behind(newer)
-  tab.click("Backup")
-  tab.click("Download a backup")
-  expect saved.parse(tab.downloads()[0].text())?.book() == newer
+  expect saved.parse(download_backup(tab))?.book() == newer
 }
 
 test "a late tap doesn't erase a call that its preview didn't show" {
   var newer = shown_book()
   newer.tracker.tap(:start(1), at(10, 52))
   tab = open_behind(newer)
-  tab.click("Power cut or missed tap…")
+  draft_late_tap(tab)
   expect texts(tab, ".effect") == ["Portal · Hudson −10m"]
   tab.click("Save")
   expect saved_in(tab).book() == newer
@@ -121,12 +115,7 @@ fn make(tab: BrowserTab, which: Edit) {
     }
     :archiving => for button in ["Clients", "Archive Kiwi"] { tab.click(button) }
     :client => for button in ["Clients", "Edit Kiwi", "rose", "Save"] { tab.click(button) }
-    :restore => {
-      tab.add_file("old.json", "application/json", json.encode(Saved.of(after_taps([]))))
-      tab.click("Backup")
-      tab.type(css("input[type=file]"), "old.json")
-      tab.click("Restore")
-    }
+    :restore => restore_backup(tab, as_saved(after_taps([])))
   }
 }
 

@@ -1,8 +1,8 @@
 import json
 import test_tabs { BrowserTab, css, wait }
 import ../helpers {
-  after_taps, at, clock_at, log_of, lviv_time, open_entry, open_in_lviv, open_with, portal,
-  reopen_after, support, texts,
+  after_taps, at, clock_at, draft_late_tap, interruption, log_of, lviv_time, open_entry,
+  open_in_lviv, open_with, portal, power_cut, reopen_after, save_late_tap, support, texts,
 }
 import ../rules/presence { Presence }
 
@@ -51,9 +51,7 @@ test "an absence is forgotten once its time has been taken out in another way"
     with Clock = clock_at(lviv_time("2027-03-01T23:36")) {
   set_time_limit(120s)
   tab = reopen_after(open_on_portal(), 23m)
-  tab.click("Power cut or missed tap…")
-  tab.click("30 minutes ago")
-  tab.click("Save")
+  save_late_tap(tab, power_cut, minutes_ago: 30)
   expect tab.count(css(".absence")) == 0
   tab.reload()
 
@@ -65,9 +63,7 @@ test "an absence is forgotten once its time has been taken out in another way"
 
 test "after a reload, work for all of a cut that was taken out isn't asked about" {
   tab = reopen_after(open_on_portal(), 23m)
-  tab.click("Power cut or missed tap…")
-  tab.click("30 minutes ago")
-  tab.click("Save")
+  save_late_tap(tab, power_cut, minutes_ago: 30)
   tab.reload()
   tab.click("Add entry")
   tab.type("Spent on", "Shop · Kiwi")
@@ -112,9 +108,7 @@ test "an answer in one tab holds while both go on checking in" {
 
 test "a call that was taken during a power cut isn't removed along with it" {
   tab = reopen_after(open_on_portal(), 23m)
-  tab.click("Power cut or missed tap…")
-  tab.type("What happened?", "I switched to Shop · Kiwi")
-  tab.click("Save")
+  save_late_tap(tab, "I switched to Shop · Kiwi")
   tab.click(css(".absence .primary"))
   expect log_of(tab) == ["Shop 10m", "Portal 1h 00m"]
 }
@@ -130,14 +124,9 @@ type ByHand =
 // Records ten minutes of work between 11:00 and 11:23. Some ways use the job that was left running.
 fn record_ten_minutes(tab: BrowserTab, way: ByHand) {
   match way {
-    :late_switch | :late_interruption | :late_and_over => {
-      tab.click("Power cut or missed tap…")
-      tab.type(
-        "What happened?",
-        if way == :late_switch { "I switched to Portal · Hudson" } else { "An interruption" },
-      )
-      if way == :late_and_over { tab.click("It's over, so carry on as before") }
-    }
+    :late_switch => draft_late_tap(tab, what: "I switched to Portal · Hudson")
+    :late_interruption => draft_late_tap(tab, what: interruption)
+    :late_and_over => draft_late_tap(tab, what: interruption, is_over: true)
     :new_entry | :old_entry => {
       if way == :new_entry { tab.click("Add entry") } else { open_entry(tab, "Support") }
       tab.type("Spent on", "Portal · Hudson")

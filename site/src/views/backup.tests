@@ -1,26 +1,19 @@
 import test_tabs { BrowserTab, css, wait }
 import ../helpers {
-  after_taps, at, clock_of, log_of, open_with, portal, questions_of, reopen_after, save_elsewhere,
-  shop, texts,
+  after_taps, as_saved, at, choose_backup, clock_of, download_backup, log_of, open_with, portal,
+  questions_of, reopen_after, restore_backup, save_elsewhere, shop, texts,
 }
 import ../rules/presence { Presence }
 import ../rules/span { Span }
 
 with test_tabs
 
-fn choose_file(tab: BrowserTab, contents: [u8]) {
-  tab.add_file("chosen.json", "application/json", contents)
-  tab.click("Backup")
-  tab.type(css("input[type=file]"), "chosen.json")
-}
-
 test "a backup comes back paused at the moment that it was made" {
   tab = open_with(after_taps([(at(10, 0), portal)]))
-  tab.click("Backup")
-  tab.click("Download a backup")
+  backup = download_backup(tab)
   wait(3s)
   expect log_of(tab) == ["Portal 1h 00m 03s"]
-  choose_file(tab, tab.downloads()[0].body)
+  choose_backup(tab, backup)
   expect tab.is_visible("Its 2 clients and 1 entry will replace everything that's here.")
   tab.click("Restore")
   expect log_of(tab) == ["Portal 1h 00m"] and clock_of(tab) == ["Paused", "0:00:00", "Portal"]
@@ -28,38 +21,31 @@ test "a backup comes back paused at the moment that it was made" {
 
 test "a restore that's canceled changes nothing" {
   tab = open_with(after_taps([(at(10, 0), portal)]))
-  choose_file(tab, json.encode(Saved.of(after_taps([]))))
+  choose_backup(tab, as_saved(after_taps([])))
   tab.click("Cancel")
   expect log_of(tab) == ["Portal 1h 00m"] and tab.is_disabled("Undo")
 }
 
 test "a file that isn't a backup changes nothing" {
   tab = open_with(after_taps([(at(10, 0), portal)]))
-  choose_file(tab, "\{}")
+  choose_backup(tab, "\{}")
   expect tab.is_visible("That isn't a backup from this page, or it's damaged.")
   expect log_of(tab) == ["Portal 1h 00m"]
 }
 
 fn offer(tab: BrowserTab) -> List<Text> { texts(tab, ".absence .primary") }
 
-fn backup_of(tab: BrowserTab) -> Text {
-  tab.click("Backup")
-  tab.click("Download a backup")
-  tab.downloads().last()?.text() else panic("it was downloaded")
-}
-
 // The desktop was off from 11:05 to 13:00 with Portal running, and the laptop timed Shop from 11:30
 // to 12:30. This gives the desktop's tab, and the laptop's backup.
 fn after_an_hour_at_the_laptop() -> (BrowserTab, Text) {
   desktop = reopen_after(open_with(after_taps([(at(11, 0), portal)])), 4m)
-  first = backup_of(desktop)
+  first = download_backup(desktop)
   var laptop = reopen_after(reopen_after(desktop, 1m), 25m, browser: "laptop")
-  choose_file(laptop, first)
-  laptop.click("Restore")
+  restore_backup(laptop, first)
   laptop.click("Shop")
   laptop = reopen_after(laptop, 1h, browser: "laptop")
   laptop.click("Finish")
-  second = backup_of(laptop)
+  second = download_backup(laptop)
   (reopen_after(laptop, 30m), second)
 }
 
@@ -69,12 +55,11 @@ test "a restore drops the question about a power cut, and says so first" {
   set_time_limit(120s)
   (tab, backup) = after_an_hour_at_the_laptop()
   expect offer(tab) == ["Remove 1h 55m"]
-  choose_file(tab, backup)
+  choose_backup(tab, backup)
   was_warned = tab.has_text(css("dialog"), warning)
   tab.click("Cancel")
   expect offer(tab) == ["Remove 1h 55m"]
-  choose_file(tab, backup)
-  tab.click("Restore")
+  restore_backup(tab, backup)
   expect offer(tab).is_empty() and was_warned
   tab.reload()
   expect offer(tab).is_empty() and log_of(tab) == ["Shop 1h 00m", "Portal 4m"]
@@ -83,8 +68,7 @@ test "a restore drops the question about a power cut, and says so first" {
 test "undoing a restore brings the question back, and Redo drops it again" {
   set_time_limit(120s)
   (tab, backup) = after_an_hour_at_the_laptop()
-  choose_file(tab, backup)
-  tab.click("Restore")
+  restore_backup(tab, backup)
   tab.click("Undo")
   expect clock_of(tab) == ["Portal", "2:00:00"] and offer(tab) == ["Remove 1h 55m"]
   tab.click("Redo")
@@ -126,10 +110,10 @@ test "no question outlasts a restore, whatever is restored, and Undo brings back
   doubt = each(Doubt.all)
   tab = open_at_noon(doubt)
   (log, asked) = (log_of(tab), offer(tab))
-  choose_file(tab, match each(Backup.all) {
-    :finished => json.encode(Saved.of(after_taps([(at(9, 0), shop), (at(12, 0), :finish)])))
-    :running => json.encode(Saved.of(after_taps([(at(9, 0), shop)])))
-    :same_book => backup_of(tab)
+  choose_backup(tab, match each(Backup.all) {
+    :finished => as_saved(after_taps([(at(9, 0), shop), (at(12, 0), :finish)]))
+    :running => as_saved(after_taps([(at(9, 0), shop)]))
+    :same_book => download_backup(tab)
   })
 
   was_warned = tab.has_text(css("dialog"), "power cut")
@@ -150,7 +134,7 @@ test "no question outlasts a restore, whatever is restored, and Undo brings back
 test "a cut that's noticed while the confirmation is open is warned of, and dropped" {
   set_time_limit(120s)
   tab = open_with(after_taps([(at(10, 0), portal)]))
-  choose_file(tab, json.encode(Saved.of(after_taps([(at(9, 0), shop), (at(11, 0), :finish)]))))
+  choose_backup(tab, as_saved(after_taps([(at(9, 0), shop), (at(11, 0), :finish)])))
   expect not tab.has_text(css("dialog"), warning)
 
   // To the page, this is as if it had slept since 10:30.

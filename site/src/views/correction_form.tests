@@ -1,6 +1,6 @@
 // A preview names the statements whose days it changes.
 import test_tabs { BrowserTab }
-import ../helpers { clock_at, lviv_time, open_entry, portal, texts }
+import ../helpers { clock_at, draft_late_tap, lviv_time, open_entry, portal, texts }
 import ../redwood { draft_entry, go_back_days, open_issued, over_new_year }
 
 with test_tabs, Clock = clock_at(lviv_time("2027-01-04T12:00"))
@@ -47,7 +47,7 @@ test "a late tap names the statement once it reaches back past the client's midn
   book.tracker.tap(portal, lviv_time("2027-01-01T09:40"))
   with Clock = clock_at(lviv_time("2027-01-01T10:10")) {
     tab = open_issued(book)
-    tab.click("Power cut or missed tap…")
+    draft_late_tap(tab)
     expect warnings(tab).is_empty()
     tab.type("Minutes ago", "11")
     expect warnings(tab) == [warning(1)]

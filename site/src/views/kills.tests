@@ -2,7 +2,9 @@
 // `:unsent` comes back, but only after the page has opened. test/kills.py kills a real one.
 import random
 import test_tabs { BrowserTab, TabStorageArea, css, wait }
-import ../helpers { after_taps, at, log_of, open_in_lviv, questions_of, save_elsewhere, texts }
+import ../helpers {
+  after_taps, at, log_of, open_in_lviv, questions_of, save_elsewhere, save_late_tap, texts,
+}
 
 with test_tabs
 
@@ -29,11 +31,7 @@ fn take_step(tab: BrowserTab, step: Step) {
     :start => tab.press("1")
     :switch => tab.press("2")
     :finish => tab.press("f")
-    :late_switch => {
-      tab.click("Power cut or missed tap…")
-      tab.type("What happened?", "I switched to Shop · Kiwi")
-      tab.click("Save")
-    }
+    :late_switch => save_late_tap(tab, "I switched to Shop · Kiwi")
     :keep => if tab.count(css(".absence")) > 0 { tab.click("I was working") }
     :remove => if tab.count(css(".absence")) > 0 { tab.click(css(".absence .primary")) }
   }

@@ -1,17 +1,19 @@
 import test_tabs { BrowserTab, wait }
-import ../helpers { after_taps, at, clock_of, log_of, open_with, portal, shop, texts }
+import ../helpers {
+  after_taps, at, clock_of, draft_late_tap, interruption, log_of, open_with, portal, save_late_tap,
+  shop, texts,
+}
 
 with test_tabs
 
 // Portal has had 56 minutes, and Shop has been running for 4.
-fn open_form() -> BrowserTab {
-  tab = open_with(after_taps([(at(10, 0), portal), (at(10, 56), shop)]))
-  tab.click("Power cut or missed tap…")
-  tab
+fn open_on_shop() -> BrowserTab {
+  open_with(after_taps([(at(10, 0), portal), (at(10, 56), shop)]))
 }
 
 test "a power cut that began ten minutes ago trims both neighbors, as its preview says" {
-  tab = open_form()
+  tab = open_on_shop()
+  draft_late_tap(tab)
   expect texts(tab, ".began, .effect")
     == ["That was at 10:50 AM.", "Portal · Hudson −6m", "Shop · Kiwi −4m"]
   tab.click("Save")
@@ -21,10 +23,9 @@ test "a power cut that began ten minutes ago trims both neighbors, as its previe
 }
 
 test "after something that's over, the same job carries on" {
-  tab = open_form()
-  tab.type("What happened?", "I switched to Support · Hudson")
+  tab = open_on_shop()
+  draft_late_tap(tab, what: "I switched to Support · Hudson", is_over: true)
   tab.click("5 minutes ago")
-  tab.click("It's over, so carry on as before")
   wait(3s)
   tab.click("Save")
   wait(2s)
@@ -32,8 +33,8 @@ test "after something that's over, the same job carries on" {
 }
 
 test "finishing late ignores a box that was ticked for another choice" {
-  tab = open_form()
-  tab.click("It's over, so carry on as before")
+  tab = open_on_shop()
+  draft_late_tap(tab, is_over: true)
   tab.type("What happened?", "I finished work")
   tab.type("Minutes ago", "3")
   tab.click("Save")
@@ -41,7 +42,8 @@ test "finishing late ignores a box that was ticked for another choice" {
 }
 
 test "bad minutes can't be saved, and Cancel changes nothing" {
-  tab = open_form()
+  tab = open_on_shop()
+  draft_late_tap(tab)
   for typed in ["", "0", "ten", "1441"] {
     tab.type("Minutes ago", typed)
     expect tab.is_disabled("Save")
@@ -52,14 +54,9 @@ test "bad minutes can't be saved, and Cancel changes nothing" {
 }
 
 test "a missed Interrupt and a missed Back can both be made late" {
-  tab = open_form()
-  tab.type("What happened?", "An interruption")
-  tab.type("Minutes ago", "3")
-  tab.click("Save")
-  tab.click("Power cut or missed tap…")
-  tab.type("What happened?", "I went back to Shop")
-  tab.type("Minutes ago", "2")
-  tab.click("Save")
+  tab = open_on_shop()
+  save_late_tap(tab, interruption, minutes_ago: 3)
+  save_late_tap(tab, "I went back to Shop", minutes_ago: 2)
   expect log_of(tab) == ["Shop 2m", "Interruption 1m", "Shop 1m", "Portal 56m"]
   expect clock_of(tab) == ["Shop", "0:02:00"]
 }

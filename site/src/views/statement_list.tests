@@ -1,7 +1,8 @@
 import test_tabs { BrowserTab, css, open_tab, wait }
 import time { Date }
 import ../helpers {
-  clock_at, lviv_time, open_entry, open_saved, open_with, portal, save_elsewhere, texts,
+  clock_at, download_backup, interruption, lviv_time, open_entry, open_saved, open_with, portal,
+  restore_backup, save_elsewhere, texts,
 }
 import ../redwood {
   add_entry, change_redwood, download, first_rows, go_back_days, issue, open_issued, over_new_year,
@@ -110,13 +111,8 @@ test "new names and a new rule leave a statement alone, through Undo, a reload a
   tab.reload()
   expect waiting(tab) == ["Dec 10, 2026 +15m"] and download(tab, 1, client: "Sequoia") == sent
 
-  tab.click("Backup")
-  tab.click("Download a backup")
   other = open_tab("/", browser: "phone")
-  other.add_file("backup.json", "application/json", tab.downloads().last()?.body else [])
-  other.click("Backup")
-  other.type(css("input[type=file]"), "backup.json")
-  other.click("Restore")
+  restore_backup(other, download_backup(tab))
   expect waiting(other) == ["Dec 10, 2026 +15m"] and download(other, 1, client: "Sequoia") == sent
 }
 
