@@ -34,7 +34,7 @@ pub fn two_clients() -> Book {
   book
 }
 
-const lviv_zone: Str = "Europe/Kyiv"
+pub const lviv_zone: Str = "Europe/Kyiv"
 
 pub fn open_in_lviv(browser: Str = "tab") -> BrowserTab { open_in(lviv_zone, browser: browser) }
 
@@ -94,8 +94,7 @@ pub const portal = Tap.start(0)
 pub const shop = Tap.start(1)
 pub const support = Tap.start(2)
 
-pub fn after_taps(taps: [(Second, Tap)]) -> Book {
-  var book = two_clients()
+pub fn after_taps(taps: [(Second, Tap)], take book: Book = two_clients()) -> Book {
   for (second, tap) in taps { book.tracker.tap(tap, second) }
   book
 }
@@ -145,6 +144,22 @@ pub fn restore_backup(tab: BrowserTab, contents: Str) {
 // Browsers differ in which space they put before AM and PM.
 pub fn texts(tab: BrowserTab, selector: Str) -> List<Text> {
   tab.texts(css(selector)).map(text => text.replace("\u{202f}", " "))
+}
+
+// The rows of the tables that match, each with " | " between its cells. `only` picks some columns
+// by their positions.
+pub fn table_rows(
+  tab: BrowserTab,
+  selector: Str,
+  columns: Size,
+  only: List<Size>? = none,
+) -> List<Text> {
+  wanted = only else List<Size>.filled_by(columns, i => i)
+  texts(tab, "{selector} td").chunks(columns).map(row => wanted.map(i => "{row[i]}").join(" | "))
+}
+
+pub fn show_last_week(tab: BrowserTab) {
+  for button in ["Time sheets", "This week", "Previous week"] { tab.click(button) }
 }
 
 // What's running and for how long, and then what's on hold, from the top down.

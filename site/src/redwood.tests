@@ -1,10 +1,31 @@
-// What the tests of statements share. Redwood is in Los Angeles, whose midnight is at 10:00 in
-// Lviv, and rounds up to 15 minutes. Its job is Portal, and Shop is Kiwi's.
+// Redwood's books, and the steps that the tests of its statements share. Redwood is in Los Angeles,
+// whose midnight is at 10:00 in Lviv, and rounds up to 15 minutes.
 import test_tabs { BrowserTab }
-import ./helpers { lviv_time, open_with, texts, two_clients }
+import ./helpers { lviv_time, open_with, table_rows, texts, two_clients }
 import ./rules/book { Book }
+import ./rules/rounding { Rounding }
 import ./rules/span { Span }
 import ./rules/timeline { Entry, Work }
+import ./rules/tracker { Tap }
+
+// Redwood has the jobs Portal and Support, and Kiwi has Shop.
+pub fn redwood_and_kiwi(zone: Str = "America/Los_Angeles") -> Book {
+  var book = two_clients()
+  (book.clients[0].name, book.clients[0].zone) = ("Redwood", zone)
+  book
+}
+
+// Kiwi's place goes to Alder, which is in London, rounds up to 30 minutes and has the job Booking.
+pub fn redwood_and_alder() -> Book {
+  var book = redwood_and_kiwi()
+  edit alder = book.clients[1]
+  (alder.name, alder.zone) = ("Alder", "Europe/London")
+  alder.rounding = Rounding { direction: :up, minutes: 30 }
+  book.jobs[1].name = "Booking"
+  book
+}
+
+pub const booking = Tap.start(1)
 
 pub fn record(edit book: Book, work: Work, from: Str, to: Str) {
   span = Span { start: lviv_time(from), end: lviv_time(to) }
@@ -13,8 +34,7 @@ pub fn record(edit book: Book, work: Work, from: Str, to: Str) {
 
 // Portal has its entries of December 29 and 30.
 pub fn in_december() -> Book {
-  var book = two_clients()
-  (book.clients[0].name, book.clients[0].zone) = ("Redwood", "America/Los_Angeles")
+  var book = redwood_and_kiwi()
   record(edit book, :job(0), "2026-12-29T12:00", "2026-12-29T12:20")
   record(edit book, :job(0), "2026-12-30T12:00", "2026-12-30T13:05")
   book
@@ -28,8 +48,7 @@ pub fn over_new_year() -> Book {
 
 // Its other jobs are Calls and then Audit, which has no time.
 pub fn with_three_jobs() -> Book {
-  var book = two_clients()
-  (book.clients[0].name, book.clients[0].zone) = ("Redwood", "America/Los_Angeles")
+  var book = redwood_and_kiwi()
   book.jobs[2].name = "Calls"
   book.add_job(0, "Audit")
   record(edit book, :job(0), "2026-12-28T12:00", "2026-12-28T12:20")
@@ -74,9 +93,7 @@ pub const first_rows: List<Text> = [
 
 // The rows of the statement that's open, and then its totals.
 pub fn shown_rows(tab: BrowserTab) -> List<Text> {
-  cells = texts(tab, ".statement td")
-  List.filled_by(cells.size / 5, row => cells[row * 5..row * 5 + 5].join(" | "))
-    + [texts(tab, ".sums dd").join(" | ")]
+  table_rows(tab, ".statement", 5) + [texts(tab, ".sums dd").join(" | ")]
 }
 
 // `from` and `to` are times of day on the date. This leaves the form open, with its preview.

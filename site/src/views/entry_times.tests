@@ -5,11 +5,11 @@ import tzdata
 import zone { LocalTime, Zone }
 import ../calendar
 import ../helpers {
-  after_taps, clock_at, instant, log_of, lviv_time, open_entry, open_with, portal, saved_in, shop,
-  texts,
+  after_taps, clock_at, instant, log_of, lviv_time, lviv_zone, open_entry, open_with, portal,
+  saved_in, texts,
 }
-import ../rules/book { Client }
-import ../rules/rounding { Rounding }
+import ../redwood { booking, redwood_and_alder }
+import ../rules/book
 import ../rules/saved { Saved }
 import ../rules/span { Second }
 import ../rules/tracker { Tap }
@@ -18,22 +18,12 @@ with test_tabs, Clock = clock_at(lviv_time("2027-01-08T12:00"))
 
 const three_taps: List<(Second, Tap)> = [
   (instant("2027-01-08T11:00:10+02:00"), portal),
-  (instant("2027-01-08T11:20:27+02:00"), shop),
+  (instant("2027-01-08T11:20:27+02:00"), booking),
   (instant("2027-01-08T11:40:45+02:00"), :finish),
 ]
 
-// Portal is Redwood's job here, and Shop is Alder's.
-fn open_after(taps: [(Second, Tap)]) -> BrowserTab {
-  var book = after_taps(taps)
-  book.clients = [("Redwood", "America/Los_Angeles", 15), ("Alder", "Europe/London", 30)].map(
-    ((name, zone, minutes)) => Client {
-      name,
-      zone,
-      rounding: Rounding { direction: :up, minutes },
-      color: :teal,
-    }
-  )
-  open_with(book)
+fn open_after(taps: [(Second, Tap)], zone: Str = lviv_zone) -> BrowserTab {
+  open_with(after_taps(taps, book: redwood_and_alder()), zone: zone)
 }
 
 fn shown_times(tab: BrowserTab) -> List<Text> { [tab.value("Began"), tab.value("Ended")] }
@@ -50,7 +40,7 @@ fn press_in_part(tab: BrowserTab, field: Str, part: Part, keys: [Str]) {
 
 test "a finished entry's form shows its seconds" {
   tab = open_after(three_taps)
-  open_entry(tab, "Shop")
+  open_entry(tab, "Booking")
   expect shown_times(tab) == ["2027-01-08T11:20:27", "2027-01-08T11:40:45"]
   tab.click("Cancel")
   open_entry(tab, "Portal")
@@ -59,18 +49,18 @@ test "a finished entry's form shows its seconds" {
 
 test "the running entry's form shows its seconds" {
   tab = open_after(three_taps[..2])
-  open_entry(tab, "Shop")
+  open_entry(tab, "Booking")
   expect tab.value("Began") == "2027-01-08T11:20:27"
 }
 
 test "a wrong tap that's covered up to its shown end is billed nothing" {
   tab = open_after(three_taps)
-  open_entry(tab, "Shop")
+  open_entry(tab, "Booking")
   end = tab.value("Ended")
   tab.click("Cancel")
   open_entry(tab, "Portal")
   tab.type("Ended", end)
-  expect texts(tab, ".effect") == ["Shop · Alder −20m 18s", "Portal · Redwood +20m 18s"]
+  expect texts(tab, ".effect") == ["Booking · Alder −20m 18s", "Portal · Redwood +20m 18s"]
   tab.click("Save")
   tab.click("Time sheets")
   expect texts(tab, ".sheet h3") == ["Redwood"]
@@ -80,10 +70,10 @@ test "a wrong tap that's covered up to its shown end is billed nothing" {
 
 test "stepping the minute leaves the seconds alone" {
   tab = open_after(three_taps)
-  open_entry(tab, "Shop")
+  open_entry(tab, "Booking")
   press_in_part(tab, "Ended", :minute, ["up"])
   expect tab.value("Ended") == "2027-01-08T11:41:45"
-  expect texts(tab, ".effect") == ["Shop · Alder +1m"]
+  expect texts(tab, ".effect") == ["Booking · Alder +1m"]
   tab.press("down")
   expect tab.value("Ended") == "2027-01-08T11:40:45"
   expect texts(tab, ".preview") == ["No job's total changes."]
@@ -91,14 +81,14 @@ test "stepping the minute leaves the seconds alone" {
 
 test "seconds that are typed stay, and are saved" {
   tab = open_after(three_taps)
-  open_entry(tab, "Shop")
+  open_entry(tab, "Booking")
   press_in_part(tab, "Ended", :second, ["3", "0"])
   tab.focus("Began")
   expect tab.value("Ended") == "2027-01-08T11:40:30"
-  expect texts(tab, ".effect") == ["Shop · Alder −15s"]
+  expect texts(tab, ".effect") == ["Booking · Alder −15s"]
   tab.click("Save")
-  expect log_of(tab) == ["Shop 20m 03s", "Portal 20m 17s"]
-  open_entry(tab, "Shop")
+  expect log_of(tab) == ["Booking 20m 03s", "Portal 20m 17s"]
+  open_entry(tab, "Booking")
   expect tab.value("Ended") == "2027-01-08T11:40:30"
 }
 
@@ -107,17 +97,17 @@ test "seconds that are typed in a new entry stay, and are saved" {
   tab.click("Add entry")
   tab.type("Began", "2027-01-08T09:00:05")
   tab.type("Ended", "2027-01-08T09:10:50")
-  tab.type("Spent on", "Shop · Alder")
+  tab.type("Spent on", "Booking · Alder")
   expect shown_times(tab) == ["2027-01-08T09:00:05", "2027-01-08T09:10:50"]
   tab.click("Save")
-  expect log_of(tab) == ["Shop 10m 45s"]
+  expect log_of(tab) == ["Booking 10m 45s"]
 }
 
 test "an entry in the second of two hours from 03:00 shows its times, and keeps them"
     with Clock = clock_at(instant("2026-10-25T10:00:00Z")) {
   (start, end) = (instant("2026-10-25T01:10:20Z"), instant("2026-10-25T01:30:40Z"))
-  tab = open_after([(start, shop), (end, :finish)])
-  open_entry(tab, "Shop")
+  tab = open_after([(start, booking), (end, :finish)])
+  open_entry(tab, "Booking")
   expect shown_times(tab) == ["2026-10-25T03:10:20", "2026-10-25T03:30:40"]
   tab.type("Spent on", "Portal · Redwood")
   tab.click("Save")
@@ -134,15 +124,15 @@ test "a new entry is in the first of two repeated hours, unless its form opened 
     tab.click("Add entry")
     tab.type("Began", "2026-10-25T03:20:05")
     tab.type("Ended", "2026-10-25T03:21:05")
-    tab.type("Spent on", "Shop · Alder")
+    tab.type("Spent on", "Booking · Alder")
     tab.click("Save")
-    expect times_of_shop(saved_in(tab)) == [instant(began), instant(began) + 60]
+    expect times_of_booking(saved_in(tab)) == [instant(began), instant(began) + 60]
   }
 }
 
 test "clearing one part of a time leaves the others alone" {
   tab = open_after(three_taps)
-  open_entry(tab, "Shop")
+  open_entry(tab, "Booking")
   press_in_part(tab, "Ended", :minute, ["delete"])
   tab.click("Began")
   expect texts(tab, ".preview") == ["Say when it ended."]
@@ -152,7 +142,7 @@ test "clearing one part of a time leaves the others alone" {
 
 test "a time at either end of the calendar stays as typed, and is refused" {
   tab = open_after(three_taps)
-  open_entry(tab, "Shop")
+  open_entry(tab, "Booking")
   for (typed, reason) in [
     ("0002-01-08T11:40:45", "Say when it ended."),  // A field takes this year to be half typed.
     ("1969-12-31T23:59:59", "The clocks skipped that time, or it's before 1970."),
@@ -183,19 +173,19 @@ fn check_form(place: Place, drawn: Drawn) {
   rules = tzdata.load(place.zone_name) else panic("that's a zone")
   change = instant(place.change)
   start = change + drawn.after_change
-  var taps: List<(Second, Tap)> = [(start - 60, portal), (start, shop)]
+  var taps: List<(Second, Tap)> = [(start - 60, portal), (start, booking)]
   if drawn.length is some(length) { taps.push((start + length, :finish)) }
   times = taps[1..].map(tap => tap.0)
   fields = ["Began", "Ended"][..times.size]
 
   with Clock = clock_at(change + 8 * 3600) {
-    tab = open_with(after_taps(taps), zone: place.zone_name)
+    tab = open_after(taps, zone: place.zone_name)
     before = saved_in(tab)
-    open_entry(tab, "Shop")
+    open_entry(tab, "Booking")
     tab.click("Save")
     expect saved_in(tab) == before and tab.is_disabled("Undo")
 
-    open_entry(tab, "Shop")
+    open_entry(tab, "Booking")
     var shown = times.map(second => rules.to_local(calendar.moment_of(second)))
     expect fields.map(field => tab.value(field)) == shown.map(as_value)
 
@@ -221,7 +211,7 @@ fn check_form(place: Place, drawn: Drawn) {
     }
 
     tab.click("Save")
-    expect times_of_shop(saved_in(tab)) == wanted
+    expect times_of_booking(saved_in(tab)) == wanted
   }
 }
 
@@ -230,7 +220,7 @@ fn as_value(local: LocalTime) -> Text {
   if local.time.second == 0 { "{local}".first_bytes(16) } else { "{local}" }
 }
 
-fn times_of_shop(book: Saved) -> List<Second> {
+fn times_of_booking(book: Saved) -> List<Second> {
   if book.running is some(running) { return [running.since] }
   book.entries.filter(entry => entry.0 == :job(1)).flat_map(entry => [entry.1, entry.2])
 }

@@ -1,17 +1,15 @@
 // The list by job, on each client's sheet.
 import test_tabs { BrowserTab, css, wait }
-import ../helpers { clock_at, lviv_time, open_with, texts }
+import ../helpers { clock_at, lviv_time, open_with, show_last_week, table_rows, texts }
 import ../redwood { add_entry, change_redwood, issue, record, waiting, with_three_jobs }
 
 with test_tabs, Clock = clock_at(lviv_time("2027-01-04T12:00"))
 
-fn rows(tab: BrowserTab) -> List<Text> {
-  texts(tab, ".by-job td").chunks(4).map(row => row.join(" | "))
-}
+fn rows(tab: BrowserTab) -> List<Text> { table_rows(tab, ".by-job", 4) }
 
 // The week of December 28.
 fn last_week(tab: BrowserTab) -> List<Text> {
-  for button in ["Time sheets", "This week", "Previous week"] { tab.click(button) }
+  show_last_week(tab)
   rows(tab)
 }
 

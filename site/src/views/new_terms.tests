@@ -1,8 +1,9 @@
 // What each screen shows once a client's zone or rule has changed, after a statement.
 import test_tabs { BrowserTab, css }
-import ../helpers { clock_at, lviv_time, texts, two_clients }
+import ../helpers { clock_at, lviv_time, show_last_week, table_rows, texts }
 import ../redwood {
-  add_entry, change_redwood, go_back_days, open_issued, over_new_year, record, rows_of, waiting,
+  add_entry, change_redwood, go_back_days, open_issued, over_new_year, record, redwood_and_kiwi,
+  rows_of, waiting,
 }
 import ../rules/book { Book }
 
@@ -10,9 +11,8 @@ with test_tabs, Clock = clock_at(lviv_time("2027-01-04T12:00"))
 
 // Each day of the week of December 28, with its worked and billed time.
 fn week_of(tab: BrowserTab) -> List<Text> {
-  for button in ["Time sheets", "This week", "Previous week"] { tab.click(button) }
-  cells = texts(tab, ".days td")
-  cells.chunks(6).map(row => "{row[0]} | {row[3]} | {row[4]}")
+  show_last_week(tab)
+  table_rows(tab, ".days", 6, only: [0, 3, 4])
 }
 
 test "the form says when a new rule applies from, and a sheet heads each day with its own" {
@@ -82,8 +82,7 @@ test "after a move to Sydney, the next day is short, and Your day has both of it
 }
 
 fn open_moved(from: Str, to: Str, spans: [(Str, Str)]) -> BrowserTab {
-  var book = two_clients()
-  (book.clients[0].name, book.clients[0].zone) = ("Redwood", from)
+  var book = redwood_and_kiwi(zone: from)
   for (start, end) in spans { record(edit book, :job(0), start, end) }
   tab = open_issued(book)
   change_redwood(tab, [("Time zone", to)])

@@ -1,6 +1,8 @@
 import test_tabs { BrowserTab, wait }
 import tzdata
-import ../helpers { after_taps, at, open_with, portal, shop, support, texts, two_clients }
+import ../helpers {
+  after_taps, at, open_with, portal, shop, support, table_rows, texts, two_clients,
+}
 import ../rules/book { Book }
 import ../rules/rounding { Rounding }
 
@@ -12,10 +14,7 @@ fn open_sheets(book: Book) -> BrowserTab {
   tab
 }
 
-fn rows(tab: BrowserTab) -> List<Text> {
-  cells = texts(tab, ".days td")
-  List.filled_by(cells.size / 6, row => cells[row * 6..row * 6 + 6].join(" | "))
-}
+fn rows(tab: BrowserTab) -> List<Text> { table_rows(tab, ".days", 6) }
 
 // New York's midnight is at 07:00 in Lviv, and this one also ends its week and its month.
 fn busy_morning() -> Book {

@@ -6,7 +6,7 @@ import ../helpers {
 }
 import ../redwood {
   add_entry, change_redwood, download, first_rows, go_back_days, issue, open_issued, over_new_year,
-  rows_of, waiting,
+  redwood_and_kiwi, rows_of, waiting,
 }
 import ../rules/book { Book }
 
@@ -187,8 +187,7 @@ test "the list and its dialogs go with a client that another tab has taken away"
 
 test "the page works with 30,000 entries and two years of monthly statements" {
   set_time_limit(5m)
-  var book = helpers.two_clients()
-  book.clients[0].name = "Redwood"
+  var book = redwood_and_kiwi(zone: "America/New_York")
   now = lviv_time("2027-01-04T12:00")
   for i in reverse 1..=30_000 { book.tracker.tap(:start(i % 3), now - i * 2100) }
   tab = open_with(book)
