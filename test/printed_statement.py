@@ -26,6 +26,28 @@ def another_client_is_left_out(browser):
         assert squeezed(wanted) in text, text
 
 
+def a_preview_prints_by_itself(browser):
+    browser.restore(book_of([
+        ("Portal", kyiv("2026-12-29T12:00"), 20 * 60),
+        ("Portal", kyiv("2026-12-30T12:00"), 65 * 60),
+        ("Booking", kyiv("2026-12-30T14:00"), 10 * 60),
+        ("Portal", kyiv("2026-12-31T12:00"), 5 * 60),
+    ]))
+    browser.click("Time sheets", "This week", "Previous week", "Issue statement 1 for Redwood")
+    pages = pages_of(browser.print())
+    text = text_of(sum(pages, []))
+    expect([it for it in ["Alder", "Booking", "Byjob"] if it in text], [], "given away")
+    expect(len(pages), 1, "pages")
+    shown = text_of(run for run in pages[0] if run.shows)
+    assert squeezed("Worked 1h 30m Billed 2h 00m") in shown, shown
+    assert shown.endswith(squeezed("""
+        Billed
+        Dec 29, 2026 Los Angeles Portal (20m) 20m 30m
+        Dec 30, 2026 Los Angeles Portal (1h 05m) 1h 05m 1h 15m
+        Dec 31, 2026 Los Angeles Portal (5m) 5m 15m
+    """)), shown
+
+
 def text_of_statement(client, city, increment, days):
     worked = sum(50 * len(jobs) for jobs in days.values())
     total = sum(billed(jobs, increment) for jobs in days.values())
@@ -75,3 +97,4 @@ with device() as browser:
 with device() as browser:
     browser.start("2027-01-04T12:00")
     another_client_is_left_out(browser)
+    a_preview_prints_by_itself(browser)

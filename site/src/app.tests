@@ -1,7 +1,9 @@
 import test_tabs { css, open_tab, wait }
 import ./helpers {
-  after_taps, at, clock_of, log_of, open_saved, open_with, portal, texts, two_clients,
+  after_taps, at, clock_at, clock_of, log_of, lviv_time, open_saved, open_with, portal, texts,
+  two_clients,
 }
+import ./redwood { redwood_and_alder }
 
 with test_tabs
 
@@ -65,6 +67,24 @@ test "Undo takes back a wrong tap, as if the first job had never stopped" {
   expect log_of(tab) == ["Portal 5s"]
   tab.click("Redo")
   expect log_of(tab) == ["Shop 2s", "Portal 3s"]
+}
+
+test "Undo goes back 50 steps" with Clock = clock_at(lviv_time("2027-01-04T11:00")) {
+  set_time_limit(5m)
+  tab = open_with(redwood_and_alder())
+  tab.click("Portal")
+  for minute in 1..=50 {
+    wait(1m)
+    tab.click(if minute % 2 == 0 { "Portal" } else { "Booking" })
+  }
+
+  for _ in 0..50 {
+    expect tab.is_enabled("Undo")
+    tab.click("Undo")
+  }
+
+  expect tab.is_disabled("Undo")
+  expect clock_of(tab) == ["Portal", "0:50:00"] and log_of(tab) == ["Portal 50m"]
 }
 
 test "Undo can't erase what another tab has done" {

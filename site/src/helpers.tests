@@ -171,6 +171,9 @@ pub fn log_of(tab: BrowserTab) -> List<Text> {
   List.filled_by(jobs.size, i => "{jobs[i]} {lengths[i]}")
 }
 
+// The button that would remove a power cut, if one is in question.
+pub fn offer_of(tab: BrowserTab) -> List<Text> { texts(tab, ".absence .primary") }
+
 // Answers each question about a power cut, and returns them all.
 pub fn questions_of(tab: BrowserTab) -> List<Text> {
   var asked = List<Text>()

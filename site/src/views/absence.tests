@@ -1,7 +1,7 @@
 import json
 import test_tabs { BrowserTab, css, wait }
 import ../helpers {
-  after_taps, at, clock_at, draft_late_tap, interruption, log_of, lviv_time, open_entry,
+  after_taps, at, clock_at, draft_late_tap, interruption, log_of, lviv_time, offer_of, open_entry,
   open_in_lviv, open_with, portal, power_cut, reopen_after, save_late_tap, support, texts,
 }
 import ../rules/presence { Presence }
@@ -96,7 +96,7 @@ test "a copy that's out of date or damaged doesn't bring back a question" {
 test "an answer in one tab holds while both go on checking in" {
   set_time_limit(120s)
   (tab, other) = (reopen_after(open_on_portal(), 23m), open_in_lviv())
-  expect texts(other, ".absence .primary") == ["Remove 23m"]
+  expect offer_of(other) == ["Remove 23m"]
   tab.click("I was working")
   wait(40s)
   tab.close()
@@ -169,5 +169,5 @@ test "a double click answers just the question that was showing" {
   set_time_limit(120s)
   tab = reopen_after(reopen_after(open_on_portal(), 2h), 23m)
   tab.double_click(each("Remove 23m", "I was working"))
-  expect texts(tab, ".absence .primary") == ["Remove 2h 00m"]
+  expect offer_of(tab) == ["Remove 2h 00m"]
 }

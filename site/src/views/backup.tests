@@ -1,7 +1,7 @@
 import test_tabs { BrowserTab, css, wait }
 import ../helpers {
-  after_taps, as_saved, at, choose_backup, clock_of, download_backup, log_of, open_with, portal,
-  questions_of, reopen_after, restore_backup, save_elsewhere, shop, texts,
+  after_taps, as_saved, at, choose_backup, clock_of, download_backup, log_of, offer_of, open_with,
+  portal, questions_of, reopen_after, restore_backup, save_elsewhere, shop, texts,
 }
 import ../rules/presence { Presence }
 import ../rules/span { Span }
@@ -33,8 +33,6 @@ test "a file that isn't a backup changes nothing" {
   expect log_of(tab) == ["Portal 1h 00m"]
 }
 
-fn offer(tab: BrowserTab) -> List<Text> { texts(tab, ".absence .primary") }
-
 // The desktop was off from 11:05 to 13:00 with Portal running, and the laptop timed Shop from 11:30
 // to 12:30. This gives the desktop's tab, and the laptop's backup.
 fn after_an_hour_at_the_laptop() -> (BrowserTab, Text) {
@@ -54,15 +52,15 @@ const warning: Str = "Any open question about a power cut will be dropped."
 test "a restore drops the question about a power cut, and says so first" {
   set_time_limit(120s)
   (tab, backup) = after_an_hour_at_the_laptop()
-  expect offer(tab) == ["Remove 1h 55m"]
+  expect offer_of(tab) == ["Remove 1h 55m"]
   choose_backup(tab, backup)
   was_warned = tab.has_text(css("dialog"), warning)
   tab.click("Cancel")
-  expect offer(tab) == ["Remove 1h 55m"]
+  expect offer_of(tab) == ["Remove 1h 55m"]
   restore_backup(tab, backup)
-  expect offer(tab).is_empty() and was_warned
+  expect offer_of(tab).is_empty() and was_warned
   tab.reload()
-  expect offer(tab).is_empty() and log_of(tab) == ["Shop 1h 00m", "Portal 4m"]
+  expect offer_of(tab).is_empty() and log_of(tab) == ["Shop 1h 00m", "Portal 4m"]
 }
 
 test "undoing a restore brings the question back, and Redo drops it again" {
@@ -70,9 +68,9 @@ test "undoing a restore brings the question back, and Redo drops it again" {
   (tab, backup) = after_an_hour_at_the_laptop()
   restore_backup(tab, backup)
   tab.click("Undo")
-  expect clock_of(tab) == ["Portal", "2:00:00"] and offer(tab) == ["Remove 1h 55m"]
+  expect clock_of(tab) == ["Portal", "2:00:00"] and offer_of(tab) == ["Remove 1h 55m"]
   tab.click("Redo")
-  expect offer(tab).is_empty() and log_of(tab) == ["Shop 1h 00m", "Portal 4m"]
+  expect offer_of(tab).is_empty() and log_of(tab) == ["Shop 1h 00m", "Portal 4m"]
 }
 
 // What's known of power cuts. `cut_count` is how many questions that makes.
@@ -109,7 +107,7 @@ test "no question outlasts a restore, whatever is restored, and Undo brings back
   set_time_limit(3m)
   doubt = each(Doubt.all)
   tab = open_at_noon(doubt)
-  (log, asked) = (log_of(tab), offer(tab))
+  (log, asked) = (log_of(tab), offer_of(tab))
   choose_backup(tab, match each(Backup.all) {
     :finished => as_saved(after_taps([(at(9, 0), shop), (at(12, 0), :finish)]))
     :running => as_saved(after_taps([(at(9, 0), shop)]))
@@ -118,14 +116,14 @@ test "no question outlasts a restore, whatever is restored, and Undo brings back
 
   was_warned = tab.has_text(css("dialog"), "power cut")
   tab.click("Restore")
-  expect offer(tab).is_empty() and was_warned == (doubt.cut_count > 0)
+  expect offer_of(tab).is_empty() and was_warned == (doubt.cut_count > 0)
   if doubt.cut_count == 0 { return }
 
   tab.click("Undo")
-  expect log_of(tab) == log and offer(tab) == asked
+  expect log_of(tab) == log and offer_of(tab) == asked
   tab.click("I was working")
   tab.click("Redo")
-  expect offer(tab).is_empty()
+  expect offer_of(tab).is_empty()
   tab.click("Undo")
   expect texts(tab, ".summary")[0].starts_with("2h 00m worked")
   expect questions_of(tab).count(text => text.starts_with("Remove")) == doubt.cut_count - 1
@@ -146,7 +144,7 @@ test "a cut that's noticed while the confirmation is open is warned of, and drop
 
   tab.click("Restore")
   wait(15s)
-  expect offer(tab).is_empty() and log_of(tab) == ["Shop 2h 00m"]
+  expect offer_of(tab).is_empty() and log_of(tab) == ["Shop 2h 00m"]
   tab.click("Undo")
   expect texts(tab, ".absence p")[0].contains("from 10:30 AM to 11:00 AM")
 }
@@ -155,10 +153,10 @@ test "a tab that has missed a restore drops its question as it takes the book" {
   tab = open_with(after_taps([(at(10, 0), portal), (at(11, 0), :finish)]))
   cut = Span { start: at(10, 30), end: at(11, 0) }
   tab.store(:local, "presence", json.encode(Presence { absences: [cut] }))
-  expect offer(tab) == ["Remove 30m"]
+  expect offer_of(tab) == ["Remove 30m"]
   restored = after_taps([(at(9, 0), shop), (at(11, 0), :finish)])
   save_elsewhere(tab, restored, is_heard: false)
   tab.store(:local, "presence", json.encode(Presence {}), is_heard: false)
   wait(1s)
-  expect offer(tab).is_empty() and log_of(tab) == ["Shop 2h 00m"]
+  expect offer_of(tab).is_empty() and log_of(tab) == ["Shop 2h 00m"]
 }

@@ -1,8 +1,10 @@
-import test_tabs { BrowserTab, wait }
+import test_tabs { BrowserTab, css, wait }
 import tzdata
 import ../helpers {
-  after_taps, at, open_with, portal, shop, support, table_rows, texts, two_clients,
+  after_taps, at, clock_at, lviv_time, open_with, portal, shop, show_last_week, support, table_rows,
+  texts, two_clients,
 }
+import ../redwood { record, redwood_and_alder, rows_of }
 import ../rules/book { Book }
 import ../rules/rounding { Rounding }
 
@@ -85,6 +87,34 @@ test "a sheet's total is the sum of its rounded days, on the page and in its CSV
     "Hudson,2027-02-28,America/New_York,Portal (2m),0:02:00,0:15:00,0.2500",
     "Hudson,Total,,,0:03:00,0:30:00,0.5000",
   ]
+}
+
+test "a sheet's days can be ordered by their bills, and its CSV stays in date order"
+    with Clock = clock_at(lviv_time("2027-01-04T12:00")) {
+  var book = redwood_and_alder()
+  record(edit book, :job(0), "2026-12-29T12:00", "2026-12-29T12:20")
+  record(edit book, :job(0), "2026-12-30T12:00", "2026-12-30T13:05")
+  record(edit book, :job(1), "2026-12-30T14:00", "2026-12-30T14:10")
+  record(edit book, :job(0), "2026-12-31T12:00", "2026-12-31T12:05")
+  tab = open_with(book)
+  show_last_week(tab)
+  days = "[aria-label='Time sheet for Redwood'] .days"
+  for order in [
+    ["Thu, Dec 31", "Tue, Dec 29", "Wed, Dec 30"],
+    ["Wed, Dec 30", "Tue, Dec 29", "Thu, Dec 31"],
+  ] {
+    tab.click(css("{days} th button", text: "Billed"))
+    expect table_rows(tab, days, 6, only: [0]) == order.map(day => "{day}")
+    tab.click("Download CSV for Redwood")
+    expect rows_of(tab.downloads().last()?.text() else "") == [
+      "Redwood,2026-12-29,America/Los_Angeles,Portal (20m),0:20:00,0:30:00,0.5000",
+      "Redwood,2026-12-30,America/Los_Angeles,Portal (1h 05m),1:05:00,1:15:00,1.2500",
+      "Redwood,2026-12-31,America/Los_Angeles,Portal (5m),0:05:00,0:15:00,0.2500",
+      "Redwood,Total,,,1:30:00,2:00:00,2.0000",
+    ]
+  }
+
+  expect tab.downloads().size == 2
 }
 
 test "a CSV's hours have four places, so that a month of short days adds up" {
