@@ -40,8 +40,8 @@ def cut_power(browser, start, end):
 
 def offer(browser):
     """Waits for a question, and returns the two times that it's about."""
-    browser.wait_for("document.querySelector('.absence')")
-    return re.findall(r"\d+:\d+ [AP]M", str(browser.texts(".absence p")))
+    browser.wait_for("document.querySelector('.question')")
+    return re.findall(r"\d+:\d+ [AP]M", str(browser.texts(".question p")))
 
 
 def log_of(browser):
@@ -49,7 +49,7 @@ def log_of(browser):
 
 
 def remove(browser):
-    browser.click(browser.texts(".absence .primary")[0])
+    browser.click(browser.texts(".question .primary")[0])
 
 
 def billed_today(browser):
@@ -98,7 +98,7 @@ def work_that_was_entered_outlasts_another_cut(browser):
     for wanted in [["12:30 PM", "1:00 PM"], ["11:05 AM", "11:30 AM"]]:
         expect(offer(browser), wanted, "the offer")
         remove(browser)
-    expect(browser.texts(".absence"), [], "the offer")
+    expect(browser.texts(".question"), [], "the offer")
     expect(
         browser.texts(".log .times"),
         ["1:00 PM – now", "11:30 AM – 12:30 PM", "11:00 AM – 11:05 AM"],
@@ -110,7 +110,7 @@ def an_answer_outlasts_another_cut(browser):
     back_from_a_cut(browser)
     browser.click("I was working")
     cut_power(browser, "13:00:45", "13:03")
-    expect(browser.texts(".absence"), [], "the offer")
+    expect(browser.texts(".question"), [], "the offer")
 
 
 def a_large_book_outlasts_two_kills_in_a_row(browser):

@@ -6,7 +6,6 @@ import widgets/dialog
 import widgets/tabs
 import widgets/toasts
 import widgets/tooltips
-import ./views/absence { AbsenceNotice }
 import ./views/backup { BackupMenu }
 import ./views/client_form { ClientDialog }
 import ./views/clients { Clients }
@@ -17,6 +16,7 @@ import ./views/job_board { JobBoard }
 import ./views/keys
 import ./views/late_tap { LateTapButton }
 import ./views/notices { Notices }
+import ./views/question { QuestionNotice }
 import ./views/sheets { Sheets }
 import ./workday
 
@@ -37,7 +37,7 @@ view Page() {
   <div class="app" on.keydown={keys.press(event)}>
     <TopBar/>
     <Notices/>
-    <AbsenceNotice/>
+    <QuestionNotice/>
     <main>
       <div class="controls"><ClockCard/><LateTapButton/><JobBoard/></div>
       <div class="screens">

@@ -172,13 +172,13 @@ pub fn log_of(tab: BrowserTab) -> List<Text> {
 }
 
 // The button that would remove a power cut, if one is in question.
-pub fn offer_of(tab: BrowserTab) -> List<Text> { texts(tab, ".absence .primary") }
+pub fn offer_of(tab: BrowserTab) -> List<Text> { texts(tab, ".question .primary") }
 
 // Answers each question about a power cut, and returns them all.
 pub fn questions_of(tab: BrowserTab) -> List<Text> {
   var asked = List<Text>()
-  while tab.count(css(".absence")) > 0 {
-    asked += texts(tab, ".absence p, .absence .primary")
+  while tab.count(css(".question")) > 0 {
+    asked += texts(tab, ".question p, .question .primary")
     tab.click("I was working")
     wait(1s)
   }

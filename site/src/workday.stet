@@ -2,8 +2,8 @@
 import storage
 import extra/undo { History }
 import widgets/toasts
-import ./absences
 import ./calendar
+import ./power_cuts
 import ./rules/book { Book }
 import ./rules/correction { Correction }
 import ./rules/saved { Saved }
@@ -17,8 +17,8 @@ pub var now = calendar.second_of(Clock.now())
 var first_visit = Saved.of(sample.book_at(calendar.second_of(Clock.now())))
 
 // What Undo or Redo goes to. `restores` counts those that led to it, so it shows which steps are
-// restores. Only undoing one of those brings `unanswered` back.
-data Version { saved: Saved, restores: Int, unanswered: List<Span> }
+// restores. Only undoing one of those brings `questions` back.
+data Version { saved: Saved, restores: Int, questions: List<Span> }
 
 var history = History<Version>.new(max_steps: 50)
 var restores = 0
@@ -46,7 +46,7 @@ task keep_time {
     date = @today
     await sleep(Duration.from_ms(1000 - Clock.now().ms().floor_mod(1000)))
     catch_up()
-    if @today != date { absences.forget_settled() }
+    if @today != date { power_cuts.forget_settled() }
   }
 }
 
@@ -54,7 +54,7 @@ task keep_time {
 pub fn catch_up() {
   @now = calendar.second_of(Clock.now())
   @slot.read_again()
-  absences.read_again()
+  power_cuts.read_again()
 }
 
 // Changes the book as of this second, and saves nothing if that fails. The person chose the change
@@ -81,11 +81,11 @@ pub fn restore(backup: Book) {
   if not prepare_change((shown, newest) => newest == shown) { return }
 
   // If the device has only just woken, that cut is dropped too.
-  absences.check_in()
-  if backup == @book and absences.unanswered.is_empty() { return }
+  power_cuts.check_in()
+  if backup == @book and power_cuts.open.is_empty() { return }
   save(backup)
   @restores += 1
-  absences.drop_all()
+  power_cuts.drop_all()
 }
 
 // Returns false, and says why, if the book is no longer as it was shown.
@@ -98,7 +98,7 @@ fn prepare_change(is_as_shown: fn(Book, Book) -> Bool) -> Bool {
   }
 
   // With no history, neither Undo nor Redo can bring back the time that a question was about.
-  if not @can_undo and not @can_redo { absences.forget_settled() }
+  if not @can_undo and not @can_redo { power_cuts.forget_settled() }
   true
 }
 
@@ -108,7 +108,7 @@ fn save(changed: Book) {
 }
 
 fn present_version() -> Version {
-  Version { saved: @slot.value, restores: @restores, unanswered: absences.unanswered }
+  Version { saved: @slot.value, restores: @restores, questions: power_cuts.open }
 }
 
 pub fn undo_change() {
@@ -125,8 +125,8 @@ pub fn redo_change() {
 
 fn go_to(version: Version) {
   @slot.set(version.saved)
-  if version.restores < @restores { absences.bring_back(version.unanswered) }
-  if version.restores > @restores { absences.drop_all() }
+  if version.restores < @restores { power_cuts.bring_back(version.questions) }
+  if version.restores > @restores { power_cuts.drop_all() }
   @restores = version.restores
 }
 

@@ -3,7 +3,7 @@ import ../helpers {
   after_taps, as_saved, at, choose_backup, clock_of, download_backup, log_of, offer_of, open_with,
   portal, questions_of, reopen_after, restore_backup, save_elsewhere, shop, texts,
 }
-import ../rules/presence { Presence }
+import ../rules/questions { Questions }
 import ../rules/span { Span }
 
 with test_tabs
@@ -136,7 +136,7 @@ test "a cut that's noticed while the confirmation is open is warned of, and drop
   expect not tab.has_text(css("dialog"), warning)
 
   // To the page, this is as if it had slept since 10:30.
-  tab.store(:local, "presence", json.encode(Presence { last_seen: at(10, 30) }))
+  tab.store(:local, "presence", json.encode(Questions { last_seen: at(10, 30) }))
   if each(false, true) {
     wait(15s)
     expect tab.has_text(css("dialog"), warning)
@@ -146,17 +146,17 @@ test "a cut that's noticed while the confirmation is open is warned of, and drop
   wait(15s)
   expect offer_of(tab).is_empty() and log_of(tab) == ["Shop 2h 00m"]
   tab.click("Undo")
-  expect texts(tab, ".absence p")[0].contains("from 10:30 AM to 11:00 AM")
+  expect texts(tab, ".question p")[0].contains("from 10:30 AM to 11:00 AM")
 }
 
 test "a tab that has missed a restore drops its question as it takes the book" {
   tab = open_with(after_taps([(at(10, 0), portal), (at(11, 0), :finish)]))
   cut = Span { start: at(10, 30), end: at(11, 0) }
-  tab.store(:local, "presence", json.encode(Presence { absences: [cut] }))
+  tab.store(:local, "presence", json.encode(Questions { open: [cut] }))
   expect offer_of(tab) == ["Remove 30m"]
   restored = after_taps([(at(9, 0), shop), (at(11, 0), :finish)])
   save_elsewhere(tab, restored, is_heard: false)
-  tab.store(:local, "presence", json.encode(Presence {}), is_heard: false)
+  tab.store(:local, "presence", json.encode(Questions {}), is_heard: false)
   wait(1s)
   expect offer_of(tab).is_empty() and log_of(tab) == ["Shop 2h 00m"]
 }

@@ -1,6 +1,6 @@
 // The dialog that every correction is made in. It shows who would gain and lose time first.
 import widgets/dialog
-import ../absences
+import ../power_cuts
 import ../rules/book { ClientId }
 import ../rules/correction { Proposal }
 import ../rules/timeline { Work }
@@ -45,7 +45,7 @@ pub view CorrectionForm(
 
     // The dialog stays open after a refusal, and its preview gives the reason.
     if not (workday.correct(wanted) catch _ { false }) { return }
-    if wanted.worked(workday.now) is some(span) { absences.leave_out(span) }
+    if wanted.worked(workday.now) is some(span) { power_cuts.leave_out(span) }
     on.close()
   }
 

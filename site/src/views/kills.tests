@@ -32,8 +32,8 @@ fn take_step(tab: BrowserTab, step: Step) {
     :switch => tab.press("2")
     :finish => tab.press("f")
     :late_switch => save_late_tap(tab, "I switched to Shop · Kiwi")
-    :keep => if tab.count(css(".absence")) > 0 { tab.click("I was working") }
-    :remove => if tab.count(css(".absence")) > 0 { tab.click(css(".absence .primary")) }
+    :keep => if tab.count(css(".question")) > 0 { tab.click("I was working") }
+    :remove => if tab.count(css(".question")) > 0 { tab.click(css(".question .primary")) }
   }
 }
 
@@ -60,7 +60,7 @@ test "a browser that's killed asks what one that was closed would" {
     (closed, killed) = (open_in_lviv(), open_in_lviv(browser: "killed"))
     wait(2s)
     killed.store(:unsent, "workday", book)
-    expect texts(killed, ".absence") == texts(closed, ".absence")
+    expect texts(killed, ".question") == texts(closed, ".question")
   }
 
   expect log_of(killed) == log_of(closed)

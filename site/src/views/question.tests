@@ -4,7 +4,7 @@ import ../helpers {
   after_taps, at, clock_at, draft_late_tap, interruption, log_of, lviv_time, offer_of, open_entry,
   open_in_lviv, open_with, portal, power_cut, reopen_after, save_late_tap, support, texts,
 }
-import ../rules/presence { Presence }
+import ../rules/questions { Questions }
 
 with test_tabs
 
@@ -12,25 +12,25 @@ fn open_on_portal() -> BrowserTab { open_with(after_taps([(at(10, 0), portal)]))
 
 test "the time that the page was off can be removed with one tap" {
   tab = reopen_after(open_on_portal(), 23m)
-  expect texts(tab, ".absence p") == [
+  expect texts(tab, ".question p") == [
     "A power cut? This page was closed or asleep from 11:00 AM to 11:23 AM, and the clock kept counting.",
   ]
   wait(4s)
   tab.click("Remove 23m")
-  expect log_of(tab) == ["Portal 4s", "Portal 1h 00m"] and tab.count(css(".absence")) == 0
+  expect log_of(tab) == ["Portal 4s", "Portal 1h 00m"] and tab.count(css(".question")) == 0
 }
 
 test "the question outlasts a reload, and the time can be kept" {
   tab = reopen_after(open_on_portal(), 23m)
   tab.reload()
   tab.click("I was working")
-  expect log_of(tab) == ["Portal 1h 23m"] and tab.count(css(".absence")) == 0
+  expect log_of(tab) == ["Portal 1h 23m"] and tab.count(css(".question")) == 0
 }
 
 test "work from before the clock fell behind isn't taken for a power cut when it catches up" {
   book = after_taps([(at(10, 0), portal), (at(12, 0), :pause), (at(11, 0), :back)])
   tab = reopen_after(open_with(book), 90m)
-  tab.click(css(".absence .primary"))
+  tab.click(css(".question .primary"))
   expect log_of(tab) == ["Portal 2h 00m"]
 }
 
@@ -42,23 +42,23 @@ test "a night that the clock ran through is still asked about after the next one
   expect texts(tab, ".totals dd") == ["1h 00m", "1h 00m", "1.00"]
 }
 
-test "an absence that began a week ago gives its date" {
+test "a cut that began a week ago gives its date" {
   tab = reopen_after(open_on_portal(), 24h * 7)
-  expect texts(tab, ".absence p")[0].contains("from Mon, Mar 1, 11:00 AM to 11:00 AM")
+  expect texts(tab, ".question p")[0].contains("from Mon, Mar 1, 11:00 AM to 11:00 AM")
 }
 
-test "an absence is forgotten once its time has been taken out in another way"
+test "a question is forgotten once its time has been taken out in another way"
     with Clock = clock_at(lviv_time("2027-03-01T23:36")) {
   set_time_limit(120s)
   tab = reopen_after(open_on_portal(), 23m)
   save_late_tap(tab, power_cut, minutes_ago: 30)
-  expect tab.count(css(".absence")) == 0
+  expect tab.count(css(".question")) == 0
   tab.reload()
 
   // That's at midnight, or at the next change.
   if each(false, true) { wait(61s) } else { tab.click("Finish") }
-  presence = json.decode<Presence>(tab.stored(:local, "presence") else "")
-  expect presence.last_seen is none and presence.absences.is_empty()
+  stored = json.decode<Questions>(tab.stored(:local, "presence") else "")
+  expect stored.last_seen is none and stored.open.is_empty()
 }
 
 test "after a reload, work for all of a cut that was taken out isn't asked about" {
@@ -68,7 +68,7 @@ test "after a reload, work for all of a cut that was taken out isn't asked about
   tab.click("Add entry")
   tab.type("Spent on", "Shop · Kiwi")
   tab.click("Save")
-  expect log_of(tab) == ["Shop 30m", "Portal 53m"] and tab.count(css(".absence")) == 0
+  expect log_of(tab) == ["Shop 30m", "Portal 53m"] and tab.count(css(".question")) == 0
 }
 
 test "what an earlier version of the page knew is still asked about" {
@@ -90,7 +90,7 @@ test "a copy that's out of date or damaged doesn't bring back a question" {
   tab.store_file("presence.json", each(copied.text(), "damaged").bytes)
   tab.reload()
   wait(1s)
-  expect log_of(tab) == ["Portal 1h 23m 01s"] and tab.count(css(".absence")) == 0
+  expect log_of(tab) == ["Portal 1h 23m 01s"] and tab.count(css(".question")) == 0
 }
 
 test "an answer in one tab holds while both go on checking in" {
@@ -103,13 +103,13 @@ test "an answer in one tab holds while both go on checking in" {
   other.store(:local, "presence", none, is_heard: false)
   reopened = reopen_after(other, 10m)
   reopened.click("Remove 10m 10s")
-  expect reopened.count(css(".absence")) == 0
+  expect reopened.count(css(".question")) == 0
 }
 
 test "a call that was taken during a power cut isn't removed along with it" {
   tab = reopen_after(open_on_portal(), 23m)
   save_late_tap(tab, "I switched to Shop · Kiwi")
-  tab.click(css(".absence .primary"))
+  tab.click(css(".question .primary"))
   expect log_of(tab) == ["Shop 10m", "Portal 1h 00m"]
 }
 
@@ -149,7 +149,7 @@ test "however work in a power cut is recorded, removing the cut takes all the re
   tab = reopen_after(open_with(after_taps([(at(9, 50), support), (at(10, 0), portal)])), 23m)
   way = each(ByHand.all)
   record_ten_minutes(tab, way)
-  while tab.count(css(".absence")) > 0 { tab.click(css(".absence .primary")) }
+  while tab.count(css(".question")) > 0 { tab.click(css(".question .primary")) }
 
   // The old entry was moved, so it adds nothing.
   expect texts(tab, ".summary")[0]

@@ -4,14 +4,14 @@ import json
 import storage
 import ./calendar
 import ./rules/billing
-import ./rules/presence { Presence }
+import ./rules/questions { Questions }
 import ./rules/span { Span }
 import ./workday
 
 // Tabs share this slot, but a killed browser can lose minutes of it, and more the larger the book
 // is. So it's copied to a file, which waits for the disk. In the book's area, each check-in would
 // copy the whole book too.
-live record = storage.slot("presence", Presence {}, shows_notice: false)
+live record = storage.slot("presence", Questions {}, shows_notice: false)
 const copy_key: Str = "presence.json"
 
 // Until the copy has been read, the slot may be out of date.
@@ -21,11 +21,11 @@ live running_since = if workday.book.is_sample { none } else { workday.book.trac
 live quarter_minute = workday.now / 15
 
 // Some of these may have no time left in them.
-pub live unanswered = @record.value.absences
+pub live open = @record.value.open
 
 // The one to ask about next.
-pub live question = if @is_recovered {
-  @unanswered.last_where(it => it.end <= workday.now and counted_in(it) > 0)
+pub live next_question = if @is_recovered {
+  @open.last_where(it => it.end <= workday.now and counted_in(it) > 0)
 } else {
   none
 }
@@ -33,7 +33,7 @@ pub live question = if @is_recovered {
 task recover {
   if await Storage.get_file(copy_key) is :found(file)
       and await Files.read_text(file) is some(text)
-      and json.try_decode<Presence>(text) is some(copied) {
+      and json.try_decode<Questions>(text) is some(copied) {
     @record.change(it => if copied.changes > it.changes { it = copy copied })
   }
 
@@ -63,7 +63,7 @@ pub fn check_in() {
 
 pub fn read_again() { @record.read_again() }
 
-fn change(make_change: pure fn(edit Presence)) {
+fn change(make_change: pure fn(edit Questions)) {
   @record.change(it => {
     before = copy it
     make_change(edit it)
@@ -71,28 +71,28 @@ fn change(make_change: pure fn(edit Presence)) {
   })
 }
 
-// An absence whose time was taken out in some other way is never asked about. If those piled up,
+// A question whose time was taken out in some other way is never asked about. If those piled up,
 // the notice would search the whole book for each of them every second. This isn't for when the
 // page opens, since after a kill the book is an older one at first.
 pub fn forget_settled() {
   if not @is_recovered { return }
 
-  absences = copy @unanswered
-  for absence in reverse absences {
-    if absence.end > workday.now or counted_in(absence) > 0 { return }
-    dismiss(absence)
+  all = copy @open
+  for question in reverse all {
+    if question.end > workday.now or counted_in(question) > 0 { return }
+    dismiss(question)
   }
 }
 
-pub fn counted_in(absence: Span) -> Int {
-  entries = workday.book.tracker.entries_touching(absence.start, absence.end, workday.now)
-  billing.total(billing.parts_between(entries, absence.start, absence.end))
+pub fn counted_in(question: Span) -> Int {
+  entries = workday.book.tracker.entries_touching(question.start, question.end, workday.now)
+  billing.total(billing.parts_between(entries, question.start, question.end))
 }
 
-pub fn dismiss(absence: Span) { change(it => it.absences.retain(other => other != absence)) }
+pub fn dismiss(question: Span) { change(it => it.open.retain(other => other != question)) }
 
 pub fn leave_out(worked: Span) { change(it => it.leave_out(worked)) }
 
-pub fn drop_all() { change(it => it.absences.clear()) }
+pub fn drop_all() { change(it => it.open.clear()) }
 
-pub fn bring_back(dropped: List<Span>) { change(it => it.absences = dropped + it.absences) }
+pub fn bring_back(dropped: List<Span>) { change(it => it.open = dropped + it.open) }

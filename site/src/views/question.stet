@@ -1,0 +1,29 @@
+// After a power cut, the page knows when it was last awake, and offers to take that time out.
+import icons { Icon }
+import ../power_cuts
+import ../rules/span { Span }
+import ../words
+import ../workday
+
+fn remove(question: Span) {
+  if workday.correct(:erase(question)) { power_cuts.dismiss(question) }
+}
+
+pub view QuestionNotice() {
+  question = power_cuts.next_question else return
+  (from, to) =
+    (words.time_on(workday.today, question.start), words.time_on(workday.today, question.end))
+
+  // With the key, the next question has new buttons, so a double click can't answer it unseen.
+  <div class="notice urgent question" role="status" key={question.start}>
+    <Icon name={icons.zap_off}/>
+    <p>
+      <strong>"A power cut? "</strong>
+      "This page was closed or asleep from {from} to {to}, and the clock kept counting."
+    </p>
+    <button class="primary small" on.click={remove(question)}>
+      "Remove {words.length(power_cuts.counted_in(question))}"
+    </button>
+    <button class="small" on.click={power_cuts.dismiss(question)}>"I was working"</button>
+  </div>
+}
