@@ -1,4 +1,5 @@
 // The page's state: the saved book and the time. Every change to the book goes through `save`.
+// power_cuts.stet is told of the events that matter to its questions, and decides what they do.
 import storage
 import extra/undo { History }
 import widgets/toasts
@@ -16,12 +17,14 @@ pub var now = calendar.second_of(Clock.now())
 
 var first_visit = Saved.of(sample.book_at(calendar.second_of(Clock.now())))
 
-// What Undo or Redo goes to. `restores` counts those that led to it, so it shows which steps are
-// restores. Only undoing one of those brings `questions` back.
-data Version { saved: Saved, restores: Int, questions: List<Span> }
+// The step that led to a version of the book. A restore keeps the questions that it dropped.
+type Step = change | restore(dropped: List<Span>)
+
+// What Undo or Redo goes to.
+data Version { saved: Saved, made_by: Step }
 
 var history = History<Version>.new(max_steps: 50)
-var restores = 0
+var latest_step = Step.change
 
 // This area is the one that keeps the latest save when the power goes. The history is dropped when
 // another tab saves, or Undo would erase that tab's work.
@@ -40,14 +43,22 @@ pub live is_unsaved = @slot.has_failed
 pub live can_undo = @history.can_undo()
 pub live can_redo = @history.can_redo()
 pub live today = calendar.date_at(@now, calendar.here)
+pub live question = power_cuts.next_question(@book.tracker, @now)
 
 task keep_time {
   loop {
     date = @today
     await sleep(Duration.from_ms(1000 - Clock.now().ms().floor_mod(1000)))
     catch_up()
-    if @today != date { power_cuts.forget_settled() }
+    if @today != date { power_cuts.at_midnight(@book.tracker, @now) }
   }
+}
+
+task keep_checking_in {
+  run while power_cuts.is_recovered
+  restart on @now / power_cuts.check_in_seconds, power_cuts.watched_since(@book)
+
+  power_cuts.check_in(@book)
 }
 
 // A tab that's frozen doesn't hear what other tabs save, so that's read along with the time.
@@ -67,7 +78,8 @@ fn change_if<E>(
   is_as_shown: fn(Book, Book) -> Bool,
   make_change: fn(edit Book, Second) fails E,
 ) -> ignorable Bool fails E {
-  if not prepare_change(is_as_shown) { return false }
+  if not catch_up_and_check(is_as_shown) { return false }
+  power_cuts.before_change(@book.tracker, @now, @can_undo or @can_redo)
 
   var changed = copy @book
   make_change(edit changed, @now)
@@ -75,59 +87,57 @@ fn change_if<E>(
   true
 }
 
-// The page can't know where a backup's time was measured, so no question about a power cut applies
-// to it. That's so even if it's the same as the book.
 pub fn restore(backup: Book) {
-  if not prepare_change((shown, newest) => newest == shown) { return }
+  if not catch_up_and_check((shown, newest) => newest == shown) { return }
+  power_cuts.before_change(@book.tracker, @now, @can_undo or @can_redo)
 
   // If the device has only just woken, that cut is dropped too.
-  power_cuts.check_in()
-  if backup == @book and power_cuts.open.is_empty() { return }
+  power_cuts.check_in(@book)
+
+  // Even a backup that's the same as the book drops the questions, and that takes a step to undo.
+  if backup == @book and not power_cuts.has_questions { return }
   save(backup)
-  @restores += 1
-  power_cuts.drop_all()
+  @latest_step = :restore(power_cuts.drop_for_restore())
 }
 
 // Returns false, and says why, if the book is no longer as it was shown.
-fn prepare_change(is_as_shown: fn(Book, Book) -> Bool) -> Bool {
+fn catch_up_and_check(is_as_shown: fn(Book, Book) -> Bool) -> Bool {
   shown = copy @book
   catch_up()
-  if not is_as_shown(shown, @book) {
-    toasts.show("Another tab has made a change, so nothing was saved. Try again.", kind: :error)
-    return false
-  }
+  if is_as_shown(shown, @book) { return true }
 
-  // With no history, neither Undo nor Redo can bring back the time that a question was about.
-  if not @can_undo and not @can_redo { power_cuts.forget_settled() }
-  true
+  toasts.show("Another tab has made a change, so nothing was saved. Try again.", kind: :error)
+  false
 }
 
 fn save(changed: Book) {
   @history.record(present_version())
   @slot.set(Saved.of(changed))
+  @latest_step = :change
 }
 
-fn present_version() -> Version {
-  Version { saved: @slot.value, restores: @restores, questions: power_cuts.open }
-}
+fn present_version() -> Version { Version { saved: @slot.value, made_by: @latest_step } }
 
 pub fn undo_change() {
   catch_up()
   var version = present_version()
-  if @history.undo(edit version) { go_to(version) }
+  if not @history.undo(edit version) { return }
+
+  @slot.set(version.saved)
+  if @latest_step is :restore(dropped) { power_cuts.after_undoing_restore(dropped) }
+  @latest_step = version.made_by
 }
 
 pub fn redo_change() {
   catch_up()
   var version = present_version()
-  if @history.redo(edit version) { go_to(version) }
-}
+  if not @history.redo(edit version) { return }
 
-fn go_to(version: Version) {
   @slot.set(version.saved)
-  if version.restores < @restores { power_cuts.bring_back(version.questions) }
-  if version.restores > @restores { power_cuts.drop_all() }
-  @restores = version.restores
+  @latest_step = match version.made_by {
+    :change => :change
+    :restore(_) => :restore(power_cuts.drop_for_restore())
+  }
 }
 
 // A tap changes no time that's been worked, so it only needs its job to be the one that was shown.
@@ -142,7 +152,11 @@ pub fn tap(which: Tap) {
   )
 }
 
-pub fn correct(wanted: Correction) -> Bool { change((it, at) => wanted.apply(edit it.tracker, at)) }
+pub fn correct(wanted: Correction) -> Bool {
+  if not change((it, at) => wanted.apply(edit it.tracker, at)) { return false }
+  power_cuts.after_correction(wanted, @now)
+  true
+}
 
 pub fn name(interruption: Int, job: JobId) { change((it, _) => it.tracker.name(interruption, job)) }
 

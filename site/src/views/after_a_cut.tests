@@ -1,10 +1,13 @@
 // How a question about a power cut meets Undo, backups and statements.
+import json
 import test_tabs { BrowserTab }
 import ../helpers {
-  as_saved, clock_at, clock_of, download_backup, log_of, lviv_time, offer_of, open_in_lviv,
-  open_with, power_cut, reopen_after, restore_backup, save_late_tap, texts,
+  after_taps, as_saved, clock_at, clock_of, download_backup, log_of, lviv_time, offer_of,
+  open_in_lviv, open_with, power_cut, reopen_after, restore_backup, save_late_tap, texts,
 }
-import ../redwood { download, issue, record, redwood_and_alder, rows_of, waiting }
+import ../redwood { booking, download, issue, record, redwood_and_alder, rows_of, waiting }
+import ../rules/questions { Questions }
+import ../rules/span { Span }
 
 with test_tabs, Clock = clock_at(lviv_time("2027-01-04T11:00"))
 
@@ -59,6 +62,24 @@ test "of a restore and the tap after it, only undoing the restore brings the que
   tab.click("Redo")
   expect clock_of(tab) == ["Portal", "0:00:00"] and texts(tab, ".since") == ["since 1:00 PM"]
   expect offer_of(tab).is_empty()
+}
+
+test "each of two restores brings back just the questions that it dropped" {
+  set_time_limit(120s)
+  tab = open_after_a_cut()
+  backup = after_taps([(lviv_time("2027-01-04T12:00"), booking)], book: redwood_and_alder())
+  restore_backup(tab, as_saved(backup))
+
+  // To the page, this is as if it had slept through ten minutes of the backup's work.
+  cut = Span { start: lviv_time("2027-01-04T12:30"), end: lviv_time("2027-01-04T12:40") }
+  tab.store(:local, "presence", json.encode(Questions { open: [cut] }))
+  restore_backup(tab, as_saved(redwood_and_alder()))
+  tab.click("Undo")
+  expect offer_of(tab) == ["Remove 10m"]
+  tab.click("I was working")
+  expect offer_of(tab).is_empty()
+  tab.click("Undo")
+  expect offer_of(tab) == ["Remove 1h 55m"]
 }
 
 test "a backup has the time of a cut that's in question, and not the question" {

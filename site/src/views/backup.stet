@@ -6,7 +6,6 @@ import uploads
 import widgets/dialog
 import widgets/menus
 import widgets/toasts
-import ../power_cuts
 import ../rules/book { Book }
 import ../rules/saved { Saved }
 import ../workday
@@ -59,13 +58,13 @@ action choose(file: File) {
 // A power cut may come into question while this is open, as when the device sleeps.
 task confirm_restore {
   run while @chosen is not none
-  restart on power_cuts.next_question is none
+  restart on workday.question is none
 
   restored = copy @chosen else return
   clients = restored.clients.size.with_noun("client", "clients")
   entries = restored.tracker.timeline.entries.size.with_noun("entry", "entries")
   var detail = "Its {clients} and {entries} will replace everything that's here."
-  if power_cuts.next_question is not none {
+  if workday.question is not none {
     detail += " Any open question about a power cut will be dropped."
   }
 

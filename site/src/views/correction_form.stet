@@ -1,6 +1,5 @@
 // The dialog that every correction is made in. It shows who would gain and lose time first.
 import widgets/dialog
-import ../power_cuts
 import ../rules/book { ClientId }
 import ../rules/correction { Proposal }
 import ../rules/timeline { Work }
@@ -44,9 +43,7 @@ pub view CorrectionForm(
     :ready(wanted) = proposal else return
 
     // The dialog stays open after a refusal, and its preview gives the reason.
-    if not (workday.correct(wanted) catch _ { false }) { return }
-    if wanted.worked(workday.now) is some(span) { power_cuts.leave_out(span) }
-    on.close()
+    if (workday.correct(wanted) catch _ { false }) { on.close() }
   }
 
   <dialog.AlertDialog aria-label={title} on.close={on.close()}>

@@ -6,11 +6,11 @@ import ../words
 import ../workday
 
 fn remove(question: Span) {
-  if workday.correct(:erase(question)) { power_cuts.dismiss(question) }
+  if workday.correct(:erase(question)) { power_cuts.answer(question) }
 }
 
 pub view QuestionNotice() {
-  question = power_cuts.next_question else return
+  question = workday.question else return
   (from, to) =
     (words.time_on(workday.today, question.start), words.time_on(workday.today, question.end))
 
@@ -22,8 +22,8 @@ pub view QuestionNotice() {
       "This page was closed or asleep from {from} to {to}, and the clock kept counting."
     </p>
     <button class="primary small" on.click={remove(question)}>
-      "Remove {words.length(power_cuts.counted_in(question))}"
+      "Remove {words.length(power_cuts.counted_in(question, workday.book.tracker, workday.now))}"
     </button>
-    <button class="small" on.click={power_cuts.dismiss(question)}>"I was working"</button>
+    <button class="small" on.click={power_cuts.answer(question)}>"I was working"</button>
   </div>
 }
