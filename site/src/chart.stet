@@ -2,11 +2,12 @@
 import time { Date }
 import ./calendar
 import ./days
+import ./period { Period }
 import ./rules/billing
 import ./rules/book { Book, Client, ClientId }
 import ./rules/span { Second, Span }
 import ./rules/timeline { Entry }
-import ./timesheet { Line, Period, Sheet }
+import ./timesheet { Line, Sheet }
 
 const hour = 3600
 
@@ -58,7 +59,7 @@ pub fn lanes(book: Book, entries: [Entry], window: Span, now: Second) -> List<La
   for id, client in book.clients {
     parts = entries.filter(entry => book.client_of(entry.work) == id)
     if parts.is_empty() { continue }
-    period = Period.covering(window, client)
+    period = days.covering(client, window)
     found.push(Lane {
       id,
       client,
@@ -86,7 +87,7 @@ fn midnights_in(window: Span, client: Client, period: Period) -> List<Midnight> 
 // How many of the entry's seconds fall on each of its client's dates.
 pub fn split(book: Book, entry: Entry) -> List<(Date, Int)> {
   client = book.clients[book.client_of(entry.work) else return []]
-  period = Period.covering(entry.span, client)
+  period = days.covering(client, entry.span)
   midnights = days.midnights(client, period.first, period.days)
   parts = billing.bill_days([entry], midnights, client.rounding)
   List

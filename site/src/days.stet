@@ -1,9 +1,10 @@
 // A client's own days. Those that are issued keep their midnights, and the rest are in its zone.
 import time { Date }
 import ./calendar
+import ./period { Period }
 import ./rules/billing
 import ./rules/book { Client }
-import ./rules/span { Second }
+import ./rules/span { Second, Span }
 
 // The first second of the client's date. After a change of zone, the next may have the same one.
 pub fn start_of(client: Client, date: Date) -> Second {
@@ -59,4 +60,10 @@ pub fn date_of(client: Client, second: Second) -> Date {
       max(calendar.billed_on(second, client.zone).day_number(), last + 1)
     }
   )
+}
+
+// The client's dates, from the first that a span has seconds in to the last.
+pub fn covering(client: Client, span: Span) -> Period {
+  (first, last) = (date_of(client, span.start), date_of(client, span.end - 1))
+  Period { first, days: time.days_between(first, last) + 1 }
 }

@@ -1,12 +1,13 @@
 // Issuing a client's next statement, and the adjustments that wait for it.
 import time { Date, DayNumber }
+import ./bill_csv { Row }
 import ./days
 import ./rules/billing
 import ./rules/book { Book, Client, ClientId }
 import ./rules/correction { Correction }
 import ./rules/ledger { Adjustment, Item, Ledger, Statement }
 import ./rules/span { Second, Span }
-import ./timesheet { Period, Row }
+import ./timesheet
 
 pub type Refusal = not_over | already_issued(through: DayNumber) | nothing_to_bill
 
@@ -172,7 +173,7 @@ pub fn changed_by(wanted: Correction, book: Book, now: Second) -> List<(ClientId
   for id, client in book.clients {
     for span in spans {
       issued = Span.between(span.start, min(span.end, client.ledger.end())) else continue
-      period = Period.covering(issued, client)
+      period = days.covering(client, issued)
       (first, midnights) =
         (period.first.day_number(), days.midnights(client, period.first, period.days))
       after = corrected.bill(id, first, midnights, now)
@@ -208,4 +209,4 @@ pub fn rows(statement: Statement) -> List<Row> {
 }
 
 // It reads nothing but the statement, so it's the same for as long as that stands.
-pub fn to_csv(statement: Statement) -> Text { timesheet.csv_of(statement.client, rows(statement)) }
+pub fn to_csv(statement: Statement) -> Text { bill_csv.write(statement.client, rows(statement)) }

@@ -3,6 +3,7 @@ import messages { Intl }
 import ./calendar
 import ./fake_zones { AllZones, rules_of }
 import ./helpers { two_clients }
+import ./period { Period }
 import ./rules/by_job { JobTotal }
 import ./rules/correction { Correction }
 import ./rules/ledger { Terms }
@@ -211,8 +212,7 @@ test "statements, adjustments, previews and sheets match the model, whatever is 
     expect waiting(book, 0, present) == model.waiting()
     expect waiting(book, 1, present).is_empty()
 
-    sheet =
-      timesheet.Sheet.of(book, 0, timesheet.Period { first: first_date, days: day_count }, present)
+    sheet = timesheet.Sheet.of(book, 0, Period { first: first_date, days: day_count }, present)
     expect sheet.lines.map(line => line.worked)
       == day_numbers(day_count).map(day => model.worked(day)).filter(worked => worked > 0)
     expect sheet.worked() == model.owners.count(it => it is not none) * slot_seconds

@@ -6,10 +6,12 @@ import time { Date }
 import extra/data_table
 import ../calendar
 import ../layout
+import ../period { Period, Unit }
 import ../rules/billing
 import ../rules/by_job { JobTotal }
 import ../rules/ledger { Ledger }
-import ../timesheet { Line, Period, Run, Sheet, Unit }
+import ../timesheet { DatedTerms, Line, Sheet }
+import ../unnamed
 import ../words
 import ../workday
 import ./pager { Pager }
@@ -28,13 +30,13 @@ pub view Sheets(on.show_day: Date) {
     id => Sheet.of(workday.book, id, @period, workday.now),
   )
   live shown = @all.filter(sheet => not sheet.lines.is_empty())
-  live unnamed = timesheet.unnamed_entries(workday.book, @period, workday.now)
+  live unnamed_parts = unnamed.in_period(workday.book, @period, workday.now)
 
   <PeriodBar/>
-  if @unnamed.first() is some(earliest) {
+  if @unnamed_parts.first() is some(earliest) {
     <div class="notice urgent">
       <p>
-        "{words.length(billing.total(@unnamed))} of interruptions has no job yet, so it's on nobody's sheet."
+        "{words.length(billing.total(@unnamed_parts))} of interruptions has no job yet, so it's on nobody's sheet."
       </p>
       <button
         class="primary small"
@@ -75,14 +77,16 @@ view PeriodBar() {
   </header>
 }
 
-fn dates_of(run: Run) -> Text {
-  (first, last) =
-    (locale.date(run.first, style: :month_and_day), locale.date(run.last, style: :month_and_day))
-  if run.first == run.last { first } else { "{first} – {last}" }
+fn dates_of(dated: DatedTerms) -> Text {
+  (first, last) = (
+    locale.date(dated.first, style: :month_and_day),
+    locale.date(dated.last, style: :month_and_day),
+  )
+  if dated.first == dated.last { first } else { "{first} – {last}" }
 }
 
 view ClientSheet(sheet: Sheet) {
-  live runs = sheet.runs()
+  live all_terms = sheet.dated_terms()
 
   fn download() {
     name = "{sheet.client.name} {@period.first} to {@period.last()}.csv"
@@ -96,10 +100,10 @@ view ClientSheet(sheet: Sheet) {
     <header class="bar">
       <hgroup>
         <h3><span class="dot"></span>{sheet.client.name}</h3>
-        for run in @runs {
+        for dated in @all_terms {
           <p>
-            if @runs.size > 1 { "{dates_of(run)}: " }
-            {words.terms(run.terms)}
+            if @all_terms.size > 1 { "{dates_of(dated)}: " }
+            {words.terms(dated.terms)}
           </p>
         }
       </hgroup>

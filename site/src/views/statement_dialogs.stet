@@ -13,7 +13,7 @@ import ../rules/book { Client, ClientId }
 import ../rules/ledger { Ledger, Statement }
 import ../rules/span { Second }
 import ../statements { Refusal }
-import ../timesheet { Row }
+import ../unnamed
 import ../words
 import ../workday
 
@@ -27,8 +27,8 @@ fn preview_of(id: ClientId, chosen: Date?, now: Second) -> Preview {
     return :problem(explain(refusal, client, last))
   }
 
-  unnamed = timesheet.unnamed_between(workday.book, client.ledger.end(), issued.end(), now)
-  :ready(issued.statements[client.ledger.statements.size], billing.total(unnamed))
+  parts = unnamed.between(workday.book, client.ledger.end(), issued.end(), now)
+  :ready(issued.statements[client.ledger.statements.size], billing.total(parts))
 }
 
 fn explain(refusal: Refusal, client: Client, last: Date) -> Text {

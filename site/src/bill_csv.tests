@@ -1,19 +1,6 @@
+import ./rules/book { Client }
 import ./rules/rounding { Rounding }
-
-type DaysSince1970 = Int where 0 <= it <= 50_000
-
-test "periods follow one another, so a date is on just one week's sheet and one month's" (
-  day: DaysSince1970,
-  unit: Unit,
-) {
-  date = Date.from_day_number(day)
-  period = Period.around(date, unit)
-  expect period.first <= date <= period.last()
-  expect Period.around(period.first, unit) == period
-    and Period.around(period.last(), unit) == period
-  next = calendar.days_after(period.first, period.days)
-  expect Period.around(next, unit).first == next
-}
+import ./timesheet { Line, Sheet }
 
 type BilledMinutes = Int where 0 <= it <= 2 * 1440
 type DaysWorked = Int where 0 <= it <= 31
@@ -39,15 +26,15 @@ test "a CSV's hours always have four places, and its total is from the exact tim
   expect hours_column(List.filled(31, 10))[30..] == ["0.1667", "5.1667"]
 }
 
-// The days repeat a pattern, since equal days are all rounded the same way.
-test "a CSV's hours add up to within 0.002 of its total" (
+// The days repeat a pattern, since equal days are all rounded the same way. A unit is 0.0001.
+test "a CSV's hours add up to within 0.001 of its total" (
   pattern: List<BilledMinutes>,
   days: DaysWorked,
 ) {
   if pattern.is_empty() { return }
-  hours = hours_column(List.filled_by(days, i => Int(pattern[i % pattern.size])))
-    .map(text => text.to_float() else panic("that's a number"))
-  expect (hours[..days].sum() - hours[days]).abs() <= 0.002
+  units = hours_column(List.filled_by(days, i => Int(pattern[i % pattern.size])))
+    .map(text => Hours.read(text)?.units else panic("that's a number"))
+  expect (units[..days].sum() - units[days]).abs() <= 10
 }
 
 test "a credit's hours cancel those of the same charge" (minutes: BilledMinutes) {
