@@ -3,6 +3,7 @@ import tzdata
 import ./days
 import ./fake_zones { OneZone, changes_in, rules_of }
 import ./helpers { two_clients }
+import ./period { Period }
 import ./rules/book { Client }
 
 with Intl = messages.English {}
@@ -44,7 +45,7 @@ test "around any clock change in any zone, the midnights are tzdata's" {
   with Intl = OneZone { rules } {
     for change in changes_in(rules, 1971, 2040) {
       first = days_after(date_at(change, name), -2)
-      expect days.midnights(client, first, 4)
+      expect days.during(client, Period { first, days: 4 }).midnights
         == List.filled_by(5, i => second_of(rules.start_of_day(days_after(first, i))))
     }
   }

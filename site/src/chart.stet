@@ -75,7 +75,7 @@ pub fn lanes(book: Book, entries: [Entry], window: Span, now: Second) -> List<La
 // A day that a change of zone has left empty begins and ends at the same one.
 fn midnights_in(window: Span, client: Client, period: Period) -> List<Midnight> {
   var found = List<Midnight>()
-  for at in days.midnights(client, period.first, period.days) {
+  for at in days.during(client, period).midnights {
     if not window.has(at) or found.last()?.at == at { continue }
     ended = days.date_of(client, max(at - 1, 0))
     found.push(Midnight { at, zone: client.terms_on(ended.day_number()).zone })
@@ -88,7 +88,7 @@ fn midnights_in(window: Span, client: Client, period: Period) -> List<Midnight> 
 pub fn split(book: Book, entry: Entry) -> List<(Date, Int)> {
   client = book.clients[book.client_of(entry.work) else return []]
   period = days.covering(client, entry.span)
-  midnights = days.midnights(client, period.first, period.days)
+  midnights = days.during(client, period).midnights
   parts = billing.bill_days([entry], midnights, client.rounding)
   List
     .filled_by(parts.size, i => (calendar.days_after(period.first, i), parts[i].worked))

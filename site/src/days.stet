@@ -2,8 +2,8 @@
 import time { Date }
 import ./calendar
 import ./period { Period }
-import ./rules/billing
 import ./rules/book { Client }
+import ./rules/day_run { DayRun }
 import ./rules/span { Second, Span }
 
 // The first second of the client's date. After a change of zone, the next may have the same one.
@@ -24,23 +24,24 @@ pub fn start_of(client: Client, date: Date) -> Second {
   client.ledger.start_of(day, calendar.midnight(date, client.terms_on(day).zone))
 }
 
-// The midnight that begins each of some days in a row, and then the one that ends the last.
-pub fn midnights(client: Client, first: Date, days: Size) -> List<Second> {
-  claim result.size == days + 1 and billing.is_ascending(result)
+// The client's days on the period's dates.
+pub fn during(client: Client, period: Period) -> DayRun {
+  claim result.first == period.first.day_number() and result.midnights.size == period.days + 1
 
   // Issued days keep their midnights, whatever the zone is now and whatever the browser answers.
-  claim every i, midnight in result {
-    if client.ledger.kept(first.day_number() + i) is some(kept) { midnight == kept }
+  claim every i, midnight in result.midnights {
+    if client.ledger.kept(result.first + i) is some(kept) { midnight == kept }
   }
 
+  first = period.first.day_number()
   var starts = List<Second>()
-  for i in 0..=days {
-    invariant every done, start in starts { client.ledger.allows(first.day_number() + done, start) }
+  for i in 0..=period.days {
+    invariant every done, start in starts { client.ledger.allows(first + done, start) }
 
-    starts.push(start_of(client, calendar.days_after(first, i)))
+    starts.push(start_of(client, calendar.days_after(period.first, i)))
   }
 
-  billing.ascending(starts)
+  DayRun(first, starts)
 }
 
 // The client's date that has this second.

@@ -13,13 +13,16 @@ const places: List<Text> = [
 
 fn client_in(zone: Str) -> Client { Client { ..two_clients().clients[0], zone } }
 
+fn midnights(client: Client, first: Date, count: Size) -> List<Second> {
+  during(client, Period { first, days: count }).midnights
+}
+
 // Issues a statement with no rows, which keeps the midnights since `first`.
 fn issue(edit client: Client, first: Date, last: Date) {
   terms = client.terms()
   client.ledger.add(
     Statement { client: client.name, terms, last: last.day_number(), items: [], adjustments: [] },
-    first.day_number(),
-    midnights(client, first, time.days_between(first, last) + 1),
+    during(client, Period { first, days: time.days_between(first, last) + 1 }),
   )
 }
 

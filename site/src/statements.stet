@@ -2,9 +2,10 @@
 import time { Date, DayNumber }
 import ./bill_csv { Row }
 import ./days
-import ./rules/billing
+import ./period { Period }
 import ./rules/book { Book, Client, ClientId }
 import ./rules/correction { Correction }
+import ./rules/day_run { DayRun }
 import ./rules/ledger { Adjustment, Item, Ledger, Statement }
 import ./rules/span { Second, Span }
 import ./timesheet
@@ -20,23 +21,16 @@ pub fn waiting(book: Book, id: ClientId, now: Second) -> List<Adjustment> {
   }
 
   last = book.clients[id].ledger.last_day() else return []
-  (first, midnights) = days_through(book, id, last, now)
-  book.adjustments(id, first, midnights, now)
+  book.adjustments(id, days_through(book, id, last, now), now)
 }
 
-// The first day that could have something to bill, and the midnights from then to the end of
-// `last`.
-fn days_through(
-  book: Book,
-  id: ClientId,
-  last: DayNumber,
-  now: Second,
-) -> (DayNumber, List<Second>) {
+// The client's days, from the first that could have something to bill through `last`.
+fn days_through(book: Book, id: ClientId, last: DayNumber, now: Second) -> DayRun {
   spec issued = book.clients[id].ledger
   proved require if issued.last_day() is some(through) { through <= last }
-  claim result.0 <= last and result.1.size == last - result.0 + 2 and billing.is_ascending(result.1)
-  claim issued.statements.is_empty() or result.0 <= issued.first
-  claim issued.is_kept_in(result.0, result.1)
+  claim result.first <= last and result.midnights.size == last - result.first + 2
+  claim issued.statements.is_empty() or result.first <= issued.first
+  claim issued.is_kept_in(result.first, result.midnights)
 
   client = book.clients[id]
   var first = if client.ledger.statements.is_empty() { last } else { client.ledger.first }
@@ -44,7 +38,7 @@ fn days_through(
     first = min(first, days.date_of(client, second).day_number())
   }
 
-  (first, days.midnights(client, Date.from_day_number(first), last - first + 1))
+  days.during(client, Period { first: Date.from_day_number(first), days: last - first + 1 })
 }
 
 // The client's ledger as it would be with one more statement, through the date `last`.
@@ -74,13 +68,13 @@ pub fn next(book: Book, id: ClientId, last: Date, now: Second) -> Ledger {
     fail Refusal.already_issued(through)
   }
 
-  (first, midnights) = days_through(book, id, last.day_number(), now)
+  run = days_through(book, id, last.day_number(), now)
   statement = Statement {
     client: client.name,
     terms: client.terms(),
     last: last.day_number(),
-    items: items(book, id, first, midnights, now),
-    adjustments: book.adjustments(id, first, midnights, now),
+    items: items(book, id, run, now),
+    adjustments: book.adjustments(id, run, now),
   }
 
   if statement.items.is_empty() and statement.adjustments.is_empty() {
@@ -96,51 +90,48 @@ pub fn next(book: Book, id: ClientId, last: Date, now: Second) -> Ledger {
   }
 
   var issued = copy client.ledger
-  issued.add(statement, first, midnights)
+  issued.add(statement, run)
   issued
 }
 
 // The days that have work and aren't issued yet.
-fn items(
-  book: Book,
-  id: ClientId,
-  first: DayNumber,
-  midnights: [Second],
-  now: Second,
-) -> List<Item> {
-  proved require midnights.size >= 1 and billing.is_ascending(midnights)
+fn items(book: Book, id: ClientId, run: DayRun, now: Second) -> List<Item> {
   spec issued = book.clients[id].ledger
   claim every item in result {
-    first <= item.day < first + midnights.size - 1
+    run.first <= item.day < run.first + run.count()
       and issued.covering(item.day) is none
-      and item.worked
-        == book.seconds_for(id, midnights[item.day - first], midnights[item.day - first + 1], now)
+      and item.worked == book.seconds_for(
+        id,
+        run.midnights[item.day - run.first],
+        run.midnights[item.day - run.first + 1],
+        now,
+      )
   }
 
-  claim every i in 0..midnights.size - 1 {
-    ledger.items_for(result, first + i)
-      == if issued.covering(first + i) is none {
-        book.due_for(id, first + i, midnights[i], midnights[i + 1], now)
+  claim every i in 0..run.count() {
+    ledger.items_for(result, run.first + i)
+      == if issued.covering(run.first + i) is none {
+        book.due_for(id, run.first + i, run.midnights[i], run.midnights[i + 1], now)
       } else {
         0
       }
   }
 
   var found = List<Item>()
-  for i, day in book.bill(id, first, midnights, now) {
-    invariant every item in found { first <= item.day < first + i }
+  for i, day in book.bill(id, run, now) {
+    invariant every item in found { run.first <= item.day < run.first + i }
     invariant every done in 0..i {
-      ledger.items_for(found, first + done)
-        == if issued.covering(first + done) is none {
-          book.due_for(id, first + done, midnights[done], midnights[done + 1], now)
+      ledger.items_for(found, run.first + done)
+        == if issued.covering(run.first + done) is none {
+          book.due_for(id, run.first + done, run.midnights[done], run.midnights[done + 1], now)
         } else {
           0
         }
     }
 
-    if day.worked == 0 or book.clients[id].ledger.covering(first + i) is not none { continue }
+    if day.worked == 0 or book.clients[id].ledger.covering(run.first + i) is not none { continue }
     jobs = timesheet.describe_jobs(book, day).join(", ")
-    found.push(Item { day: first + i, jobs, worked: day.worked, billed: day.billed })
+    found.push(Item { day: run.first + i, jobs, worked: day.worked, billed: day.billed })
   }
 
   found
@@ -173,12 +164,10 @@ pub fn changed_by(wanted: Correction, book: Book, now: Second) -> List<(ClientId
   for id, client in book.clients {
     for span in spans {
       issued = Span.between(span.start, min(span.end, client.ledger.end())) else continue
-      period = days.covering(client, issued)
-      (first, midnights) =
-        (period.first.day_number(), days.midnights(client, period.first, period.days))
-      after = corrected.bill(id, first, midnights, now)
-      for i, before in book.bill(id, first, midnights, now) {
-        at = client.ledger.covering(first + i) else continue
+      run = days.during(client, days.covering(client, issued))
+      after = corrected.bill(id, run, now)
+      for i, before in book.bill(id, run, now) {
+        at = client.ledger.covering(run.first + i) else continue
         if before.worked != after[i].worked and not found.has((id, at + 1)) {
           found.push((id, at + 1))
         }

@@ -3,7 +3,6 @@ import messages { Intl }
 import ./calendar
 import ./fake_zones { AllZones, rules_of }
 import ./helpers { two_clients }
-import ./period { Period }
 import ./rules/by_job { JobTotal }
 import ./rules/correction { Correction }
 import ./rules/ledger { Terms }

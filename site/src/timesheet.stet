@@ -2,12 +2,12 @@
 import fields
 import time { Date }
 import ./bill_csv { Row }
-import ./calendar
 import ./days
 import ./period { Period }
 import ./rules/billing { BilledDay }
 import ./rules/book { Book, Client, ClientId }
 import ./rules/by_job { JobTotal }
+import ./rules/day_run { DayRun }
 import ./rules/ledger { Terms }
 import ./rules/span { Second }
 import ./rules/timeline { Work }
@@ -28,24 +28,18 @@ pub data Sheet {
 
 pub fn Sheet.of(book: Book, id: ClientId, period: Period, now: Second) -> Sheet {
   // The days are the client's own, and not the device's.
-  claim before days.midnights(client, first, count) {
-    first == period.first and count == period.days and client == book.clients[id]
-  }
+  claim before days.during(client, asked) { asked == period and client == book.clients[id] }
 
-  midnights = days.midnights(book.clients[id], period.first, period.days)
-  Sheet.between(book, id, period.first, midnights, now)
+  Sheet.over(book, id, days.during(book.clients[id], period), now)
 }
 
-// `first` is the date that begins at the first of the midnights.
-fn Sheet.between(book: Book, id: ClientId, first: Date, midnights: [Second], now: Second) -> Sheet {
-  proved require midnights.size >= 1 and billing.is_ascending(midnights)
+fn Sheet.over(book: Book, id: ClientId, run: DayRun, now: Second) -> Sheet {
   claim result.id == id and result.client == book.clients[id]
-  claim every line in result.lines { line.is_true_to(book, id, first, midnights, now) }
+  claim every line in result.lines { line.is_true_to(book, id, run, now) }
 
   // No day is there twice, and no second is left out.
   claim are_in_date_order(result.lines)
-  claim result.lines.sum(line => line.worked)
-    == book.seconds_for(id, midnights[0], midnights[midnights.size - 1], now)
+  claim result.lines.sum(line => line.worked) == book.seconds_for(id, run.start(), run.end(), now)
 
   // Each of those seconds is in just one job's row, and the rows come to the same bill.
   claim by_job.are_ranked(result.by_job)
@@ -53,8 +47,7 @@ fn Sheet.between(book: Book, id: ClientId, first: Date, midnights: [Second], now
     total.job < book.jobs.size
       and book.jobs[total.job].client == id
       and total.worked > 0
-      and total.worked
-        == book.seconds_on(total.job, midnights[0], midnights[midnights.size - 1], now)
+      and total.worked == book.seconds_on(total.job, run.start(), run.end(), now)
   }
 
   claim result.by_job.sum(total => total.worked) == result.lines.sum(line => line.worked)
@@ -62,42 +55,40 @@ fn Sheet.between(book: Book, id: ClientId, first: Date, midnights: [Second], now
 
   // A job is billed its share of each of the days that the lines are from.
   claim every total in result.by_job {
-    total.billed == book.bill(id, first.day_number(), midnights, now)
-      .sum(day => by_job.share_of(day, total.job))
+    total.billed == book.bill(id, run, now).sum(day => by_job.share_of(day, total.job))
   }
 
   client = book.clients[id]
-  billed_days = book.bill(id, first.day_number(), midnights, now)
+  billed_days = book.bill(id, run, now)
   totals = by_job.totals(billed_days, book.jobs.size)
   var sheet = Sheet { id, client, lines: [], by_job: totals, billed_by_fragment: 0 }
   for i, day in billed_days {
     // Each line so far is true, and is for an earlier day.
     invariant every line in sheet.lines {
-      line.is_true_to(book, id, first, midnights, now)
-        and line.date.day_number() < first.day_number() + i
+      line.is_true_to(book, id, run, now) and line.date.day_number() < run.first + i
     }
 
     // So the next line keeps them in order.
     invariant are_in_date_order(sheet.lines)
     invariant sheet.lines.sum(line => line.worked)
-      == book.seconds_for(id, midnights[0], midnights[i], now)
+      == book.seconds_for(id, run.start(), run.midnights[i], now)
 
     invariant sheet.lines.sum(line => line.worked) == billed_days[..i].sum(done => done.worked)
     invariant sheet.lines.sum(line => line.billed) == billed_days[..i].sum(done => done.billed)
     invariant every job_id, job in book.jobs {
       if job.client == id {
         billed_days[..i].sum(done => billing.time_on(done.parts, job_id))
-          == book.seconds_on(job_id, midnights[0], midnights[i], now)
+          == book.seconds_on(job_id, run.start(), run.midnights[i], now)
       }
     }
 
-    proof range_list_join(midnights[0], midnights[i], midnights[i + 1])
+    proof range_list_join(run.start(), run.midnights[i], run.midnights[i + 1])
 
     if day.parts.is_empty() { continue }
-    rounding = client.terms_on(first.day_number() + i).rounding
+    rounding = client.terms_on(run.first + i).rounding
     sheet.billed_by_fragment += day.parts.sum(part => rounding.apply(part.span.length()))
     sheet.lines.push(Line {
-      date: calendar.days_after(first, i),
+      date: run.date(i),
       jobs: describe_jobs(book, day),
       fragments: day.parts.size,
       worked: day.worked,
@@ -110,17 +101,10 @@ fn Sheet.between(book: Book, id: ClientId, first: Date, midnights: [Second], now
 
 // Whether the line has the client's seconds on its date, and those rounded once by that date's
 // rule.
-spec fn Line.is_true_to(
-  self,
-  book: Book,
-  id: ClientId,
-  first: Date,
-  midnights: [Second],
-  now: Second,
-) -> Bool {
-  day = @date.day_number() - first.day_number()
-  0 <= day < midnights.size - 1
-    and @worked == book.seconds_for(id, midnights[day], midnights[day + 1], now)
+spec fn Line.is_true_to(self, book: Book, id: ClientId, run: DayRun, now: Second) -> Bool {
+  day = @date.day_number() - run.first
+  0 <= day < run.count()
+    and @worked == book.seconds_for(id, run.midnights[day], run.midnights[day + 1], now)
     and @billed == book.clients[id].terms_on(@date.day_number()).rounding.apply(@worked)
 }
 

@@ -1,4 +1,5 @@
 // Gathers one client's entries into that client's days, and rounds each day once.
+import ./day_run
 import ./rounding { Rounding }
 import ./span { Second }
 import ./timeline { Entry, JobId }
@@ -32,33 +33,6 @@ pub spec fn time_on(entries: [Entry], job: Int) -> Int {
 
 pub spec fn time_on_between(entries: [Entry], job: Int, start: Int, end: Int) -> Int {
   entries.sum(it => if it.work is :job(id) and id == job { overlap(it, start, end) } else { 0 })
-}
-
-pub spec fn is_ascending(times: [Second]) -> Bool {
-  every later in 0..times.size {
-    every earlier in 0..later { times[earlier] <= times[later] }
-  }
-}
-
-// Midnights come from the browser. Should it put one before an earlier day's, the day between them
-// is left empty, so that no second is billed twice.
-pub fn ascending(times: [Second]) -> List<Second> {
-  claim result.size == times.size and is_ascending(result)
-  claim if is_ascending(times) { result == times }
-
-  // A time that's after all those before it stays as it is.
-  claim every i, time in times {
-    if (every earlier in 0..i { times[earlier] <= time }) { result[i] == time }
-  }
-
-  var raised = List<Second>()
-  for at, time in times {
-    invariant if raised.last() is some(highest) { times[..at].has(highest) }
-
-    raised.push(max(raised.last() else 0, time))
-  }
-
-  raised
 }
 
 // The parts of the entries that lie between two times.
@@ -121,7 +95,7 @@ pub fn bill_days(entries: [Entry], midnights: [Second], rounding: Rounding) -> L
   claim every day in result { (day.billed - day.worked).abs() < rounding.minutes * 60 }
 
   // No second is lost at a midnight, or counted on both sides of one.
-  claim if is_ascending(midnights) {
+  claim if day_run.is_ascending(midnights) {
     result.sum(day => day.worked) == worked_between(entries, midnights[0], midnights[result.size])
   }
 
@@ -149,7 +123,7 @@ pub proof fn lengths_count_seconds(
 }
 
 pub proof fn the_parts_of_an_entry_add_up(entry: Entry, midnights: [Second], rounding: Rounding) {
-  require midnights.size >= 1 and is_ascending(midnights)
+  require midnights.size >= 1 and day_run.is_ascending(midnights)
   require midnights[0] <= entry.span.start and entry.span.end <= midnights[midnights.size - 1]
   claim bill_days([entry], midnights, rounding).sum(day => day.worked) == entry.span.length()
 }

@@ -23,6 +23,6 @@ test "an entry that ends on the stroke of midnight gives the next day nothing" {
 }
 
 test "a midnight that's out of order can't bill a second twice" {
-  midnights = ascending([0, 900, 600, 1800])
+  midnights = day_run.DayRun(0, [0, 900, 600, 1800]).midnights
   expect figures([entry(0, 1800)], midnights) == [(900, 900), (0, 0), (900, 900)]
 }

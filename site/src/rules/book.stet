@@ -1,7 +1,7 @@
 // Everything that the page keeps: the clients, their jobs and the clock.
 import json { Json }
-import time { DayNumber }
 import ./billing { BilledDay }
+import ./day_run { DayRun }
 import ./ledger { Adjustment, Ledger, Terms }
 import ./rounding { Rounding }
 import ./span { Second }
@@ -113,23 +113,14 @@ pub spec fn Book.seconds_on(self, job: JobId, start: Int, end: Int, now: Second)
   range_list(start, end).count(second => @tracker.counts(second, :job(job), now))
 }
 
-// One client's days, from the day `first` on. All of its jobs are added together before a day is
-// rounded.
-pub fn Book.bill(
-  self,
-  client: ClientId,
-  first: DayNumber,
-  midnights: [Second],
-  now: Second,
-) -> List<BilledDay> {
-  require midnights.size >= 1
-  proved require billing.is_ascending(midnights)
-  claim result.size == midnights.size - 1
+// Bills each of the client's days. All of its jobs are added together before a day is rounded.
+pub fn Book.bill(self, client: ClientId, run: DayRun, now: Second) -> List<BilledDay> {
+  claim result.size == run.count()
 
   // A client is billed for all of its own seconds, and for nobody else's.
   claim every i, day in result {
-    day.worked == @seconds_for(client, midnights[i], midnights[i + 1], now)
-      and day.billed == @clients[client].terms_on(first + i).rounding.apply(day.worked)
+    day.worked == @seconds_for(client, run.midnights[i], run.midnights[i + 1], now)
+      and day.billed == @clients[client].terms_on(run.first + i).rounding.apply(day.worked)
       and day.worked == billing.length_of(day.parts)
   }
 
@@ -143,48 +134,49 @@ pub fn Book.bill(
   claim every i, day in result {
     every id, job in @jobs {
       if job.client == client {
-        billing.time_on(day.parts, id) == @seconds_on(id, midnights[i], midnights[i + 1], now)
+        billing.time_on(day.parts, id)
+          == @seconds_on(id, run.midnights[i], run.midnights[i + 1], now)
       }
     }
   }
 
-  entries = @tracker.entries_touching(midnights[0], midnights[midnights.size - 1], now)
+  entries = @tracker.entries_touching(run.start(), run.end(), now)
   theirs = entries.filter(entry => @client_of(entry.work) == client)
-  prove every i in 0..midnights.size - 1 {
-    billing.worked_between(theirs, midnights[i], midnights[i + 1])
-      == @seconds_for(client, midnights[i], midnights[i + 1], now)
+  prove every i in 0..run.count() {
+    billing.worked_between(theirs, run.midnights[i], run.midnights[i + 1])
+      == @seconds_for(client, run.midnights[i], run.midnights[i + 1], now)
   } by {
     billing.lengths_count_seconds(
       theirs,
-      midnights[i],
-      midnights[i + 1],
+      run.midnights[i],
+      run.midnights[i + 1],
       second => @is_for(client, second, now),
     )
   }
 
-  prove every i in 0..midnights.size - 1 {
+  prove every i in 0..run.count() {
     every id, job in @jobs {
       if job.client == client {
-        billing.time_on_between(theirs, id, midnights[i], midnights[i + 1])
-          == @seconds_on(id, midnights[i], midnights[i + 1], now)
+        billing.time_on_between(theirs, id, run.midnights[i], run.midnights[i + 1])
+          == @seconds_on(id, run.midnights[i], run.midnights[i + 1], now)
       }
     }
   } by {
     if job.client == client {
-      lengths_count_a_jobs_seconds(self, theirs, id, midnights[i], midnights[i + 1], now)
+      lengths_count_a_jobs_seconds(self, theirs, id, run.midnights[i], run.midnights[i + 1], now)
     }
   }
 
-  @clients[client].bill(theirs, first, midnights)
+  @clients[client].bill(theirs, run)
 }
 
 // `entries` are the client's own.
-fn Client.bill(self, entries: [Entry], first: DayNumber, midnights: [Second]) -> List<BilledDay> {
-  proved require midnights.size >= 1 and timeline.are_in_order(entries)
-  claim result.size == midnights.size - 1
+fn Client.bill(self, entries: [Entry], run: DayRun) -> List<BilledDay> {
+  proved require timeline.are_in_order(entries)
+  claim result.size == run.count()
   claim every i, day in result {
-    day.worked == billing.worked_between(entries, midnights[i], midnights[i + 1])
-      and day.billed == @terms_on(first + i).rounding.apply(day.worked)
+    day.worked == billing.worked_between(entries, run.midnights[i], run.midnights[i + 1])
+      and day.billed == @terms_on(run.first + i).rounding.apply(day.worked)
       and day.worked == billing.length_of(day.parts)
   }
 
@@ -197,17 +189,17 @@ fn Client.bill(self, entries: [Entry], first: DayNumber, midnights: [Second]) ->
   claim every i, day in result {
     every job: JobId {
       billing.time_on(day.parts, job)
-        == billing.time_on_between(entries, job, midnights[i], midnights[i + 1])
+        == billing.time_on_between(entries, job, run.midnights[i], run.midnights[i + 1])
     }
   }
 
   List.filled_by(
-    midnights.size - 1,
+    run.count(),
     i => billing.bill_day(
-      billing.near(entries, midnights[i], midnights[i + 1]),
-      midnights[i],
-      midnights[i + 1],
-      @terms_on(first + i).rounding,
+      billing.near(entries, run.midnights[i], run.midnights[i + 1]),
+      run.midnights[i],
+      run.midnights[i + 1],
+      @terms_on(run.first + i).rounding,
     ),
   )
 }
@@ -249,25 +241,18 @@ pub spec fn Book.due_for(
 }
 
 // What's still to be billed or credited for those of the days that are issued.
-pub fn Book.adjustments(
-  self,
-  client: ClientId,
-  first: DayNumber,
-  midnights: [Second],
-  now: Second,
-) -> List<Adjustment> {
-  proved require midnights.size >= 1 and billing.is_ascending(midnights)
+pub fn Book.adjustments(self, client: ClientId, run: DayRun, now: Second) -> List<Adjustment> {
   spec issued = @clients[client].ledger
-  claim every i in 0..midnights.size - 1 {
-    if issued.covering(first + i) is not none {
-      issued.billed_for(first + i) + ledger.amount_for(result, first + i)
-        == @due_for(client, first + i, midnights[i], midnights[i + 1], now)
+  claim every i in 0..run.count() {
+    if issued.covering(run.first + i) is not none {
+      issued.billed_for(run.first + i) + ledger.amount_for(result, run.first + i)
+        == @due_for(client, run.first + i, run.midnights[i], run.midnights[i + 1], now)
     }
   }
 
   claim every it in result {
     it.billed != 0
-      and first <= it.day < first + midnights.size - 1
+      and run.first <= it.day < run.first + run.count()
       and issued.covering(it.day) is not none
       and it.zone == @clients[client].terms_on(it.day).zone
   }
@@ -277,16 +262,16 @@ pub fn Book.adjustments(
   theirs = @clients[client]
   sent = theirs.ledger.billed_by_day()
   var found = List<Adjustment>()
-  for i, present in @bill(client, first, midnights, now) {
-    invariant every it in found { it.day < first + i }
+  for i, present in @bill(client, run, now) {
+    invariant every it in found { it.day < run.first + i }
     invariant every done in 0..i {
-      if issued.covering(first + done) is not none {
-        issued.billed_for(first + done) + ledger.amount_for(found, first + done)
-          == @due_for(client, first + done, midnights[done], midnights[done + 1], now)
+      if issued.covering(run.first + done) is not none {
+        issued.billed_for(run.first + done) + ledger.amount_for(found, run.first + done)
+          == @due_for(client, run.first + done, run.midnights[done], run.midnights[done + 1], now)
       }
     }
 
-    day = first + i
+    day = run.first + i
     billed = present.billed - (sent.get(day) else 0)
     if billed != 0 and theirs.ledger.covering(day) is not none {
       found.push(Adjustment { day, zone: theirs.terms_on(day).zone, billed })

@@ -53,7 +53,7 @@ test "a client's bill matches a count of its seconds, one at a time" (
   }
 
   midnights: List<Second> = [190, 260, 330, 520]
-  for i, day in book.bill(0, 0, midnights, now) {
+  for i, day in book.bill(0, DayRun(0, midnights), now) {
     var worked = 0
     for second in midnights[i]..midnights[i + 1] {
       if work_at(book.tracker, second, now) is some(:job(0 | 2)) { worked += 1 }

@@ -1,6 +1,7 @@
 // A client's statements, each as it was sent, and the midnights of the days that they cover.
 import json { Json }
 import time { DayNumber }
+import ./day_run { DayRun }
 import ./rounding { Rounding }
 import ./span { Second }
 
@@ -150,17 +151,18 @@ pub fn Ledger.billed_by_day(self) -> Map<DayNumber, Int> {
   billed
 }
 
-// `midnights` run from the start of the day `first` to the end of the statement.
-pub fn Ledger.add(edit self, statement: Statement, first: DayNumber, midnights: [Second]) {
-  proved require statement.is_from(first) and midnights.size == statement.last - first + 2
-  proved require every i in 1..midnights.size { midnights[i - 1] <= midnights[i] }
-  proved require if @last_day() is some(last) { last < statement.last and first <= @first }
-  proved require @is_kept_in(first, midnights)
-  claim @statements == old @statements + [statement] and @first == first and @midnights == midnights
+// `run` has all the days that are then issued, through the statement's last.
+pub fn Ledger.add(edit self, statement: Statement, run: DayRun) {
+  proved require statement.is_from(run.first)
+    and run.midnights.size == statement.last - run.first + 2
+  proved require if @last_day() is some(last) { last < statement.last and run.first <= @first }
+  proved require @is_kept_in(run.first, run.midnights)
+  claim @statements == old @statements + [statement]
+  claim @first == run.first and @midnights == run.midnights
 
   @statements.push(statement)
-  @first = first
-  @midnights = midnights
+  @first = run.first
+  @midnights = run.midnights
 }
 
 // Takes back the latest statement, if there is one.

@@ -11,8 +11,7 @@ pub fn two_statements() -> Ledger {
       items: [Item { day: 10, jobs: "API (20m)", worked: 1200, billed: 1800 }],
       adjustments: [],
     },
-    10,
-    [864_000, 950_400, 1_036_800],
+    DayRun(10, [864_000, 950_400, 1_036_800]),
   )
 
   ledger.add(
@@ -26,8 +25,7 @@ pub fn two_statements() -> Ledger {
         Adjustment { day: 10, zone: "UTC", billed: -900 },
       ],
     },
-    9,
-    [777_600, 864_000, 950_400, 1_036_800, 1_123_200, 1_209_600],
+    DayRun(9, [777_600, 864_000, 950_400, 1_036_800, 1_123_200, 1_209_600]),
   )
 
   ledger
