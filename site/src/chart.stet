@@ -1,6 +1,5 @@
 // Lays out one of the person's own days: the hours to show, and a lane for each client's calendar.
 import time { Date }
-import ./calendar
 import ./days
 import ./period { Period }
 import ./rules/billing
@@ -87,10 +86,7 @@ fn midnights_in(window: Span, client: Client, period: Period) -> List<Midnight> 
 // How many of the entry's seconds fall on each of its client's dates.
 pub fn split(book: Book, entry: Entry) -> List<(Date, Int)> {
   client = book.clients[book.client_of(entry.work) else return []]
-  period = days.covering(client, entry.span)
-  midnights = days.during(client, period).midnights
-  parts = billing.bill_days([entry], midnights, client.rounding)
-  List
-    .filled_by(parts.size, i => (calendar.days_after(period.first, i), parts[i].worked))
-    .filter(part => part.1 > 0)
+  run = days.during(client, days.covering(client, entry.span))
+  seconds = billing.split(entry, run)
+  List.filled_by(seconds.size, i => (run.date(i), seconds[i])).filter(part => part.1 > 0)
 }

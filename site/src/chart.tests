@@ -1,5 +1,6 @@
 import messages { Intl }
 import tzdata
+import ./calendar
 import ./fake_zones { OneZone, changes_in, rules_of }
 import ./helpers { after_taps, portal }
 

@@ -1,5 +1,6 @@
-// Gathers one client's entries into that client's days, and rounds each day once.
-import ./day_run
+// Cuts entries at midnights, and rounds a day's total once. `Book.bill` bills a run of days with
+// these, for every sheet and statement.
+import ./day_run { DayRun }
 import ./rounding { Rounding }
 import ./span { Second }
 import ./timeline { Entry, JobId }
@@ -81,30 +82,21 @@ pub fn bill_day(entries: [Entry], start: Second, end: Second, rounding: Rounding
   BilledDay { parts, worked, billed: rounding.apply(worked) }
 }
 
-// Bills the day between each midnight and the next. Days may be of any length.
-pub fn bill_days(entries: [Entry], midnights: [Second], rounding: Rounding) -> List<BilledDay> {
-  require midnights.size >= 1
-  claim result.size == midnights.size - 1
-  claim every i, day in result {
-    day.worked == worked_between(entries, midnights[i], midnights[i + 1])
-      and day.worked == length_of(day.parts)
-      and day.billed == rounding.apply(day.worked)
+// How many of the entry's seconds fall on each of the days.
+pub fn split(entry: Entry, run: DayRun) -> List<Int> {
+  claim result.size == run.count()
+  claim every i, seconds in result {
+    seconds == worked_between([entry], run.midnights[i], run.midnights[i + 1])
   }
 
-  // However many fragments a day has, its bill is less than one increment from its work.
-  claim every day in result { (day.billed - day.worked).abs() < rounding.minutes * 60 }
+  claim result.sum() == worked_between([entry], run.start(), run.end())
 
-  // No second is lost at a midnight, or counted on both sides of one.
-  claim if day_run.is_ascending(midnights) {
-    result.sum(day => day.worked) == worked_between(entries, midnights[0], midnights[result.size])
+  var seconds = List<Int>()
+  for i in 0..run.count() {
+    seconds.push(total(parts_between([entry], run.midnights[i], run.midnights[i + 1])))
   }
 
-  var days = List<BilledDay>()
-  for i in 0..midnights.size - 1 {
-    days.push(bill_day(entries, midnights[i], midnights[i + 1], rounding))
-  }
-
-  days
+  seconds
 }
 
 // Where no entries overlap, adding up their lengths counts each of their seconds once.
@@ -120,23 +112,4 @@ pub proof fn lengths_count_seconds(
   }
 
   claim worked_between(entries, start, end) == range_list(start, end).count(is_worked)
-}
-
-pub proof fn the_parts_of_an_entry_add_up(entry: Entry, midnights: [Second], rounding: Rounding) {
-  require midnights.size >= 1 and day_run.is_ascending(midnights)
-  require midnights[0] <= entry.span.start and entry.span.end <= midnights[midnights.size - 1]
-  claim bill_days([entry], midnights, rounding).sum(day => day.worked) == entry.span.length()
-}
-
-// A day of many fragments is billed the same as any other with as much work, such as one sitting.
-pub proof fn switching_never_changes_a_bill(
-  fragments: [Entry],
-  sitting: [Entry],
-  start: Second,
-  end: Second,
-  rounding: Rounding,
-) {
-  require worked_between(fragments, start, end) == worked_between(sitting, start, end)
-  claim bill_days(fragments, [start, end], rounding)[0].billed
-    == bill_days(sitting, [start, end], rounding)[0].billed
 }

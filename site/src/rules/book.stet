@@ -180,6 +180,14 @@ fn Client.bill(self, entries: [Entry], run: DayRun) -> List<BilledDay> {
       and day.worked == billing.length_of(day.parts)
   }
 
+  // However many fragments a day has, its bill is less than one increment from its work.
+  claim every i, day in result {
+    (day.billed - day.worked).abs() < @terms_on(run.first + i).rounding.minutes * 60
+  }
+
+  // No second is lost at a midnight, or counted on both sides of one.
+  claim result.sum(day => day.worked) == billing.worked_between(entries, run.start(), run.end())
+
   claim every day in result {
     every part in day.parts {
       any entry in entries { entry.work == part.work }
@@ -193,15 +201,41 @@ fn Client.bill(self, entries: [Entry], run: DayRun) -> List<BilledDay> {
     }
   }
 
-  List.filled_by(
-    run.count(),
-    i => billing.bill_day(
-      billing.near(entries, run.midnights[i], run.midnights[i + 1]),
-      run.midnights[i],
-      run.midnights[i + 1],
-      @terms_on(run.first + i).rounding,
-    ),
-  )
+  var days = List<BilledDay>()
+  for i in 0..run.count() {
+    (start, end) = (run.midnights[i], run.midnights[i + 1])
+    rounding = @terms_on(run.first + i).rounding
+    days.push(billing.bill_day(billing.near(entries, start, end), start, end, rounding))
+  }
+
+  days
+}
+
+// That's so both on a bill and in the log, which give each day the same part.
+pub proof fn the_parts_of_an_entry_add_up(client: Client, entry: Entry, run: DayRun) {
+  require run.start() <= entry.span.start and entry.span.end <= run.end()
+  claim client.bill([entry], run).sum(day => day.worked) == entry.span.length()
+  claim billing.split(entry, run).sum() == entry.span.length()
+  claim every i, day in client.bill([entry], run) { day.worked == billing.split(entry, run)[i] }
+}
+
+// A day of many fragments is billed the same as any other with as much work, such as one sitting.
+pub proof fn switching_never_changes_a_bill(
+  fragments: Book,
+  sitting: Book,
+  id: ClientId,
+  run: DayRun,
+  now: Second,
+) {
+  require fragments.clients == sitting.clients
+  claim if fragments.bill(id, run, now) returns one and sitting.bill(id, run, now) returns other {
+    every i in 0..run.count() {
+      if fragments.seconds_for(id, run.midnights[i], run.midnights[i + 1], now)
+          == sitting.seconds_for(id, run.midnights[i], run.midnights[i + 1], now) {
+        one[i].billed == other[i].billed
+      }
+    }
+  }
 }
 
 proof fn lengths_count_a_jobs_seconds(
