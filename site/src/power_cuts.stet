@@ -51,7 +51,7 @@ pub const check_in_seconds = 15
 
 // When the work that a power cut would add time to began. Nobody is billed for the sample's.
 pub fn watched_since(book: Book) -> Second? {
-  if book.is_sample { none } else { book.tracker.running?.since }
+  if book.is_sample { none } else { book.tracker.running()?.since }
 }
 
 pub fn check_in(book: Book) {

@@ -163,7 +163,7 @@ pub fn name(interruption: Int, job: JobId) { change((it, _) => it.tracker.name(i
 // A tap on a job names the running interruption, if that has no name yet. But a job that's on hold
 // is resumed, so that going back to it can't bill it for someone else's call.
 pub fn choose(job: JobId) {
-  if @book.tracker.running?.work is some(:unnamed(number))
+  if @book.tracker.running()?.work is some(:unnamed(number))
       and not @book.tracker.pile().has(:job(job)) {
     name(number, job)
   } else {

@@ -62,7 +62,7 @@ pub fn Book.is_whole(self) -> Bool {
   @jobs.all(job => job.client < @clients.size)
     and @tracker.timeline.entries.all(entry => @has(entry.work))
     and @tracker.on_hold.all(held => @has(held.work))
-    and (@tracker.running.map(running => @has(running.work)) else true)
+    and (@tracker.running().map(running => @has(running.work)) else true)
 }
 
 pub fn Book.has(self, work: Work) -> Bool {

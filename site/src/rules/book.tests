@@ -28,7 +28,7 @@ fn play(step: Step, edit clock: Tracker, now: Second) {
 }
 
 fn work_at(clock: Tracker, second: Int, now: Second) -> Work? {
-  if clock.running is some(running) and running.since <= second < now { return running.work }
+  if clock.running() is some(running) and running.since <= second < now { return running.work }
   clock.timeline.entries.first_where(entry => entry.span.has(second))?.work
 }
 

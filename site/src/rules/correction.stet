@@ -130,8 +130,8 @@ fn Correction.outcome(self, take clock: Tracker, now: Second) -> Tracker? {
 
 spec fn total_for(clock: Tracker, work: Work, now: Second) -> Int {
   recorded = recorded_for(clock.timeline.entries, work)
-  if clock.running is some(running) and running.work == work {
-    recorded + max(now - running.since, 0)
+  if clock.turn is some(turn) and turn.activity.work == work {
+    recorded + max(now - turn.since, 0)
   } else {
     recorded
   }

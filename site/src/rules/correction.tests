@@ -51,7 +51,7 @@ fn Model.correct(
       Correction.remove(was)
     }
     :replace_running => {
-      was = try clock.running
+      was = try clock.running()
       @give(was.since, now, none)
       @give(span.start, now, work)
       @running = work
@@ -79,7 +79,7 @@ test "a correction moves the seconds that it should, and its preview counts them
       expect entries.first_where(entry => entry.span.has(second))?.work == owner
     }
 
-    expect clock.running?.work == model.running
+    expect clock.running()?.work == model.running
     for work in [Work.job(0), :job(1), :job(2)] {
       gain = model.owners.count(owner => owner == work) - before.count(owner => owner == work)
       expect preview.filter(effect => effect.0 == work).sum(effect => effect.1) == gain

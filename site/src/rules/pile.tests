@@ -86,7 +86,7 @@ test "a late interruption or break takes just the later interruptions off the pi
       clock.name(clock.interruptions, job)
     }
 
-    expect clock.running?.work == model.running?.work
+    expect clock.running()?.work == model.running?.work
     expect clock.pile() == model.pile.map(card => card.work)
   }
 }
@@ -110,7 +110,7 @@ test "whatever has been corrected by hand, only an interruption with no time lea
         clock.replace_entry(was, Entry { ..was, span }, now)
       }
       :move_running => {
-        was = copy (clock.running else continue)
+        was = copy (clock.running() else continue)
         clock.replace_running(was, Running { ..was, since: now - ago }, now)
       }
     }

@@ -1,13 +1,15 @@
 // The book as it's kept in the browser and in a backup. That text may have been changed by hand, so
 // it's only accepted if it keeps the book's rules.
 import json { Json }
+import ./activity { Activity }
 import ./book { Book, Client, Job }
 import ./span { Second, Span }
 import ./timeline { Entry, Timeline, Work }
-import ./tracker { Held, Running, Tracker }
+import ./tracker { Running, Tracker, Turn }
 
 // An entry is its work, start, end and depth. Without the names it takes half the room.
-// `held_began` has an item for each in `on_hold`, or is empty in a book from before it was saved.
+// `began` is the running activity's. `held_began` has an item for each in `on_hold`, or is empty in
+// a book from before it was saved.
 pub data Saved {
   clients: List<Client>,
   jobs: List<Job>,
@@ -34,8 +36,8 @@ pub fn Saved.of(book: Book) -> Saved {
     entries: book.tracker.timeline.entries.map(
       it => (it.work, it.span.start, it.span.end, it.depth)
     ),
-    running: book.tracker.running,
-    began: book.tracker.began,
+    running: book.tracker.running(),
+    began: book.tracker.turn?.activity.began,
     on_hold: book.tracker.pile(),
     held_began: book.tracker.on_hold.map(held => held.began),
     interruptions: book.tracker.interruptions,
@@ -58,12 +60,18 @@ pub fn Saved.book(self) -> Book? {
   }
 
   if not @held_began.is_empty() and @held_began.size != @on_hold.size { return none }
-  on_hold = List.filled_by(@on_hold.size, i => Held {
+  on_hold = List.filled_by(@on_hold.size, i => Activity {
     work: @on_hold[i],
     began: if @held_began.is_empty() { none } else { @held_began[i] },
   })
 
-  tracker = try Tracker.resume(timeline, @running, @began, on_hold, @interruptions)
+  if @running is none and @began is not none { return none }
+  turn = @running.map(it => Turn {
+    activity: Activity { work: it.work, began: @began },
+    since: it.since,
+  })
+
+  tracker = try Tracker.resume(timeline, turn, on_hold, @interruptions)
   found = Book { clients: @clients, jobs: @jobs, tracker, is_sample: @is_sample }
   if found.is_whole() { found } else { none }
 }
@@ -72,8 +80,8 @@ spec fn Saved.stands_for(self, book: Book) -> Bool {
   recorded = book.tracker.timeline.entries
   @clients == book.clients
     and @jobs == book.jobs
-    and @running == book.tracker.running
-    and @began == book.tracker.began
+    and @running == book.tracker.running()
+    and @began == book.tracker.began()
     and @on_hold == book.tracker.pile()
     and (@held_began == book.tracker.on_hold.map(held => held.began)
       or (@held_began.is_empty() and book.tracker.on_hold.all(held => held.began is none)))

@@ -1,15 +1,15 @@
 // The clock: what's running, what's on hold underneath it, and what each tap does.
 import json { Json }
+import ./activity { Activity }
 import ./span { Second, Span }
 import ./timeline { Entry, JobId, Timeline, Work }
 
+// The entry that's still growing, as it's shown, corrected and saved.
 pub data Running { work: Work, since: Second }
 pub Running is Json
 
-// Some work on the pile. If it's an interruption, named or not, `began` is the earliest start that
-// it has been given. That's none for a job that was started or resumed by its own button, and for
-// an interruption from a book that didn't save it.
-pub data Held { work: Work, began: Second? = none }
+// An activity's turn on the clock. `since` is when it last started or resumed.
+pub data Turn { activity: Activity, since: Second }
 
 pub type Tap =
   | start(JobId)  // Switches to a job, and leaves the rest of what's on hold there.
@@ -28,48 +28,55 @@ pub fn Tap.picked(self) -> Work? {
 pub type Refusal = in_the_future | clock_is_behind | entry_changed
 
 // The last item of `on_hold` is the top of the pile. `interruptions` is how many have been
-// numbered. `began` is as in Held, for the running work, whose `since` moves each time it resumes.
+// numbered.
 pub type Tracker {
   pub readonly timeline: Timeline,
-  pub readonly running: Running?,
-  pub readonly began: Second?,
-  pub readonly on_hold: List<Held>,
+  pub readonly turn: Turn?,
+  pub readonly on_hold: List<Activity>,
   pub readonly interruptions: Int,
 }
   // The running work shares no second with the recorded work.
-  claim if @running is some(running) { @timeline.end() <= running.since }
-  claim if @began is some(began) { @running is some(running) and began <= running.since }
+  claim if @turn is some(turn) { @timeline.end() <= turn.since }
+  claim if @turn is some(turn) and turn.activity.began is some(began) { began <= turn.since }
 
 pub fn Tracker.new() -> Tracker {
-  Tracker { timeline: Timeline(), running: none, began: none, on_hold: [], interruptions: 0 }
+  Tracker { timeline: Timeline(), turn: none, on_hold: [], interruptions: 0 }
 }
 
 // Puts a saved tracker together again, unless its running work overlaps its timeline, or has run
 // since before it began.
 pub fn Tracker.resume(
   take timeline: Timeline,
-  running: Running?,
-  began: Second?,
-  on_hold: [Held],
+  turn: Turn?,
+  on_hold: [Activity],
   interruptions: Int,
 ) -> Tracker? {
-  if running is some(open) and open.since < timeline.end() { return none }
-  if began is some(first) and (try running).since < first { return none }
-  Tracker { timeline, running, began, on_hold, interruptions }
+  if turn is some(open) {
+    if open.since < timeline.end() { return none }
+    if open.activity.began is some(began) and open.since < began { return none }
+  }
+
+  Tracker { timeline, turn, on_hold, interruptions }
 }
+
+pub fn Tracker.running(self) -> Running? {
+  claim result?.work == @turn?.activity.work and result?.since == @turn?.since
+
+  @turn.map(turn => Running { work: turn.activity.work, since: turn.since })
+}
+
+// When the running work began, if it's an interruption.
+pub spec fn Tracker.began(self) -> Second? { @turn?.activity.began }
 
 // The work that's on hold, from the bottom up.
 pub fn Tracker.pile(self) -> List<Work> { @on_hold.map(held => held.work) }
 
-// The running work as it would be held.
-fn Tracker.to_hold(self) -> Held? { Held { work: (try @running).work, began: @began } }
-
 // The latest time that's on record.
-pub fn Tracker.latest(self) -> Second { @running?.since else @timeline.end() }
+pub fn Tracker.latest(self) -> Second { @turn?.since else @timeline.end() }
 
 // The running work as far as it has got, unless it began this very second.
 pub fn Tracker.open_entry(self, now: Second) -> Entry? {
-  running = try @running
+  running = try @running()
   Entry { work: running.work, span: try Span.between(running.since, now), depth: @on_hold.size }
 }
 
@@ -101,11 +108,13 @@ pub fn Tracker.tap(edit self, tap: Tap, now: Second) {
     }
   }
 
-  claim if tap is :start(job) { @running?.work == Work.job(job) }
-  claim every work: Work { (@running?.work == work) == (old self).runs_after(tap, work) }
+  claim if tap is :start(job) { @running()?.work == Work.job(job) }
+  claim every work: Work {
+    (@running()?.work == work) == (old self).runs_after(tap, work)
+  }
 
   // What runs next has all the time from the tap on, or from when a slow clock catches up.
-  claim if @running is some(running) { max(running.since, now) == max(old @latest(), now) }
+  claim if @running() is some(running) { max(running.since, now) == max(old @latest(), now) }
 
   // Pause and Finish stop the clock, so nobody gains a second however long it's left.
   claim if tap is :pause | :finish {
@@ -120,25 +129,26 @@ pub fn Tracker.tap(edit self, tap: Tap, now: Second) {
 
   // An interruption begins when it first runs, and is still that interruption after Back.
   claim match tap {
-    :start(job) => @began == if (old @running)?.work == Work.job(job) { old @began } else { none }
-    :interrupt => @began == @running?.since
+    :start(job) => @began()
+      == if (old @running())?.work == Work.job(job) { old @began() } else { none }
+    :interrupt => @began() == @running()?.since
     :back => if (old @on_hold).last() is some(held) {
-      @began == held.began.map(began => min(began, @latest()))
+      @began() == held.began.map(began => min(began, @latest()))
     } else {
-      @began == old @began
+      @began() == old @began()
     }
-    :pause | :finish => @began is none
+    :pause | :finish => @began() is none
   }
 
   spec pile = old @on_hold
   claim match tap {
-    :start(job) => if (old @running)?.work == Work.job(job) {
+    :start(job) => if (old @running())?.work == Work.job(job) {
       @on_hold == pile
     } else {
       @on_hold == pile.filter(held => held.work != :job(job))
     }
-    :interrupt | :pause => if old @running is some(held) {
-      @on_hold == pile + [Held { work: held.work, began: old @began }]
+    :interrupt | :pause => if old @turn is some(turn) {
+      @on_hold == pile + [turn.activity]
     } else {
       @on_hold == pile
     }
@@ -150,19 +160,17 @@ pub fn Tracker.tap(edit self, tap: Tap, now: Second) {
 
   // A device's clock can be set back, and the new work still mustn't start inside the old.
   since = max(now, @latest())
-  stopped = @to_hold()
-  @stop(now)
+  stopped = @stop(now)
   if tap is :interrupt | :pause and stopped is some(held) { @on_hold.push(held) }
 
   match tap {
     :start(job) => {
       @on_hold.retain(held => held.work != :job(job))
-      @running = Running { work: :job(job), since }
+      @run(Activity.ordinary(:job(job)), since)
     }
     :interrupt => {
       @interruptions += 1
-      @running = Running { work: :unnamed(@interruptions), since }
-      @began = since
+      @run(Activity.interruption(@interruptions, since), since)
     }
     :back => if @on_hold.pop() is some(held) { @run(held, since) }
     :pause => {}
@@ -176,7 +184,7 @@ pub spec fn Tracker.runs_after(self, tap: Tap, work: Work) -> Bool {
     :start(job) => work == :job(job)
     :interrupt => work is :unnamed(number) and number == @interruptions + 1
     :back => if @on_hold.is_empty() {
-      @running?.work == work
+      @running()?.work == work
     } else {
       @on_hold.last()?.work == work
     }
@@ -187,31 +195,26 @@ pub spec fn Tracker.runs_after(self, tap: Tap, work: Work) -> Bool {
 // Whether the tap would change anything.
 pub fn Tracker.accepts(self, tap: Tap) -> Bool {
   match tap {
-    :start(job) => @running?.work != Work.job(job)
+    :start(job) => @running()?.work != Work.job(job)
     :interrupt => true
-    :pause => @running is not none
+    :pause => @turn is not none
     :back => not @on_hold.is_empty()
-    :finish => @running is not none or not @on_hold.is_empty()
+    :finish => @turn is not none or not @on_hold.is_empty()
   }
 }
 
-fn Tracker.stop(edit self, now: Second) {
+// Records the running work, and returns it.
+fn Tracker.stop(edit self, now: Second) -> ignorable Activity? {
   ended = @open_entry(now)
-  @running = none
-  @began = none
+  stopped = @turn.take()
   if ended is some(entry) { @timeline.append(entry) }
+  stopped?.activity
 }
 
-// A late Back or a correction can start an interruption before the tap that began it.
-fn Tracker.run(edit self, held: Held, since: Second) {
+fn Tracker.run(edit self, activity: Activity, since: Second) {
   proved require @timeline.end() <= since
 
-  @running = Running { work: held.work, since }
-  @began = held.begun_by(since).began
-}
-
-fn Held.begun_by(self, at: Second) -> Held {
-  Held { ..self, began: @began.map(began => min(began, at)) }
+  @turn = Turn { activity: activity.begun_by(since), since }
 }
 
 // Says which job an interruption was for. That covers every fragment of it, wherever it is.
@@ -230,17 +233,19 @@ pub fn Tracker.name(edit self, interruption: Int, job: JobId) {
     }
   }
 
-  claim @began == old @began
+  claim @began() == old @began()
   claim @on_hold == (old @on_hold).map(held => if held.work == :unnamed(interruption) {
-    Held { ..held, work: :job(job) }
+    Activity { ..held, work: :job(job) }
   } else {
     held
   })
 
   (from, to) = (Work.unnamed(interruption), Work.job(job))
   @timeline.reassign(from, to)
-  @on_hold = @on_hold.map(held => if held.work == from { Held { ..held, work: to } } else { held })
-  if edit @running is some(running) and running.work == from { running.work = to }
+  @on_hold = @on_hold.map(held => if held.work == from { held.spent_on(to) } else { held })
+  if edit @turn is some(turn) and turn.activity.work == from {
+    turn.activity = turn.activity.spent_on(to)
+  }
 }
 
 // Makes a tap that should have been made at an earlier time. Whatever has been counted since then
@@ -257,12 +262,14 @@ pub fn Tracker.tap_late(edit self, tap: Tap, at: Second, now: Second) {
 
   claim if succeeds {
     every second in at..now {
-      every work: Work { @counts(second, work, now) == (@running?.work == work) }
+      every work: Work { @counts(second, work, now) == (@running()?.work == work) }
     }
   }
 
   claim if succeeds {
-    every work: Work { (@running?.work == work) == (old self).runs_after(tap, work) }
+    every work: Work {
+      (@running()?.work == work) == (old self).runs_after(tap, work)
+    }
   }
 
   claim if succeeds { @latest() <= at }
@@ -282,26 +289,22 @@ pub fn Tracker.tap_late(edit self, tap: Tap, at: Second, now: Second) {
   // Back still goes to any work that has been running since before the interruption or the break.
   claim if succeeds
       and tap is :interrupt | :pause
-      and old @running is some(was)
+      and old @running() is some(was)
       and was.since < at {
     @on_hold.last()?.work == was.work
   }
 
   @trim_and_tap(tap, at, now)
-  if tap is :interrupt | :pause {
-    @on_hold.retain(held => held.began.map(began => began < at) else true)
-  }
+  if tap is :interrupt | :pause { @on_hold.retain(held => held.outlasts_late_tap(at)) }
 }
 
 fn Tracker.trim_and_tap(edit self, tap: Tap, at: Second, now: Second) {
   if at > now { fail Refusal.in_the_future }
   if @latest() > now { fail Refusal.clock_is_behind }
   if Span.between(at, now) is some(missed) { @timeline.erase(missed) }
-  if at < @latest() and @to_hold() is some(held) {
-    @run(held, at)
-
+  if at < @latest() and @turn?.activity is some(activity) {
     // A job that wasn't running yet is started by this tap, even if it has had a call since.
-    if tap is :start(_) { @began = none }
+    @run(if tap is :start(_) { Activity.ordinary(activity.work) } else { activity }, at)
   }
 
   @tap(tap, at)
@@ -310,7 +313,7 @@ fn Tracker.trim_and_tap(edit self, tap: Tap, at: Second, now: Second) {
 // The same for something that has both begun and ended unrecorded, such as a power cut that's over.
 // The clock then carries on with what it was doing.
 pub fn Tracker.tap_late_and_return(edit self, tap: Tap, at: Second, now: Second) {
-  claim @running?.work == old @running?.work and @began == old @began and @on_hold == old @on_hold
+  claim @turn?.activity == old @turn?.activity and @on_hold == old @on_hold
   claim succeeds == (at <= now and old @latest() <= now)
   claim if fails { identical(self, old self) } else { @latest() <= now }
   claim if succeeds {
@@ -326,7 +329,7 @@ pub fn Tracker.tap_late_and_return(edit self, tap: Tap, at: Second, now: Second)
     }
   }
 
-  (stopped, on_hold) = (@to_hold(), copy @on_hold)
+  (stopped, on_hold) = (@turn?.activity, copy @on_hold)
   @trim_and_tap(tap, at, now)
   @stop(now)
   @on_hold = on_hold
@@ -358,21 +361,15 @@ pub fn Tracker.add_entry(edit self, entry: Entry, now: Second) {
 
 // Any interruption that the entry may be a part of is taken to have begun by `start`.
 fn Tracker.backdate(edit self, entry: Entry, start: Second) {
-  @began = @to_hold()?.backdated(entry, start).began
-  @on_hold = @on_hold.map(held => held.backdated(entry, start))
-}
-
-// An entry of the same job that ended before a named interruption began is some other work.
-fn Held.backdated(self, entry: Entry, start: Second) -> Held {
-  is_apart = @work is :job(_) and @began is some(began) and entry.span.end < began
-  if entry.work == @work and not is_apart { @begun_by(start) } else { self }
+  if edit @turn is some(turn) { turn.activity = turn.activity.with_entry(entry, start) }
+  @on_hold = @on_hold.map(held => held.with_entry(entry, start))
 }
 
 // Leaves the span to nobody.
 pub fn Tracker.erase(edit self, span: Span, now: Second) {
   claim succeeds == (span.end <= now)
   claim @carries_on_from(old self, now)
-  claim @began == old @began and @on_hold == old @on_hold
+  claim @began() == old @began() and @on_hold == old @on_hold
   claim if fails { identical(self, old self) }
   claim if succeeds {
     every second: Int {
@@ -387,7 +384,7 @@ pub fn Tracker.erase(edit self, span: Span, now: Second) {
 
   // The running work is recorded as far as the span reaches, and can then be trimmed like the rest.
   if @open_entry(span.end) is some(so_far) {
-    @running = Running { work: so_far.work, since: so_far.span.end }
+    if edit @turn is some(turn) { turn.since = so_far.span.end }
     @timeline.append(so_far)
   }
 
@@ -396,7 +393,7 @@ pub fn Tracker.erase(edit self, span: Span, now: Second) {
 
 pub fn Tracker.remove_entry(edit self, entry: Entry) {
   claim succeeds == (old @timeline).entries.has(entry)
-  claim @running == old @running and @began == old @began and @on_hold == old @on_hold
+  claim @turn == old @turn and @on_hold == old @on_hold
   claim if fails { identical(self, old self) }
   claim if succeeds {
     every second: Int {
@@ -436,9 +433,9 @@ pub fn Tracker.replace_entry(edit self, entry: Entry, corrected: Entry, now: Sec
 
 // Corrects what's running, or when it began. An earlier start trims the entries before it.
 pub fn Tracker.replace_running(edit self, was: Running, corrected: Running, now: Second) {
-  claim if fails { identical(self, old self) } else { @running == corrected }
+  claim if fails { identical(self, old self) } else { @running() == corrected }
   claim succeeds
-    == (old @running == was and corrected.since <= now and (old @timeline).end() <= now)
+    == (old @running() == was and corrected.since <= now and (old @timeline).end() <= now)
   claim every second in 0..min(was.since, corrected.since) {
     every work: Work {
       @counts(second, work, now) == (old self).counts(second, work, now)
@@ -447,7 +444,7 @@ pub fn Tracker.replace_running(edit self, was: Running, corrected: Running, now:
 
   claim @on_hold == old @on_hold
   claim if succeeds {
-    @began == (old @began).map(began => min(began, corrected.since))
+    @began() == (old @began()).map(began => min(began, corrected.since))
   }
 
   // A later start leaves the seconds that it gives up to nobody.
@@ -464,31 +461,28 @@ pub fn Tracker.replace_running(edit self, was: Running, corrected: Running, now:
     }
   }
 
-  if @running != was { fail Refusal.entry_changed }
+  turn = @turn else fail Refusal.entry_changed
+  if @running() != was { fail Refusal.entry_changed }
   if corrected.since > now { fail Refusal.in_the_future }
   if @timeline.end() > now { fail Refusal.clock_is_behind }
   if Span.between(corrected.since, now) is some(span) { @timeline.erase(span) }
-  @run(Held { work: corrected.work, began: @began }, corrected.since)
+  @run(turn.activity.spent_on(corrected.work), corrected.since)
 }
 
 // Whether, as of now, the second counts toward the work.
 pub spec fn Tracker.counts(self, second: Int, work: Work, now: Second) -> Bool {
   timeline.gives(@timeline.entries, second, work)
-    or (@running is some(running) and running.work == work and running.since <= second < now)
+    or (@turn is some(turn) and turn.activity.work == work and turn.since <= second < now)
 }
 
 // Whether the same work is on hold, and the same work gets each second from now on. An
 // interruption may have been given an earlier start.
 spec fn Tracker.carries_on_from(self, before: Tracker, now: Second) -> Bool {
-  @running?.work == before.running?.work
+  @running()?.work == before.running()?.work
     and @pile() == before.pile()
-    and is_no_later(@began, before.began)
-    and (every i, held in @on_hold { is_no_later(held.began, before.on_hold[i].began) })
-    and (@running is none or max(@latest(), now) == max(before.latest(), now))
-}
-
-spec fn is_no_later(began: Second?, before: Second?) -> Bool {
-  if before is some(was) { began is some(start) and start <= was } else { began is none }
+    and activity.is_no_later(@began(), before.began())
+    and (every i, held in @on_hold { activity.is_no_later(held.began, before.on_hold[i].began) })
+    and (@running() is none or max(@latest(), now) == max(before.latest(), now))
 }
 
 pub proof fn no_second_belongs_to_two_jobs(
@@ -509,10 +503,10 @@ pub proof fn back_resumes_what_was_underneath(
   at: Second,
   later: Second,
 ) {
-  require before.running is not none and tap is :interrupt | :pause
+  require before.running() is not none and tap is :interrupt | :pause
 
   spec resumed = after(after(before, tap, at), :back, later)
-  claim resumed.running?.work == before.running?.work and resumed.on_hold == before.on_hold
+  claim resumed.running()?.work == before.running()?.work and resumed.on_hold == before.on_hold
 }
 
 fn after(take tracker: Tracker, tap: Tap, now: Second) -> Tracker {

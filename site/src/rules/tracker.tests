@@ -23,7 +23,7 @@ test "naming an interruption covers its earlier fragments and its place on hold"
   var tracker = tapped([(0, :start(7)), (10, :interrupt), (15, :interrupt)])
   tracker.name(1, 3)
   expect log(tracker) == [(:job(7), 0, 10), (:job(3), 10, 15)]
-  expect tracker.pile() == [:job(7), :job(3)] and tracker.running?.work == Work.unnamed(2)
+  expect tracker.pile() == [:job(7), :job(3)] and tracker.running()?.work == Work.unnamed(2)
 }
 
 test "a pause belongs to nobody" {
@@ -49,21 +49,21 @@ test "a power cut that began before the last switch trims both jobs" {
   var tracker = tapped([(0, :start(1)), (50, :start(2))])
   tracker.tap_late(:pause, 40, 60)
   expect log(tracker) == [(:job(1), 0, 40)]
-  expect tracker.running is none and tracker.pile() == [:job(2)]
+  expect tracker.running() is none and tracker.pile() == [:job(2)]
 }
 
 test "after an interruption that's already over, the same job is running" {
   var tracker = tapped([(0, :start(1))])
   tracker.tap_late_and_return(:interrupt, 40, 60)
   expect log(tracker) == [(:job(1), 0, 40), (:unnamed(1), 40, 60)]
-  expect tracker.running == Running { work: :job(1), since: 60 } and tracker.on_hold.is_empty()
+  expect tracker.running() == Running { work: :job(1), since: 60 } and tracker.on_hold.is_empty()
 }
 
 test "an entry inside the running work leaves that on both sides" {
   var tracker = tapped([(0, :start(1))])
   tracker.add_entry(Entry { work: :job(2), span: Span { start: 20, end: 30 } }, 60)
   expect log(tracker) == [(:job(1), 0, 20), (:job(2), 20, 30)]
-  expect tracker.running == Running { work: :job(1), since: 30 }
+  expect tracker.running() == Running { work: :job(1), since: 30 }
 }
 
 test "an earlier start for the running work trims what came before" {
@@ -93,7 +93,7 @@ fn two_calls() -> Tracker {
 }
 
 fn beginnings(tracker: Tracker) -> List<Second?> {
-  tracker.on_hold.map(held => held.began) + [tracker.began]
+  tracker.on_hold.map(held => held.began) + [tracker.turn?.activity.began]
 }
 
 test "a named call is still a call after Back, but not once its own button resumes it" {

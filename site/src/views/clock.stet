@@ -5,7 +5,7 @@ import ../words
 import ../workday
 
 pub view ClockCard() {
-  live running = workday.book.tracker.running
+  live running = workday.book.tracker.running()
   live pile = workday.book.tracker.pile().reversed().map(work => words.label(workday.book, work))
   live elapsed = words.stopwatch(max(0, workday.now - (@running?.since else workday.now)))
   live label = if @running is some(open) {

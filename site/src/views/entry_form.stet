@@ -12,7 +12,7 @@ var open_subject: Subject? = none
 
 pub fn correct(entry: Entry) {
   as_running = Running { work: entry.work, since: entry.span.start }
-  @open_subject = if workday.book.tracker.running == as_running {
+  @open_subject = if workday.book.tracker.running() == as_running {
     Subject.running(as_running)
   } else {
     Subject.recorded(entry)

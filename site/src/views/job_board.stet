@@ -7,7 +7,7 @@ import ../workday
 import ./client_form
 
 live jobs = workday.book.active_jobs()
-live is_asking = workday.book.tracker.running?.work is some(:unnamed(_))
+live is_asking = workday.book.tracker.running()?.work is some(:unnamed(_))
 
 pub view JobBoard() {
   <section class="board panel" class.asking={@is_asking} aria-label="Jobs">
@@ -16,7 +16,7 @@ pub view JobBoard() {
         "Add a client, and its jobs appear here to tap."
       } else if @is_asking {
         "Who is it for? Tap a job now, or sort it out later."
-      } else if workday.book.tracker.running is none {
+      } else if workday.book.tracker.running() is none {
         "What are you working on?"
       } else {
         "Tap a job to switch to it."
@@ -49,7 +49,7 @@ view ClientJobs(id: ClientId, client: Client) {
 
 view JobTile(job: JobId) {
   live name = workday.book.jobs[job].name
-  live is_running = workday.book.tracker.running?.work == Work.job(job)
+  live is_running = workday.book.tracker.running()?.work == Work.job(job)
   live is_held = not @is_running and workday.book.tracker.pile().has(:job(job))
 
   <button

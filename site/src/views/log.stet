@@ -54,7 +54,7 @@ pub view EntryLog(entries: List<Entry>, date: Date) {
 }
 
 fn times(entry: Entry, date: Date) -> Text {
-  is_running = workday.book.tracker.running?.since == entry.span.start
+  is_running = workday.book.tracker.running()?.since == entry.span.start
   "{words.time_on(date, entry.span.start)} – {if is_running { "now" } else { words.time_on(date, entry.span.end) }}"
 }
 
