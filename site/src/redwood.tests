@@ -93,7 +93,7 @@ pub const first_rows: List<Text> = [
 
 // The rows of the statement that's open, and then its totals.
 pub fn shown_rows(tab: BrowserTab) -> List<Text> {
-  table_rows(tab, ".statement", 5) + [texts(tab, ".sums dd").join(" | ")]
+  table_rows(tab, ".statement", 5) + [texts(tab, ".statement .totals dd").join(" | ")]
 }
 
 // `from` and `to` are times of day on the date. This leaves the form open, with its preview.

@@ -64,6 +64,18 @@ pub fn day(date: Date) -> Text {
 
 pub fn dated(number: DayNumber) -> Text { locale.date(Date.from_day_number(number)) }
 
+// This leaves out the year, which a sheet's heading has.
+pub fn date_range(first: Date, last: Date) -> Text {
+  (from, to) = (locale.date(first, style: :month_and_day), locale.date(last, style: :month_and_day))
+  if first == last { from } else { "{from} – {to}" }
+}
+
+// The days that a statement covers, given the last day of any that came before it.
+pub fn statement_days(previous: DayNumber?, last: DayNumber) -> Text {
+  issued = previous else return "Through {dated(last)}"
+  "{dated(issued + 1)} – {dated(last)}"
+}
+
 pub fn terms(agreed: Terms) -> Text {
   "Days in {city(agreed.zone)}, each rounded {rule(agreed.rounding)}"
 }

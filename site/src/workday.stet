@@ -74,6 +74,12 @@ pub fn change<E>(make_change: fn(edit Book, Second) fails E) -> ignorable Bool f
   change_if((shown, newest) => newest == shown, make_change)
 }
 
+// The same, for a form that has a preview. It also returns false after a refusal, since the form
+// then stays open and its preview gives the reason.
+pub fn change_previewed<E>(make_change: fn(edit Book, Second) fails E) -> Bool {
+  change(make_change) catch _ { false }
+}
+
 fn change_if<E>(
   is_as_shown: fn(Book, Book) -> Bool,
   make_change: fn(edit Book, Second) fails E,
@@ -152,10 +158,16 @@ pub fn tap(which: Tap) {
   )
 }
 
+// Returns whether the correction was made.
 pub fn correct(wanted: Correction) -> Bool {
-  if not change((it, at) => wanted.apply(edit it.tracker, at)) { return false }
+  if not change_previewed((it, at) => wanted.apply(edit it.tracker, at)) { return false }
   power_cuts.after_correction(wanted, @now)
   true
+}
+
+// Answers a question about a power cut by leaving its time to nobody.
+pub fn remove_cut(cut: Span) {
+  if change((it, at) => it.tracker.erase(cut, at)) { power_cuts.answer(cut) }
 }
 
 pub fn name(interruption: Int, job: JobId) { change((it, _) => it.tracker.name(interruption, job)) }

@@ -41,9 +41,7 @@ pub view CorrectionForm(
 
   fn submit() {
     :ready(wanted) = proposal else return
-
-    // The dialog stays open after a refusal, and its preview gives the reason.
-    if (workday.correct(wanted) catch _ { false }) { on.close() }
+    if workday.correct(wanted) { on.close() }
   }
 
   <dialog.AlertDialog aria-label={title} on.close={on.close()}>

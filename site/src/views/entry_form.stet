@@ -43,8 +43,7 @@ view EntryForm(subject: Subject, on.close) {
   live is_new = subject is :new(_, _)
 
   fn delete(entry: Entry) {
-    // The dialog stays open after a refusal, and its preview gives the reason.
-    if (workday.correct(:remove(entry)) catch _ { false }) { on.close() }
+    if workday.correct(:remove(entry)) { on.close() }
   }
 
   <CorrectionForm

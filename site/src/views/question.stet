@@ -1,13 +1,8 @@
 // After a power cut, the page knows when it was last awake, and offers to take that time out.
 import icons { Icon }
 import ../power_cuts
-import ../rules/span { Span }
 import ../words
 import ../workday
-
-fn remove(question: Span) {
-  if workday.correct(:erase(question)) { power_cuts.answer(question) }
-}
 
 pub view QuestionNotice() {
   question = workday.question else return
@@ -21,7 +16,7 @@ pub view QuestionNotice() {
       <strong>"A power cut? "</strong>
       "This page was closed or asleep from {from} to {to}, and the clock kept counting."
     </p>
-    <button class="primary small" on.click={remove(question)}>
+    <button class="primary small" on.click={workday.remove_cut(question)}>
       "Remove {words.length(power_cuts.counted_in(question, workday.book.tracker, workday.now))}"
     </button>
     <button class="small" on.click={power_cuts.answer(question)}>"I was working"</button>

@@ -1,8 +1,5 @@
 .sheet { display: grid; grid-template-columns: minmax(0, 1fr); gap: 0.75rem }
 
-.totals { display: flex; flex-wrap: wrap; gap: 0.25rem 1.5rem; margin: 0; padding: 0.5rem 1rem; border-radius: 12px; background: var(--tone-soft) }
-dt { color: var(--muted-foreground); font-size: 0.75rem; font-weight: 400 }
-dd { margin: 0; font-size: 1.2rem; font-weight: 600; white-space: nowrap }
 .billed { color: var(--tone-text) }
 
 .job { display: inline-block; font-size: 0.8125rem; overflow-wrap: anywhere }

@@ -16,6 +16,7 @@ import ../words
 import ../workday
 import ./pager { Pager }
 import ./statement_list { Statements }
+import ./totals { Totals }
 
 var unit = Unit.week
 
@@ -77,14 +78,6 @@ view PeriodBar() {
   </header>
 }
 
-fn dates_of(dated: DatedTerms) -> Text {
-  (first, last) = (
-    locale.date(dated.first, style: :month_and_day),
-    locale.date(dated.last, style: :month_and_day),
-  )
-  if dated.first == dated.last { first } else { "{first} – {last}" }
-}
-
 view ClientSheet(sheet: Sheet) {
   live all_terms = sheet.dated_terms()
 
@@ -102,16 +95,12 @@ view ClientSheet(sheet: Sheet) {
         <h3><span class="dot"></span>{sheet.client.name}</h3>
         for dated in @all_terms {
           <p>
-            if @all_terms.size > 1 { "{dates_of(dated)}: " }
+            if @all_terms.size > 1 { "{words.date_range(dated.first, dated.last)}: " }
             {words.terms(dated.terms)}
           </p>
         }
       </hgroup>
-      <dl class="totals">
-        <div><dt>"Worked"</dt><dd>{words.length(sheet.worked())}</dd></div>
-        <div class="billed"><dt>"Billed"</dt><dd>{words.length(sheet.billed())}</dd></div>
-        <div class="billed"><dt>"In hours"</dt><dd>{words.decimal_hours(sheet.billed())}</dd></div>
-      </dl>
+      <Totals worked={sheet.worked()} billed={sheet.billed()} is_tinted={true}/>
     </header>
     <Days lines={sheet.lines} issued={sheet.client.ledger} label="Days of {sheet.client.name}"/>
     <ByJob totals={sheet.by_job} label="By job for {sheet.client.name}"/>

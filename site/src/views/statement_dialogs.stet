@@ -10,12 +10,13 @@ import ../days
 import ../layout
 import ../rules/billing
 import ../rules/book { Client, ClientId }
-import ../rules/ledger { Ledger, Statement }
+import ../rules/ledger { Statement }
 import ../rules/span { Second }
 import ../statements { Refusal }
 import ../unnamed
 import ../words
 import ../workday
+import ./totals { Totals }
 
 // `unnamed` is how many seconds of its days have no job yet.
 type Preview = ready(statement: Statement, unnamed: Int) | problem(Text)
@@ -52,11 +53,7 @@ pub view IssueDialog(id: ClientId, client: Client, period_end: Date, on.close) {
 
   fn submit() {
     chosen = @last else return
-
-    // The dialog stays open after a refusal, and its preview gives the reason.
-    if (workday.change((book, now) => statements.issue(edit book, id, chosen, now)) catch _ {
-      false
-    }) {
+    if workday.change_previewed((book, now) => statements.issue(edit book, id, chosen, now)) {
       on.close()
     }
   }
@@ -75,7 +72,7 @@ pub view IssueDialog(id: ClientId, client: Client, period_end: Date, on.close) {
           }
           <Contents
             statement={statement}
-            dates={dates_of(client.ledger, client.ledger.statements.size, statement)}
+            dates={words.statement_days(client.ledger.last_day(), statement.last)}
           />
         }
       }
@@ -85,12 +82,6 @@ pub view IssueDialog(id: ClientId, client: Client, period_end: Date, on.close) {
       </footer>
     </form>
   </dialog.AlertDialog>
-}
-
-// The days of the statement that has, or will have, this position in the ledger.
-pub fn dates_of(issued: Ledger, position: Int, statement: Statement) -> Text {
-  previous = issued.statements.get(position - 1) else return "Through {words.dated(statement.last)}"
-  "{words.dated(previous.last + 1)} – {words.dated(statement.last)}"
 }
 
 pub view IssuedDialog(statement: Statement, number: Int, dates: Str, on.close) {
@@ -133,11 +124,7 @@ view Contents(statement: Statement, dates: Str) {
     <p class="muted about">
       "{dates}: {@days_worked} of work and {@adjusted}. {words.terms(statement.terms)}."
     </p>
-    <dl class="sums">
-      <div><dt>"Worked"</dt><dd>{words.length(statement.worked())}</dd></div>
-      <div><dt>"Billed"</dt><dd>{words.length(statement.billed())}</dd></div>
-      <div><dt>"In hours"</dt><dd>{words.decimal_hours(statement.billed())}</dd></div>
-    </dl>
+    <Totals worked={statement.worked()} billed={statement.billed()}/>
     <data_table.Table
       table={@table}
       label="Rows"

@@ -90,7 +90,8 @@ view Waiting(adjustments: List<Adjustment>, number: Int) {
 
 view Issued(id: ClientId, client: Client, number: Int, statement: Statement) {
   var is_open = false
-  live dates = statement_dialogs.dates_of(client.ledger, number - 1, statement)
+  live previous = client.ledger.statements.get(number - 2)?.last
+  live dates = words.statement_days(@previous, statement.last)
 
   <li>
     <div class="what">"Statement {number}"<small>{@dates}</small></div>

@@ -213,7 +213,7 @@ test "a printout has the sheets alone, or else the statement that's open" {
   tab.set_printing(false)
   tab.click("View statement 1 for Redwood")
   tab.set_printing(true)
-  expect texts(tab, ".sums dd") == ["1h 45m", "2h 15m", "2.25"]
+  expect texts(tab, ".statement .totals dd") == ["1h 45m", "2h 15m", "2.25"]
 }
 
 test "random use never breaks a page that has statements" {
