@@ -33,13 +33,7 @@ pub view EntryLog(entries: List<Entry>, date: Date) {
     data_table.table(@rows, row => "{row.start}", @columns, default_sort: "-start", is_paged: false)
 
   <section class="log panel">
-    // Beside the clock, data_table would choose cards even where rows fit.
-    <data_table.Table
-      table={@log}
-      label="Entries"
-      class="in-pane"
-      cards={not layout.is_at_least(1152)}
-    >
+    <data_table.Table table={@log} label="Entries" class="in-pane" cards={layout.needs_cards(:log)}>
       view cell(row, field) {
         entry = entries.get(row.position) else return
         match field {

@@ -12,12 +12,14 @@
 /* A month's times need more of a small phone's card than its hours do. */
 .by-job :global(td:last-child) { flex: 0 0 3rem }
 
-/* A sheet with no room for six columns leaves out Fragments and Rounding, and keeps its jobs. */
+/* A sheet with no room for six columns leaves out two, and keeps its jobs. They go by their labels,
+   since data_table puts no class on a heading. */
 @media screen {
   .sheet { container: sheet / inline-size }
 
   @container sheet (width < 720px) {
-    .sheet :global(.days :is(th, td):is(:nth-child(3), :nth-child(6))) { display: none }
+    .sheet :global(.days th:is([aria-label="Fragments"], [aria-label="Rounding"])),
+    .sheet :global(.days td:is([data-label="Fragments"], [data-label="Rounding"])) { display: none }
     .sheet :global(table) { min-width: 0 }
   }
 }

@@ -137,12 +137,11 @@ view Days(lines: List<Line>, issued: Ledger, label: Str) {
   live days =
     data_table.table(lines, line => "{line.date}", @columns, default_sort: "date", is_paged: false)
 
-  // Beside the clock, data_table would choose cards even where rows fit.
   <data_table.Table
     table={@days}
     label={label}
     class="days in-pane"
-    cards={not layout.is_at_least(1024)}
+    cards={layout.needs_cards(:sheet)}
   >
     view cell(line, field) {
       match field {
@@ -185,7 +184,7 @@ view ByJob(totals: List<JobTotal>, label: Str) {
       table={@jobs}
       label={label}
       class="in-pane"
-      cards={not layout.is_at_least(1024)}
+      cards={layout.needs_cards(:sheet)}
     >
       view cell(total, field) {
         match field {

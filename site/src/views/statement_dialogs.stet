@@ -129,7 +129,7 @@ view Contents(statement: Statement, dates: Str) {
       table={@table}
       label="Rows"
       class="in-pane"
-      cards={not layout.is_at_least(800)}
+      cards={layout.needs_cards(:statement)}
     >
       view cell(row, field) {
         match field {
