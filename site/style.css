@@ -1,4 +1,5 @@
 @import "stet/look";
+@import "./print.css";
 
 @palette { color: #0d8577; gray: warm; buttons: ink }
 
@@ -82,13 +83,3 @@ body { background: none }
 
 .notice.urgent { border: 1px solid var(--amber); background: var(--warning-soft) }
 .notice p { flex: 1 1 12rem; margin: 0 }
-
-@media print {
-  /* An open dialog is printed by itself, since whatever it only covers is still in a PDF's text.
-     So all that's beside it goes, at every level, and what's around it has no box. */
-  :has(~ dialog[open], ~ * dialog[open]),
-  :is(dialog[open], :has(dialog[open])) ~ * { display: none !important }
-  body :has(dialog[open]) { display: contents !important }
-
-  tr { break-inside: avoid }
-}

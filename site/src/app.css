@@ -28,11 +28,3 @@ main { display: grid; grid-template-columns: minmax(0, 1fr); align-items: start;
     scrollbar-width: thin;
   }
 }
-
-@media print {
-  /* These run over several pages, which a grid that holds a table gets wrong. See sheets.css. */
-  .app, main, .screens, .screen { display: block }
-  .app { padding-bottom: 0 }
-  main, .screen, .screen > :global(* + *) { margin-top: 0.875rem }
-  .top, .controls { display: none }
-}

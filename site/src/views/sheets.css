@@ -23,15 +23,3 @@
     .sheet :global(table) { min-width: 0 }
   }
 }
-
-/* On paper, a grid leaves no room for the headings that a table repeats on each page, so whatever
-   comes next is printed over its last rows. */
-@media print {
-  .sheet { display: block }
-  .sheet > * + * { margin-top: 0.75rem }
-
-  /* The first sheet begins under the period, however long it is. */
-  .sheet + .sheet { break-inside: avoid }
-  .by-job h4 { break-after: avoid }
-  .sheet > footer { break-before: avoid }
-}

@@ -9,7 +9,3 @@ label { max-width: 14rem }
 
 /* A long statement leaves its buttons in reach. */
 footer { position: sticky; bottom: 0; z-index: 5; padding-block: 0.75rem 1rem; border-top: 1px solid var(--border); background: var(--popover) }
-
-@media print {
-  footer { display: none }
-}

@@ -14,8 +14,3 @@ h2 { margin: 0; font-size: 1.25rem }
 @media (max-width: 30rem) { .what { flex-basis: 100% } }
 .billed { color: var(--tone-text); white-space: nowrap }
 .more { justify-self: start }
-
-/* A printout of the time sheets is of the period alone. A statement is printed from its dialog. */
-@media print {
-  .statements:not(:has(:global(dialog))) { display: none }
-}
