@@ -1,7 +1,7 @@
 import test_tabs { css, open_tab, wait }
 import ./helpers {
-  after_taps, at, clock_at, clock_of, log_of, lviv_time, open_saved, open_with, portal, texts,
-  two_clients,
+  after_taps, at, clock_at, clock_of, log_of, lviv_time, open_saved, open_with, portal, table_rows,
+  texts, two_clients,
 }
 import ./redwood { redwood_and_alder }
 
@@ -9,6 +9,28 @@ with test_tabs
 
 test "a first visit shows a sample that's in the middle of a call" {
   expect clock_of(open_saved(none)) == ["Meetings", "0:08:00", "Code review", "Patient portal"]
+}
+
+test "the example in README.md runs as it's shown" {
+  set_time_limit(120s)
+  tab = open_saved(none)
+  for button in ["Start my own", "Clear it"] { tab.click(button) }
+  for (field, typed) in [("Name", "Redwood"), ("Time zone", "Los Angeles"), ("Job 1", "Portal")] {
+    tab.type(field, typed)
+  }
+
+  tab.click("Another job")
+  tab.type("Job 2", "Calls")
+  for button in ["Save", "Portal"] { tab.click(button) }
+  wait(1m)
+  for button in ["Interrupt", "Calls"] { tab.click(button) }
+  wait(1m)
+  tab.click("Back")
+  wait(1m)
+  for button in ["Finish", "Time sheets"] { tab.click(button) }
+  expect texts(tab, ".totals dd") == ["3m", "15m", "0.25"]
+  expect table_rows(tab, ".by-job", 4) == ["Portal | 2m | 10m | 0.17", "Calls | 1m | 5m | 0.08"]
+  expect tab.is_visible("Rounding each fragment instead would have billed 45m.")
 }
 
 test "each client's own time is shown" {
